@@ -1,0 +1,37 @@
+// All of the page's arithmetic is on whole minutes and whole days, counted from the start of 1970.
+import time
+
+pub const hour = 60
+pub const day = 24 * hour
+pub const week = 7 * day
+
+// A moment, which is the same everywhere, in minutes since 1970 began in UTC. The range is wider
+// than that of any date, and leaves room to add an offset.
+pub type Instant = Int where -10_000_000_000 <= it <= 10_000_000_000
+
+// What a local clock and calendar read, in minutes since they read the start of 1970.
+pub type LocalTime = Int
+
+pub type MinuteOfDay = Int where 0 <= it < day
+
+// The same, but it may also be 24:00, which is the midnight that ends a day.
+pub type MinuteOrMidnight = Int where 0 <= it <= day
+
+pub table Weekday | label: Str  | short: Str {
+  monday          | "Monday"    | "Mon"
+  tuesday         | "Tuesday"   | "Tue"
+  wednesday       | "Wednesday" | "Wed"
+  thursday        | "Thursday"  | "Thu"
+  friday          | "Friday"    | "Fri"
+  saturday        | "Saturday"  | "Sat"
+  sunday          | "Sunday"    | "Sun"
+}
+
+pub fn day_of(local: LocalTime) -> Int { local.floor_div(day) }
+
+pub fn minute_of(local: LocalTime) -> MinuteOfDay { local.floor_mod(day) }
+
+// Day 0 was a Thursday.
+pub fn weekday_of(day_number: Int) -> Weekday { Weekday.all[(day_number + 3).floor_mod(7)] }
+
+pub fn date_of(local: LocalTime) -> time.Date { time.Date.from_day_number(day_of(local)) }

@@ -1,0 +1,13 @@
+import time
+import ./sample_cities { sample_cities }
+import ./wall_clock { WallClock }
+
+// Reads a date and time such as "2027-03-14 02:30", as an instant in UTC or as a local time.
+pub fn at(text: Str) -> Int {
+  moment = time.parse("{text}:00Z") else panic("the test has a mistyped time")
+  moment.ms() / 60_000
+}
+
+pub fn clock_of(city: Str, year: Int = 2027) -> WallClock {
+  WallClock(sample_cities().get(city) else panic("there's no such city"), year)
+}
