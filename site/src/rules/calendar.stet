@@ -27,6 +27,8 @@ pub table Weekday | label: Str  | short: Str {
   sunday          | "Sunday"    | "Sun"
 }
 
+pub const monday_to_friday: List<Weekday> = [:monday, :tuesday, :wednesday, :thursday, :friday]
+
 pub fn day_of(local: LocalTime) -> Int { local.floor_div(day) }
 
 pub fn minute_of(local: LocalTime) -> MinuteOfDay { local.floor_mod(day) }

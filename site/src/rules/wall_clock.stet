@@ -46,6 +46,15 @@ pub fn WallClock.readings_of(self, local: LocalTime) -> Readings {
   }
 }
 
+// Tells whether no summer begins or ends between these two instants.
+pub fn WallClock.is_steady(self, from: Instant, until: Instant) -> Bool {
+  claim if result {
+    every instant in from..until { @offset_at(instant) == @offset_at(from) }
+  }
+
+  not @summers.any(summer => from < summer.from < until or from < summer.until < until)
+}
+
 // Lists the changes that come later than `after`, and no later than `through`, in order.
 pub fn WallClock.changes(self, after: Instant, through: Instant) -> List<Change> {
   @summers
