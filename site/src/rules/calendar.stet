@@ -3,7 +3,6 @@ import time
 
 pub const hour = 60
 pub const day = 24 * hour
-pub const week = 7 * day
 
 // A moment, which is the same everywhere, in minutes since 1970 began in UTC. The range is wider
 // than that of any date, and leaves room to add an offset.
@@ -35,5 +34,12 @@ pub fn minute_of(local: LocalTime) -> MinuteOfDay { local.floor_mod(day) }
 
 // Day 0 was a Thursday.
 pub fn weekday_of(day_number: Int) -> Weekday { Weekday.all[(day_number + 3).floor_mod(7)] }
+
+// Returns the number of the first day with this weekday, counting from `day_number` itself.
+pub fn on_or_after(day_number: time.DayNumber, weekday: Weekday) -> Int {
+  claim weekday_of(result) == weekday and day_number <= result < day_number + 7
+
+  day_number + (Int(weekday) - Int(weekday_of(day_number))).floor_mod(7)
+}
 
 pub fn date_of(local: LocalTime) -> time.Date { time.Date.from_day_number(day_of(local)) }

@@ -1,4 +1,7 @@
 import time
+import ./calendar { day_of }
+import ./examples { Example }
+import ./plan { Plan }
 import ./sample_cities { sample_cities }
 import ./wall_clock { WallClock }
 
@@ -11,3 +14,5 @@ pub fn at(text: Str) -> Int {
 pub fn clock_of(city: Str, year: Int = 2027) -> WallClock {
   WallClock(sample_cities().get(city) else panic("there's no such city"), year)
 }
+
+pub fn plan_of(example: Example) -> Plan { example.plan(day_of(at("2027-01-08 00:00"))) }

@@ -1,6 +1,6 @@
 // A row of the city table: an offset from UTC, and the rules for daylight saving if there are any.
 import time
-import ./calendar { Instant, LocalTime, MinuteOrMidnight, Weekday, day, hour, weekday_of }
+import ./calendar { Instant, LocalTime, MinuteOrMidnight, Weekday, day, hour, on_or_after }
 
 // Minutes east of UTC. These are the furthest that any country has gone.
 pub type Offset = Int where -12 * hour <= it <= 14 * hour
@@ -27,8 +27,7 @@ pub fn Rule.local_time_in(self, year: time.Year) -> LocalTime {
     else => month.first_day().day_number() + 7 * Int(@ordinal)
   }
 
-  days_to_wait = (Int(@weekday) - Int(weekday_of(earliest))).floor_mod(7)
-  (earliest + days_to_wait) * day + @at
+  on_or_after(earliest, @weekday) * day + @at
 }
 
 // Returns the summer that begins in this year. South of the equator, it ends in the next.

@@ -1,0 +1,49 @@
+// Everything that someone enters: the call, the people on it, and the city table.
+import ./calendar { MinuteOfDay, Weekday, day, day_of, minute_of, weekday_of }
+import ./hours { Hours, Length }
+import ./zones { Zone }
+
+pub const utc = "UTC"
+
+// A local time in the years 2000 to 2999.
+pub type FirstCall = Int where 10_957 * day <= it < 376_200 * day
+
+// The call comes round each week at the same time on its anchor city's clock.
+pub data Call { anchor: Text, first: FirstCall, length: Length }
+
+pub data Person { name: Text, city: Text, hours: Hours }
+
+pub type Plan {
+  pub readonly cities: Map<Text, Zone>,
+  pub readonly people: List<Person>,
+  pub readonly call: Call,
+}
+  claim @cities.has(@call.anchor)
+  claim every person in @people { @cities.has(person.city) }
+  claim @cities.get(utc) == Zone { standard: 0 }
+  claim not @people.is_empty()
+
+pub fn Plan.of(take cities: Map<Text, Zone>, take people: List<Person>, take call: Call) -> Plan? {
+  has_every_city = cities.has(call.anchor) and people.all(person => cities.has(person.city))
+  has_true_utc = cities.get(utc) == Zone { standard: 0 }
+  if people.is_empty() or not has_every_city or not has_true_utc { return none }
+  Plan { cities, people, call }
+}
+
+pub fn Plan.zone_of(self, city: Str) -> Zone {
+  @cities.get(city) else panic("the city isn't in the table")
+}
+
+// Lists the people's cities and then the anchor, each of them once.
+pub fn Plan.cities_in_use(self) -> List<Text> {
+  var names = List<Text>()
+  for name in @people.map(person => person.city) + [@call.anchor] {
+    if not names.has(name) { names.push(name) }
+  }
+
+  names
+}
+
+pub fn Call.time(self) -> MinuteOfDay { minute_of(@first) }
+
+pub fn Call.weekday(self) -> Weekday { weekday_of(day_of(@first)) }

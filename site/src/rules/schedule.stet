@@ -1,0 +1,110 @@
+// Follows a call through its year: when each week's call happens, and whom it suits.
+import ./calendar { Instant, LocalTime, date_of, day }
+import ./hours { Hours, Length }
+import ./plan { FirstCall, Plan }
+import ./wall_clock { Readings, WallClock }
+
+pub const week_count = 52
+
+pub type Week = Int where 0 <= it < week_count
+
+pub data Attendee { name: Text, city: Text, hours: Hours, clock: WallClock }
+
+// A weekly call, with the clock that it's anchored to.
+pub data Series { clock: WallClock, first: FirstCall, length: Length }
+
+// `depends` is for a time that happens twice, when only one of its readings fits.
+pub type Verdict = fits | misses | depends | skipped
+
+// One call as someone's own clock shows it. The offsets differ if that changes during the call.
+pub data LocalCall { start: LocalTime, end: LocalTime, start_offset: Int, end_offset: Int }
+
+pub fn clock_in(plan: Plan, city: Str) -> WallClock {
+  WallClock(plan.zone_of(city), date_of(plan.call.first).year)
+}
+
+pub fn series_of(plan: Plan) -> Series {
+  Series {
+    clock: clock_in(plan, plan.call.anchor),
+    first: plan.call.first,
+    length: plan.call.length,
+  }
+}
+
+// Someone who has no name yet goes by their place in the list.
+pub fn attendees_of(plan: Plan) -> List<Attendee> {
+  List.filled_by(plan.people.size, index => {
+    person = plan.people[index]
+    name: Text = if person.name.is_blank() { "Person {index + 1}" } else { person.name }
+    Attendee { name, city: person.city, hours: person.hours, clock: clock_in(plan, person.city) }
+  })
+}
+
+pub fn local_call(clock: WallClock, instant: Instant, length: Length) -> LocalCall {
+  // Whichever clock shows it, the call begins at the same instant and ends at the same instant.
+  claim result.start - result.start_offset == instant
+  claim result.end - result.end_offset == instant + length
+
+  // The times are what that clock really reads as the first minute begins and the last one ends.
+  claim result.start == clock.local_at(instant)
+  claim result.end == clock.local_at(instant + length - 1) + 1
+
+  start_offset = clock.offset_at(instant)
+  end_offset = clock.offset_at(instant + length - 1)
+  LocalCall {
+    start: instant + start_offset,
+    end: instant + length + end_offset,
+    start_offset,
+    end_offset,
+  }
+}
+
+pub fn Series.planned(self, week: Week) -> LocalTime { @first + week * 7 * day }
+
+pub fn Series.readings(self, week: Week) -> Readings { @clock.readings_of(@planned(week)) }
+
+pub fn Series.verdict(self, week: Week, attendees: [Attendee]) -> Verdict {
+  spec starts = @readings(week).instants()
+  spec suits_some = starts.any(start => suits_all(attendees, start, @length))
+  spec fails_some = starts.any(start => not suits_all(attendees, start, @length))
+  claim (result is :fits | :depends) == suits_some
+  claim (result is :misses | :depends) == fails_some
+
+  // In a week that's said to fit, nobody is kept a minute outside their hours, whenever it is that
+  // the anchor's clock shows the call's time.
+  claim every start: Instant {
+    if result == :fits and @clock.local_at(start) == @planned(week) {
+      every attendee in attendees {
+        every instant in start..start + @length {
+          attendee.hours.accepts(attendee.clock.local_at(instant))
+        }
+      }
+    }
+  }
+
+  match @readings(week) {
+    :skipped => :skipped
+    :once(start) => if suits_all(attendees, start, @length) { :fits } else { :misses }
+    :twice(first, second) =>
+      both_readings(suits_all(attendees, first, @length), suits_all(attendees, second, @length))
+  }
+}
+
+pub fn Series.verdicts(self, attendees: [Attendee]) -> List<Verdict> {
+  claim result.size == week_count
+  claim every week in 0..week_count { result[week] == @verdict(week, attendees) }
+
+  List.filled_by(week_count, week => @verdict(week, attendees))
+}
+
+pub fn weeks_that_fit(verdicts: [Verdict]) -> Int { verdicts.count(verdict => verdict == :fits) }
+
+fn suits_all(attendees: [Attendee], start: Instant, length: Length) -> Bool {
+  attendees.all(attendee => attendee.hours.fits(attendee.clock, start, length))
+}
+
+table both_readings(first_fits: Bool, second_fits: Bool) -> Verdict {
+  true  | true  => :fits
+  false | false => :misses
+  _     | _     => :depends
+}

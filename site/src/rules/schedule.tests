@@ -1,0 +1,31 @@
+import ./examples { Example }
+import ./helpers { at, clock_of, plan_of }
+
+fn weeks_with(example: Example, wanted: Verdict) -> List<Int> {
+  plan = plan_of(example)
+  verdicts = series_of(plan).verdicts(attendees_of(plan))
+  List.filled_by(week_count, week => Int(week)).filter(week => verdicts[week] == wanted)
+}
+
+// The first call is on 12 January. Auckland goes back on 4 April and forward on 26 September.
+test "15:00 in New York is too early for Auckland from 6 April to 21 September" {
+  expect weeks_with(:four_continents, :misses) == List.filled_by(25, n => n + 12)
+  expect weeks_with(:four_continents, :fits).size == 27
+}
+
+// The first call is on 13 January. These are 17 and 24 March, and 3 November.
+test "16:00 in Berlin is too late for Toronto while only North America has summer time" {
+  expect weeks_with(:out_of_step, :misses) == [9, 10, 42]
+}
+
+// The first call is on 10 January. These are 28 March and 31 October.
+test "01:30 on Sunday in London is skipped once, and once suits Chicago in only one reading" {
+  expect weeks_with(:night_handover, :skipped) == [11]
+  expect weeks_with(:night_handover, :depends) == [42]
+}
+
+test "a call's end follows a clock that changes during it, but not one that changes as it ends" {
+  clock = clock_of("New York")
+  expect local_call(clock, at("2027-03-14 06:30"), 60).end == at("2027-03-14 03:30")
+  expect local_call(clock, at("2027-03-14 06:30"), 30).end == at("2027-03-14 02:00")
+}
