@@ -1,0 +1,17 @@
+// A test's clock starts on Monday 1 March 2027, so each example's first call is in that week.
+import test_tabs { BrowserTab, css }
+
+// Spells out a band of weeks, as in "5 fits, 25 misses, 22 fits".
+pub fn band(tab: BrowserTab, selector: Str) -> Text {
+  var stretches = List<(Int, Text)>()
+  for week in 1..=52 {
+    verdict = tab.attribute(css("{selector} .cells i:nth-child({week})"), "data-verdict") else "?"
+    if edit stretches.last() is some(last) and last.1 == verdict {
+      last.0 += 1
+    } else {
+      stretches.push((1, verdict))
+    }
+  }
+
+  stretches.map(((count, verdict)) => "{count} {verdict}").join(", ")
+}

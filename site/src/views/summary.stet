@@ -1,0 +1,83 @@
+// The answer in a sentence, above a band of the year's weeks from which to pick one.
+import ../planner
+import ../rules/schedule { Verdict, week_count, weeks_that_fit }
+import ../wording { day_and_month, length_text, time_text }
+import ../year
+import ./bands { MonthScale, VerdictCells }
+
+pub view Summary() {
+  live fitting = weeks_that_fit(year.verdicts)
+
+  <section class="panel summary" aria-label="Summary">
+    <hgroup>
+      call = planner.plan.call
+      <p class="call">
+        "{call.weekday().label}s at {time_text(year.series.first)} in {call.anchor}, for {length_text(call.length)}"
+      </p>
+      <h2>
+        if @fitting == week_count {
+          "The call fits everyone in " <em data-verdict="fits">"all {week_count} weeks"</em>
+        } else {
+          "The call fits everyone in "
+          <em data-verdict="misses">"{@fitting} of {week_count} weeks"</em>
+        }
+      </h2>
+    </hgroup>
+    <WeekPicker/>
+    <Troubles/>
+  </section>
+}
+
+// An invisible slider lies over the weeks, which lets a pointer, a finger or the arrow keys pick
+// one.
+view WeekPicker() {
+  <div>
+    <div class="picker">
+      <VerdictCells verdicts={year.verdicts}/>
+      <div class="thumb" style.left="{F64(year.week) * 100.0 / F64(week_count)}%"></div>
+      <input
+        type="range"
+        aria-label="Week"
+        aria-valuetext="Week {year.week + 1}, {day_and_month(year.series.planned(year.week))}"
+        min="1"
+        max={week_count}
+        value={Int(year.week) + 1}
+        on.input={year.show_week(value - 1)}
+      />
+    </div>
+    <MonthScale/>
+  </div>
+}
+
+// Each trouble is a button that goes to the first week that has it.
+view Troubles() {
+  <div class="troubles">
+    for index, attendee in year.attendees key index {
+      verdicts = year.series.verdicts([attendee])
+      first = verdicts.find(:misses) else continue
+      count = verdicts.count(verdict => verdict == :misses)
+      <Trouble week={first} verdict={:misses}>
+        "Outside {attendee.name}’s hours in {count.with_noun("week", "weeks")}"
+      </Trouble>
+    }
+    for week in 0..week_count {
+      planned = year.series.planned(week)
+      match year.series.readings(week) {
+        :skipped => <Trouble week={week} verdict={:skipped}>
+          "{time_text(planned)} is skipped on {day_and_month(planned)}"
+        </Trouble>
+        :twice(_, _) => <Trouble week={week} verdict={:depends}>
+          "{time_text(planned)} happens twice on {day_and_month(planned)}"
+        </Trouble>
+        :once(_) => {}
+      }
+    }
+    <small class="muted">"Pick any week to see it below."</small>
+  </div>
+}
+
+view Trouble(week: Int, verdict: Verdict, children: view()) {
+  <button class="small trouble" data-verdict={verdict} on.click={year.show_week(week)}>
+    children()
+  </button>
+}

@@ -1,0 +1,41 @@
+// How the page writes times, dates and lists.
+import time
+import ./rules/calendar { LocalTime, date_of, day_of, hour, minute_of, weekday_of }
+
+// Writes a count of minutes as 05:30. A whole day is 24:00.
+pub fn hours_and_minutes(minutes: Int) -> Text {
+  "{(minutes / hour).zero_pad(2)}:{(minutes % hour).zero_pad(2)}"
+}
+
+pub fn time_text(local: LocalTime) -> Text { hours_and_minutes(minute_of(local)) }
+
+pub fn month_text(month: time.Month) -> Text { time.month_names[month - 1].first_bytes(3) }
+
+pub fn day_and_month(local: LocalTime) -> Text {
+  date = date_of(local)
+  "{date.day} {month_text(date.month)}"
+}
+
+pub fn date_text(local: LocalTime) -> Text {
+  "{weekday_of(day_of(local)).short} {day_and_month(local)}"
+}
+
+pub fn long_date_text(local: LocalTime) -> Text {
+  date = date_of(local)
+  "{weekday_of(day_of(local)).label} {date.day} {time.month_names[date.month - 1]} {date.year}"
+}
+
+pub fn length_text(minutes: Int) -> Text {
+  if minutes < hour { return "{minutes} min" }
+  if minutes % hour == 0 { return "{minutes / hour} h" }
+  "{minutes / hour} h {minutes % hour} min"
+}
+
+pub fn list_text(items: [Text]) -> Text {
+  if items.size < 2 { return items.join("") }
+  "{items[..items.size - 1].join(", ")} and {items[items.size - 1]}"
+}
+
+expect [45, 60, 135].map(length_text) == ["45 min", "1 h", "2 h 15 min"]
+expect list_text(["Ann"]) == "Ann" and list_text(["Ann", "Bo", "Cy"]) == "Ann, Bo and Cy"
+expect date_text(-1) == "Wed 31 Dec" and time_text(-1) == "23:59"
