@@ -1,3 +1,4 @@
+import ./views/day { Day }
 import ./views/summary { Summary }
 
 view Page() {
@@ -14,6 +15,7 @@ view Page() {
     <main>
       <div class="results">
         <Summary/>
+        <Day/>
       </div>
     </main>
   </div>

@@ -31,6 +31,11 @@ pub fn length_text(minutes: Int) -> Text {
   "{minutes / hour} h {minutes % hour} min"
 }
 
+pub table reading_name(index: Int) -> Str {
+  0    => "First reading"
+  else => "Second reading"
+}
+
 pub fn list_text(items: [Text]) -> Text {
   if items.size < 2 { return items.join("") }
   "{items[..items.size - 1].join(", ")} and {items[items.size - 1]}"

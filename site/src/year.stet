@@ -1,11 +1,17 @@
 // What follows from the plan, and which of its weeks is being looked at.
 import ./planner
 import ./rules/schedule { Week, attendees_of, series_of, week_count }
+import ./rules/strips { span_of }
 
 pub var week: Week = 0
 
 pub live attendees = attendees_of(planner.plan)
 pub live series = series_of(planner.plan)
 pub live verdicts = @series.verdicts(@attendees)
+
+// The week that's showing has no start if its time is skipped, and two if it's repeated.
+pub live planned = @series.planned(@week)
+pub live starts = @series.readings(@week).instants()
+pub live span = span_of(@series, @week)
 
 pub fn show_week(wanted: Int) { @week = wanted.clamp(0, week_count - 1) }

@@ -1,0 +1,23 @@
+import ./calendar { hour, monday_to_friday }
+import ./helpers { at, clock_of }
+
+fn miss_at(start: Str, from: Int = 9, until: Int = 17) -> Miss? {
+  hours = Hours { from: from * hour, until: until * hour, days: monday_to_friday }
+  miss_of(Attendee { name: "Ann", city: "UTC", hours, clock: clock_of("UTC") }, at(start), 60)
+}
+
+// 8 January 2027 is a Friday.
+expect miss_at("2027-01-08 09:00") is none
+expect miss_at("2027-01-08 08:40") == :starts_early(20)
+expect miss_at("2027-01-08 16:10") == :ends_late(10)
+expect miss_at("2027-01-08 19:00") == :ends_late(180)
+expect miss_at("2027-01-09 10:00") == :day_off
+expect miss_at("2027-01-08 23:00", from: 4, until: 10) == :ends_late(14 * hour)
+expect miss_at("2027-01-11 05:00", from: 22, until: 6) == :starts_early(17 * hour)
+expect miss_at("2027-01-09 05:30", from: 22, until: 6) == :ends_late(30)
+
+test "a call whose middle falls outside the hours is put down to the clock change" {
+  hours = Hours { from: 90, until: 5 * hour, days: [:sunday] }
+  ann = Attendee { name: "Ann", city: "New York", hours, clock: clock_of("New York") }
+  expect miss_of(ann, at("2027-11-07 05:45"), 60) == :clock_change
+}

@@ -1,0 +1,49 @@
+// Lays out the day strips. They all cover the same span of real time, which is what aligns them.
+import ./calendar { Instant, LocalTime, day, day_of, hour }
+import ./hours { Hours }
+import ./runs { Run, runs_of }
+import ./schedule { Series, Week }
+import ./wall_clock { Change, WallClock }
+
+const margin = 2 * hour
+
+pub data Span { from: Instant, minutes: Size }
+
+// An hour of local time. The offset tells apart the two passes through an hour that's repeated.
+pub data LocalHour { start: LocalTime, offset: Int }
+
+// The span is the anchor's whole day and a margin, so it holds still while the call is dragged.
+pub fn span_of(series: Series, week: Week) -> Span {
+  // No part of the call is ever off the edge.
+  claim every start in series.readings(week).instants() {
+    result.from <= start and start + series.length <= result.from + result.minutes
+  }
+
+  clock = series.clock
+  midnight = day_of(series.planned(week)) * day
+  day_begins = midnight - clock.offset_at(midnight - clock.standard - clock.shift)
+  before = max(margin, clock.shift)
+  after = max(margin, (series.length + clock.shift).ceil_div(hour) * hour)
+  Span { from: day_begins - before, minutes: before + day + after }
+}
+
+pub fn Span.hours_on(self, clock: WallClock) -> List<Run<LocalHour>> {
+  runs_of(List.filled_by(@minutes, minute => {
+    instant = @from + minute
+    LocalHour {
+      start: clock.local_at(instant).floor_div(hour) * hour,
+      offset: clock.offset_at(instant),
+    }
+  }))
+}
+
+pub fn Span.acceptable(self, clock: WallClock, hours: Hours) -> List<Run<Bool>> {
+  minutes = List.filled_by(@minutes, minute => hours.accepts(clock.local_at(@from + minute)))
+  runs_of(minutes).filter(run => run.value)
+}
+
+pub fn Span.changes_on(self, clock: WallClock) -> List<Change> {
+  clock.changes(@from, @from + @minutes - 1)
+}
+
+pub fn Span.percent(self, minutes: Int) -> F64 { F64(minutes) * 100.0 / F64(@minutes) }

@@ -1,0 +1,46 @@
+#day { gap: 0.7rem; scroll-margin-top: 1rem }
+p { margin: 0 }
+.week-number { min-width: 6.2rem; text-align: center; font-variant-numeric: tabular-nums }
+
+.strips { position: relative; isolation: isolate; container-type: inline-size }
+
+.beam {
+  position: absolute;
+  z-index: -1;
+  inset-block: 2.4rem 0;
+  background: color-mix(in srgb, var(--ring) 14%, transparent);
+}
+
+.place { display: flex; gap: 0 1rem; align-items: end; justify-content: space-between; padding-block: 0.6rem 0.3rem }
+.who, .reading { display: flex; flex-wrap: wrap; gap: 0 0.55rem; align-items: center }
+.who { overflow-wrap: anywhere }
+.who b { font-size: 1rem }
+.reading { justify-content: end; min-height: 1.7rem }
+.anchor { display: inline-flex; gap: 0.2rem; align-items: center; color: var(--primary-text); font-size: 0.8rem }
+
+.time { font-size: 1.1rem; font-variant-numeric: tabular-nums }
+.date { min-width: 5.2rem; color: var(--muted-foreground); text-align: end }
+.other-day { color: var(--primary-text); font-weight: 600 }
+.which { min-width: 6rem; color: var(--odd); font-size: 0.8rem; text-align: end }
+
+.fit {
+  display: inline-flex;
+  gap: 0.25rem;
+  align-items: center;
+  padding: 0.05rem 0.55rem;
+  border-radius: 1rem;
+  background: var(--soft);
+  font-size: 0.8rem;
+}
+
+.key { display: inline-block; width: 1.4rem; height: 0.4rem; margin: 0 0.4rem 0.1rem 0; border-radius: 3px; background: var(--fits) }
+.flag { padding: 0.7rem 0.9rem; border-radius: 8px; background: var(--odd-soft) }
+
+@container (width < 40rem) {
+  .who { display: grid; grid-template-columns: auto 1fr }
+  .who b { grid-column: span 2 }
+  .reading { display: grid; grid-template-columns: auto auto; justify-items: end }
+  .fit, .which { grid-column: span 2 }
+  .which { order: -1 }
+  .time { font-size: 1rem; white-space: nowrap }
+}

@@ -1,0 +1,137 @@
+// One week's call, as each person's clock shows it.
+import icons { Icon }
+import ../planner
+import ../rules/calendar { Instant, day_of }
+import ../rules/misses { Miss, miss_of }
+import ../rules/schedule { Attendee, local_call, week_count }
+import ../rules/wall_clock { WallClock }
+import ../wording { date_text, length_text, long_date_text, reading_name, time_text }
+import ../year
+import ./strip { Piece, Strip }
+
+pub view Day() {
+  <section id="day" class="panel" aria-labelledby="day-title">
+    <header>
+      <h2 id="day-title">{long_date_text(year.planned)}</h2>
+      <div class="row">
+        <button
+          class="icon small"
+          aria-label="Previous week"
+          disabled={year.week == 0}
+          on.click={year.show_week(year.week - 1)}
+        >
+          <Icon name={icons.chevron_left}/>
+        </button>
+        <span class="week-number muted">"Week {year.week + 1} of {week_count}"</span>
+        <button
+          class="icon small"
+          aria-label="Next week"
+          disabled={year.week == week_count - 1}
+          on.click={year.show_week(year.week + 1)}
+        >
+          <Icon name={icons.chevron_right}/>
+        </button>
+      </div>
+    </header>
+    <Strips/>
+    <Flag/>
+  </section>
+}
+
+view Strips() {
+  live anchor = planner.plan.call.anchor
+
+  <div class="strips">
+    for index, start in year.starts key index {
+      from = start - year.span.from
+      <Piece from={from} until={from + year.series.length} class="beam"/>
+    }
+    if not year.attendees.any(attendee => attendee.city == @anchor) {
+      <div class="place">
+        <p class="who"><b>{@anchor}</b><AnchorMark/></p>
+        <div class="readings">
+          for index, start in year.starts key index {
+            <p class="reading"><Times clock={year.series.clock} start={start} index={index}/></p>
+          }
+        </div>
+      </div>
+      <Strip clock={year.series.clock}/>
+    }
+    for index, attendee in year.attendees key index {
+      <Place attendee={attendee}/>
+      <Strip clock={attendee.clock} hours={attendee.hours}/>
+    }
+  </div>
+  <small class="muted">
+    <i class="key"></i>"Acceptable hours. A vertical line through the strips is one instant."
+  </small>
+}
+
+view Place(attendee: Attendee) {
+  <div class="place">
+    <p class="who">
+      <b>{attendee.name}</b>
+      <span class="muted">{attendee.city}</span>
+      if attendee.city == planner.plan.call.anchor { <AnchorMark/> }
+    </p>
+    <div class="readings">
+      if year.starts.is_empty() {
+        <p class="reading"><span class="fit" data-verdict="skipped">"No call"</span></p>
+      }
+      for index, start in year.starts key index {
+        <p class="reading">
+          if miss_of(attendee, start, year.series.length) is some(miss) {
+            <span class="fit" data-verdict="misses">
+              <Icon name={icons.triangle_alert}/>{miss_text(miss)}
+            </span>
+          } else {
+            <span class="fit" data-verdict="fits"><Icon name={icons.check}/>"Fits"</span>
+          }
+          <Times clock={attendee.clock} start={start} index={index}/>
+        </p>
+      }
+    </div>
+  </div>
+}
+
+view Times(clock: WallClock, start: Instant, index: Int) {
+  live call = local_call(clock, start, year.series.length)
+
+  if year.starts.size > 1 { <span class="which">{reading_name(index)}</span> }
+  <span class="date" class.other-day={day_of(@call.start) != day_of(year.planned)}>
+    {date_text(@call.start)}
+    if day_of(@call.end - 1) != day_of(@call.start) { " to {date_text(@call.end - 1)}" }
+  </span>
+  <b class="time">"{time_text(@call.start)}–{time_text(@call.end)}"</b>
+}
+
+view AnchorMark() {
+  <span class="anchor"><Icon name={icons.anchor}/>"anchor"</span>
+}
+
+view Flag() {
+  live time = time_text(year.planned)
+  live city = planner.plan.call.anchor
+  live shift = length_text(year.series.clock.shift)
+
+  match year.series.readings(year.week) {
+    :once(_) => {}
+    :skipped => <p class="flag" role="status">
+      <b>"{@time} never happens in {@city} on this day. "</b>
+      "The clocks jump {@shift} forward, right over it, so there’s no call to convert. Agree on another time for this week."
+    </p>
+    :twice(_, _) => <p class="flag" role="status">
+      <b>"{@time} happens twice in {@city} on this day. "</b>
+      "The clocks go back, so it comes round again {@shift} later. Both readings are shown, and the week counts as fitting only if both do."
+    </p>
+  }
+}
+
+fn miss_text(miss: Miss) -> Text {
+  match miss {
+    :day_off => "Day off"
+    :starts_early(minutes) => "Starts {length_text(minutes)} too early"
+    :ends_late(minutes) => "Ends {length_text(minutes)} too late"
+    :clock_change => "Partly outside, as the clocks change"
+  }
+}

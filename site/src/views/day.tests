@@ -1,0 +1,54 @@
+import test_tabs { BrowserTab, css, open_tab }
+
+with test_tabs
+
+test "each person sees the call at their own time and date" {
+  tab = open_tab("/")
+  expect tab.is_visible("Tuesday 2 March 2027") and tab.is_disabled("Previous week")
+  expect tab.texts(css(".reading .time"))
+    == ["15:00–16:00", "17:00–18:00", "20:00–21:00", "09:00–10:00"]
+  expect tab.texts(css(".reading .date")) == ["Tue 2 Mar", "Tue 2 Mar", "Tue 2 Mar", "Wed 3 Mar"]
+  expect tab.texts(css(".fit")) == ["Fits", "Fits", "Fits", "Fits"]
+}
+
+test "in April the same call is too early in Auckland" {
+  tab = open_tab("/")
+  tab.type("Week", "5")
+  tab.click("Next week")
+  expect tab.is_visible("Tuesday 6 April 2027") and tab.is_visible("Week 6 of 52")
+  expect tab.texts(css(".reading .time"))
+    == ["15:00–16:00", "16:00–17:00", "20:00–21:00", "07:00–08:00"]
+  expect tab.texts(css(".fit")) == ["Fits", "Fits", "Fits", "Starts 1 h too early"]
+  expect tab.count(css(".strip .miss")) == 1
+}
+
+test "the year ends at week 52" {
+  tab = open_tab("/")
+  tab.type("Week", "52")
+  expect tab.is_visible("Tuesday 22 February 2028") and tab.is_disabled("Next week")
+  tab.click("Previous week")
+  expect tab.is_visible("Tuesday 15 February 2028")
+}
+
+// Measures boxes on the screen, in minutes from the left edge of strips that are 28 hours wide.
+fn minutes_covered(tab: BrowserTab, target: Str) -> List<(Int, Int)> {
+  strips = tab.bounding_box(css(".strips"))
+  scale = 28.0 * 60.0 / strips.width
+  tab.bounding_boxes(target).map(box => {
+    from = (box.x - strips.x) * scale
+    (
+      from.round().to_int_clamped(-9999, 9999),
+      (from + box.width * scale).round().to_int_clamped(-9999, 9999),
+    )
+  })
+}
+
+// The strips begin at 22:00 on Monday in New York, which is 03:00 UTC.
+test "the call, the hours and the midnights are drawn where they fall" {
+  tab = open_tab("/")
+  expect minutes_covered(tab, css(".strip .call")) == List.filled(4, (1020, 1080))
+  expect minutes_covered(tab, css(".acceptable"))
+    == [(660, 1140), (540, 1080), (600, 1140), (960, 1440)]
+  expect minutes_covered(tab, css(".hour", text: "Wed"))
+    == [(1560, 1620), (1440, 1500), (1260, 1320), (480, 540)]
+}
