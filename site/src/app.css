@@ -11,4 +11,8 @@
 .bar p { margin: 0; color: #d3d5f2 }
 
 main { display: grid; grid-template-columns: minmax(0, 1fr); gap: 1rem; align-items: start }
-.results { display: grid; grid-template-columns: minmax(0, 1fr); gap: 1rem }
+.entries, .results { display: grid; grid-template-columns: minmax(0, 1fr); gap: 1rem }
+
+@media (width >= 64rem) {
+  main { grid-template-columns: 20rem minmax(0, 1fr) }
+}

@@ -1,5 +1,8 @@
+import widgets/toasts
+import ./views/call_form { CallForm }
 import ./views/day { Day }
 import ./views/summary { Summary }
+import ./views/toolbar { Toolbar }
 
 view Page() {
   <div>
@@ -10,13 +13,18 @@ view Page() {
           <h1>"Same Moment Elsewhere"</h1>
           <p>"One weekly call, followed through a year of clock changes."</p>
         </hgroup>
+        <Toolbar/>
       </div>
     </header>
     <main>
+      <div class="entries">
+        <CallForm/>
+      </div>
       <div class="results">
         <Summary/>
         <Day/>
       </div>
     </main>
+    <toasts.ToastList/>
   </div>
 }

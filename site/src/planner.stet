@@ -1,8 +1,13 @@
 // The plan that the page is showing.
 import locale
 import ./rules/examples { Example }
+import ./rules/plan { Call }
 
 pub var plan = Example.four_continents.plan(today())
+
+pub fn set_call(call: Call) { @plan.set_call(call) }
+
+pub fn open_example(example: Example) { @plan.adopt(example.plan(today())) }
 
 fn today() -> Int {
   date = locale.local_date(Clock.now()) else panic("the device's clock is out of range")

@@ -9,6 +9,10 @@ pub fn hours_and_minutes(minutes: Int) -> Text {
 
 pub fn time_text(local: LocalTime) -> Text { hours_and_minutes(minute_of(local)) }
 
+pub fn offset_text(minutes: Int) -> Text {
+  "{if minutes < 0 { "−" } else { "+" }}{hours_and_minutes(minutes.abs())}"
+}
+
 pub fn month_text(month: time.Month) -> Text { time.month_names[month - 1].first_bytes(3) }
 
 pub fn day_and_month(local: LocalTime) -> Text {

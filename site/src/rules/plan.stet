@@ -1,4 +1,5 @@
 // Everything that someone enters: the call, the people on it, and the city table.
+import unicode
 import ./calendar { MinuteOfDay, Weekday, day, day_of, minute_of, weekday_of }
 import ./hours { Hours, Length }
 import ./zones { Zone }
@@ -34,6 +35,11 @@ pub fn Plan.zone_of(self, city: Str) -> Zone {
   @cities.get(city) else panic("the city isn't in the table")
 }
 
+// Finds a city however its name is capitalized or spaced.
+pub fn Plan.city_named(self, typed: Str) -> Text? {
+  @cities.keys().first_where(name => unicode.name_key(name) == unicode.name_key(typed))
+}
+
 // Lists the people's cities and then the anchor, each of them once.
 pub fn Plan.cities_in_use(self) -> List<Text> {
   var names = List<Text>()
@@ -42,6 +48,23 @@ pub fn Plan.cities_in_use(self) -> List<Text> {
   }
 
   names
+}
+
+pub fn Plan.set_call(edit self, take call: Call) {
+  require @cities.has(call.anchor)
+
+  @call = call
+}
+
+// Takes on another plan's call and people, and its rules for their cities. Other cities are kept.
+pub fn Plan.adopt(edit self, other: Plan) {
+  var cities = copy @cities
+  for name in other.cities_in_use() { cities[name] = other.zone_of(name) }
+  self = Plan.of(cities, other.people, other.call) else panic("a city in use was left out")
+}
+
+pub fn Call.at(self, time: MinuteOfDay) -> Call {
+  Call { ..self, first: day_of(@first) * day + time }
 }
 
 pub fn Call.time(self) -> MinuteOfDay { minute_of(@first) }

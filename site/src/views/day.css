@@ -21,6 +21,7 @@ p { margin: 0 }
 .time { font-size: 1.1rem; font-variant-numeric: tabular-nums }
 .date { min-width: 5.2rem; color: var(--muted-foreground); text-align: end }
 .other-day { color: var(--primary-text); font-weight: 600 }
+.midway { color: var(--muted-foreground); font-size: 0.8rem }
 .which { min-width: 6rem; color: var(--odd); font-size: 0.8rem; text-align: end }
 
 .fit {
@@ -40,7 +41,7 @@ p { margin: 0 }
   .who { display: grid; grid-template-columns: auto 1fr }
   .who b { grid-column: span 2 }
   .reading { display: grid; grid-template-columns: auto auto; justify-items: end }
-  .fit, .which { grid-column: span 2 }
+  .fit, .midway, .which { grid-column: span 2 }
   .which { order: -1 }
   .time { font-size: 1rem; white-space: nowrap }
 }

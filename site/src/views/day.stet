@@ -97,6 +97,7 @@ view Place(attendee: Attendee) {
 view Times(clock: WallClock, start: Instant, index: Int) {
   live call = local_call(clock, start, year.series.length)
 
+  if @call.start_offset != @call.end_offset { <span class="midway">"Clocks change mid-call"</span> }
   if year.starts.size > 1 { <span class="which">{reading_name(index)}</span> }
   <span class="date" class.other-day={day_of(@call.start) != day_of(year.planned)}>
     {date_text(@call.start)}

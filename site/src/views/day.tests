@@ -1,4 +1,5 @@
 import test_tabs { BrowserTab, css, open_tab }
+import ./helpers { band, open_example, times }
 
 with test_tabs
 
@@ -28,6 +29,35 @@ test "the year ends at week 52" {
   expect tab.is_visible("Tuesday 22 February 2028") and tab.is_disabled("Next week")
   tab.click("Previous week")
   expect tab.is_visible("Tuesday 15 February 2028")
+}
+
+test "a skipped time is flagged, and is given no local times" {
+  tab = open_tab("/")
+  open_example(tab, "A time that's skipped, then repeated")
+  expect tab.is_visible("Sunday 28 March 2027") and tab.is_visible("01:30 is skipped on 28 Mar")
+  expect tab.texts(css(".flag b")) == ["01:30 never happens in London on this day."]
+  expect times(tab) == "" and tab.count(css(".strip .call")) == 0
+  expect tab.texts(css(".jump span")) == ["01:00 → 02:00"]
+  tab.click("Next week")
+  expect tab.count(css(".flag")) == 0
+}
+
+test "a repeated time shows both readings, and judges each" {
+  tab = open_tab("/")
+  open_example(tab, "A time that's skipped, then repeated")
+  expect band(tab, ".picker")
+    == "2 fits, 1 misses, 1 skipped, 30 fits, 1 depends, 1 misses, 16 fits"
+  tab.click("01:30 happens twice on 31 Oct")
+  expect tab.texts(css(".flag b")) == ["01:30 happens twice in London on this day."]
+  expect tab.texts(css(".reading .time")).chunks(2).map(pair => pair.join(" or ")) == [
+    "19:30–20:30 or 20:30–21:30",
+    "01:30–01:30 or 01:30–02:30",
+    "06:15–07:15 or 07:15–08:15",
+    "11:00–12:00 or 12:00–13:00",
+  ]
+  expect tab.texts(css(".fit"))[..2] == ["Fits", "Ends 30 min too late"]
+  expect tab.texts(css(".midway")) == ["Clocks change mid-call"]
+  expect tab.count(css(".strip .call")) == 8
 }
 
 // Measures boxes on the screen, in minutes from the left edge of strips that are 28 hours wide.

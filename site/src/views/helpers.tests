@@ -15,3 +15,16 @@ pub fn band(tab: BrowserTab, selector: Str) -> Text {
 
   stretches.map(((count, verdict)) => "{count} {verdict}").join(", ")
 }
+
+pub fn enter(tab: BrowserTab, field: Str, text: Str) {
+  tab.type(field, text)
+  tab.press("enter")
+}
+
+pub fn open_example(tab: BrowserTab, title: Str) {
+  tab.click("Examples")
+  tab.click(title)
+}
+
+// The local times above the strips, from top to bottom.
+pub fn times(tab: BrowserTab) -> Text { tab.texts(css(".reading .time")).join(", ") }

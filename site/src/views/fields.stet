@@ -1,0 +1,52 @@
+// Fields that several forms share. Each reports a value only once it's whole and valid.
+import text_search
+import widgets/combobox
+import widgets/toasts
+import ../planner
+import ../rules/calendar { MinuteOrMidnight }
+import ../rules/typed { read_time }
+import ../wording { hours_and_minutes, offset_text }
+
+pub view TimeField(minutes: MinuteOrMidnight, on.set: MinuteOrMidnight, ...input) {
+  fn enter(typed: Str) {
+    if read_time(typed) is some(time) {
+      on.set(time)
+    } else {
+      toasts.show("“{typed}” isn’t a time. Try 09:30 or 3pm.", kind: :error)
+    }
+  }
+
+  <input autocomplete="off" value={hours_and_minutes(minutes)} on.change={enter(value)} .../>
+}
+
+pub view CityField(city: Str, label: Str, on.pick: Text) {
+  // This is none unless someone is partway through a search.
+  var search: Text? = none
+  live matches =
+    planner.plan.cities.keys().filter(name => text_search.contains(name, @search?.trim() else ""))
+
+  <combobox.Combobox
+    aria-label={label}
+    placeholder="Search the city table"
+    text={@search else city}
+    options={@matches}
+    mode={if @search is none { :suggest } else { :auto_highlight }}
+    no_options="Not in the city table. You can add it there."
+    on.input={@search = value}
+    on.pick={
+      on.pick(value)
+      @search = none
+    }
+    on.blur={
+      typed = @search.take() else return
+      if planner.plan.city_named(typed) is some(name) { on.pick(name) }
+    }
+  >
+    view row(name) {
+      {name}
+      if planner.plan.cities.get(name) is some(zone) {
+        <small class="muted end">{offset_text(zone.standard)}</small>
+      }
+    }
+  </combobox.Combobox>
+}
