@@ -14,5 +14,5 @@ main { display: grid; grid-template-columns: minmax(0, 1fr); gap: 1rem; align-it
 .entries, .results { display: grid; grid-template-columns: minmax(0, 1fr); gap: 1rem }
 
 @media (width >= 64rem) {
-  main { grid-template-columns: 20rem minmax(0, 1fr) }
+  main { grid-template-columns: 21.5rem minmax(0, 1fr) }
 }

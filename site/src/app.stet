@@ -1,6 +1,7 @@
 import widgets/toasts
 import ./views/call_form { CallForm }
 import ./views/day { Day }
+import ./views/people { People }
 import ./views/summary { Summary }
 import ./views/toolbar { Toolbar }
 
@@ -19,6 +20,7 @@ view Page() {
     <main>
       <div class="entries">
         <CallForm/>
+        <People/>
       </div>
       <div class="results">
         <Summary/>

@@ -14,6 +14,10 @@ pub fn Hours.length(self) -> Length {
   if @from < @until { @until - @from } else { @until + day - @from }
 }
 
+pub fn Hours.toggling(self, toggled: Weekday) -> Hours {
+  Hours { ..self, days: Weekday.all.filter(weekday => @days.has(weekday) != (weekday == toggled)) }
+}
+
 // Tells whether the minute that begins at this time is acceptable.
 pub fn Hours.accepts(self, local: LocalTime) -> Bool {
   spec minute = minute_of(local)

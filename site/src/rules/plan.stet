@@ -1,6 +1,8 @@
 // Everything that someone enters: the call, the people on it, and the city table.
 import unicode
-import ./calendar { MinuteOfDay, Weekday, day, day_of, minute_of, weekday_of }
+import ./calendar {
+  MinuteOfDay, Weekday, day, day_of, hour, minute_of, monday_to_friday, weekday_of,
+}
 import ./hours { Hours, Length }
 import ./zones { Zone }
 
@@ -54,6 +56,23 @@ pub fn Plan.set_call(edit self, take call: Call) {
   require @cities.has(call.anchor)
 
   @call = call
+}
+
+pub fn Plan.set_person(edit self, index: Int, take person: Person) {
+  require @cities.has(person.city)
+
+  @people[index] = person
+}
+
+pub fn Plan.add_person(edit self) {
+  hours = Hours { from: 9 * hour, until: 17 * hour, days: monday_to_friday }
+  @people.push(Person { name: "", city: @call.anchor, hours })
+}
+
+pub fn Plan.remove_person(edit self, index: Int) {
+  require @people.size > 1
+
+  _ = @people.remove(index)
 }
 
 // Takes on another plan's call and people, and its rules for their cities. Other cities are kept.
