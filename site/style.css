@@ -22,7 +22,7 @@
 body { background: var(--paper) }
 
 h1, h2 { font-family: var(--font-heading); font-weight: 600 }
-h2 { font-size: 1.35rem }
+h2 { margin: 0; font-size: 1.35rem }
 
 [data-verdict="fits"] { --tone: var(--fits); --soft: var(--fits-soft); --pattern: none }
 [data-verdict="misses"] { --tone: var(--misses); --soft: var(--misses-soft); --pattern: var(--stripes) }

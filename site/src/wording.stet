@@ -24,6 +24,8 @@ pub fn date_text(local: LocalTime) -> Text {
   "{weekday_of(day_of(local)).short} {day_and_month(local)}"
 }
 
+pub fn date_and_time(local: LocalTime) -> Text { "{date_text(local)} {time_text(local)}" }
+
 pub fn long_date_text(local: LocalTime) -> Text {
   date = date_of(local)
   "{weekday_of(day_of(local)).label} {date.day} {time.month_names[date.month - 1]} {date.year}"

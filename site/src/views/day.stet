@@ -7,6 +7,7 @@ import ../rules/schedule { Attendee, local_call, week_count }
 import ../rules/wall_clock { WallClock }
 import ../wording { date_text, length_text, long_date_text, reading_name, time_text }
 import ../year
+import ./arithmetic { Arithmetic }
 import ./strip { Piece, Strip }
 
 pub view Day() {
@@ -35,6 +36,7 @@ pub view Day() {
     </header>
     <Strips/>
     <Flag/>
+    <Arithmetic/>
   </section>
 }
 

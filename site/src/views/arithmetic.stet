@@ -1,0 +1,72 @@
+// The sums behind the local times: from the anchor's clock to UTC, and from there to each city.
+import fields
+import extra/data_table
+import ../planner
+import ../rules/calendar { Instant }
+import ../rules/schedule { clock_in, local_call }
+import ../wording { date_and_time, hours_and_minutes, offset_text, reading_name, time_text }
+import ../year
+
+data Sum { city: Text, utc: Text, standard: Text, daylight: Text, local: Text }
+pub Sum is fields.Fields
+
+pub view Arithmetic() {
+  <section class="arithmetic" aria-labelledby="arithmetic-title">
+    <h3 id="arithmetic-title">"The arithmetic"</h3>
+    if year.starts.is_empty() { <NoAnswer/> }
+    for index, start in year.starts key index {
+      offset = year.series.clock.offset_at(start)
+      <p class="to-utc">
+        if year.starts.size > 1 { "{reading_name(index)}: " }
+        "{planner.plan.call.anchor} is at UTC{offset_text(offset)}, so "
+        <span>"{date_and_time(year.planned)} {term(-offset)} = "</span>
+        <b>"{date_and_time(start)} UTC"</b>
+      </p>
+      <Sums start={start}/>
+    }
+  </section>
+}
+
+view Sums(start: Instant) {
+  live columns = [
+    data_table.column("city", "City", sortable: false),
+    data_table.column("utc", "UTC", sortable: false),
+    data_table.column("standard", "Standard offset", sortable: false),
+    data_table.column("daylight", "Daylight saving", sortable: false),
+    data_table.column("local", "Local time", sortable: false, cell_class: "total"),
+  ]
+  live sums = planner.plan.cities_in_use().map(city => sum_for(city, start))
+  live table = data_table.table(@sums, sum => sum.city, @columns, is_paged: false)
+
+  <data_table.Table table={@table} label="From UTC to each city"/>
+}
+
+// Shows that neither of the anchor's offsets leads back to a skipped time.
+view NoAnswer() {
+  clock = year.series.clock
+
+  for offset in [Int(clock.standard), clock.standard + clock.shift] {
+    instant = year.planned - offset
+    <p class="to-utc">
+      <span>"{date_and_time(year.planned)} {term(-offset)} = {date_and_time(instant)} UTC, "</span>
+      "but then the clocks in {planner.plan.call.anchor} read "
+      <b>{time_text(clock.local_at(instant))}</b>
+    </p>
+  }
+}
+
+fn sum_for(city: Str, start: Instant) -> Sum {
+  clock = clock_in(planner.plan, city)
+  call = local_call(clock, start, year.series.length)
+  Sum {
+    city,
+    utc: date_and_time(start),
+    standard: term(clock.standard),
+    daylight: term(call.start_offset - clock.standard),
+    local: "= {date_and_time(call.start)}",
+  }
+}
+
+fn term(minutes: Int) -> Text {
+  "{if minutes < 0 { "−" } else { "+" }} {hours_and_minutes(minutes.abs())}"
+}
