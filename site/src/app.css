@@ -16,3 +16,7 @@ main { display: grid; grid-template-columns: minmax(0, 1fr); gap: 1rem; align-it
 @media (width >= 64rem) {
   main { grid-template-columns: 21.5rem minmax(0, 1fr) }
 }
+
+@media screen and (width >= 64rem) {
+  .entries { position: sticky; top: 1rem; max-height: calc(100dvh - 2rem); overflow-y: auto; scrollbar-width: thin }
+}

@@ -1,9 +1,11 @@
 import widgets/toasts
+import widgets/tooltips
 import ./views/call_form { CallForm }
 import ./views/day { Day }
 import ./views/people { People }
 import ./views/summary { Summary }
 import ./views/toolbar { Toolbar }
+import ./views/year_band { YearBand }
 
 view Page() {
   <div>
@@ -25,8 +27,10 @@ view Page() {
       <div class="results">
         <Summary/>
         <Day/>
+        <YearBand/>
       </div>
     </main>
     <toasts.ToastList/>
+    <tooltips.Tooltips/>
   </div>
 }

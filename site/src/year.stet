@@ -1,5 +1,6 @@
 // What follows from the plan, and which of its weeks is being looked at.
 import ./planner
+import ./rules/gaps
 import ./rules/schedule { Week, attendees_of, series_of, week_count }
 import ./rules/strips { span_of }
 
@@ -8,6 +9,7 @@ pub var week: Week = 0
 pub live attendees = attendees_of(planner.plan)
 pub live series = series_of(planner.plan)
 pub live verdicts = @series.verdicts(@attendees)
+pub live upsets = gaps.upsets(@series, gaps.cities_of(planner.plan))
 
 // The week that's showing has no start if its time is skipped, and two if it's repeated.
 pub live planned = @series.planned(@week)

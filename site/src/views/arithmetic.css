@@ -11,3 +11,4 @@
 h3, p { margin: 0 }
 b { white-space: nowrap }
 .arithmetic :global(td.total) { font-weight: 600 }
+.arithmetic :global(td) { height: auto; padding-block: 0.35rem }

@@ -24,3 +24,39 @@ pub view MonthScale() {
     }
   </div>
 }
+
+// A labeled row. A click on it picks a week, which is then marked on every band.
+pub view Band(
+  title: Str,
+  detail: Str = "",
+  score: Str,
+  children: view(),
+  button: view() = view() {},
+) {
+  <div class="band">
+    <p class="title"><b>{title}</b><small class="muted">{detail}</small></p>
+    <div
+      class="track"
+      role="presentation"
+      on.click={year.show_week(
+        (event.x / event.width * F64(week_count)).floor().to_int_clamped(0, week_count)
+      )}
+    >
+      children()
+      <div class="cursor" style.left="{F64(year.week) * 100.0 / F64(week_count)}%"></div>
+    </div>
+    <p class="ending"><span class="score">{score}</span>button()</p>
+  </div>
+}
+
+pub view ScaleBand() {
+  <div class="band"><div class="scale"><MonthScale/></div></div>
+}
+
+pub view Legend() {
+  <p class="legend">
+    <span data-verdict="fits">"Fits"</span>
+    <span data-verdict="misses">"Outside hours"</span>
+    <span data-verdict="skipped">"Skipped, or only one reading fits"</span>
+  </p>
+}

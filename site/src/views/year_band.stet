@@ -1,0 +1,123 @@
+// The whole year: when the gaps between the cities change, and what that does to each local time.
+import ../rules/calendar { LocalTime, minute_of }
+import ../rules/gaps { GapChange, Upset }
+import ../rules/runs { Run, runs_of }
+import ../rules/schedule { Attendee, Verdict, week_count, weeks_that_fit }
+import ../rules/wall_clock { Change }
+import ../wording { date_text, day_and_month, length_text, time_text }
+import ../year
+import ./bands { Band, Legend, ScaleBand }
+
+// What a week is like for one person. Weeks that are alike are drawn as one stretch.
+data Slot { times: List<LocalTime>, verdict: Verdict }
+
+pub view YearBand() {
+  <section id="year" class="panel" aria-labelledby="year-title">
+    <header>
+      <hgroup>
+        <h2 id="year-title">"Through the year"</h2>
+        <p>"When the call starts on each person’s clock."</p>
+      </hgroup>
+      <Legend/>
+    </header>
+    <div>
+      <ScaleBand/>
+      <Band title="Gaps change" score={year.upsets.size.with_noun("time", "times")}>
+        <div class="weeks">
+          for upset in year.upsets {
+            <span
+              class="mark"
+              style.grid-column="{upset.week + 1}"
+              data-tip={date_text(year.series.planned(upset.week))}
+            ></span>
+          }
+        </div>
+      </Band>
+      for index, attendee in year.attendees key index { <PersonBand attendee={attendee}/> }
+    </div>
+    if year.upsets.is_empty() {
+      <p class="muted">"The gaps between these cities are the same at every call."</p>
+    } else {
+      <ol class="upsets" aria-label="Weeks when gaps change">
+        for upset in year.upsets { <UpsetCard upset={upset}/> }
+      </ol>
+    }
+  </section>
+}
+
+view PersonBand(attendee: Attendee) {
+  live verdicts = year.series.verdicts([attendee])
+  live stretches = runs_of(List.filled_by(week_count, week => {
+    starts = year.series.readings(week).instants()
+    Slot {
+      times: starts.map(start => Int(minute_of(attendee.clock.local_at(start)))),
+      verdict: @verdicts[week],
+    }
+  }))
+
+  <Band
+    title={attendee.name}
+    detail={attendee.city}
+    score="{weeks_that_fit(@verdicts)} of {week_count}"
+  >
+    <div class="weeks">
+      for stretch in @stretches key stretch.from {
+        <span
+          class="stretch"
+          style.grid-column="span {stretch.until - stretch.from}"
+          data-verdict={stretch.value.verdict}
+          data-tip={stretch_text(stretch)}
+        >
+          if stretch.value.times is [time] { <span>{time_text(time)}</span> }
+        </span>
+      }
+    </div>
+  </Band>
+}
+
+view UpsetCard(upset: Upset) {
+  <li class.current={upset.week == year.week}>
+    <button
+      class="link"
+      on.click={
+        year.show_week(upset.week)
+        Window.scroll_to("day")
+      }
+    >
+      "From {date_text(year.series.planned(upset.week))}"
+    </button>
+    for index, cause in upset.causes key index {
+      <p class="cause">{cause_text(cause.0, cause.1)}</p>
+    }
+    for index, gap in upset.gaps key index {
+      <p class="gap"><span>"{gap.one} – {gap.other}"</span><span>{gap_text(gap)}</span></p>
+    }
+  </li>
+}
+
+fn stretch_text(stretch: Run<Slot>) -> Text {
+  var dates = day_and_month(year.series.planned(stretch.from))
+  if stretch.until - stretch.from > 1 {
+    dates += " to {day_and_month(year.series.planned(stretch.until - 1))}"
+  }
+
+  "{dates}: {stretch.value.times.map(time_text).join(" or ")}{verdict_text(stretch.value.verdict)}"
+}
+
+table verdict_text(verdict: Verdict) -> Str {
+  :fits    => ", fits"
+  :misses  => ", doesn’t fit"
+  :depends => ", and only one fits"
+  :skipped => "skipped"
+}
+
+fn cause_text(city: Str, change: Change) -> Text {
+  direction = if change.to > change.from { "forward" } else { "back" }
+  "{city} goes {direction} {length_text((change.to - change.from).abs())} on {day_and_month(change.from)}."
+}
+
+// Signs are needed only when one clock overtakes the other.
+fn gap_text(gap: GapChange) -> Text {
+  (was, now) = (length_text(gap.was.abs()), length_text(gap.now.abs()))
+  if gap.was * gap.now < 0 { "{was} → −{now}" } else { "{was} → {now}" }
+}

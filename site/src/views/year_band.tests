@@ -1,0 +1,81 @@
+import test_tabs { BrowserTab, css, open_tab }
+import ./helpers { enter, open_example }
+
+with test_tabs
+
+// The scale and the marks come before the first person's band.
+fn stretches(tab: BrowserTab, person: Int) -> List<Text> {
+  selector = "#year .band:nth-child({person + 2}) .stretch"
+  List.filled_by(
+    tab.count(css(selector)),
+    index => tab.attribute(css("{selector}:nth-child({index + 1})"), "data-tip") else "",
+  )
+}
+
+test "each person's band gives their local time through the year" {
+  tab = open_tab("/")
+  expect tab.texts(css("#year .score"))
+    == ["6 times", "52 of 52", "52 of 52", "52 of 52", "27 of 52"]
+  expect stretches(tab, 1) == ["2 Mar to 22 Feb: 15:00, fits"]
+  expect stretches(tab, 4) == [
+    "2 Mar to 9 Mar: 09:00, fits",
+    "16 Mar to 30 Mar: 08:00, fits",
+    "6 Apr to 21 Sep: 07:00, doesn’t fit",
+    "28 Sep to 2 Nov: 08:00, fits",
+    "9 Nov to 22 Feb: 09:00, fits",
+  ]
+}
+
+test "a skipped week and a repeated one stand apart in a band" {
+  tab = open_tab("/")
+  open_example(tab, "A time that's skipped, then repeated")
+  expect stretches(tab, 1)[2..5] == [
+    "28 Mar: skipped",
+    "4 Apr to 24 Oct: 19:30, fits",
+    "31 Oct: 19:30 or 20:30, and only one fits",
+  ]
+  expect tab.texts(css(".upsets button")).join(", ").replace("From Sun ", "")
+    == "21 Mar, 28 Mar, 4 Apr, 3 Oct, 31 Oct, 14 Nov"
+}
+
+test "each change of a gap is listed with its cause, and leads to its week" {
+  tab = open_tab("/")
+  expect tab.texts(css(".cause")) == [
+    "New York goes forward 1 h on 14 Mar.",
+    "London goes forward 1 h on 28 Mar.",
+    "Auckland goes back 1 h on 4 Apr.",
+    "Auckland goes forward 1 h on 26 Sep.",
+    "London goes back 1 h on 31 Oct.",
+    "New York goes back 1 h on 7 Nov.",
+  ]
+  expect tab.texts(css(".upsets li:first-child .gap")) == [
+    "New York – São Paulo 2 h → 1 h",
+    "New York – London 5 h → 4 h",
+    "New York – Auckland 18 h → 17 h",
+  ]
+  tab.click("From Tue 2 Nov")
+  expect tab.is_visible("Tuesday 2 November 2027")
+}
+
+test "cities that change together keep their gap" {
+  tab = open_tab("/")
+  for name in ["Maya", "Rafael", "Tama"] { tab.click("Remove {name}") }
+  enter(tab, "Anchored to", "Berlin")
+  expect tab.is_visible("The gaps between these cities are the same at every call.")
+  expect tab.count(css(".mark")) == 0
+}
+
+test "marks and stretches are drawn over their weeks, and a click picks the week under it" {
+  tab = open_tab("/")
+  track = tab.bounding_box(css("#year .band:nth-child(2) .track"))
+  scale = 52.0 / track.width
+  middles = tab.bounding_boxes(css(".mark"))
+    .map(box => ((box.x + box.width / 2.0 - track.x) * scale).to_fixed(1))
+  expect middles == ["2.5", "4.5", "5.5", "30.5", "35.5", "36.5"]
+
+  bad = tab.bounding_box(css(".stretch[data-verdict=misses]"))
+  expect ((bad.x - track.x) * scale).round() == 5.0 and (bad.width * scale).round() == 25.0
+
+  tab.click(css(".mark:nth-child(4)"))
+  expect tab.is_visible("Tuesday 28 September 2027")
+}
