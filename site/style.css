@@ -48,3 +48,16 @@ h2 { margin: 0; font-size: 1.35rem }
 }
 
 .panel > header > hgroup { flex: 1 1 16rem }
+.panel:focus { outline: 0 }
+
+.advice {
+  display: flex;
+  gap: 0.6rem;
+  align-items: center;
+  margin: 0;
+  padding: 0.6rem 0.8rem;
+  border-radius: 8px;
+  background: var(--selected);
+}
+
+.advice > svg { flex: none; color: var(--primary-text) }

@@ -2,6 +2,7 @@ import widgets/toasts
 import widgets/tooltips
 import ./views/call_form { CallForm }
 import ./views/day { Day }
+import ./views/other_anchors { OtherAnchors }
 import ./views/people { People }
 import ./views/summary { Summary }
 import ./views/toolbar { Toolbar }
@@ -28,6 +29,7 @@ view Page() {
         <Summary/>
         <Day/>
         <YearBand/>
+        <OtherAnchors/>
       </div>
     </main>
     <toasts.ToastList/>

@@ -42,9 +42,9 @@ pub table reading_name(index: Int) -> Str {
   else => "Second reading"
 }
 
-pub fn list_text(items: [Text]) -> Text {
+pub fn list_text(items: [Text], last_word: Str = "and") -> Text {
   if items.size < 2 { return items.join("") }
-  "{items[..items.size - 1].join(", ")} and {items[items.size - 1]}"
+  "{items[..items.size - 1].join(", ")} {last_word} {items[items.size - 1]}"
 }
 
 expect [45, 60, 135].map(length_text) == ["45 min", "1 h", "2 h 15 min"]

@@ -1,0 +1,67 @@
+// Compares the year under each anchor, and lets one be chosen.
+import icons { Icon }
+import ../planner
+import ../rules/anchors { Alternative, alternatives, shared_call }
+import ../rules/schedule { week_count, weeks_that_fit }
+import ../wording { day_and_month, list_text, time_text }
+import ../year
+import ./bands { Band, ScaleBand, VerdictCells }
+
+live choices = alternatives(planner.plan, year.series)
+live most_weeks = @choices.map(choice => weeks_that_fit(choice.verdicts)).max() else 0
+
+live best_cities = @choices
+  .filter(choice => weeks_that_fit(choice.verdicts) == @most_weeks)
+  .map(choice => choice.call.anchor)
+
+pub view OtherAnchors() {
+  <section id="anchors" class="panel" aria-labelledby="anchors-title" tabindex="-1">
+    <hgroup>
+      <h2 id="anchors-title">"Anchor it elsewhere"</h2>
+      shared = year.series.planned(shared_call(year.series).0)
+      <p>
+        "Each row leaves the call of {day_and_month(shared)} where it is, and holds the rest to a different clock."
+      </p>
+    </hgroup>
+    <div>
+      <ScaleBand/>
+      for choice in @choices key choice.call.anchor { <AnchorBand choice={choice}/> }
+    </div>
+    <p class="advice">
+      <Icon name={icons.lightbulb}/>
+      gain = @most_weeks - weeks_that_fit(year.verdicts)
+      if gain > 0 {
+        "Anchored to {list_text(@best_cities, last_word: "or")}, the call would fit everyone in {gain.with_noun("more week", "more weeks")}."
+      } else {
+        "None of these anchors does better than {planner.plan.call.anchor}."
+      }
+    </p>
+  </section>
+}
+
+view AnchorBand(choice: Alternative) {
+  call = choice.call
+
+  <Band
+    title={call.anchor}
+    detail="{call.weekday().short} {time_text(call.first)}"
+    score="{weeks_that_fit(choice.verdicts)} of {week_count}"
+  >
+    view button() {
+      if call.anchor == planner.plan.call.anchor {
+        <small class="muted">"Current"</small>
+      } else {
+        <small>
+          <button
+            class="link"
+            aria-label="Anchor here: {call.anchor}"
+            on.click={planner.set_call(call)}
+          >
+            "Anchor here"
+          </button>
+        </small>
+      }
+    }
+    <VerdictCells verdicts={choice.verdicts}/>
+  </Band>
+}
