@@ -3,6 +3,7 @@ import widgets/tooltips
 import ./views/call_form { CallForm }
 import ./views/day { Day }
 import ./views/other_anchors { OtherAnchors }
+import ./views/other_times { OtherTimes }
 import ./views/people { People }
 import ./views/summary { Summary }
 import ./views/toolbar { Toolbar }
@@ -30,6 +31,7 @@ view Page() {
         <Day/>
         <YearBand/>
         <OtherAnchors/>
+        <OtherTimes/>
       </div>
     </main>
     <toasts.ToastList/>

@@ -32,6 +32,10 @@ pub fn day_of(local: LocalTime) -> Int { local.floor_div(day) }
 
 pub fn minute_of(local: LocalTime) -> MinuteOfDay { local.floor_mod(day) }
 
+pub fn same_day_at(local: LocalTime, minute: MinuteOfDay) -> LocalTime {
+  day_of(local) * day + minute
+}
+
 // Day 0 was a Thursday.
 pub fn weekday_of(day_number: Int) -> Weekday { Weekday.all[(day_number + 3).floor_mod(7)] }
 

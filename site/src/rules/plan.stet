@@ -1,7 +1,7 @@
 // Everything that someone enters: the call, the people on it, and the city table.
 import unicode
 import ./calendar {
-  MinuteOfDay, Weekday, day, day_of, hour, minute_of, monday_to_friday, weekday_of,
+  MinuteOfDay, Weekday, day, day_of, hour, minute_of, monday_to_friday, same_day_at, weekday_of,
 }
 import ./hours { Hours, Length }
 import ./zones { Zone }
@@ -83,7 +83,7 @@ pub fn Plan.adopt(edit self, other: Plan) {
 }
 
 pub fn Call.at(self, time: MinuteOfDay) -> Call {
-  Call { ..self, first: day_of(@first) * day + time }
+  Call { ..self, first: same_day_at(@first, time) }
 }
 
 pub fn Call.time(self) -> MinuteOfDay { minute_of(@first) }

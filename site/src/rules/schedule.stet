@@ -1,5 +1,5 @@
 // Follows a call through its year: when each week's call happens, and whom it suits.
-import ./calendar { Instant, LocalTime, date_of, day }
+import ./calendar { Instant, LocalTime, MinuteOfDay, date_of, day, same_day_at }
 import ./hours { Hours, Length }
 import ./plan { FirstCall, Plan }
 import ./wall_clock { Readings, WallClock }
@@ -57,6 +57,10 @@ pub fn local_call(clock: WallClock, instant: Instant, length: Length) -> LocalCa
     start_offset,
     end_offset,
   }
+}
+
+pub fn Series.at(self, time: MinuteOfDay) -> Series {
+  Series { ..self, first: same_day_at(@first, time) }
 }
 
 pub fn Series.planned(self, week: Week) -> LocalTime { @first + week * 7 * day }

@@ -22,7 +22,7 @@ pub view CallForm() {
       </label>
       <label>
         "At"
-        <TimeField minutes={@call.time()} on.set={planner.set_call(@call.at(minute_of(value)))}/>
+        <TimeField minutes={@call.time()} on.set={planner.set_time(minute_of(value))}/>
       </label>
       <label class="whole">
         "Anchored to"

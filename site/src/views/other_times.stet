@@ -1,0 +1,74 @@
+// A chart of how many weeks would fit at each time of day.
+import icons { Icon }
+import ../planner
+import ../rules/calendar { hour, minute_of }
+import ../rules/schedule { week_count, weeks_that_fit }
+import ../rules/start_times { Trial, better_than, step, trials }
+import ../wording { time_text }
+import ../year
+
+// The trials don't depend on the call's time, so they aren't run again when only that changes.
+live at_midnight = year.series.at(0)
+live tried = trials(@at_midnight, year.attendees)
+live present = Trial { time: minute_of(year.series.first), weeks: weeks_that_fit(year.verdicts) }
+
+pub view OtherTimes() {
+  <section id="times" class="panel" aria-labelledby="times-title" tabindex="-1">
+    <hgroup>
+      <h2 id="times-title">"Or try another time"</h2>
+      call = planner.plan.call
+      <p>
+        "The weeks that would fit everyone, for each quarter hour of {call.weekday().label} in {call.anchor}."
+      </p>
+    </hgroup>
+    <div class="chart">
+      <div class="levels" aria-hidden="true">
+        <span>{week_count}</span><span>{week_count / 2}</span><span>"0"</span>
+      </div>
+      <div class="bars">
+        for trial in @tried { <Bar trial={trial}/> }
+      </div>
+      <div class="hours" aria-hidden="true">
+        for number in 0..24 by 3 { <span>{time_text(number * hour)}</span> }
+      </div>
+    </div>
+    <Advice/>
+  </section>
+}
+
+// The bars are left out of the tab order, since the call's own field does the same job.
+view Bar(trial: Trial) {
+  live label = "{time_text(trial.time)} fits in {trial.weeks.with_noun("week", "weeks")}"
+
+  <button
+    class="plain"
+    class.present={trial.time == @present.time / step * step}
+    tabindex="-1"
+    aria-label={@label}
+    data-tip={@label}
+    on.click={planner.set_time(trial.time)}
+  >
+    <i
+      class.full={trial.weeks == week_count}
+      style.height="{F64(trial.weeks) * 100.0 / F64(week_count)}%"
+    ></i>
+  </button>
+}
+
+view Advice() {
+  <p class="advice">
+    <Icon name={icons.lightbulb}/>
+    if better_than(@present, @tried) is some(best) {
+      <span>
+        "At {time_text(best.time)}, the call would fit everyone in {best.weeks} of {week_count} weeks."
+      </span>
+      <button class="primary small end" on.click={planner.set_time(best.time)}>
+        "Move to {time_text(best.time)}"
+      </button>
+    } else if @present.weeks == 0 {
+      "None of these times ever fits everyone. Try wider hours, a shorter call or another day."
+    } else {
+      "None of these times does better than {time_text(@present.time)}."
+    }
+  </p>
+}
