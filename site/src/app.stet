@@ -1,5 +1,7 @@
+import widgets/shortcuts
 import widgets/toasts
 import widgets/tooltips
+import ./planner
 import ./views/call_form { CallForm }
 import ./views/day { Day }
 import ./views/other_anchors { OtherAnchors }
@@ -9,8 +11,25 @@ import ./views/summary { Summary }
 import ./views/toolbar { Toolbar }
 import ./views/year_band { YearBand }
 
+type Shortcut = undo | redo
+
+const commands = [
+  shortcuts.Command { id: Shortcut.undo, label: "Undo", keys: "mod+z" },
+  shortcuts.Command { id: Shortcut.redo, label: "Redo", keys: "mod+shift+z" },
+]
+
 view Page() {
-  <div>
+  var listener = shortcuts.Listener()
+
+  fn press(key: KeyEvent) {
+    shortcut = @listener.press(key, commands) else return
+    match shortcut {
+      :undo => planner.step_back()
+      :redo => planner.step_forward()
+    }
+  }
+
+  <div on.keydown={press(event)}>
     <header class="masthead">
       <div class="bar">
         <img src="/icon.svg" alt="" width="40" height="40"/>
@@ -27,6 +46,11 @@ view Page() {
         <People/>
       </div>
       <div class="results">
+        if planner.is_unreadable {
+          <p class="alert warning" role="alert">
+            "The plan saved in this browser couldn’t be read, so this is an example."
+          </p>
+        }
         <Summary/>
         <Day/>
         <YearBand/>

@@ -1,22 +1,54 @@
-// The plan that the page is showing.
+// The plan that the page is showing. Every change to it is saved, and can be undone.
 import locale
+import storage
+import extra/undo { History }
 import ./rules/calendar { MinuteOfDay }
 import ./rules/examples { Example }
-import ./rules/plan { Call, Person }
+import ./rules/plan { Call, Person, Plan }
 
-pub var plan = Example.four_continents.plan(today())
+var first_example = Example.four_continents.plan(today())
+var history = History<Plan>.new(max_steps: 200)
 
-pub fn set_call(call: Call) { @plan.set_call(call) }
+// Undoing a step from before another tab's change would erase that tab's work.
+live saved = storage.slot("plan", @first_example, on.outside_change: @history.clear())
+
+pub live plan = @saved.value
+pub live is_unreadable = @saved.is_unreadable
+pub live can_undo = @history.can_undo()
+pub live can_redo = @history.can_redo()
+
+pub fn set_call(call: Call) { change(it => it.set_call(call)) }
 
 pub fn set_time(time: MinuteOfDay) { set_call(@plan.call.at(time)) }
 
-pub fn set_person(index: Int, person: Person) { @plan.set_person(index, person) }
+pub fn set_person(index: Int, person: Person) { change(it => it.set_person(index, person)) }
 
-pub fn add_person() { @plan.add_person() }
+pub fn add_person() { change(it => it.add_person()) }
 
-pub fn remove_person(index: Int) { @plan.remove_person(index) }
+pub fn remove_person(index: Int) { change(it => it.remove_person(index)) }
 
-pub fn open_example(example: Example) { @plan.adopt(example.plan(today())) }
+pub fn load_example(example: Example) {
+  other = example.plan(today())
+  change(it => it.adopt(other))
+}
+
+pub fn step_back() {
+  var edited = copy @plan
+  if @history.undo(edit edited) { @saved.set(edited) }
+}
+
+pub fn step_forward() {
+  var edited = copy @plan
+  if @history.redo(edit edited) { @saved.set(edited) }
+}
+
+fn change(make_change: fn(edit Plan)) {
+  var edited = copy @plan
+  make_change(edit edited)
+  if edited == @plan { return }
+  @history.record(@plan)
+  @saved.set(edited)
+}
 
 fn today() -> Int {
   date = locale.local_date(Clock.now()) else panic("the device's clock is out of range")

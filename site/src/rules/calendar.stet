@@ -1,4 +1,5 @@
 // All of the page's arithmetic is on whole minutes and whole days, counted from the start of 1970.
+import json { Json }
 import time
 
 pub const hour = 60
@@ -25,6 +26,8 @@ pub table Weekday | label: Str  | short: Str {
   saturday        | "Saturday"  | "Sat"
   sunday          | "Sunday"    | "Sun"
 }
+
+pub Weekday is Json
 
 pub const monday_to_friday: List<Weekday> = [:monday, :tuesday, :wednesday, :thursday, :friday]
 

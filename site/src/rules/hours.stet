@@ -1,4 +1,5 @@
 // Someone's acceptable hours, and whether a call fits inside them.
+import json { Json }
 import ./calendar {
   Instant, LocalTime, MinuteOfDay, MinuteOrMidnight, Weekday, day, day_of, minute_of, weekday_of,
 }
@@ -9,6 +10,7 @@ pub type Length = Int where 1 <= it <= day, "A call can last from 1 to 1440 minu
 // If `until` isn't later than `from`, the hours run past midnight. They then belong to the day on
 // which they begin, so Friday's 22:00 to 06:00 includes early Saturday.
 pub data Hours { from: MinuteOfDay, until: MinuteOrMidnight, days: List<Weekday> }
+pub Hours is Json
 
 pub fn Hours.length(self) -> Length {
   if @from < @until { @until - @from } else { @until + day - @from }

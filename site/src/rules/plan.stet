@@ -1,4 +1,5 @@
 // Everything that someone enters: the call, the people on it, and the city table.
+import json { Json }
 import unicode
 import ./calendar {
   MinuteOfDay, Weekday, day, day_of, hour, minute_of, monday_to_friday, same_day_at, weekday_of,
@@ -25,6 +26,10 @@ pub type Plan {
   claim every person in @people { @cities.has(person.city) }
   claim @cities.get(utc) == Zone { standard: 0 }
   claim not @people.is_empty()
+
+pub Call is Json
+pub Person is Json
+pub Plan is Json
 
 pub fn Plan.of(take cities: Map<Text, Zone>, take people: List<Person>, take call: Call) -> Plan? {
   has_every_city = cities.has(call.anchor) and people.all(person => cities.has(person.city))

@@ -1,4 +1,5 @@
 // A row of the city table: an offset from UTC, and the rules for daylight saving if there are any.
+import json { Json }
 import time
 import ./calendar { Instant, LocalTime, MinuteOrMidnight, Weekday, day, hour, on_or_after }
 
@@ -16,6 +17,11 @@ pub data Rule { ordinal: Ordinal, weekday: Weekday, month: time.Month, at: Minut
 pub data Daylight { shift: Shift, starts: Rule, ends: Rule } where starts.month != ends.month
 
 pub data Zone { standard: Offset, daylight: Daylight? = none }
+
+pub Ordinal is Json
+pub Rule is Json
+pub Daylight is Json
+pub Zone is Json
 
 // One unbroken spell of daylight saving time.
 pub data Summer { from: Instant, until: Instant }
