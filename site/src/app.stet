@@ -1,6 +1,7 @@
 import widgets/shortcuts
 import widgets/toasts
 import widgets/tooltips
+import ./drag
 import ./planner
 import ./views/call_form { CallForm }
 import ./views/day { Day }
@@ -11,11 +12,12 @@ import ./views/summary { Summary }
 import ./views/toolbar { Toolbar }
 import ./views/year_band { YearBand }
 
-type Shortcut = undo | redo
+type Shortcut = undo | redo | cancel_drag
 
 const commands = [
   shortcuts.Command { id: Shortcut.undo, label: "Undo", keys: "mod+z" },
   shortcuts.Command { id: Shortcut.redo, label: "Redo", keys: "mod+shift+z" },
+  shortcuts.Command { id: Shortcut.cancel_drag, label: "Cancel the drag", keys: "escape" },
 ]
 
 view Page() {
@@ -26,6 +28,7 @@ view Page() {
     match shortcut {
       :undo => planner.step_back()
       :redo => planner.step_forward()
+      :cancel_drag => drag.cancel()
     }
   }
 

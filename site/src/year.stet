@@ -1,4 +1,5 @@
 // What follows from the plan, and which of its weeks is being looked at.
+import ./drag
 import ./planner
 import ./rules/gaps
 import ./rules/schedule { Week, attendees_of, series_of, week_count }
@@ -7,7 +8,7 @@ import ./rules/strips { span_of }
 pub var week: Week = 0
 
 pub live attendees = attendees_of(planner.plan)
-pub live series = series_of(planner.plan)
+pub live series = series_of(planner.plan).at(drag.time else planner.plan.call.time())
 pub live verdicts = @series.verdicts(@attendees)
 pub live upsets = gaps.upsets(@series, gaps.cities_of(planner.plan))
 

@@ -1,8 +1,9 @@
 // Lays out the day strips. They all cover the same span of real time, which is what aligns them.
-import ./calendar { Instant, LocalTime, day, day_of, hour }
+import ./calendar { Instant, LocalTime, MinuteOfDay, day, day_of, hour }
 import ./hours { Hours }
 import ./runs { Run, runs_of }
 import ./schedule { Series, Week }
+import ./start_times { step }
 import ./wall_clock { Change, WallClock }
 
 const margin = 2 * hour
@@ -25,6 +26,12 @@ pub fn span_of(series: Series, week: Week) -> Span {
   before = max(margin, clock.shift)
   after = max(margin, (series.length + clock.shift).ceil_div(hour) * hour)
   Span { from: day_begins - before, minutes: before + day + after }
+}
+
+// Returns the quarter hour of this week's day, on the anchor's clock, that's nearest to an instant.
+pub fn nearest_time(series: Series, week: Week, instant: Instant) -> MinuteOfDay {
+  minutes = series.clock.local_at(instant) - day_of(series.planned(week)) * day
+  ((minutes + step / 2).floor_div(step) * step).clamp(0, day - step)
 }
 
 pub fn Span.hours_on(self, clock: WallClock) -> List<Run<LocalHour>> {

@@ -65,7 +65,8 @@ view Strips() {
     }
   </div>
   <small class="muted">
-    <i class="key"></i>"Acceptable hours. A vertical line through the strips is one instant."
+    <i class="key"></i>
+    "Acceptable hours. A vertical line through the strips is one instant. Drag the call to move it."
   </small>
 }
 

@@ -1,4 +1,4 @@
-.strip { position: relative; height: 2.55rem }
+.strip { position: relative; height: 2.55rem; cursor: pointer; touch-action: pan-y; user-select: none }
 .sky { position: relative; height: 2rem; overflow: hidden; border-radius: 6px }
 
 .hour {
@@ -27,6 +27,7 @@
   z-index: 2;
   inset-block: -2px;
   min-width: 2px;
+  cursor: ew-resize;
   border-radius: 3px;
   box-shadow: 0 0 0 2px var(--foreground), 0 0 0 3.5px var(--card);
 }

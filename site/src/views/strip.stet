@@ -1,4 +1,5 @@
 // One city's hours, colored like its sky, with the call laid over them.
+import ../drag
 import ../rules/calendar { Instant, LocalTime, day_of, hour, minute_of, weekday_of }
 import ../rules/hours { Hours }
 import ../rules/wall_clock { WallClock }
@@ -12,7 +13,14 @@ pub view Strip(clock: WallClock, hours: Hours? = none) {
   live local_hours = year.span.hours_on(clock)
   live acceptable = if hours is some(given) { year.span.acceptable(clock, given) } else { [] }
 
-  <div class="strip" aria-hidden="true">
+  <div
+    class="strip"
+    aria-hidden="true"
+    on.pointerdown={drag.press(event)}
+    on.pointermove={drag.move(event)}
+    on.pointerup={drag.release(event)}
+    on.pointercancel={drag.cancel()}
+  >
     <div class="sky">
       for cell in @local_hours key cell.from {
         number = minute_of(cell.value.start) / hour

@@ -1,0 +1,51 @@
+// Dragging the call along the strips. The page follows the drag, but the plan changes only at the
+// drop.
+import ./planner
+import ./rules/calendar { Instant, MinuteOfDay }
+import ./rules/strips { nearest_time }
+import ./year
+
+// `minutes_in` is how far into the call it's being held.
+type Grip { pointer: Int, pressed_at: Instant, minutes_in: Int }
+
+var grip: Grip? = none
+pub var time: MinuteOfDay? = none
+
+task end_when_plan_changes {
+  restart on planner.plan
+
+  cancel()
+}
+
+pub fn press(pointer: PointerEvent) {
+  if pointer.button != 0 or @grip is not none { return }
+  instant = instant_under(pointer)
+  held = year.starts.first_where(start => start <= instant <= start + year.series.length)
+  minutes_in = if held is some(start) { instant - start } else { year.series.length / 2 }
+  @grip = Grip { pointer: pointer.id, pressed_at: instant, minutes_in }
+
+  // A finger may only be starting to scroll, so the call doesn't jump to it.
+  if held is none and not pointer.touch { follow(instant - minutes_in) }
+}
+
+pub fn move(pointer: PointerEvent) {
+  held = @grip else return
+  instant = instant_under(pointer)
+  if pointer.id != held.pointer or (@time is none and instant == held.pressed_at) { return }
+  follow(instant - held.minutes_in)
+}
+
+pub fn release(pointer: PointerEvent) {
+  if @grip?.pointer != pointer.id { return }
+  if @time is some(dropped_at) { planner.set_time(dropped_at) }
+  cancel()
+}
+
+pub fn cancel() { (@grip, @time) = (none, none) }
+
+fn follow(start: Instant) { @time = nearest_time(year.series, year.week, start) }
+
+fn instant_under(pointer: PointerEvent) -> Instant {
+  minutes = pointer.x / pointer.width * F64(year.span.minutes)
+  year.span.from + minutes.to_int_clamped(0, year.span.minutes)
+}

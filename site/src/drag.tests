@@ -1,0 +1,72 @@
+import test_tabs { BrowserTab, css, open_blank_tab, open_tab }
+import ./views/helpers { enter, times }
+
+with test_tabs
+
+const mayas_strip = css(":nth-child(1 of .strip)")
+
+// Her strip is 28 hours wide, and begins two hours before midnight.
+fn x_of(tab: BrowserTab, hours: F64) -> F64 {
+  tab.bounding_box(mayas_strip).width * (hours + 2.0) / 28.0
+}
+
+fn point_to(tab: BrowserTab, hours: F64) { tab.point_at(mayas_strip, x_of(tab, hours), 10.0) }
+
+test "the page follows a drag, which is one step to undo" {
+  tab = open_tab("/")
+  point_to(tab, 15.25)
+  tab.pointer_down()
+  point_to(tab, 12.0)
+  point_to(tab, 9.75)
+  expect times(tab) == "09:30–10:30, 11:30–12:30, 14:30–15:30, 03:30–04:30"
+  expect tab.texts(css(".summary em")) == ["0 of 52 weeks"]
+  tab.pointer_up()
+  point_to(tab, 20.0)
+  expect tab.value("At") == "09:30" and times(tab).starts_with("09:30")
+  tab.click("Undo")
+  expect tab.value("At") == "15:00" and tab.is_disabled("Undo")
+}
+
+test "a drag stays within the day, and Escape calls it off" {
+  tab = open_tab("/")
+  point_to(tab, 25.5)
+  tab.pointer_down()
+  expect times(tab).starts_with("23:45")
+  point_to(tab, -1.5)
+  expect times(tab).starts_with("00:00")
+  tab.press("escape")
+  point_to(tab, 5.0)
+  tab.pointer_up()
+  expect times(tab).starts_with("15:00") and tab.is_disabled("Undo")
+}
+
+test "a click on the call itself doesn't round its time" {
+  tab = open_tab("/")
+  enter(tab, "At", "15:07")
+  point_to(tab, 15.5)
+  tab.pointer_down()
+  tab.pointer_up()
+  expect tab.value("At") == "15:07"
+}
+
+test "a drag can begin while a field is still being typed in" {
+  tab = open_tab("/")
+  tab.type("Tama from", "7")
+  point_to(tab, 15.5)
+  tab.pointer_down()
+  point_to(tab, 12.5)
+  tab.pointer_up()
+  expect tab.value("At") == "12:00" and tab.value("Tama from") == "07:00"
+}
+
+test "a touch that turns into a scroll leaves the call alone" {
+  tab = open_blank_tab()
+  tab.add_touch_screen()
+  tab.visit("/")
+  tab.finger_down(mayas_strip, x_of(tab, 5.5), 10.0)
+  expect times(tab).starts_with("15:00")
+  tab.finger_move(mayas_strip, x_of(tab, 8.5), 10.0)
+  expect times(tab).starts_with("08:00")
+  tab.cancel_touch()
+  expect times(tab).starts_with("15:00") and tab.is_disabled("Undo")
+}
