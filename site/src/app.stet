@@ -4,6 +4,7 @@ import widgets/tooltips
 import ./drag
 import ./planner
 import ./views/call_form { CallForm }
+import ./views/city_table { CityTable }
 import ./views/day { Day }
 import ./views/other_anchors { OtherAnchors }
 import ./views/other_times { OtherTimes }
@@ -59,6 +60,7 @@ view Page() {
         <YearBand/>
         <OtherAnchors/>
         <OtherTimes/>
+        <CityTable/>
       </div>
     </main>
     <toasts.ToastList/>

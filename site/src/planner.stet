@@ -4,7 +4,8 @@ import storage
 import extra/undo { History }
 import ./rules/calendar { MinuteOfDay }
 import ./rules/examples { Example }
-import ./rules/plan { Call, Person, Plan }
+import ./rules/plan { Call, Person, Plan, utc }
+import ./rules/sample_cities { sample_cities }
 
 var first_example = Example.four_continents.plan(today())
 var history = History<Plan>.new(max_steps: 200)
@@ -26,6 +27,17 @@ pub fn set_person(index: Int, person: Person) { change(it => it.set_person(index
 pub fn add_person() { change(it => it.add_person()) }
 
 pub fn remove_person(index: Int) { change(it => it.remove_person(index)) }
+
+pub fn remove_city(name: Str) { change(it => it.remove_city(name)) }
+
+// Cities that someone has added are left as they are.
+pub fn restore_sample_cities() {
+  change(it => {
+    for name, zone in sample_cities() {
+      if name != utc { it.set_city(name, zone) }
+    }
+  })
+}
 
 pub fn load_example(example: Example) {
   other = example.plan(today())

@@ -80,6 +80,18 @@ pub fn Plan.remove_person(edit self, index: Int) {
   _ = @people.remove(index)
 }
 
+pub fn Plan.set_city(edit self, name: Str, zone: Zone) {
+  require name != utc
+
+  @cities[name] = zone
+}
+
+pub fn Plan.remove_city(edit self, name: Str) {
+  require name != utc and name != @call.anchor and @people.all(person => person.city != name)
+
+  _ = @cities.swap_remove(name)
+}
+
 // Takes on another plan's call and people, and its rules for their cities. Other cities are kept.
 pub fn Plan.adopt(edit self, other: Plan) {
   var cities = copy @cities

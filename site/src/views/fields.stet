@@ -22,8 +22,9 @@ pub view TimeField(minutes: MinuteOrMidnight, on.set: MinuteOrMidnight, ...input
 pub view CityField(city: Str, label: Str, on.pick: Text) {
   // This is none unless someone is partway through a search.
   var search: Text? = none
-  live matches =
-    planner.plan.cities.keys().filter(name => text_search.contains(name, @search?.trim() else ""))
+  live matches = planner.plan.cities.keys()
+    .sorted()
+    .filter(name => text_search.contains(name, @search?.trim() else ""))
 
   <combobox.Combobox
     aria-label={label}

@@ -1,5 +1,5 @@
 // A test's clock starts on Monday 1 March 2027, so each example's first call is in that week.
-import test_tabs { BrowserTab, css }
+import test_tabs { BrowserTab, css, wait }
 
 // Spells out a band of weeks, as in "5 fits, 25 misses, 22 fits".
 pub fn band(tab: BrowserTab, selector: Str) -> Text {
@@ -28,3 +28,9 @@ pub fn open_example(tab: BrowserTab, title: Str) {
 
 // The local times above the strips, from top to bottom.
 pub fn times(tab: BrowserTab) -> Text { tab.texts(css(".reading .time")).join(", ") }
+
+pub fn city_rows(tab: BrowserTab, search: Str) -> List<Text> {
+  tab.type("Search cities", search)
+  wait(1s)
+  tab.texts(css("#cities tbody tr:has(td + td)"))
+}

@@ -1,0 +1,82 @@
+// The table of offsets and daylight saving rules, from which every time on the page is worked out.
+import fields
+import icons { Icon }
+import extra/data_table
+import ../planner
+import ../rules/plan { utc }
+import ../rules/zones { Rule, Zone }
+import ../wording { hours_and_minutes, length_text, month_text, offset_text }
+
+data Row { city: Text, offset: Int, shift: Text = "None", starts: Text = "", ends: Text = "" }
+pub Row is fields.Fields
+
+live in_use = planner.plan.cities_in_use()
+
+live rows = planner.plan.cities
+  .map((city, zone) => row_of(city, zone))
+  .sorted_by(row => (not @in_use.has(row.city), row.offset))
+
+pub view CityTable() {
+  live columns = [
+    data_table.column("city", "City"),
+    data_table.column("offset", "Standard offset", searchable: false),
+    data_table.column("shift", "Daylight saving", sortable: false),
+    data_table.column("starts", "Goes forward", sortable: false),
+    data_table.column("ends", "Goes back", sortable: false),
+    data_table.actions_column("Actions", width: 84),
+  ]
+  live table = data_table.table(@rows, row => row.city, @columns, is_paged: false)
+
+  <section id="cities" class="panel" aria-labelledby="cities-title" tabindex="-1">
+    <hgroup>
+      <h2 id="cities-title">"City table"</h2>
+      <p>
+        "Every time on this page comes from these rules. They’re a sample, and governments change them, so check the ones that you rely on."
+      </p>
+    </hgroup>
+    <div class="row">
+      <data_table.Search table={@table} label="Search cities"/>
+      <button class="ghost end" on.click={planner.restore_sample_cities()}>
+        "Restore sample cities"
+      </button>
+    </div>
+    <data_table.Table table={@table} label="Cities" style.max-height="25rem">
+      view cell(row, field) {
+        match field {
+          "city" => <span>
+            {row.city} if @in_use.has(row.city) { " " <span class="badge primary">"in use"</span> }
+          </span>
+          "offset" => "UTC{offset_text(row.offset)}"
+          "shift" | "starts" | "ends" => "{@table.cell_text(row, field)}"
+          else => if row.city != utc { <Buttons city={row.city}/> }
+        }
+      }
+    </data_table.Table>
+  </section>
+}
+
+view Buttons(city: Str) {
+  <button
+    class="ghost icon small"
+    aria-label="Delete {city}"
+    disabled={@in_use.has(city)}
+    on.click={planner.remove_city(city)}
+  >
+    <Icon name={icons.trash_2}/>
+  </button>
+}
+
+fn row_of(city: Str, zone: Zone) -> Row {
+  daylight = zone.daylight else return Row { city, offset: zone.standard }
+  Row {
+    city,
+    offset: zone.standard,
+    shift: "+{length_text(daylight.shift)}",
+    starts: rule_text(daylight.starts),
+    ends: rule_text(daylight.ends),
+  }
+}
+
+fn rule_text(rule: Rule) -> Text {
+  "{rule.ordinal.name} {rule.weekday.short} of {month_text(rule.month)}, {hours_and_minutes(rule.at)}"
+}
