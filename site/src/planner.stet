@@ -6,6 +6,7 @@ import ./rules/calendar { MinuteOfDay }
 import ./rules/examples { Example }
 import ./rules/plan { Call, Person, Plan, utc }
 import ./rules/sample_cities { sample_cities }
+import ./rules/zones { Zone }
 
 var first_example = Example.four_continents.plan(today())
 var history = History<Plan>.new(max_steps: 200)
@@ -27,6 +28,16 @@ pub fn set_person(index: Int, person: Person) { change(it => it.set_person(index
 pub fn add_person() { change(it => it.add_person()) }
 
 pub fn remove_person(index: Int) { change(it => it.remove_person(index)) }
+
+pub fn save_city(name: Str, zone: Zone, replaces: Str? = none) {
+  change(it => {
+    it.set_city(name, zone)
+    if replaces is some(former) and former != name {
+      it.relocate(former, name)
+      it.remove_city(former)
+    }
+  })
+}
 
 pub fn remove_city(name: Str) { change(it => it.remove_city(name)) }
 

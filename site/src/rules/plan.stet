@@ -92,6 +92,16 @@ pub fn Plan.remove_city(edit self, name: Str) {
   _ = @cities.swap_remove(name)
 }
 
+// Moves the people in one city to another, and the anchor too if it's there.
+pub fn Plan.relocate(edit self, from: Str, to: Str) {
+  require @cities.has(to)
+
+  if @call.anchor == from { @call.anchor = to }
+  for edit person in @people {
+    if person.city == from { person.city = to }
+  }
+}
+
 // Takes on another plan's call and people, and its rules for their cities. Other cities are kept.
 pub fn Plan.adopt(edit self, other: Plan) {
   var cities = copy @cities

@@ -1,5 +1,6 @@
-// Reads times as people type them.
+// Reads times and offsets as people type them.
 import ./calendar { MinuteOrMidnight, hour }
+import ./zones { Offset }
 
 // Accepts 9, 9:30, 9.30, 0930, 3pm and 24:00.
 pub fn read_time(typed: Str) -> MinuteOrMidnight? {
@@ -7,6 +8,15 @@ pub fn read_time(typed: Str) -> MinuteOrMidnight? {
   if text.strip_suffix("am") is some(digits) { return read_half_day(digits) }
   if text.strip_suffix("pm") is some(digits) { return (try read_half_day(digits)) + 12 * hour }
   MinuteOrMidnight.of(try read_minutes(text))
+}
+
+// Accepts +5:30, -8 and UTC+0545. A point is refused, since 5.50 could mean five and a half hours.
+pub fn read_offset(typed: Str) -> Offset? {
+  plain = typed.lower_ascii().replace("−", "-").replace(" ", "")
+  text = plain.strip_prefix("utc") else plain
+  if text.has('.') { return none }
+  if text.strip_prefix("-") is some(west) { return Offset.of(-(try read_minutes(west))) }
+  Offset.of(try read_minutes(text.strip_prefix("+") else text))
 }
 
 fn read_half_day(text: Str) -> MinuteOrMidnight? {

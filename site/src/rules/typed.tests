@@ -11,4 +11,8 @@ expect read_time("12am") == 0 and read_time("12:15pm") == 735
 expect read_time(each("", "noon", "9:60", "24:01", "13pm", "0am", "-1", "9:5", "9.5", "9:", "é9"))
   is none
 
-test "no text makes the reader panic" (text: Text) { _ = read_time(text) }
+expect read_offset(each("5:45", "+05:45", "UTC +0545")) == 345
+expect read_offset(each("-3:30", "−03:30")) == -210
+expect read_offset(each("", "+", "5.50", "+14:01", "-12:01", "--3", "+-3")) is none
+
+test "no text makes a reader panic" (text: Text) { _ = (read_time(text), read_offset(text)) }

@@ -21,9 +21,11 @@ test "a time or a length that makes no sense leaves the call alone" {
   tab = open_tab("/")
   enter(tab, "At", "25:00")
   expect tab.is_visible("“25:00” isn’t a time. Try 09:30 or 3pm.") and tab.value("At") == "15:00"
-  enter(tab, "Minutes", each("0", "1441", "", "long"))
-  tab.focus("At")
-  expect tab.is_visible("Tuesdays at 15:00 in New York, for 1 h") and tab.value("Minutes") == "60"
+  for length in ["0", "1441", "", "long"] {
+    enter(tab, "Minutes", length)
+    tab.focus("At")
+    expect tab.is_visible("Tuesdays at 15:00 in New York, for 1 h") and tab.value("Minutes") == "60"
+  }
 }
 
 test "Friday in New York is a day off in Auckland" {

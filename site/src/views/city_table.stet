@@ -3,12 +3,16 @@ import fields
 import icons { Icon }
 import extra/data_table
 import ../planner
+import ../rules/city_draft { CityDraft }
 import ../rules/plan { utc }
 import ../rules/zones { Rule, Zone }
 import ../wording { hours_and_minutes, length_text, month_text, offset_text }
+import ./city_editor { CityEditor }
 
 data Row { city: Text, offset: Int, shift: Text = "None", starts: Text = "", ends: Text = "" }
 pub Row is fields.Fields
+
+var editing: CityDraft? = none
 
 live in_use = planner.plan.cities_in_use()
 
@@ -39,6 +43,7 @@ pub view CityTable() {
       <button class="ghost end" on.click={planner.restore_sample_cities()}>
         "Restore sample cities"
       </button>
+      <button on.click={@editing = CityDraft {}}><Icon name={icons.plus}/>"Add a city"</button>
     </div>
     <data_table.Table table={@table} label="Cities" style.max-height="25rem">
       view cell(row, field) {
@@ -53,9 +58,17 @@ pub view CityTable() {
       }
     </data_table.Table>
   </section>
+  if @editing is some(draft) { <CityEditor initial={draft} on.close={@editing = none}/> }
 }
 
 view Buttons(city: Str) {
+  <button
+    class="ghost icon small"
+    aria-label="Edit {city}"
+    on.click={@editing = CityDraft.of(city, planner.plan.zone_of(city))}
+  >
+    <Icon name={icons.pencil}/>
+  </button>
   <button
     class="ghost icon small"
     aria-label="Delete {city}"
