@@ -15,6 +15,7 @@ var history = History<Plan>.new(max_steps: 200)
 live saved = storage.slot("plan", @first_example, on.outside_change: @history.clear())
 
 pub live plan = @saved.value
+pub live has_saved = @saved.found is not none
 pub live is_unreadable = @saved.is_unreadable
 pub live can_undo = @history.can_undo()
 pub live can_redo = @history.can_redo()
@@ -50,10 +51,9 @@ pub fn restore_sample_cities() {
   })
 }
 
-pub fn load_example(example: Example) {
-  other = example.plan(today())
-  change(it => it.adopt(other))
-}
+pub fn adopt(other: Plan) { change(it => it.adopt(other)) }
+
+pub fn load_example(example: Example) { adopt(example.plan(today())) }
 
 pub fn step_back() {
   var edited = copy @plan

@@ -102,6 +102,16 @@ pub fn Plan.relocate(edit self, from: Str, to: Str) {
   }
 }
 
+pub fn Plan.without_spare_cities(self) -> Plan {
+  in_use = @cities_in_use()
+  var trimmed = copy self
+  for name, _ in @cities {
+    if name != utc and not in_use.has(name) { trimmed.remove_city(name) }
+  }
+
+  trimmed
+}
+
 // Takes on another plan's call and people, and its rules for their cities. Other cities are kept.
 pub fn Plan.adopt(edit self, other: Plan) {
   var cities = copy @cities

@@ -1,8 +1,10 @@
 // The buttons that act on the whole plan.
 import icons { Icon }
 import widgets/menus
+import widgets/toasts
 import ../planner
 import ../rules/examples { Example }
+import ../sharing
 import ../year
 
 pub view Toolbar() {
@@ -31,11 +33,18 @@ pub view Toolbar() {
         <menus.MenuItem on.click={open(example)}>{example.title}</menus.MenuItem>
       }
     </menus.Menu>
+    <button class="ghost" on.click={sharing.copy_link()}>
+      <Icon name={icons.link}/>"Copy link"
+    </button>
   </div>
 }
 
 // An example opens at a week that goes wrong, since that's what it's there to show.
 fn open(example: Example) {
+  if planner.has_saved {
+    toasts.show("Opened the example. Undo brings back what you had.")
+  }
+
   planner.load_example(example)
   year.show_week(year.verdicts.find(:skipped) else year.verdicts.find(:misses) else 0)
 }

@@ -1,0 +1,49 @@
+// Sending a plan to a colleague as a link, and opening one that was sent.
+import browser
+import router
+import widgets/dialog
+import widgets/toasts
+import ./planner
+import ./rules/links
+
+pub action copy_link() {
+  skip if running
+
+  (address, _) = browser.document.url.cut('#')
+  if await Clipboard.write("{address}#{links.fragment_of(planner.plan)}") {
+    toasts.show(
+      "Link copied. It holds the call, the people and their cities’ rules.",
+      kind: :success,
+    )
+  } else {
+    toasts.show("This browser wouldn’t copy the link.", kind: :error)
+  }
+}
+
+task open_link {
+  restart on router.fragment()
+
+  if not router.fragment().starts_with(links.prefix) { return }
+  if links.plan_in(router.fragment()) is some(shared) {
+    if await may_replace_plan() { planner.adopt(shared) }
+  } else {
+    toasts.show(
+      "That link is damaged or cut short, so it wasn’t opened.",
+      kind: :error,
+      duration: 0s,
+    )
+  }
+
+  // If the link stayed in the address, a reload would open it again over any later changes.
+  router.replace("#")
+}
+
+fn may_replace_plan() -> Bool {
+  if not planner.has_saved { return true }
+  await dialog.confirm(
+    "Open the shared call?",
+    detail: "It replaces the call and the people that you have here, and your rules for its cities.",
+    accept: "Open it",
+    decline: "Keep mine",
+  )
+}

@@ -1,0 +1,47 @@
+import test_tabs { open_tab }
+import ./views/helpers { city_rows, enter, times }
+
+with test_tabs
+
+const shared_times = "16:00–17:00, 18:00–19:00, 21:00–22:00, 10:45–11:45"
+
+// Moves the call and changes Auckland's offset, and then returns a link to that plan.
+fn make_link() -> Text {
+  tab = open_tab("/", browser: "sender")
+  enter(tab, "At", "16:00")
+  tab.click("Edit Auckland")
+  enter(tab, "Offset from UTC", "+12:45")
+  tab.click("Copy link")
+  link = tab.copied() else panic("nothing was copied")
+  expect link.starts_with("http")
+  "/#{link.cut('#').1 else ""}"
+}
+
+test "a colleague who opens a link sees the same times, and keeps their own later changes" {
+  tab = open_tab(make_link())
+  expect times(tab) == shared_times and city_rows(tab, "tokyo").size == 1
+  enter(tab, "At", "12:00")
+  tab.reload()
+  expect tab.value("At") == "12:00" and not tab.is_visible("Open the shared call?")
+}
+
+test "a link asks before it replaces someone's own plan" {
+  link = make_link()
+  tab = open_tab("/")
+  enter(tab, "At", "12:00")
+  tab.visit(link)
+  expect tab.is_visible("Open the shared call?")
+  tab.click("Keep mine")
+  expect tab.value("At") == "12:00"
+  tab.visit(link)
+  tab.click("Open it")
+  expect times(tab) == shared_times
+  tab.click("Undo")
+  expect tab.value("At") == "12:00"
+}
+
+test "a link that's cut short is reported" {
+  tab = open_tab(make_link().first_bytes(200))
+  expect tab.is_visible("That link is damaged or cut short, so it wasn’t opened.")
+  expect tab.value("At") == "15:00"
+}
