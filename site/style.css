@@ -37,6 +37,7 @@ h2 { margin: 0; font-size: 1.35rem }
   border: 1px solid var(--border);
   border-radius: 14px;
   background: var(--card);
+  scroll-margin-top: 1rem;
 }
 
 .panel > header {

@@ -20,3 +20,9 @@ main { display: grid; grid-template-columns: minmax(0, 1fr); gap: 1rem; align-it
 @media screen and (width >= 64rem) {
   .entries { position: sticky; top: 1rem; max-height: calc(100dvh - 2rem); overflow-y: auto; scrollbar-width: thin }
 }
+
+/* On a narrow screen, the answer and the strips come before the forms. */
+@media (width < 64rem) {
+  .entries, .results { display: contents }
+  main :global(:is(.alert.warning, .summary, #day)) { order: -1 }
+}

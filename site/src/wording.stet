@@ -32,7 +32,7 @@ pub fn long_date_text(local: LocalTime) -> Text {
 }
 
 pub fn length_text(minutes: Int) -> Text {
-  if 0 < minutes < hour { return "{minutes} min" }
+  if minutes < hour { return "{minutes} min" }
   if minutes % hour == 0 { return "{minutes / hour} h" }
   "{minutes / hour} h {minutes % hour} min"
 }

@@ -7,7 +7,7 @@ import ./sample_cities { sample_cities }
 pub table Example | title: Str                             | anchor: Str | weekday: Weekday | time: Int {
   four_continents | "Four continents"                      | "New York"  | :tuesday         | 15 * hour
   out_of_step     | "A few weeks out of step"              | "Berlin"    | :wednesday       | 16 * hour
-  night_handover  | "A time that's skipped, then repeated" | "London"    | :sunday          | hour + 30
+  night_handover  | "A time that’s skipped, then repeated" | "London"    | :sunday          | hour + 30
 }
 
 // The first call is the next one that's due, counting from the day with this number.

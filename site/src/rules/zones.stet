@@ -8,7 +8,13 @@ pub type Offset = Int where -12 * hour <= it <= 14 * hour
 
 pub type Shift = Int where 1 <= it <= 3 * hour, "Clocks can move by 1 to 180 minutes."
 
-pub type Ordinal = first | second | third | fourth | last
+pub table Ordinal | short: Str {
+  first           | "1st"
+  second          | "2nd"
+  third           | "3rd"
+  fourth          | "4th"
+  last            | "Last"
+}
 
 // A yearly date and time, such as the last Sunday of March at 02:00. The time is what local clocks
 // read just as they're changed.

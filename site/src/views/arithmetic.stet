@@ -38,7 +38,7 @@ view Sums(start: Instant) {
   live sums = planner.plan.cities_in_use().map(city => sum_for(city, start))
   live table = data_table.table(@sums, sum => sum.city, @columns, is_paged: false)
 
-  <data_table.Table table={@table} label="From UTC to each city"/>
+  <data_table.Table table={@table} label="From UTC to each city" cards={false}/>
 }
 
 // Shows that neither of the anchor's offsets leads back to a skipped time.

@@ -18,7 +18,7 @@ test "the sums lead from the anchor through UTC to each city" {
 
 test "a skipped time has no sum that works, and a repeated one has two" {
   tab = open_tab("/")
-  open_example(tab, "A time that's skipped, then repeated")
+  open_example(tab, "A time that’s skipped, then repeated")
   expect tab.texts(css(".to-utc")) == [
     "Sun 28 Mar 01:30 + 00:00 = Sun 28 Mar 01:30 UTC, but then the clocks in London read 02:30",
     "Sun 28 Mar 01:30 − 01:00 = Sun 28 Mar 00:30 UTC, but then the clocks in London read 00:30",

@@ -2,7 +2,7 @@
 .cells { height: 100% }
 
 .cells i {
-  margin-inline: min(1px, 0.12vw);
+  margin-inline: 1px;
   border-radius: 3px;
   background: var(--pattern), var(--tone);
 }
@@ -50,6 +50,7 @@ p { margin: 0 }
 }
 
 @media (width < 44rem) {
+  .cells i { margin-inline: 0 1px; border-radius: 1px }
   .band { grid-template: "title ending" "track track" / minmax(0, 1fr) auto }
   .title, .ending { display: flex; gap: 0.5rem; align-items: baseline; padding-block: 0.4rem 0 }
 }

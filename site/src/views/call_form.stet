@@ -1,4 +1,5 @@
 // Where the call's time, length and anchor are entered.
+import icons { Icon }
 import time
 import widgets/toasts
 import ../planner
@@ -11,8 +12,13 @@ const out_of_range = "The first call needs a date in the years 2000 to 2999."
 live call = planner.plan.call
 
 pub view CallForm() {
-  <section class="panel" aria-labelledby="call-title">
-    <h2 id="call-title">"The call"</h2>
+  <section id="call" class="panel" aria-labelledby="call-title">
+    <header>
+      <h2 id="call-title">"The call"</h2>
+      <button class="ghost small" on.click={Window.scroll_to("cities")}>
+        <Icon name={icons.globe}/>"Edit cities"
+      </button>
+    </header>
     <div class="fields">
       <label>
         "Every"

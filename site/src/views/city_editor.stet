@@ -22,7 +22,7 @@ pub view CityEditor(initial: CityDraft, on.close) {
     on.close()
   }
 
-  <dialog.AlertDialog aria-labelledby="editor-title" on.close={on.close()}>
+  <dialog.AlertDialog class="editor" aria-labelledby="editor-title" on.close={on.close()}>
     <form on.submit={save()} on.input={@mistake = none}>
       <h2 id="editor-title">
         if initial.replaces is some(name) { "Edit {name}" } else { "New city" }

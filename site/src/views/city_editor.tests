@@ -34,7 +34,7 @@ test "a new city's own rules can skip the call" {
     and tab.is_visible("15:00 is skipped on 11 May")
   tab.click("Restore sample cities")
   expect city_rows(tab, "atl")
-    == ["Atlantis in use UTC−01:20 +20 min second Tue of May, 14:50 last Sun of Oct, 03:00"]
+    == ["Atlantis in use UTC−01:20 +20 min 2nd Tue of May, 14:50 Last Sun of Oct, 03:00"]
 }
 
 test "people and the anchor follow a city that's renamed" {
@@ -65,4 +65,12 @@ test "each mistake is explained, and a draft that's abandoned changes nothing" {
   expect tab.is_disabled("Undo")
   tab.click("Edit London")
   expect tab.value("City name") == "London" and tab.value("Goes back: time") == "02:00"
+}
+
+test "a city whose name is part of another's can be picked by typing it" {
+  tab = open_tab("/")
+  tab.click("Add a city")
+  enter(tab, "City name", "York")
+  enter(tab, "Imogen’s city", "york")
+  expect tab.value("Imogen’s city") == "York"
 }

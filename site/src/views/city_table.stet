@@ -23,11 +23,11 @@ live rows = planner.plan.cities
 pub view CityTable() {
   live columns = [
     data_table.column("city", "City"),
-    data_table.column("offset", "Standard offset", searchable: false),
-    data_table.column("shift", "Daylight saving", sortable: false),
-    data_table.column("starts", "Goes forward", sortable: false),
-    data_table.column("ends", "Goes back", sortable: false),
-    data_table.actions_column("Actions", width: 84),
+    data_table.column("offset", "Offset", width: 112, searchable: false),
+    data_table.column("shift", "Daylight saving", sortable: false, width: 120),
+    data_table.column("starts", "Goes forward", sortable: false, width: 176),
+    data_table.column("ends", "Goes back", sortable: false, width: 176),
+    data_table.actions_column("Actions", width: 72),
   ]
   live table = data_table.table(@rows, row => row.city, @columns, is_paged: false)
 
@@ -53,7 +53,7 @@ pub view CityTable() {
           </span>
           "offset" => "UTC{offset_text(row.offset)}"
           "shift" | "starts" | "ends" => "{@table.cell_text(row, field)}"
-          else => if row.city != utc { <Buttons city={row.city}/> }
+          else => if row.city != utc { <div class="buttons"><Buttons city={row.city}/></div> }
         }
       }
     </data_table.Table>
@@ -91,5 +91,5 @@ fn row_of(city: Str, zone: Zone) -> Row {
 }
 
 fn rule_text(rule: Rule) -> Text {
-  "{rule.ordinal.name} {rule.weekday.short} of {month_text(rule.month)}, {hours_and_minutes(rule.at)}"
+  "{rule.ordinal.short} {rule.weekday.short} of {month_text(rule.month)}, {hours_and_minutes(rule.at)}"
 }

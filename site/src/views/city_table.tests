@@ -6,9 +6,9 @@ with test_tabs
 test "the table gives each city's rules" {
   tab = open_tab("/")
   expect city_rows(tab, "howe")
-    == ["Lord Howe Island UTC+10:30 +30 min first Sun of Oct, 02:00 first Sun of Apr, 02:00"]
+    == ["Lord Howe Island UTC+10:30 +30 min 1st Sun of Oct, 02:00 1st Sun of Apr, 02:00"]
   expect city_rows(tab, "john's")
-    == ["St. John's UTC−03:30 +1 h second Sun of Mar, 02:00 first Sun of Nov, 02:00"]
+    == ["St. John's UTC−03:30 +1 h 2nd Sun of Mar, 02:00 1st Sun of Nov, 02:00"]
   expect city_rows(tab, "sao") == ["São Paulo in use UTC−03:00 None"]
   expect tab.is_disabled("Delete São Paulo")
 }

@@ -1,4 +1,4 @@
-#day { gap: 0.7rem; scroll-margin-top: 1rem }
+#day { gap: 0.7rem }
 p { margin: 0 }
 .week-number { min-width: 6.2rem; text-align: center; font-variant-numeric: tabular-nums }
 
@@ -16,7 +16,7 @@ p { margin: 0 }
 .who { overflow-wrap: anywhere }
 .who b { font-size: 1rem }
 .reading { justify-content: end; min-height: 1.7rem }
-.anchor { display: inline-flex; gap: 0.2rem; align-items: center; color: var(--primary-text); font-size: 0.8rem }
+.anchor { flex: none; display: inline-flex; gap: 0.2rem; align-items: center; color: var(--primary-text); font-size: 0.8rem }
 
 .time { font-size: 1.1rem; font-variant-numeric: tabular-nums }
 .date { min-width: 5.2rem; color: var(--muted-foreground); text-align: end }
@@ -38,8 +38,8 @@ p { margin: 0 }
 .flag { padding: 0.7rem 0.9rem; border-radius: 8px; background: var(--odd-soft) }
 
 @container (width < 40rem) {
-  .who { display: grid; grid-template-columns: auto 1fr }
-  .who b { grid-column: span 2 }
+  .who { flex: 1 0 5rem }
+  .who b { flex-basis: 100% }
   .reading { display: grid; grid-template-columns: auto auto; justify-items: end }
   .fit, .midway, .which { grid-column: span 2 }
   .which { order: -1 }

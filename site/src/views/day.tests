@@ -33,7 +33,7 @@ test "the year ends at week 52" {
 
 test "a skipped time is flagged, and is given no local times" {
   tab = open_tab("/")
-  open_example(tab, "A time that's skipped, then repeated")
+  open_example(tab, "A time that’s skipped, then repeated")
   expect tab.is_visible("Sunday 28 March 2027") and tab.is_visible("01:30 is skipped on 28 Mar")
   expect tab.texts(css(".flag b")) == ["01:30 never happens in London on this day."]
   expect times(tab) == "" and tab.count(css(".strip .call")) == 0
@@ -44,7 +44,7 @@ test "a skipped time is flagged, and is given no local times" {
 
 test "a repeated time shows both readings, and judges each" {
   tab = open_tab("/")
-  open_example(tab, "A time that's skipped, then repeated")
+  open_example(tab, "A time that’s skipped, then repeated")
   expect band(tab, ".picker")
     == "2 fits, 1 misses, 1 skipped, 30 fits, 1 depends, 1 misses, 16 fits"
   tab.click("01:30 happens twice on 31 Oct")

@@ -1,4 +1,5 @@
 // Fields that several forms share. Each reports a value only once it's whole and valid.
+import browser
 import text_search
 import widgets/combobox
 import widgets/toasts
@@ -22,9 +23,7 @@ pub view TimeField(minutes: MinuteOrMidnight, on.set: MinuteOrMidnight, ...input
 pub view CityField(city: Str, label: Str, on.pick: Text) {
   // This is none unless someone is partway through a search.
   var search: Text? = none
-  live matches = planner.plan.cities.keys()
-    .sorted()
-    .filter(name => text_search.contains(name, @search?.trim() else ""))
+  live matches = cities_matching(@search?.trim() else "")
 
   <combobox.Combobox
     aria-label={label}
@@ -33,6 +32,7 @@ pub view CityField(city: Str, label: Str, on.pick: Text) {
     options={@matches}
     mode={if @search is none { :suggest } else { :auto_highlight }}
     no_options="Not in the city table. You can add it there."
+    on.focus={select_text()}
     on.input={@search = value}
     on.pick={
       on.pick(value)
@@ -50,4 +50,19 @@ pub view CityField(city: Str, label: Str, on.pick: Text) {
       }
     }
   </combobox.Combobox>
+}
+
+// Names that begin with what's typed come first, so that Enter picks York and not New York.
+fn cities_matching(typed: Str) -> List<Text> {
+  names = planner.plan.cities.keys().filter(name => text_search.contains(name, typed))
+  names.sorted_by(name => {
+    folded = text_search.fold(name)
+    (not folded.starts_with(text_search.fold(typed)), folded)
+  })
+}
+
+// With the old name selected, typing starts a new search.
+fn select_text() {
+  focused = browser.document.active_element else return
+  if focused.as<browser.HTMLInputElement>() is some(field) { field.select() }
 }

@@ -39,6 +39,15 @@ pub view OtherAnchors() {
   </section>
 }
 
+// This is for the top of the page, from where the comparison is out of sight.
+pub view AnchorHint() {
+  if @most_weeks > weeks_that_fit(year.verdicts) {
+    <button class="link end" on.click={Window.scroll_to("anchors")}>
+      "Anchored to {@best_cities[0]}, it would fit in {@most_weeks}"
+    </button>
+  }
+}
+
 view AnchorBand(choice: Alternative) {
   call = choice.call
 

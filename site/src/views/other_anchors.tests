@@ -26,6 +26,7 @@ test "each anchor is shown with its own time and its own year" {
 test "choosing an anchor gives the year that it promised, and leaves the first call in place" {
   tab = open_tab("/")
   before = times(tab)
+  expect tab.texts(css(".troubles .link")) == ["Anchored to São Paulo, it would fit in 52"]
   tab.click("Anchor here: Auckland")
   expect tab.is_visible("Wednesdays at 09:00 in Auckland, for 1 h") and times(tab) == before
   expect tab.texts(css(".trouble")) == [
@@ -36,4 +37,5 @@ test "choosing an anchor gives the year that it promised, and leaves the first c
   tab.click("Anchor here: São Paulo")
   expect tab.texts(css(".summary em")) == ["all 52 weeks"] and times(tab) == before
   expect tab.is_visible("None of these anchors does better than São Paulo.")
+  expect tab.count(css(".troubles .link")) == 0
 }

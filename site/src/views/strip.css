@@ -1,5 +1,7 @@
 .strip { position: relative; height: 2.55rem; cursor: pointer; touch-action: pan-y; user-select: none }
-.sky { position: relative; height: 2rem; overflow: hidden; border-radius: 6px }
+
+/* The background fills any crack that rounding leaves between two hours. */
+.sky { position: relative; height: 2rem; overflow: hidden; border-radius: 6px; background: #8c8899 }
 
 .hour {
   position: absolute;
@@ -13,12 +15,14 @@
   font-variant-numeric: tabular-nums;
 }
 
+.hour span { position: relative; z-index: 3; padding: 1px; border-radius: 3px; background: inherit; line-height: 1 }
+
 .night { background: #2c3470; color: #c3c8f0 }
 .twilight { background: #6a5a9e; color: #fff }
 .glow { background: #e3a59a }
 .low-sun { background: light-dark(#fbd6a0, #e6bf88) }
 .daylight { background: light-dark(#fff0c2, #e6d6a4) }
-.midnight { z-index: 1; background: var(--night); color: var(--sun); font-size: 0.68rem; font-weight: 700 }
+.midnight { background: var(--night); color: var(--sun); font-size: 0.68rem; font-weight: 700 }
 
 .acceptable { position: absolute; bottom: 0; height: 0.4rem; border-radius: 3px; background: var(--fits) }
 
@@ -50,6 +54,7 @@
 }
 
 @container (width < 40rem) {
+  .hour span { padding-inline: 0; font-size: 0.62rem }
   .minor span { display: none }
   .midnight { background: #2c3470 }
 }

@@ -35,6 +35,7 @@ input::-moz-range-thumb { width: calc(100cqw / 52); height: 2rem; border: 0 }
 
 .trouble {
   height: auto;
+  max-width: 100%;
   border: 0;
   border-radius: 1rem;
   background: var(--soft);
@@ -44,3 +45,7 @@ input::-moz-range-thumb { width: calc(100cqw / 52); height: 2rem; border: 0 }
 }
 
 .trouble:hover { box-shadow: inset 0 0 0 1px var(--tone) }
+
+/* If this row wrapped and unwrapped during a drag, the strips would jump about under the pointer. */
+.held { flex-wrap: nowrap; overflow: hidden }
+.held > :global(*) { flex: none }

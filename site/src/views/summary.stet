@@ -1,9 +1,11 @@
 // The answer in a sentence, above a band of the year's weeks from which to pick one.
+import ../drag
 import ../planner
 import ../rules/schedule { Verdict, week_count, weeks_that_fit }
 import ../wording { day_and_month, length_text, time_text }
 import ../year
 import ./bands { MonthScale, VerdictCells }
+import ./other_anchors { AnchorHint }
 
 pub view Summary() {
   live fitting = weeks_that_fit(year.verdicts)
@@ -51,7 +53,7 @@ view WeekPicker() {
 
 // Each trouble is a button that goes to the first week that has it.
 view Troubles() {
-  <div class="troubles">
+  <div class="troubles" class.held={drag.time is not none}>
     for index, attendee in year.attendees key index {
       verdicts = year.series.verdicts([attendee])
       first = verdicts.find(:misses) else continue
@@ -73,6 +75,7 @@ view Troubles() {
       }
     }
     <small class="muted">"Pick any week to see it below."</small>
+    <AnchorHint/>
   </div>
 }
 

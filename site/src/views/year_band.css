@@ -14,7 +14,7 @@ p { margin: 0 }
 .stretch {
   display: grid;
   place-content: center;
-  margin-inline: min(1px, 0.12vw);
+  margin-inline: 1px;
   border-radius: 4px;
   background: var(--pattern), var(--soft);
   box-shadow: inset 0 -3px var(--tone);
@@ -22,8 +22,14 @@ p { margin: 0 }
   container-type: inline-size;
 }
 
-@container (width < 2.3rem) { .stretch span { font-size: 0.62rem; letter-spacing: -0.04em } }
-@container (width < 1.35rem) { .stretch span { opacity: 0 } }
+/* In a narrow stretch, the minutes go under the hour. */
+@container (width < 2.4rem) {
+  .stretch span { font-size: 0.65rem; line-height: 1.05 }
+  .colon { display: block; height: 0; overflow: hidden }
+}
+
+@container (width < 0.9rem) { .stretch span { font-size: 0.53rem } }
+@container (width < 0.55rem) { .stretch span { opacity: 0 } }
 
 .upsets {
   display: grid;

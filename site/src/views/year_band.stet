@@ -1,5 +1,5 @@
 // The whole year: when the gaps between the cities change, and what that does to each local time.
-import ../rules/calendar { LocalTime, minute_of }
+import ../rules/calendar { LocalTime, hour, minute_of }
 import ../rules/gaps { GapChange, Upset }
 import ../rules/runs { Run, runs_of }
 import ../rules/schedule { Attendee, Verdict, week_count, weeks_that_fit }
@@ -68,7 +68,12 @@ view PersonBand(attendee: Attendee) {
           data-verdict={stretch.value.verdict}
           data-tip={stretch_text(stretch)}
         >
-          if stretch.value.times is [time] { <span>{time_text(time)}</span> }
+          if stretch.value.times.size == 2 { <span>"×2"</span> }
+          if stretch.value.times is [time] {
+            <span>
+              {(time / hour).zero_pad(2)}<span class="colon">":"</span>{(time % hour).zero_pad(2)}
+            </span>
+          }
         </span>
       }
     </div>
@@ -118,6 +123,14 @@ fn cause_text(city: Str, change: Change) -> Text {
 
 // Signs are needed only when one clock overtakes the other.
 fn gap_text(gap: GapChange) -> Text {
-  (was, now) = (length_text(gap.was.abs()), length_text(gap.now.abs()))
+  (was, now) = (size_text(gap.was), size_text(gap.now))
   if gap.was * gap.now < 0 { "{was} → −{now}" } else { "{was} → {now}" }
 }
+
+fn size_text(gap: Int) -> Text {
+  (hours, minutes) = (gap.abs() / hour, gap.abs() % hour)
+  if minutes == 0 { "{hours} h" } else { "{hours} h {minutes.zero_pad(2)}" }
+}
+
+expect gap_text(GapChange { one: "Brisbane", other: "Adelaide", was: 30, now: -30 })
+  == "0 h 30 → −0 h 30"

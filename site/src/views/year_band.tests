@@ -28,7 +28,7 @@ test "each person's band gives their local time through the year" {
 
 test "a skipped week and a repeated one stand apart in a band" {
   tab = open_tab("/")
-  open_example(tab, "A time that's skipped, then repeated")
+  open_example(tab, "A time that’s skipped, then repeated")
   expect stretches(tab, 1)[2..5] == [
     "28 Mar: skipped",
     "4 Apr to 24 Oct: 19:30, fits",

@@ -1,0 +1,3 @@
+#cities :global(td) { white-space: normal }
+.buttons { display: inline-flex }
+.buttons button { margin: 0 }
