@@ -11,3 +11,21 @@ test "the page fits a small phone, even with two readings and a long name" {
   tab.click("01:30 happens twice on 31 Oct")
   expect not tab.overflows_horizontally(css("html")) and not tab.overflows_horizontally(css("#day"))
 }
+
+test "the earliest and latest dates work, with a call that lasts all day" {
+  tab = open_tab("/")
+  enter(tab, "Minutes", "1440")
+  enter(tab, "First call", "2999-12-31")
+  tab.type("Week", "52")
+  expect tab.is_visible("Tuesday 23 December 3000")
+  enter(tab, "First call", "2000-01-01")
+  tab.type("Every", "Monday")
+  expect tab.is_visible("Saturdays at 15:00 in New York, for 24 h")
+    and tab.value("Every") == "saturday"
+}
+
+test "random clicks and typing never break the page" {
+  set_time_limit(120s)
+  tab = open_tab("/")
+  tab.run_random_steps(80)
+}
