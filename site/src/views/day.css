@@ -22,6 +22,7 @@ p { margin: 0 }
 .date { min-width: 5.2rem; color: var(--muted-foreground); text-align: end }
 .other-day { color: var(--primary-text); font-weight: 600 }
 .midway { color: var(--muted-foreground); font-size: 0.8rem }
+.repeated { color: var(--odd); font-size: 0.8rem; text-align: end }
 .which { min-width: 6rem; color: var(--odd); font-size: 0.8rem; text-align: end }
 
 .fit {
@@ -41,7 +42,7 @@ p { margin: 0 }
   .who { flex: 1 0 5rem }
   .who b { flex-basis: 100% }
   .reading { display: grid; grid-template-columns: auto auto; justify-items: end }
-  .fit, .midway, .which { grid-column: span 2 }
+  .fit, .midway, .repeated, .which { grid-column: span 2 }
   .which { order: -1 }
   .time { font-size: 1rem; white-space: nowrap }
 }

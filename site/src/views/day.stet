@@ -101,6 +101,13 @@ view Times(clock: WallClock, start: Instant, index: Int) {
   live call = local_call(clock, start, year.series.length)
 
   if @call.start_offset != @call.end_offset { <span class="midway">"Clocks change mid-call"</span> }
+  if year.starts.size == 1 and clock.readings_of(@call.start) is :twice(first, second) {
+    // The anchor's time is plain, but this clock shows the call's start twice.
+    <span class="repeated">
+      "{time_text(@call.start)} happens twice here, at {time_text(first)} and {time_text(second)} UTC. "
+      "The call is at the {if start == first { "first" } else { "second" }}."
+    </span>
+  }
   if year.starts.size > 1 { <span class="which">{reading_name(index)}</span> }
   <span class="date" class.other-day={day_of(@call.start) != day_of(year.planned)}>
     {date_text(@call.start)}

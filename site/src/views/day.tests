@@ -1,5 +1,5 @@
 import test_tabs { BrowserTab, css, open_tab }
-import ./helpers { band, open_example, times }
+import ./helpers { band, enter, open_example, times }
 
 with test_tabs
 
@@ -58,6 +58,17 @@ test "a repeated time shows both readings, and judges each" {
   expect tab.texts(css(".fit"))[..2] == ["Fits", "Ends 30 min too late"]
   expect tab.texts(css(".midway")) == ["Clocks change mid-call"]
   expect tab.count(css(".strip .call")) == 8
+}
+
+test "someone whose own clock repeats the time is told which one is meant" {
+  tab = open_tab("/")
+  open_example(tab, "A time that’s skipped, then repeated")
+  enter(tab, "Anchored to", "UTC")
+  tab.type("Week", "35")
+  both = "01:30 happens twice here, at 00:30 and 01:30 UTC."
+  expect tab.texts(css(".repeated")) == ["{both} The call is at the second."]
+  enter(tab, "At", "00:30")
+  expect tab.texts(css(".repeated")) == ["{both} The call is at the first."]
 }
 
 // Measures boxes on the screen, in minutes from the left edge of strips that are 28 hours wide.
