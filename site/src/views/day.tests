@@ -93,3 +93,14 @@ test "the call, the hours and the midnights are drawn where they fall" {
   expect minutes_covered(tab, css(".hour", text: "Wed"))
     == [(1560, 1620), (1440, 1500), (1260, 1320), (480, 540)]
 }
+
+// On this day the strips begin at 21:00 UTC, and London's clocks go back four hours later.
+test "a clock change, both readings and odd offsets are drawn where they fall" {
+  tab = open_tab("/")
+  open_example(tab, "A time that’s skipped, then repeated")
+  tab.type("Week", "35")
+  expect minutes_covered(tab, css(".beam")) == [(210, 270), (270, 330)]
+  expect minutes_covered(tab, css(".acceptable")) == [(0, 300), (0, 540), (195, 675), (90, 570)]
+  expect minutes_covered(tab, css(".hour", text: "Mon"))
+    == [(1620, 1680), (1275, 1335), (990, 1050)]
+}

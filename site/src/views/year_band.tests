@@ -17,6 +17,8 @@ test "each person's band gives their local time through the year" {
   expect tab.texts(css("#year .score"))
     == ["6 times", "52 of 52", "52 of 52", "52 of 52", "27 of 52"]
   expect stretches(tab, 1) == ["2 Mar to 22 Feb: 15:00, fits"]
+  expect tab.texts(css("#year .band:last-child .stretch")).join(",").replace(" ", "")
+    == "09:00,08:00,07:00,08:00,09:00"
   expect stretches(tab, 4) == [
     "2 Mar to 9 Mar: 09:00, fits",
     "16 Mar to 30 Mar: 08:00, fits",
@@ -78,4 +80,6 @@ test "marks and stretches are drawn over their weeks, and a click picks the week
 
   tab.click(css(".mark:nth-child(4)"))
   expect tab.is_visible("Tuesday 28 September 2027")
+  expect tab.bounding_boxes(css(".cursor")).map(box => ((box.x - track.x) * scale).round())
+    == List.filled(10, 30.0)
 }
