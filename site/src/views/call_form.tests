@@ -15,6 +15,7 @@ test "one more minute takes the call past the end of a day" {
   tab = open_tab("/")
   enter(tab, "Minutes", "61")
   expect tab.texts(css(".fit")) == ["Fits", "Ends 1 min too late", "Fits", "Fits"]
+  expect tab.count(css(".strip .miss")) == 1
 }
 
 test "a time or a length that makes no sense leaves the call alone" {

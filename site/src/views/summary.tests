@@ -17,4 +17,6 @@ test "a trouble leads to the first week that has it" {
   tab = open_tab("/")
   tab.click("Outside Tama’s hours in 25 weeks")
   expect tab.attribute("Week", "aria-valuetext") == "Week 6, 6 Apr"
+  thumb = tab.bounding_box(css(".picker .thumb"))
+  expect tab.bounding_boxes(css(".picker i")).find_where(cell => cell.overlaps(thumb)) == 5
 }
