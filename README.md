@@ -70,6 +70,7 @@ city's clock as given, that is, its offset and the instants when its daylight sa
 
 - **Turning a rule into dates.** The sample cities are compared with IANA's database (2026f) from 2026
   to 2040, and generated rules with Stet's own time zone library.
+- **The helpers in which the claims are worded,** such as a day's weekday and a clock's offset.
 - **Everything that's drawn or written.** Page tests read back the times, dates, sums, counts and
   bands, and measure the strips and the chart, against answers worked out by hand.
 - **Everything that's done:** typing, dragging, editing cities, undo, saving, two tabs and links.
