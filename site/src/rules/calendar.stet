@@ -31,9 +31,17 @@ pub Weekday is Json
 
 pub const monday_to_friday: List<Weekday> = [:monday, :tuesday, :wednesday, :thursday, :friday]
 
-pub fn day_of(local: LocalTime) -> Int { local.floor_div(day) }
+pub fn day_of(local: LocalTime) -> Int {
+  claim result * day <= local < (result + 1) * day
 
-pub fn minute_of(local: LocalTime) -> MinuteOfDay { local.floor_mod(day) }
+  local.floor_div(day)
+}
+
+pub fn minute_of(local: LocalTime) -> MinuteOfDay {
+  claim day_of(local) * day + result == local
+
+  local.floor_mod(day)
+}
 
 pub fn same_day_at(local: LocalTime, minute: MinuteOfDay) -> LocalTime {
   day_of(local) * day + minute
@@ -50,3 +58,8 @@ pub fn on_or_after(day_number: time.DayNumber, weekday: Weekday) -> Int {
 }
 
 pub fn date_of(local: LocalTime) -> time.Date { time.Date.from_day_number(day_of(local)) }
+
+// The weekday that's written beside a date is the one that Stet's own calendar gives it.
+pub proof fn weekdays_match_dates(date: time.Date) {
+  claim Int(weekday_of(date.day_number())) + 1 == date.weekday()
+}

@@ -1,12 +1,15 @@
 // A row of the city table: an offset from UTC, and the rules for daylight saving if there are any.
 import json { Json }
 import time
-import ./calendar { Instant, LocalTime, MinuteOrMidnight, Weekday, day, hour, on_or_after }
+import ./calendar { Instant, LocalTime, MinuteOrMidnight, Weekday, date_of, day, hour, on_or_after }
 
 // Minutes east of UTC. These are the furthest that any country has gone.
 pub type Offset = Int where -12 * hour <= it <= 14 * hour
 
 pub type Shift = Int where 1 <= it <= 3 * hour, "Clocks can move by 1 to 180 minutes."
+
+// Any of the calendar's years but the last, whose summer might have no year to end in.
+pub type RuleYear = Int where 0 <= it < 9999
 
 pub table Ordinal | short: Str {
   first           | "1st"
@@ -32,7 +35,24 @@ pub Zone is Json
 // One unbroken spell of daylight saving time.
 pub data Summer { from: Instant, until: Instant }
 
+// The rule as someone would look it up in a printed calendar.
+spec fn Rule.falls_on(self, date: time.Date) -> Bool {
+  is_in_its_week = match @ordinal {
+    :first => date.day <= 7
+    :second => 8 <= date.day <= 14
+    :third => 15 <= date.day <= 21
+    :fourth => 22 <= date.day <= 28
+    :last => date.day + 7 > time.days_in_month(date.year, date.month)
+  }
+
+  date.month == @month and date.weekday() == Int(@weekday) + 1 and is_in_its_week
+}
+
 pub fn Rule.local_time_in(self, year: time.Year) -> LocalTime {
+  spec date = date_of(result - @at)
+  claim date.year == year and @falls_on(date) and result == date.day_number() * day + @at
+  claim never panics
+
   month = time.YearMonth { year, month: @month }
   earliest: Int = match @ordinal {
     :last => month.last_day().day_number() - 6
@@ -42,8 +62,25 @@ pub fn Rule.local_time_in(self, year: time.Year) -> LocalTime {
   on_or_after(earliest, @weekday) * day + @at
 }
 
+// A summer runs from this year's change forward to the next change back. Each of those is given by
+// what the clocks read just before it.
+spec fn Daylight.describe(self, year: RuleYear, forward: LocalTime, back: LocalTime) -> Bool {
+  (this_year, next_year) = (@ends.local_time_in(year), @ends.local_time_in(year + 1))
+  is_still_to_come = this_year > forward or (this_year == forward and @ends.month > @starts.month)
+  forward == @starts.local_time_in(year)
+    and forward <= back
+    and back == if is_still_to_come { this_year } else { next_year }
+}
+
 // Returns the summer that begins in this year. South of the equator, it ends in the next.
-pub fn Zone.summer_of(self, year: Int) -> Summer? {
+pub fn Zone.summer_of(self, year: RuleYear) -> Summer? {
+  claim (result is none) == (@daylight is none)
+  claim if result is some(summer) and @daylight is some(rules) {
+    rules.describe(year, summer.from + @standard, summer.until + @standard + rules.shift)
+  }
+
+  claim never panics
+
   daylight = try @daylight
   last_year = if daylight.starts.month < daylight.ends.month { year } else { year + 1 }
   Summer {
