@@ -57,7 +57,15 @@ pub fn on_or_after(day_number: time.DayNumber, weekday: Weekday) -> Int {
   day_number + (Int(weekday) - Int(weekday_of(day_number))).floor_mod(7)
 }
 
-pub fn date_of(local: LocalTime) -> time.Date { time.Date.from_day_number(day_of(local)) }
+pub fn date_of(local: LocalTime) -> time.Date {
+  claim result.day_number() == day_of(local)
+
+  time.Date.from_day_number(day_of(local))
+}
+
+pub spec fn new_year(year: time.Year) -> LocalTime {
+  time.Date { year, month: 1, day: 1 }.day_number() * day
+}
 
 // The weekday that's written beside a date is the one that Stet's own calendar gives it.
 pub proof fn weekdays_match_dates(date: time.Date) {

@@ -19,7 +19,18 @@ pub type Verdict = fits | misses | depends | skipped
 // One call as someone's own clock shows it. The offsets differ if that changes during the call.
 pub data LocalCall { start: LocalTime, end: LocalTime, start_offset: Int, end_offset: Int }
 
+// The clock agrees with the city's row of the table, from four weeks before the first call until
+// more than four after the last.
+pub spec fn keeps_time(clock: WallClock, plan: Plan, city: Str) -> Bool {
+  plan.cities.get(city) is some(zone)
+    and clock.follows(zone, plan.call.first - 28 * day, plan.call.first + 392 * day)
+}
+
 pub fn clock_in(plan: Plan, city: Str) -> WallClock {
+  require plan.cities.has(city)
+  claim keeps_time(result, plan, city)
+  claim never panics
+
   WallClock(plan.zone_of(city), date_of(plan.call.first).year)
 }
 

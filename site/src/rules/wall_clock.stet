@@ -1,6 +1,8 @@
 // Converts between instants and one city's local times.
-import ./calendar { Instant, LocalTime, hour }
-import ./zones { Offset, Summer, Zone }
+import ./calendar { Instant, LocalTime, day, hour, new_year }
+import ./zones { Offset, RuleYear, Summer, Zone, summers_stay_near }
+
+pub type CallYear = Int where 2000 <= it <= 2999
 
 // A zone whose rules have been worked out for a few years.
 pub data WallClock { standard: Offset, shift: Int where 0 <= it <= 3 * hour, summers: List<Summer> }
@@ -11,11 +13,35 @@ pub type Readings = skipped | once(Instant) | twice(Instant, Instant)
 // At the instant `at`, the clock jumps from one local time to another.
 pub data Change { at: Instant, from: LocalTime, to: LocalTime }
 
-// The clock is right from the start of the year before this one to the end of the second year after
-// it. That covers a year of calls that begins on any day of this one.
-pub fn WallClock.new(zone: Zone, year: Int) -> WallClock {
-  summers = [year - 2, year - 1, year, year + 1, year + 2].filter_map(each => zone.summer_of(each))
-  WallClock { standard: zone.standard, shift: zone.daylight?.shift else 0, summers }
+// The clock covers a year of calls that begins on any day of this one, with a month to spare.
+pub fn WallClock.new(zone: Zone, year: CallYear) -> WallClock {
+  claim result.follows(zone, new_year(year) - 31 * day, new_year(year + 2) + 31 * day)
+  claim never panics
+
+  years: List<RuleYear> = [year - 2, year - 1, year, year + 1, year + 2]
+  summers = years.filter_map(each => zone.summer_of(each))
+  clock = WallClock { standard: zone.standard, shift: zone.daylight?.shift else 0, summers }
+  prove every each in years {
+    if zone.summer_of(each) is some(summer) { clock.summers.has(summer) }
+  }
+
+  prove every summer in clock.summers {
+    any each in years { zone.summer_of(each) == summer }
+  }
+
+  prove every each: RuleYear {
+    if year - 2 <= each <= year + 2 { years.has(each) }
+  }
+
+  proof five_summers_are_enough(clock, zone, year)
+  clock
+}
+
+// Tells whether the clock reads what the zone's rules say it should, between these two instants.
+pub spec fn WallClock.follows(self, zone: Zone, from: Int, until: Int) -> Bool {
+  every instant: Instant {
+    if from <= instant < until { @local_at(instant) == zone.local_at(instant) }
+  }
 }
 
 pub fn WallClock.is_summer(self, instant: Instant) -> Bool {
@@ -78,5 +104,42 @@ pub fn Readings.instants(self) -> List<Instant> {
     :skipped => []
     :once(only) => [only]
     :twice(first, second) => [first, second]
+  }
+}
+
+proof fn five_summers_are_enough(clock: WallClock, zone: Zone, year: CallYear) {
+  require clock.standard == zone.standard and clock.shift == (zone.daylight?.shift else 0)
+  require every summer in clock.summers {
+    any began: RuleYear { zone.summer_of(began) == summer }
+  }
+
+  require every began: RuleYear {
+    if year - 2 <= began <= year + 2 and zone.summer_of(began) is some(summer) {
+      clock.summers.has(summer)
+    }
+  }
+
+  claim clock.follows(zone, new_year(year) - 31 * day, new_year(year + 2) + 31 * day)
+
+  prove every instant: Instant {
+    if clock.is_summer(instant) { zone.is_summer(instant) }
+  }
+
+  prove every began: RuleYear {
+    if zone.summer_of(began) is some(summer) {
+      clock.summers.has(summer)
+        or summer.from >= new_year(year + 2) + 31 * day
+        or summer.until <= new_year(year) - 31 * day
+    }
+  } by {
+    summers_stay_near(zone, began, year)
+    summers_stay_near(zone, began, year + 2)
+  }
+
+  prove every instant: Instant {
+    if new_year(year) - 31 * day <= instant < new_year(year + 2) + 31 * day
+        and zone.is_summer(instant) {
+      clock.is_summer(instant)
+    }
   }
 }

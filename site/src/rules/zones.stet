@@ -1,7 +1,9 @@
 // A row of the city table: an offset from UTC, and the rules for daylight saving if there are any.
 import json { Json }
 import time
-import ./calendar { Instant, LocalTime, MinuteOrMidnight, Weekday, date_of, day, hour, on_or_after }
+import ./calendar {
+  Instant, LocalTime, MinuteOrMidnight, Weekday, date_of, day, hour, new_year, on_or_after,
+}
 
 // Minutes east of UTC. These are the furthest that any country has gone.
 pub type Offset = Int where -12 * hour <= it <= 14 * hour
@@ -87,4 +89,34 @@ pub fn Zone.summer_of(self, year: RuleYear) -> Summer? {
     from: daylight.starts.local_time_in(year) - @standard,
     until: daylight.ends.local_time_in(last_year) - @standard - daylight.shift,
   }
+}
+
+// What a city's clock reads, going by its row of the table and the summers of every year.
+pub spec fn Zone.local_at(self, instant: Int) -> Int {
+  instant + @standard + if @is_summer(instant) { @daylight?.shift else 0 } else { 0 }
+}
+
+pub spec fn Zone.is_summer(self, instant: Int) -> Bool {
+  any year: RuleYear {
+    @summer_of(year) is some(summer) and summer.from <= instant < summer.until
+  }
+}
+
+// Only the summers of nearby years can reach an instant, so a clock may leave out all the others.
+pub proof fn summers_stay_near(zone: Zone, began: RuleYear, year: time.Year) {
+  claim if zone.summer_of(began) is some(summer) {
+    (began <= year or summer.from >= new_year(year) + 31 * day)
+      and (began + 2 >= year or summer.until <= new_year(year) - 31 * day)
+  }
+
+  if zone.daylight is some(rules) {
+    rule_stays_in_its_year(rules.starts, began, year)
+    rule_stays_in_its_year(rules.ends, began, year)
+    rule_stays_in_its_year(rules.ends, began + 1, year)
+  }
+}
+
+proof fn rule_stays_in_its_year(rule: Rule, year: time.Year, other: time.Year) {
+  claim if year > other { rule.local_time_in(year) >= new_year(other) + 40 * day }
+  claim if year + 1 < other { rule.local_time_in(year) <= new_year(other) - 40 * day }
 }

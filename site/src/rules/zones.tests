@@ -1,9 +1,7 @@
 // Checks made-up rules against Stet's own time zone library, which shares no code with the page's.
 import zone as library
 import ./helpers { at }
-import ./wall_clock { WallClock }
-
-type CallYear = Int where 2000 <= it <= 2999
+import ./wall_clock { CallYear, WallClock }
 
 fn posix_time(minutes: Int) -> Text {
   "{if minutes < 0 { "-" } else { "" }}{minutes.abs() / 60}:{(minutes.abs() % 60).zero_pad(2)}"
