@@ -9,6 +9,9 @@ pub const day = 24 * hour
 // than that of any date, and leaves room to add an offset.
 pub type Instant = Int where -10_000_000_000 <= it <= 10_000_000_000
 
+// The instant at which a call begins. The range leaves room for the rest of the call.
+pub type Start = Int where -9_000_000_000 <= it <= 9_000_000_000
+
 // What a local clock and calendar read, in minutes since they read the start of 1970.
 pub type LocalTime = Int
 

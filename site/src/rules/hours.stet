@@ -1,7 +1,7 @@
 // Someone's acceptable hours, and whether a call fits inside them.
 import json { Json }
 import ./calendar {
-  Instant, LocalTime, MinuteOfDay, MinuteOrMidnight, Weekday, day, day_of, minute_of, weekday_of,
+  LocalTime, MinuteOfDay, MinuteOrMidnight, Start, Weekday, day, day_of, minute_of, weekday_of,
 }
 import ./wall_clock { WallClock }
 
@@ -33,9 +33,10 @@ pub fn Hours.accepts(self, local: LocalTime) -> Bool {
   minute_of(local - @from) < @length() and @days.has(weekday_of(day_of(local - @from)))
 }
 
-pub fn Hours.fits(self, clock: WallClock, start: Instant, length: Length) -> Bool {
+pub fn Hours.fits(self, clock: WallClock, start: Start, length: Length) -> Bool {
   // A call fits just when every minute of it does, even if the clocks change while it goes on.
   claim result == every instant in start..start + length { @accepts(clock.local_at(instant)) }
+  claim never panics
 
   if clock.is_steady(start, start + length) {
     return @fits_at_offset(clock.offset_at(start), start, length)
@@ -49,7 +50,7 @@ pub fn Hours.fits(self, clock: WallClock, start: Instant, length: Length) -> Boo
 }
 
 // The search for a better time tries thousands of calls, so this looks only at a call's two ends.
-fn Hours.fits_at_offset(self, offset: Int, start: Instant, length: Length) -> Bool {
+fn Hours.fits_at_offset(self, offset: Int, start: Start, length: Length) -> Bool {
   require -day < offset < day
   claim result == every instant in start..start + length { @accepts(instant + offset) }
 

@@ -1,8 +1,15 @@
 // Follows a call through its year: when each week's call happens, and whom it suits.
-import ./calendar { Instant, LocalTime, MinuteOfDay, date_of, day, same_day_at }
+import ./calendar {
+  Instant, LocalTime, MinuteOfDay, Start, date_of, day, day_of, minute_of, same_day_at,
+}
 import ./hours { Hours, Length }
-import ./plan { FirstCall, Plan }
+import ./meaning {
+  counts, fitting_weeks, is_start, may_fit, may_miss, suits, suits_everyone, time_in,
+}
+import ./plan { Call, FirstCall, Person, Plan }
 import ./wall_clock { Readings, WallClock }
+
+part proofs/schedule
 
 pub const week_count = 52
 
@@ -34,7 +41,18 @@ pub fn clock_in(plan: Plan, city: Str) -> WallClock {
   WallClock(plan.zone_of(city), date_of(plan.call.first).year)
 }
 
+// The series is that of this call, which is the plan's own or one within a week of it.
+pub spec fn Series.is_for(self, plan: Plan, call: Call) -> Bool {
+  @first == call.first
+    and @length == call.length
+    and keeps_time(@clock, plan, call.anchor)
+    and -7 * day <= call.first - plan.call.first <= 7 * day
+}
+
 pub fn series_of(plan: Plan) -> Series {
+  claim result.is_for(plan, plan.call)
+  claim never panics
+
   Series {
     clock: clock_in(plan, plan.call.anchor),
     first: plan.call.first,
@@ -42,8 +60,23 @@ pub fn series_of(plan: Plan) -> Series {
   }
 }
 
+// These are the plan's people, in order, each with their own hours and their own city's clock.
+pub spec fn are_attendees(attendees: [Attendee], plan: Plan) -> Bool {
+  attendees.size == plan.people.size and every index, person in plan.people {
+    attendees[index].city == person.city
+      and attendees[index].hours == person.hours
+      and keeps_time(attendees[index].clock, plan, person.city)
+  }
+}
+
 // Someone who has no name yet goes by their place in the list.
 pub fn attendees_of(plan: Plan) -> List<Attendee> {
+  claim never panics
+  claim are_attendees(result, plan)
+  claim every index, person in plan.people {
+    person.name.is_blank() or result[index].name == person.name
+  }
+
   List.filled_by(plan.people.size, index => {
     person = plan.people[index]
     name: Text = if person.name.is_blank() { "Person {index + 1}" } else { person.name }
@@ -71,10 +104,18 @@ pub fn local_call(clock: WallClock, instant: Instant, length: Length) -> LocalCa
 }
 
 pub fn Series.at(self, time: MinuteOfDay) -> Series {
+  claim day_of(result.first) == day_of(@first) and minute_of(result.first) == time
+  claim result.clock == @clock and result.length == @length
+
   Series { ..self, first: same_day_at(@first, time) }
 }
 
-pub fn Series.planned(self, week: Week) -> LocalTime { @first + week * 7 * day }
+pub fn Series.planned(self, week: Week) -> LocalTime {
+  // On the anchor's clock, the calls are all at the same time of day, and seven days apart.
+  claim minute_of(result) == minute_of(@first) and day_of(result) == day_of(@first) + 7 * week
+
+  @first + week * 7 * day
+}
 
 pub fn Series.readings(self, week: Week) -> Readings { @clock.readings_of(@planned(week)) }
 
@@ -108,13 +149,14 @@ pub fn Series.verdict(self, week: Week, attendees: [Attendee]) -> Verdict {
 pub fn Series.verdicts(self, attendees: [Attendee]) -> List<Verdict> {
   claim result.size == week_count
   claim every week in 0..week_count { result[week] == @verdict(week, attendees) }
+  claim never panics
 
   List.filled_by(week_count, week => @verdict(week, attendees))
 }
 
 pub fn weeks_that_fit(verdicts: [Verdict]) -> Int { verdicts.count(verdict => verdict == :fits) }
 
-fn suits_all(attendees: [Attendee], start: Instant, length: Length) -> Bool {
+fn suits_all(attendees: [Attendee], start: Start, length: Length) -> Bool {
   attendees.all(attendee => attendee.hours.fits(attendee.clock, start, length))
 }
 
@@ -122,4 +164,37 @@ table both_readings(first_fits: Bool, second_fits: Bool) -> Verdict {
   true  | true  => :fits
   false | false => :misses
   _     | _     => :depends
+}
+
+pub spec fn is_true_verdict(verdict: Verdict, plan: Plan, call: Call, week: Int) -> Bool {
+  (verdict is :fits | :depends) == may_fit(plan, call, week)
+    and (verdict is :misses | :depends) == may_miss(plan, call, week)
+}
+
+// These are the call's 52 weeks, each rightly judged, and the count that's shown for them is right.
+pub spec fn is_true_year(verdicts: [Verdict], plan: Plan, call: Call) -> Bool {
+  verdicts.size == 52
+    and (every week, verdict in verdicts { is_true_verdict(verdict, plan, call, week) })
+    and weeks_that_fit(verdicts) == fitting_weeks(plan, call)
+}
+
+// The headline and the band beneath it are true of the plan that was entered.
+pub proof fn headline_is_true(plan: Plan) {
+  claim is_true_year(series_of(plan).verdicts(attendees_of(plan)), plan, plan.call)
+
+  year_is_true(
+    plan,
+    plan.call,
+    series_of(plan),
+    attendees_of(plan),
+    series_of(plan).verdicts(attendees_of(plan)),
+  )
+}
+
+// A week has no reading if the anchor's rules skip its time, and both if they repeat it.
+pub proof fn readings_are_true(plan: Plan, call: Call, series: Series, week: Week) {
+  require series.is_for(plan, call)
+  claim every instant: Instant {
+    series.readings(week).has(instant) == is_start(plan, call, week, instant)
+  }
 }
