@@ -1,7 +1,11 @@
 // Works out how the year would go if the same call were held to another city's clock.
-import ./calendar { Instant, day }
+import ./calendar { Instant, day, new_year }
+import ./meaning { is_start, own_call_is_ignored, time_in }
 import ./plan { Call, FirstCall, Plan, utc }
-import ./schedule { Series, Verdict, Week, attendees_of, clock_in, week_count }
+import ./schedule {
+  Attendee, Series, Verdict, Week, are_attendees, attendees_of, clock_in, headline_is_true,
+  is_true_year, readings_are_true, series_of, week_count, year_is_true,
+}
 import ./wall_clock { WallClock }
 
 pub data Alternative { call: Call, verdicts: List<Verdict> }
@@ -9,6 +13,9 @@ pub data Alternative { call: Call, verdicts: List<Verdict> }
 // Returns the call that all of the alternatives share, which is the first whose time is
 // unambiguous.
 pub fn shared_call(series: Series) -> (Week, Instant) {
+  claim series.readings(result.0) == :once(result.1)
+  claim every week in 0..result.0 { series.readings(week) is not :once(_) }
+
   for week in 0..week_count {
     if series.readings(week) is :once(start) { return (week, start) }
   }
@@ -18,16 +25,81 @@ pub fn shared_call(series: Series) -> (Week, Instant) {
 
 // There's one for each city in use, and one for UTC.
 pub fn alternatives(plan: Plan, series: Series) -> List<Alternative> {
+  spec shared = shared_call(series)
+
+  // Each row has the year that its call really has, and leaves the shared call where it is.
+  claim if series.shows(plan) {
+    every row in result { is_true_row(row, plan, shared.0, shared.1) }
+  }
+
+  // A city is left out only if its first call would be out of range.
+  claim if series.shows(plan) {
+    every city: Text {
+      result.any(row => row.call.anchor == city)
+        == ((plan.uses(city) or city == utc)
+          and is_in_range(time_in(plan, city, shared.1) - shared.0 * 7 * day))
+    }
+  }
+
   attendees = attendees_of(plan)
   (week, start) = shared_call(series)
   cities = plan.cities_in_use().filter(city => city != utc) + [utc]
-  cities.filter_map(city => {
-    moved = try anchored_to(clock_in(plan, city), series, week, start)
-    Alternative {
-      call: Call { anchor: city, first: moved.first, length: moved.length },
-      verdicts: moved.verdicts(attendees),
-    }
-  })
+  cities.filter_map(city => alternative_in(city, plan, series, attendees, week, start))
+}
+
+// Choosing a row gives just the year that it showed.
+pub proof fn choosing_gives_the_row(plan: Plan, row: Alternative, chosen: Plan) {
+  require is_true_year(row.verdicts, plan, row.call)
+  require chosen.call == row.call
+    and identical(chosen.people, plan.people)
+    and identical(chosen.cities, plan.cities)
+  claim series_of(chosen).verdicts(attendees_of(chosen)) == row.verdicts
+
+  headline_is_true(chosen)
+  prove every week, verdict in series_of(chosen).verdicts(attendees_of(chosen)) {
+    verdict == row.verdicts[week]
+  } by {
+    own_call_is_ignored(plan, chosen, row.call, week)
+  }
+}
+
+spec fn is_true_row(row: Alternative, plan: Plan, week: Week, start: Instant) -> Bool {
+  is_true_year(row.verdicts, plan, row.call)
+    and is_start(plan, row.call, week, start)
+    and row.call.length == plan.call.length
+}
+
+spec fn is_in_range(first: Int) -> Bool { new_year(2000) <= first < new_year(3000) }
+
+fn alternative_in(
+  city: Str,
+  plan: Plan,
+  series: Series,
+  attendees: [Attendee],
+  week: Week,
+  start: Instant,
+) -> Alternative? {
+  spec is_sound =
+    series.shows(plan) and are_attendees(attendees, plan) and series.readings(week).has(start)
+  claim if is_sound {
+    (result is not none) == is_in_range(time_in(plan, city, start) - week * 7 * day)
+  }
+
+  claim if is_sound and result is some(row) {
+    row.call.anchor == city and is_true_row(row, plan, week, start)
+  }
+
+  moved = try anchored_to(clock_in(plan, city), series, week, start)
+  call = Call { anchor: city, first: moved.first, length: moved.length }
+  verdicts = moved.verdicts(attendees)
+  prove if is_sound {
+    is_true_year(verdicts, plan, call) and is_start(plan, call, week, start)
+  } by {
+    year_is_true(plan, call, moved, attendees, verdicts)
+    readings_are_true(plan, call, moved, week)
+  }
+
+  Alternative { call, verdicts }
 }
 
 // Returns none only if the first call would be out of range, as on the last day of 1999.

@@ -46,3 +46,17 @@ pub spec fn counts(plan: Plan, call: Call, week: Int) -> Bool {
 pub spec fn fitting_weeks(plan: Plan, call: Call) -> Int {
   range_list(0, 52).count(week => counts(plan, call, week))
 }
+
+pub proof fn own_call_is_ignored(one: Plan, other: Plan, call: Call, week: Int) {
+  require identical(one.people, other.people) and identical(one.cities, other.cities)
+  claim may_fit(one, call, week) == may_fit(other, call, week)
+  claim may_miss(one, call, week) == may_miss(other, call, week)
+
+  prove every start: Instant {
+    is_start(one, call, week, start) == is_start(other, call, week, start)
+  }
+
+  prove every start: Instant {
+    suits_everyone(one, call, start) == suits_everyone(other, call, start)
+  }
+}

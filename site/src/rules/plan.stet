@@ -47,8 +47,16 @@ pub fn Plan.city_named(self, typed: Str) -> Text? {
   @cities.keys().first_where(name => unicode.name_key(name) == unicode.name_key(typed))
 }
 
+pub spec fn Plan.uses(self, city: Str) -> Bool {
+  city == @call.anchor or any person in @people { person.city == city }
+}
+
 // Lists the people's cities and then the anchor, each of them once.
 pub fn Plan.cities_in_use(self) -> List<Text> {
+  claim every name: Text { result.has(name) == @uses(name) }
+  claim every name in result { @cities.has(name) }
+  claim every later, name in result { not result[..later].has(name) }
+
   var names = List<Text>()
   for name in @people.map(person => person.city) + [@call.anchor] {
     if not names.has(name) { names.push(name) }
@@ -59,6 +67,7 @@ pub fn Plan.cities_in_use(self) -> List<Text> {
 
 pub fn Plan.set_call(edit self, take call: Call) {
   require @cities.has(call.anchor)
+  claim @call == old call and identical(@people, old @people) and identical(@cities, old @cities)
 
   @call = call
 }
@@ -120,6 +129,9 @@ pub fn Plan.adopt(edit self, other: Plan) {
 }
 
 pub fn Call.at(self, time: MinuteOfDay) -> Call {
+  claim day_of(result.first) == day_of(@first) and result.time() == time
+  claim result.anchor == @anchor and result.length == @length
+
   Call { ..self, first: same_day_at(@first, time) }
 }
 

@@ -49,6 +49,12 @@ pub spec fn Series.is_for(self, plan: Plan, call: Call) -> Bool {
     and -7 * day <= call.first - plan.call.first <= 7 * day
 }
 
+// The series is that of the plan's own call, though it may have been dragged to another time of
+// day.
+pub spec fn Series.shows(self, plan: Plan) -> Bool {
+  @is_for(plan, plan.call.at(minute_of(@first)))
+}
+
 pub fn series_of(plan: Plan) -> Series {
   claim result.is_for(plan, plan.call)
   claim never panics
@@ -188,6 +194,21 @@ pub proof fn headline_is_true(plan: Plan) {
     series_of(plan),
     attendees_of(plan),
     series_of(plan).verdicts(attendees_of(plan)),
+  )
+}
+
+// That's so while the call is being dragged, too, of the call that dropping it there would give.
+pub proof fn dragged_year_is_true(plan: Plan, time: MinuteOfDay) {
+  spec dragged = series_of(plan).at(time)
+  claim dragged.shows(plan)
+  claim is_true_year(dragged.verdicts(attendees_of(plan)), plan, plan.call.at(time))
+
+  year_is_true(
+    plan,
+    plan.call.at(time),
+    dragged,
+    attendees_of(plan),
+    dragged.verdicts(attendees_of(plan)),
   )
 }
 

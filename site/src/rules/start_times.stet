@@ -1,6 +1,10 @@
 // Tries the call at every quarter hour of the anchor's day.
 import ./calendar { MinuteOfDay, day }
-import ./schedule { Attendee, Series, weeks_that_fit }
+import ./meaning { fitting_weeks }
+import ./plan { Plan }
+import ./schedule {
+  Attendee, Series, attendees_of, dragged_year_is_true, series_of, weeks_that_fit,
+}
 
 pub const step = 15
 
@@ -8,10 +12,31 @@ pub const step = 15
 pub data Trial { key time: MinuteOfDay, weeks: Int }
 
 pub fn trials(series: Series, attendees: [Attendee]) -> List<Trial> {
+  claim result.size == 96
+  claim every index, trial in result {
+    trial.time == index * 15
+      and trial.weeks == weeks_that_fit(series.at(trial.time).verdicts(attendees))
+  }
+
   List.filled_by(day / step, index => {
     time = index * step
     Trial { time, weeks: weeks_that_fit(series.at(time).verdicts(attendees)) }
   })
+}
+
+// Each bar of the chart has the count that moving the plan's call to its time would give.
+pub proof fn trials_are_true(plan: Plan, time: MinuteOfDay) {
+  claim if trials(series_of(plan).at(time), attendees_of(plan)) returns tried {
+    every trial in tried { trial.weeks == fitting_weeks(plan, plan.call.at(trial.time)) }
+  }
+
+  prove every other: MinuteOfDay {
+    weeks_that_fit(series_of(plan).at(time).at(other).verdicts(attendees_of(plan)))
+      == fitting_weeks(plan, plan.call.at(other))
+  } by {
+    dragged_year_is_true(plan, other)
+    prove series_of(plan).at(time).at(other) == series_of(plan).at(other)
+  }
 }
 
 // Of the times that do best, this picks the nearest to the present one.
