@@ -1,8 +1,9 @@
 // Finds the weeks in which the time difference between two cities isn't what it was the week
 // before.
 import ./calendar { Instant }
+import ./meaning { time_in }
 import ./plan { Plan }
-import ./schedule { Series, Week, clock_in, week_count }
+import ./schedule { Series, Week, clock_in, keeps_time, week_count }
 import ./wall_clock { Change, WallClock }
 
 pub data City { name: Text, clock: WallClock }
@@ -12,19 +13,91 @@ pub data GapChange { one: Text, other: Text, was: Int, now: Int }
 
 pub data Upset { key week: Week, causes: List<(Text, Change)>, gaps: List<GapChange> }
 
+// These are the cities in use, each with its own clock.
+spec fn are_cities(cities: [City], plan: Plan) -> Bool {
+  (every name: Text {
+    if plan.uses(name) {
+      any city in cities { city.name == name }
+    }
+  })
+    and every city in cities {
+      plan.uses(city.name) and keeps_time(city.clock, plan, city.name)
+    }
+}
+
 pub fn cities_of(plan: Plan) -> List<City> {
+  claim are_cities(result, plan)
+
   plan.cities_in_use().map(name => City { name, clock: clock_in(plan, name) })
 }
 
+spec fn Upset.is_true(self, series: Series, cities: [City]) -> Bool {
+  if @week == 0 { return false }
+  (earlier, later) = (measured_at(series, @week - 1), measured_at(series, @week))
+  lists_gaps(@gaps, cities, earlier, later) and lists_causes(@causes, cities, earlier, later)
+}
+
+spec fn are_gaps_kept(cities: [City], earlier: Instant, later: Instant) -> Bool {
+  every i in 0..cities.size {
+    every j in 0..i {
+      gap(cities[j], cities[i], earlier) == gap(cities[j], cities[i], later)
+    }
+  }
+}
+
+// The list has each pair whose gap changed, with both of its sizes, and nothing else.
+spec fn lists_gaps(changes: [GapChange], cities: [City], earlier: Instant, later: Instant) -> Bool {
+  every change: GapChange {
+    changes.has(change) == any i in 0..cities.size {
+      any j in 0..i { change.is_between(cities[j], cities[i], earlier, later) }
+    }
+  }
+}
+
+spec fn GapChange.is_between(
+  self,
+  one: City,
+  other: City,
+  earlier: Instant,
+  later: Instant,
+) -> Bool {
+  @one == one.name
+    and @other == other.name
+    and @was == gap(one, other, earlier)
+    and @now == gap(one, other, later)
+    and @was != @now
+}
+
+// The list has each change that these cities' clocks made, and nothing else.
+spec fn lists_causes(
+  causes: [(Text, Change)],
+  cities: [City],
+  earlier: Instant,
+  later: Instant,
+) -> Bool {
+  every cause: (Text, Change) {
+    causes.has(cause)
+      == (earlier < cause.1.at <= later
+        and any city in cities { city.name == cause.0 and city.clock.makes(cause.1) })
+  }
+}
+
 pub fn upsets(series: Series, cities: [City]) -> List<Upset> {
+  // A week is marked just when some gap isn't what it was at the call before, and only once.
+  claim every week in 1..week_count {
+    result.any(upset => upset.week == week)
+      == not are_gaps_kept(cities, measured_at(series, week - 1), measured_at(series, week))
+  }
+
+  claim every index in 1..result.size { result[index - 1].week < result[index].week }
+  claim every upset in result { upset.is_true(series, cities) }
+
   var found = List<Upset>()
   for week in 1..week_count {
     (earlier, later) = (measured_at(series, week - 1), measured_at(series, week))
     gaps = gap_changes(cities, earlier, later)
     if gaps.is_empty() { continue }
-    causes =
-      cities.flat_map(city => city.clock.changes(earlier, later).map(change => (city.name, change)))
-    found.push(Upset { week, causes, gaps })
+    found.push(Upset { week, causes: clock_changes(cities, earlier, later), gaps })
   }
 
   found
@@ -32,6 +105,11 @@ pub fn upsets(series: Series, cities: [City]) -> List<Upset> {
 
 // This is the call's start. If its time is skipped or repeated, it's taken from after the change.
 fn measured_at(series: Series, week: Week) -> Instant {
+  claim match series.readings(week) {
+    :once(start) | :twice(_, start) => result == start
+    :skipped => series.clock.local_at(result) == series.planned(week) + series.clock.shift
+  }
+
   if series.readings(week) is :once(start) {
     start
   } else {
@@ -41,15 +119,25 @@ fn measured_at(series: Series, week: Week) -> Instant {
 
 fn gap_changes(cities: [City], earlier: Instant, later: Instant) -> List<GapChange> {
   // A week goes unmarked just when every pair of clocks is as far apart as it was.
-  claim result.is_empty() == every i in 0..cities.size {
-    every j in 0..i {
-      gap(cities[j], cities[i], earlier) == gap(cities[j], cities[i], later)
-    }
-  }
+  claim result.is_empty() == are_gaps_kept(cities, earlier, later)
+  claim lists_gaps(result, cities, earlier, later)
 
   var changes = List<GapChange>()
   for index, other in cities {
-    for one in cities[..index] {
+    invariant every change: GapChange {
+      changes.has(change) == any i in 0..index {
+        any j in 0..i { change.is_between(cities[j], cities[i], earlier, later) }
+      }
+    }
+
+    spec before = changes
+    for at, one in cities[..index] {
+      invariant every change: GapChange {
+        changes.has(change)
+          == (before.has(change)
+            or any j in 0..at { change.is_between(cities[j], other, earlier, later) })
+      }
+
       (was, now) = (gap(one, other, earlier), gap(one, other, later))
       if was != now {
         changes.push(GapChange { one: one.name, other: other.name, was, now })
@@ -60,8 +148,27 @@ fn gap_changes(cities: [City], earlier: Instant, later: Instant) -> List<GapChan
   changes
 }
 
+fn clock_changes(cities: [City], earlier: Instant, later: Instant) -> List<(Text, Change)> {
+  claim lists_causes(result, cities, earlier, later)
+
+  cities.flat_map(city => city.clock.changes(earlier, later).map(change => (city.name, change)))
+}
+
 fn gap(one: City, other: City, instant: Instant) -> Int {
   claim one.clock.local_at(instant) + result == other.clock.local_at(instant)
 
   other.clock.offset_at(instant) - one.clock.offset_at(instant)
+}
+
+// Wherever a gap is measured, it's the one that the two cities' rows of the table give.
+pub proof fn gaps_are_true(plan: Plan, series: Series, cities: [City], week: Week) {
+  require series.shows(plan) and are_cities(cities, plan)
+
+  spec instant = measured_at(series, week)
+  claim every one in cities {
+    every other in cities {
+      gap(one, other, instant)
+        == time_in(plan, other.name, instant) - time_in(plan, one.name, instant)
+    }
+  }
 }

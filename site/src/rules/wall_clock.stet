@@ -81,8 +81,20 @@ pub fn WallClock.is_steady(self, from: Instant, until: Instant) -> Bool {
   not @summers.any(summer => from < summer.from < until or from < summer.until < until)
 }
 
+// The clock was about to read `from`, and reads another time instead.
+pub spec fn WallClock.makes(self, change: Change) -> Bool {
+  Instant.of(change.at - 1) is some(before)
+    and change.from == @local_at(before) + 1
+    and change.to == @local_at(change.at)
+    and change.from != change.to
+}
+
 // Lists the changes that come later than `after`, and no later than `through`, in order.
 pub fn WallClock.changes(self, after: Instant, through: Instant) -> List<Change> {
+  claim every change: Change {
+    result.has(change) == (after < change.at <= through and @makes(change))
+  }
+
   @summers
     .flat_map(summer => [summer.from, summer.until])
     .filter(at => after < at <= through and @offset_at(at - 1) != @offset_at(at))
