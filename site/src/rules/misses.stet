@@ -1,23 +1,112 @@
 // Says why a call doesn't fit. Whether it fits is decided by `Hours.fits` alone.
-import ./calendar { Instant, day, day_of, minute_of, weekday_of }
+import ./calendar { LocalTime, Start, day, day_of, minute_of, weekday_of }
 import ./hours { Hours, Length }
 import ./schedule { Attendee, LocalCall, local_call }
+import ./wall_clock { WallClock }
 
 // `clock_change` is for a call that ends in good time only because the clocks go back during it.
 pub type Miss = day_off | starts_early(Int) | ends_late(Int) | clock_change
 
-pub fn miss_of(attendee: Attendee, start: Instant, length: Length) -> Miss? {
-  claim (result is none) == attendee.hours.fits(attendee.clock, start, length)
+pub fn miss_of(attendee: Attendee, start: Start, length: Length) -> Miss? {
+  spec hours = attendee.hours
+  spec clock = attendee.clock
+  spec call = local_call(clock, start, length)
+  claim (result is none) == hours.fits(clock, start, length)
+  claim (result == :day_off)
+    == not (hours.accepts(call.start) or hours.days.has(weekday_of(day_of(call.start))))
+  claim if result == :clock_change { not keeps_offset(clock, start, length) }
+
+  // The minutes are counted on the person's own clock, from the start to when their hours next
+  // open.
+  claim if result is some(:starts_early(minutes)) {
+    minutes > 0
+      and hours.accepts(call.start + minutes)
+      and is_closed(hours, call.start, call.start + minutes)
+  }
+
+  // Or they run from a time when the hours really close to the end, and pass over no earlier hours.
+  claim if result is some(:ends_late(minutes)) {
+    minutes > 0
+      and closes_at(hours, call.end - minutes)
+      and is_closed(hours, call.end - minutes, call.start)
+  }
+
+  // Someone who shortens the call by that much gets one that fits, and hasn't cut a minute too
+  // many.
+  claim if result is some(:ends_late(minutes))
+      and minutes < length
+      and keeps_offset(clock, start, length) {
+    hours.fits(clock, start, length - minutes)
+      and not hours.fits(clock, start, length - minutes + 1)
+  }
 
   if attendee.hours.fits(attendee.clock, start, length) { return none }
-  explain(attendee.hours, local_call(attendee.clock, start, length))
+  reached = reach_of(attendee.hours, attendee.clock, start, length)
+  miss = explain(attendee.hours, local_call(attendee.clock, start, length), reached)
+  prove if keeps_offset(clock, start, length) and hours.accepts(call.start) {
+    miss == :ends_late(call.end - reached - 1)
+  }
+
+  miss
+}
+
+spec fn keeps_offset(clock: WallClock, start: Start, length: Length) -> Bool {
+  every instant in start..start + length { clock.offset_at(instant) == clock.offset_at(start) }
+}
+
+spec fn is_closed(hours: Hours, from: LocalTime, until: LocalTime) -> Bool {
+  every local in from..until { not hours.accepts(local) }
+}
+
+spec fn closes_at(hours: Hours, local: LocalTime) -> Bool {
+  hours.accepts(local - 1) and not hours.accepts(local)
+}
+
+// Returns the latest local time that a call gets to before it leaves the hours, or its start if it
+// begins outside them. That may be in the next day's hours, if there's no break before those.
+fn reach_of(hours: Hours, clock: WallClock, start: Start, length: Length) -> LocalTime {
+  spec first = clock.local_at(start)
+  spec leaves = start + result - first + 1
+  claim if hours.accepts(first) {
+    first <= result and hours.accepts(result)
+  } else {
+    result == first
+  }
+
+  claim if keeps_offset(clock, start, length) and hours.accepts(first) {
+    leaves <= start + length
+      and (leaves == start + length or not hours.accepts(clock.local_at(leaves)))
+      and every instant in start..leaves { hours.accepts(clock.local_at(instant)) }
+  }
+
+  var reached = clock.local_at(start)
+  for instant in start..start + length {
+    invariant if instant == start {
+      reached == first
+    } else {
+      first <= reached and hours.accepts(reached) and hours.accepts(first)
+    }
+
+    invariant if keeps_offset(clock, start, length) and instant > start {
+      reached == first + instant - start - 1
+    }
+
+    invariant every earlier in start..instant { hours.accepts(clock.local_at(earlier)) }
+
+    local = clock.local_at(instant)
+    if not hours.accepts(local) { break }
+    reached = max(reached, local)
+  }
+
+  reached
 }
 
 // Measures the call against the hours that opened last or those that open next, whichever is
 // nearer.
-fn explain(hours: Hours, call: LocalCall) -> Miss {
-  last_opening = call.start - minute_of(call.start - hours.from)
-  late = call.end - (last_opening + hours.length())
+fn explain(hours: Hours, call: LocalCall, reached: LocalTime) -> Miss {
+  last_opening = reached - minute_of(reached - hours.from)
+  closing = last_opening + hours.length()
+  late = call.end - closing
   early = last_opening + day - call.start
 
   if not hours.accepts(call.start) {
@@ -26,7 +115,7 @@ fn explain(hours: Hours, call: LocalCall) -> Miss {
     if is_next_nearer or not is_on(hours, last_opening) { return :starts_early(early) }
   }
 
-  if late > 0 { :ends_late(late) } else { :clock_change }
+  if late > 0 and not hours.accepts(closing) { :ends_late(late) } else { :clock_change }
 }
 
 fn is_on(hours: Hours, local: Int) -> Bool { hours.days.has(weekday_of(day_of(local))) }

@@ -16,8 +16,24 @@ expect miss_at("2027-01-08 23:00", from: 4, until: 10) == :ends_late(14 * hour)
 expect miss_at("2027-01-11 05:00", from: 22, until: 6) == :starts_early(17 * hour)
 expect miss_at("2027-01-09 05:30", from: 22, until: 6) == :ends_late(30)
 
+test "a call in the night is measured against the nearer hours, and a tie goes to the earlier" {
+  expect miss_at("2027-01-08 00:30") == :ends_late(8 * hour + 30)
+  expect miss_at("2027-01-08 00:31") == :starts_early(8 * hour + 29)
+}
+
 test "a call whose middle falls outside the hours is put down to the clock change" {
   hours = Hours { from: 90, until: 5 * hour, days: [:sunday] }
   ann = Attendee { name: "Ann", city: "New York", hours, clock: clock_of("New York") }
   expect miss_of(ann, at("2027-11-07 05:45"), 60) == :clock_change
+}
+
+// New York goes from 02:00 to 03:00 on Sunday 14 March, so a day's call ends 25 hours on.
+test "a call that passes unbroken into the next day's hours is late by their end" {
+  all_day = Hours { from: 0, until: 0, days: [:saturday, :sunday] }
+  ann = Attendee { name: "Ann", city: "New York", hours: all_day, clock: clock_of("New York") }
+  expect miss_of(ann, at("2027-03-14 04:30"), day) == :ends_late(30)
+
+  // Bo's only break is the hour that's skipped.
+  bo = Attendee { ..ann, name: "Bo", hours: Hours { ..all_day, from: 3 * hour, until: 2 * hour } }
+  expect miss_of(bo, at("2027-03-14 06:30"), day) == :ends_late(30)
 }
