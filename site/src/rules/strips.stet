@@ -1,7 +1,7 @@
 // Lays out the day strips. They all cover the same span of real time, which is what aligns them.
 import ./calendar { Instant, LocalTime, MinuteOfDay, day, day_of, hour }
 import ./hours { Hours }
-import ./runs { Run, runs_of }
+import ./runs { Run, runs_of, tiles }
 import ./schedule { Series, Week }
 import ./start_times { step }
 import ./wall_clock { Change, WallClock }
@@ -35,6 +35,18 @@ pub fn nearest_time(series: Series, week: Week, instant: Instant) -> MinuteOfDay
 }
 
 pub fn Span.hours_on(self, clock: WallClock) -> List<Run<LocalHour>> {
+  // Each minute of the span is in one cell, which has the hour that the clock reads at that
+  // instant.
+  claim tiles(result, @minutes)
+  claim every cell in result {
+    cell.value.start.floor_mod(hour) == 0 and every instant: Instant {
+      if cell.from <= instant - @from < cell.until {
+        cell.value.start <= clock.local_at(instant) < cell.value.start + hour
+          and cell.value.offset == clock.offset_at(instant)
+      }
+    }
+  }
+
   runs_of(List.filled_by(@minutes, minute => {
     instant = @from + minute
     LocalHour {
@@ -45,7 +57,21 @@ pub fn Span.hours_on(self, clock: WallClock) -> List<Run<LocalHour>> {
 }
 
 pub fn Span.acceptable(self, clock: WallClock, hours: Hours) -> List<Run<Bool>> {
+  // A minute of the span is marked just when it's acceptable.
+  claim every instant: Instant {
+    if @from <= instant < @from + @minutes {
+      hours.accepts(clock.local_at(instant))
+        == any run in result { run.from <= instant - @from < run.until }
+    }
+  }
+
   minutes = List.filled_by(@minutes, minute => hours.accepts(clock.local_at(@from + minute)))
+  prove every instant: Instant {
+    if @from <= instant < @from + @minutes {
+      minutes[instant - @from] == hours.accepts(clock.local_at(instant))
+    }
+  }
+
   runs_of(minutes).filter(run => run.value)
 }
 

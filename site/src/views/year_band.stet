@@ -1,15 +1,13 @@
 // The whole year: when the gaps between the cities change, and what that does to each local time.
-import ../rules/calendar { LocalTime, hour, minute_of }
+import ../rules/calendar { hour }
 import ../rules/gaps { GapChange, Upset }
-import ../rules/runs { Run, runs_of }
+import ../rules/runs { Run }
 import ../rules/schedule { Attendee, Verdict, week_count, weeks_that_fit }
+import ../rules/stretches { Slot, stretches_of }
 import ../rules/wall_clock { Change }
 import ../wording { date_text, day_and_month, length_text, time_text }
 import ../year
 import ./bands { Band, Legend, ScaleBand }
-
-// What a week is like for one person. Weeks that are alike are drawn as one stretch.
-data Slot { times: List<LocalTime>, verdict: Verdict }
 
 pub view YearBand() {
   <section id="year" class="panel" aria-labelledby="year-title">
@@ -47,13 +45,7 @@ pub view YearBand() {
 
 view PersonBand(attendee: Attendee) {
   live verdicts = year.series.verdicts([attendee])
-  live stretches = runs_of(List.filled_by(week_count, week => {
-    starts = year.series.readings(week).instants()
-    Slot {
-      times: starts.map(start => Int(minute_of(attendee.clock.local_at(start)))),
-      verdict: @verdicts[week],
-    }
-  }))
+  live stretches = stretches_of(year.series, attendee)
 
   <Band
     title={attendee.name}
