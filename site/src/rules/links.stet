@@ -6,6 +6,8 @@ import ./plan { Plan }
 pub const prefix = "plan="
 
 pub fn fragment_of(plan: Plan) -> Text {
+  claim plan_in(result) is some(opened) and opened.matches(plan)
+
   "{prefix}{codec.base64_url(json.encode(plan.without_spare_cities()))}"
 }
 

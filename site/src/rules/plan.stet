@@ -111,10 +111,27 @@ pub fn Plan.relocate(edit self, from: Str, to: Str) {
   }
 }
 
+// The two plans have the same call, the same people, and the same rules for the cities that they
+// use.
+pub spec fn Plan.matches(self, other: Plan) -> Bool {
+  @call == other.call and @people == other.people and every city: Text {
+    if other.uses(city) { @cities.get(city) == other.cities.get(city) }
+  }
+}
+
 pub fn Plan.without_spare_cities(self) -> Plan {
+  claim result.matches(self)
+  claim every city, _ in result.cities { @uses(city) or city == utc }
+
   in_use = @cities_in_use()
   var trimmed = copy self
   for name, _ in @cities {
+    invariant trimmed.call == @call and identical(trimmed.people, @people)
+    invariant every city: Text {
+      trimmed.cities.get(city)
+        == if city == utc or in_use.has(city) or _rest.has(city) { @cities.get(city) } else { none }
+    }
+
     if name != utc and not in_use.has(name) { trimmed.remove_city(name) }
   }
 
@@ -123,8 +140,27 @@ pub fn Plan.without_spare_cities(self) -> Plan {
 
 // Takes on another plan's call and people, and its rules for their cities. Other cities are kept.
 pub fn Plan.adopt(edit self, other: Plan) {
+  claim @matches(other)
+  claim every city: Text {
+    other.uses(city) or @cities.get(city) == (old @cities).get(city)
+  }
+
+  claim never panics
+
   var cities = copy @cities
-  for name in other.cities_in_use() { cities[name] = other.zone_of(name) }
+  in_use = other.cities_in_use()
+  for done, name in in_use {
+    invariant every city: Text {
+      cities.get(city)
+        == if in_use[..done].has(city) { other.cities.get(city) } else { @cities.get(city) }
+    }
+
+    prove other.cities.has(name)
+    cities[name] = other.zone_of(name)
+  }
+
+  prove cities.has(other.call.anchor) and every person in other.people { cities.has(person.city) }
+  prove cities.get(utc) == Zone { standard: 0 }
   self = Plan.of(cities, other.people, other.call) else panic("a city in use was left out")
 }
 
