@@ -1,4 +1,5 @@
 import ./helpers { at, plan_of }
+import ./made_up { make_up, reference_for }
 import ./schedule { series_of }
 
 test "if the first call is skipped, the alternatives share the second" {
@@ -9,4 +10,20 @@ test "if the first call is skipped, the alternatives share the second" {
   calls = alternatives(plan, series_of(plan)).map(alternative => alternative.call)
   expect calls[0] == Call { anchor: "Chicago", first: at("2027-03-27 19:30"), length: 60 }
   expect calls[1] == plan.call
+}
+
+test "any plan is offered the anchors that the plain version gives it" (seed: u64) {
+  plan = make_up(seed).plan
+  expect alternatives(plan, series_of(plan)).map(row => row.call)
+    == reference_for(plan).alternatives().map(row => row.call)
+}
+
+test "an anchor whose first call would be in 1999 or 3000 isn't offered" {
+  var plan = plan_of(:night_handover)
+  (first, offered) = each(
+    ("2000-01-01 00:00", "London, Kathmandu, Adelaide, UTC"),
+    ("2999-12-31 23:59", "Chicago, London, UTC"),
+  )
+  plan.set_call(Call { ..plan.call, first: at(first) })
+  expect alternatives(plan, series_of(plan)).map(row => row.call.anchor).join(", ") == offered
 }

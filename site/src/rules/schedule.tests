@@ -1,5 +1,6 @@
 import ./examples { Example }
 import ./helpers { at, clock_of, plan_of }
+import ./made_up { make_up, reference_for }
 
 fn weeks_with(example: Example, wanted: Verdict) -> List<Int> {
   plan = plan_of(example)
@@ -28,4 +29,14 @@ test "a call's end follows a clock that changes during it, but not one that chan
   clock = clock_of("New York")
   expect local_call(clock, at("2027-03-14 06:30"), 60).end == at("2027-03-14 03:30")
   expect local_call(clock, at("2027-03-14 06:30"), 30).end == at("2027-03-14 02:00")
+}
+
+test "any plan has the starts and the verdicts that the plain version gives it" (seed: u64) {
+  plan = make_up(seed).plan
+  (series, expected) = (series_of(plan), reference_for(plan))
+  for week in 0..week_count {
+    expect series.readings(week).instants().map(start => Int(start)) == expected.starts(week)
+  }
+
+  expect series.verdicts(attendees_of(plan)).map(verdict => "{verdict.name}") == expected.verdicts()
 }

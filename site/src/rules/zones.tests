@@ -1,24 +1,14 @@
 // Checks made-up rules against Stet's own time zone library, which shares no code with the page's.
-import zone as library
 import ./helpers { at }
+import ./reference { library_zone }
 import ./wall_clock { CallYear, WallClock }
-
-fn posix_time(minutes: Int) -> Text {
-  "{if minutes < 0 { "-" } else { "" }}{minutes.abs() / 60}:{(minutes.abs() % 60).zero_pad(2)}"
-}
-
-fn posix_rule(rule: Rule) -> Text {
-  "M{rule.month}.{Int(rule.ordinal) + 1}.{(Int(rule.weekday) + 1) % 7}/{posix_time(rule.at)}"
-}
 
 test "any rules give the offsets that their POSIX form does" (
   standard: Offset,
   daylight: Daylight,
   year: CallYear,
 ) {
-  offsets = "STD{posix_time(-standard)}DST{posix_time(-standard - daylight.shift)}"
-  posix = "{offsets},{posix_rule(daylight.starts)},{posix_rule(daylight.ends)}"
-  reference = library.parse_posix(posix) else panic("the library refused the rules")
+  expected = library_zone(Zone { standard, daylight })
   clock = WallClock(Zone { standard, daylight }, year)
 
   (first, last) = (at("{year - 1}-12-01 00:00"), at("{year + 2}-01-31 00:00"))
@@ -26,7 +16,7 @@ test "any rules give the offsets that their POSIX form does" (
   for instant in first..last by 9 * day { instants.push(instant) }
   for instant in instants {
     expect clock.offset_at(instant) * 60
-      == reference.offset_at(Moment.from_ms(instant * 60_000)).seconds
+      == expected.offset_at(Moment.from_ms(instant * 60_000)).seconds
   }
 }
 

@@ -1,0 +1,132 @@
+// A slow, plain version of the README's rules, for tests to compare with. It converts and writes
+// times with Stet's own time zone library, and calls none of the page's code.
+import time
+import zone as library
+import ./hours { Hours }
+import ./plan { Call, Person }
+import ./zones { Rule, Zone }
+
+pub data Reference { cities: Map<Text, Zone>, people: List<Person>, call: Call }
+
+pub fn library_zone(zone: Zone) -> library.Zone {
+  var posix = "STD{posix_time(-zone.standard)}"
+  if zone.daylight is some(daylight) {
+    posix += "DST{posix_time(-zone.standard - daylight.shift)}"
+    posix += ",{posix_rule(daylight.starts)},{posix_rule(daylight.ends)}"
+  }
+
+  library.parse_posix(posix) else panic("the library refused the rules")
+}
+
+pub fn moment_of(minutes: Int) -> Moment { Moment.from_ms(minutes * 60_000) }
+
+pub fn minutes_of(moment: Moment) -> Int { moment.ms() / 60_000 }
+
+pub fn local_on(zone: library.Zone, instant: Int) -> Int {
+  instant + zone.offset_at(moment_of(instant)).seconds / 60
+}
+
+pub fn written(pattern: Str, local: Int) -> Text { library.format(pattern, moment_of(local)) }
+
+pub fn Reference.zone_in(self, city: Str) -> library.Zone {
+  library_zone(@cities.get(city) else panic("there's no such city"))
+}
+
+pub fn Reference.local_in(self, city: Str, instant: Int) -> Int {
+  local_on(@zone_in(city), instant)
+}
+
+pub fn Reference.cities_in_use(self) -> List<Text> {
+  names = @people.map(person => person.city) + [@call.anchor]
+  Map.of(names, name => (name, true)).keys()
+}
+
+pub fn Reference.planned(self, week: Int) -> Int { @call.first + week * 10_080 }
+
+fn Reference.lookup(self, week: Int) -> library.LocalResult {
+  moment = moment_of(@planned(week))
+  wall = library.LocalTime { date: time.date(moment), time: time.time_of_day(moment) }
+  @zone_in(@call.anchor).to_moment(wall)
+}
+
+pub fn Reference.starts(self, week: Int) -> List<Int> {
+  match @lookup(week) {
+    :skipped(_, _) => []
+    :unique(only) => [minutes_of(only)]
+    :ambiguous(first, second) => [minutes_of(first), minutes_of(second)]
+  }
+}
+
+pub fn Reference.suits(self, person: Person, start: Int) -> Bool {
+  zone = @zone_in(person.city)
+  for instant in start..start + @call.length {
+    if not is_free(person.hours, local_on(zone, instant)) { return false }
+  }
+
+  true
+}
+
+pub fn Reference.verdicts(self) -> List<Text> {
+  List.filled_by(52, week => {
+    match @starts(week).map(start => @people.all(person => @suits(person, start))) {
+      [] => "skipped"
+      [true] | [true, true] => "fits"
+      [false] | [false, false] => "misses"
+      else => "depends"
+    }
+  })
+}
+
+pub fn Reference.score(self) -> Int { @verdicts().count(verdict => verdict == "fits") }
+
+// Lists each pair of cities whose gap isn't what it was a week before, with its old and new size.
+pub fn Reference.gap_changes(self, week: Int) -> List<(Text, Text, Int, Int)> {
+  var changes = List<(Text, Text, Int, Int)>()
+  cities = @cities_in_use()
+  for index, other in cities {
+    for one in cities[..index] {
+      (was, now) = (@gap(one, other, week - 1), @gap(one, other, week))
+      if was != now { changes.push((one, other, was, now)) }
+    }
+  }
+
+  changes
+}
+
+// The same plan under each anchor that the page should offer.
+pub fn Reference.alternatives(self) -> List<Reference> {
+  var week = 0
+  while @starts(week).size != 1 { week += 1 }
+  anchors = @cities_in_use().filter(city => city != "UTC") + ["UTC"]
+  anchors.filter_map(anchor => {
+    first = @local_in(anchor, @starts(week)[0]) - week * 10_080
+    if time.date(moment_of(first)).year is not 2000..=2999 { return none }
+    Reference { ..self, call: Call { anchor, first, length: @call.length } }
+  })
+}
+
+fn Reference.gap(self, one: Str, other: Str, week: Int) -> Int {
+  instant = match @lookup(week) {
+    :unique(moment) | :ambiguous(_, moment) | :skipped(_, moment) => minutes_of(moment)
+  }
+
+  @local_in(other, instant) - @local_in(one, instant)
+}
+
+// Tries the hours that open on this day, and those that opened the day before.
+pub fn is_free(hours: Hours, local: Int) -> Bool {
+  [local / 1440 - 1, local / 1440].any(number => {
+    opens = number * 1440 + hours.from
+    closes = number * 1440 + hours.until + if hours.until <= hours.from { 1440 } else { 0 }
+    weekday = time.Date.from_day_number(number).weekday()
+    opens <= local < closes and hours.days.any(picked => Int(picked) + 1 == weekday)
+  })
+}
+
+fn posix_time(minutes: Int) -> Text {
+  "{if minutes < 0 { "-" } else { "" }}{minutes.abs() / 60}:{(minutes.abs() % 60).zero_pad(2)}"
+}
+
+fn posix_rule(rule: Rule) -> Text {
+  "M{rule.month}.{Int(rule.ordinal) + 1}.{(Int(rule.weekday) + 1) % 7}/{posix_time(rule.at)}"
+}
