@@ -9,6 +9,9 @@ import ./reference { Reference, library_zone, local_on, minutes_of }
 import ./sample_cities { sample_cities }
 import ./zones { Daylight, Ordinal, Rule, Zone }
 
+// Page tests are slow, so they try just the seeds below this.
+pub const page_seeds = 24
+
 // In `week`, the call is close to a clock change, if its cities have any.
 pub data MadeUp { plan: Plan, week: Int }
 
@@ -69,8 +72,8 @@ fn hours_around(local: Int, length: Int, edit dice: random.Rng) -> Hours {
   Hours { from, until, days: Weekday.all.filter(weekday => Int(weekday) != day_off) }
 }
 
-test "made-up plans reach every verdict, in the week that they aim at" {
-  verdicts = List.filled_by(40, seed => {
+test "the page tests' plans reach every verdict, in the week that they aim at" {
+  verdicts = List.filled_by(page_seeds, seed => {
     made = make_up(u64(seed))
     reference_for(made.plan).verdicts()[made.week]
   })

@@ -1,0 +1,230 @@
+// Reads the whole page back, and expects every view to show what the plain version works out.
+import test_tabs { BoundingBox, BrowserTab, css }
+import ../rules/plan { Call }
+import ../rules/reference { Reference, is_free, local_on, written }
+
+pub fn expect_page(tab: BrowserTab, plan: Reference) {
+  week = (tab.value(css(".picker input")).to_int() else panic("the week isn't a number")) - 1
+  expect_summary(tab, plan)
+  expect_readings(tab, plan, week)
+  expect_strips(tab, plan, week)
+  expect_arithmetic(tab, plan, week)
+  expect_people_bands(tab, plan)
+  expect_gaps(tab, plan)
+  expect_anchors(tab, plan)
+  expect_chart(tab, plan)
+}
+
+fn expect_summary(tab: BrowserTab, plan: Reference) {
+  when = written("%As at %H:%M", plan.call.first)
+  expect tab.texts(css(".summary .call"))[0].starts_with("{when} in {plan.call.anchor},")
+  score: Text = if plan.score() == 52 { "all 52 weeks" } else { "{plan.score()} of 52 weeks" }
+  expect tab.texts(css(".summary em")) == [score]
+  expect_cells(tab, ".picker", plan)
+
+  var flags = List<Text>()
+  for week in 0..52 {
+    planned = plan.planned(week)
+    if plan.starts(week).size == 0 { flags.push(written("%H:%M is skipped on %-d %b", planned)) }
+    if plan.starts(week).size == 2 { flags.push(written("%H:%M happens twice on %-d %b", planned)) }
+  }
+
+  misses = plan.people.filter_map(person => {
+    count = Reference { ..plan, people: [person] }.verdicts().count(verdict => verdict == "misses")
+    if count == 0 { none } else { some("hours in {count.with_noun("week", "weeks")}") }
+  })
+  troubles = tab.texts(css(".trouble"))
+  expect troubles.map(text => text.split_text("’s ").list().last() else "").join("; ") == (misses + flags).join("; ")
+}
+
+fn expect_readings(tab: BrowserTab, plan: Reference, week: Int) {
+  starts = plan.starts(week)
+  expect tab.texts(css("#day-title")) == [written("%A %-d %B %Y", plan.planned(week))]
+  expect tab.count(css(".flag")) == Int(starts.size != 1)
+
+  var times = List<Text>(), dates = List<Text>()
+  for city in strip_cities(plan) {
+    for start in starts {
+      (first, last) = (plan.local_in(city, start), plan.local_in(city, start + plan.call.length - 1))
+      times.push("{written("%H:%M", first)}–{written("%H:%M", last + 1)}")
+      (from, to) = (written("%a %-d %b", first), written("%a %-d %b", last))
+      dates.push(if from == to { from } else { "{from} to {to}" })
+    }
+  }
+
+  expect tab.texts(css(".reading .time")) == times
+  expect tab.texts(css(".reading .date")) == dates
+  expect tab.texts(css(".fit")).filter(text => text != "No call").map(text => text == "Fits")
+    == plan.people.flat_map(person => starts.map(start => plan.suits(person, start)))
+}
+
+// The strips' scale is taken from the call that's drawn. Every box on every strip is then turned back
+// into instants, and has to be where that city's clock puts it.
+fn expect_strips(tab: BrowserTab, plan: Reference, week: Int) {
+  (starts, cities) = (plan.starts(week), strip_cities(plan))
+  calls = boxes(tab, ".strip .call")
+  expect calls.size == starts.size * cities.size
+  if starts.is_empty() { return }
+
+  frame = tab.bounding_box(css(".strips"))
+  minutes = rounded(F64(plan.call.length) * 100.0 / percent_width(tab, ".beam:first-child"))
+  ruler = Ruler { x: calls[0].x, value: starts[0], units_per_pixel: F64(minutes) / frame.width }
+  (from, until) = (ruler.value_at(frame.x), ruler.value_at(frame.x + frame.width))
+  expect starts.all(start => from <= start and start + plan.call.length <= until)
+  expect calls.map(box => ruler.value_at(box.x)) == cities.flat_map(_ => starts)
+
+  // A very short call is drawn two pixels wide.
+  drawn_length = max(plan.call.length, rounded(2.0 * ruler.units_per_pixel))
+  expect calls.all(box => rounded(box.width * ruler.units_per_pixel) == drawn_length)
+
+  var cells = List<(Int, Int)>(), labels = List<Text>()
+  for city in cities {
+    zone = plan.zone_in(city)
+    for cell in pieces(from, until, at => local_on(zone, at) % 60 == 0 or local_on(zone, at) != local_on(zone, at - 1) + 1) {
+      cells.push(cell)
+      local = local_on(zone, cell.0)
+      if cell.1 - cell.0 >= 45 { labels.push(written(if local % 1440 < 60 { "%a" } else { "%-H" }, local)) }
+    }
+  }
+
+  expect ruler.measure(tab, ".hour") == cells
+  expect tab.texts(css(".hour span")) == labels
+
+  marked = plan.people.flat_map(person => {
+    zone = plan.zone_in(person.city)
+    free = List.filled_by(until - from, minute => is_free(person.hours, local_on(zone, from + minute)))
+    pieces(from, until, at => free[at - from] != free[at - from - 1]).filter(piece => free[piece.0 - from])
+  })
+  expect ruler.measure(tab, ".acceptable") == marked
+  expect tab.count(css(".strip .miss")) == plan.people.sum(person => starts.count(start => not plan.suits(person, start)))
+}
+
+fn expect_arithmetic(tab: BrowserTab, plan: Reference, week: Int) {
+  var rows = List<Text>(), sums = List<Text>()
+  for start in plan.starts(week) {
+    planned = plan.planned(week)
+    sums.push("{in_full(planned)} {term(start - planned)} = {in_full(start)} UTC")
+    for city in plan.cities_in_use() {
+      (local, standard) = (plan.local_in(city, start), plan.cities[city].standard)
+      rows.push("{city} {in_full(start)} {term(standard)} {term(local - start - standard)} = {in_full(local)}")
+    }
+  }
+
+  shown = tab.texts(css(".to-utc"))
+  for index, sum in sums { expect shown[index].ends_with(sum) }
+  expect tab.texts(css(".arithmetic tr:has(td.total)")) == rows
+}
+
+fn expect_people_bands(tab: BrowserTab, plan: Reference) {
+  var labels = List<Text>(), spans = List<(Int, Int)>(), fitting = List<(Int, Int)>(), scores = List<Text>()
+  for person in plan.people {
+    alone = Reference { ..plan, people: [person] }
+    verdicts = alone.verdicts()
+    times = List.filled_by(52, week => plan.starts(week).map(start => written("%H:%M", plan.local_in(person.city, start))))
+    for span in pieces(0, 52, week => times[week] != times[week - 1] or verdicts[week] != verdicts[week - 1]) {
+      spans.push(span)
+      if verdicts[span.0] == "fits" { fitting.push(span) }
+      if times[span.0] is [time] { labels.push(time) }
+      if times[span.0].size == 2 { labels.push("×2") }
+    }
+
+    scores.push("{alone.score()} of 52")
+  }
+
+  expect tab.texts(css(".stretch > span")).map(text => text.replace(" ", "")) == labels
+  expect week_ruler(tab).measure(tab, ".stretch") == spans
+  expect week_ruler(tab).measure(tab, ".stretch[data-verdict=fits]") == fitting
+  expect tab.texts(css("#year .score"))[1..] == scores
+}
+
+fn expect_gaps(tab: BrowserTab, plan: Reference) {
+  var weeks = List<Int>(), lines = List<Text>()
+  for week in 1..52 {
+    changes = plan.gap_changes(week)
+    if changes.is_empty() { continue }
+    weeks.push(week)
+    lines.push(written("From %a %-d %b", plan.planned(week)))
+    for (one, other, was, now) in changes {
+      sign = if was * now < 0 { "−" } else { "" }
+      lines.push("{one} – {other} {gap_size(was)} → {sign}{gap_size(now)}")
+    }
+  }
+
+  expect tab.texts(css(".upsets button, .upsets .gap")) == lines
+  ruler = week_ruler(tab)
+  half_a_week = 0.5 / ruler.units_per_pixel
+  expect boxes(tab, ".mark").map(box => ruler.value_at(box.x + box.width / 2.0 - half_a_week)) == weeks
+}
+
+fn expect_anchors(tab: BrowserTab, plan: Reference) {
+  rows = plan.alternatives()
+  expect tab.texts(css("#anchors .title")) == rows.map(row => "{row.call.anchor} {written("%a %H:%M", row.call.first)}")
+  expect tab.texts(css("#anchors .score")) == rows.map(row => "{row.score()} of 52")
+  for index, row in rows { expect_cells(tab, "#anchors .band:nth-child({index + 2})", row) }
+}
+
+// The plain version is too slow for all 96 bars, so this reads the one that's marked.
+fn expect_chart(tab: BrowserTab, plan: Reference) {
+  moved = Reference { ..plan, call: Call { ..plan.call, first: plan.call.first / 15 * 15 } }
+  expect tab.attribute(css(".bars .present"), "aria-label")
+    == "{written("%H:%M", moved.call.first)} fits in {moved.score().with_noun("week", "weeks")}"
+}
+
+// One question to the browser counts the cells that have the right verdict.
+fn expect_cells(tab: BrowserTab, band: Str, plan: Reference) {
+  verdicts = plan.verdicts()
+  right = List.filled_by(52, week => ":nth-child({week + 1})[data-verdict={verdicts[week]}]")
+  expect (band, tab.count(css("{band} .cells i:is({right.join(",")})"))) == (band, 52)
+}
+
+fn strip_cities(plan: Reference) -> List<Text> {
+  homes = plan.people.map(person => person.city)
+  if homes.has(plan.call.anchor) { homes } else { [plan.call.anchor] + homes }
+}
+
+// Turns places on the screen into minutes or weeks. It reads `value` at `x`.
+data Ruler { x: F64, value: Int, units_per_pixel: F64 }
+
+fn Ruler.value_at(self, x: F64) -> Int { @value + rounded((x - @x) * @units_per_pixel) }
+
+fn Ruler.measure(self, tab: BrowserTab, selector: Str) -> List<(Int, Int)> {
+  boxes(tab, selector).map(box => (@value_at(box.x), @value_at(box.x + box.width)))
+}
+
+fn week_ruler(tab: BrowserTab) -> Ruler {
+  track = tab.bounding_box(css("#year .band:nth-child(2) .track"))
+  Ruler { x: track.x, value: 0, units_per_pixel: 52.0 / track.width }
+}
+
+fn pieces(from: Int, until: Int, begins_at: fn(Int) -> Bool) -> List<(Int, Int)> {
+  var found = List<(Int, Int)>(), began = from
+  for at in from + 1..=until {
+    if at == until or begins_at(at) {
+      found.push((began, at))
+      began = at
+    }
+  }
+
+  found
+}
+
+fn boxes(tab: BrowserTab, selector: Str) -> List<BoundingBox> {
+  if tab.count(css(selector)) == 0 { [] } else { tab.bounding_boxes(css(selector)) }
+}
+
+// A box's own width is rounded, and too coarse to take a scale from.
+fn percent_width(tab: BrowserTab, selector: Str) -> F64 {
+  style = tab.attribute(css(selector), "style") else panic("it has no style")
+  (_, some(rest)) = style.cut_text("width:") else panic("it has no width")
+  rest.cut('%').0.trim().to_float() else panic("its width isn't a percentage")
+}
+
+fn rounded(number: F64) -> Int { number.round().to_int() else panic("that isn't a number") }
+
+fn in_full(local: Int) -> Text { written("%a %-d %b %H:%M", local) }
+
+fn term(minutes: Int) -> Text { written(if minutes < 0 { "− %H:%M" } else { "+ %H:%M" }, minutes.abs()) }
+
+fn gap_size(gap: Int) -> Text {
+  "{gap.abs() / 60} h{if gap % 60 == 0 { "" } else { written(" %M", gap.abs()) }}"
+}
