@@ -1,5 +1,9 @@
+import json
 import test_tabs { css, open_tab }
+import ./rules/made_up { reference_for }
+import ./rules/plan { Plan }
 import ./views/helpers { enter, open_example }
+import ./views/read_back { expect_page }
 
 with test_tabs
 
@@ -28,4 +32,16 @@ test "random clicks and typing never break the page" {
   set_time_limit(120s)
   tab = open_tab("/")
   tab.run_random_steps(80)
+}
+
+test "after random clicks and typing, every view shows the plan that's saved" {
+  set_time_limit(5m)
+  tab = open_tab("/")
+  open_example(tab, "A time that’s skipped, then repeated")
+  for _ in 0..4 {
+    tab.run_random_steps(15)
+    tab.press("escape")
+    saved = tab.stored(:local, "plan") else panic("nothing was saved")
+    expect_page(tab, reference_for(json.decode<Plan>(saved)))
+  }
 }

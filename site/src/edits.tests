@@ -1,0 +1,145 @@
+// Edits a plan at random through the page's controls, and makes the same edits to the plain
+// version.
+import random { Rng }
+import test_tabs { BrowserTab, css, open_tab }
+import ./rules/calendar { Weekday }
+import ./rules/hours { Hours }
+import ./rules/links { fragment_of }
+import ./rules/made_up { make_up, reference_for }
+import ./rules/plan { Person }
+import ./rules/reference { Reference, written }
+import ./views/helpers { enter }
+import ./views/read_back { expect_page }
+
+with test_tabs
+
+type Edit =
+  | time
+  | date
+  | length
+  | anchor
+  | other_anchor
+  | other_time
+  | city
+  | hours
+  | day
+  | add
+  | remove
+  | offset
+  | rename
+
+test "after each of a run of random edits, every view agrees with the plain version" {
+  set_time_limit(10m)
+  seed = u64(each(0..4))
+  made = make_up(seed)
+  var dice = random.new(seed), plan = reference_for(made.plan), edits: List<Edit> = Edit.all
+  dice.shuffle(edit edits)
+  tab = open_tab("/#{fragment_of(made.plan)}")
+  tab.type("Week", "{made.week + 1}")
+
+  for kind in edits {
+    before = copy plan
+    make_edit(kind, tab, edit plan, edit dice)
+    expect_page(tab, plan)
+    if plan != before and dice.below(4) == 0 {
+      undo_edit(kind, tab, before)
+      plan = before
+      expect_page(tab, plan)
+    }
+  }
+
+  tab.click("Copy link")
+  link = tab.copied() else panic("nothing was copied")
+  tab.reload()
+  expect_page(tab, plan)
+  expect_page(open_tab("/#{link.cut('#').1 else ""}", browser: "colleague"), plan)
+}
+
+// Naming a newcomer is a step of its own, and so is each date that typing passes through.
+fn undo_edit(kind: Edit, tab: BrowserTab, before: Reference) {
+  tab.click("Undo")
+  if kind == :add { tab.click("Undo") }
+  while kind == :date and tab.value("First call") != written("%Y-%m-%d", before.call.first) {
+    tab.click("Undo")
+  }
+}
+
+fn make_edit(kind: Edit, tab: BrowserTab, edit plan: Reference, edit dice: Rng) {
+  index = dice.below(plan.people.size)
+  person = copy plan.people[index]
+  city = plan.cities.keys()[dice.below(plan.cities.size)]
+  (midnight, minute) = (plan.call.first / 1440 * 1440, dice.below(1440))
+
+  match kind {
+    :time => {
+      enter(tab, "At", written("%H:%M", minute))
+      plan.call.first = midnight + minute
+    }
+    :date => {
+      plan.call.first = (11_000 + dice.below(365_000)) * 1440 + plan.call.first % 1440
+      enter(tab, "First call", written("%Y-%m-%d", plan.call.first))
+    }
+    :length => {
+      plan.call.length = 1 + dice.below(120)
+      enter(tab, "Minutes", "{plan.call.length}")
+    }
+    :anchor => {
+      enter(tab, "Anchored to", city)
+      plan.call.anchor = city
+    }
+    :other_anchor => {
+      others = plan.alternatives().filter(row => row.call.anchor != plan.call.anchor)
+      plan = dice.choice(others) else return
+      tab.click("Anchor here: {plan.call.anchor}")
+    }
+    :other_time => {
+      tab.click(css(".bars button:nth-child({minute / 15 + 1})"))
+      plan.call.first = midnight + minute / 15 * 15
+    }
+    :city => {
+      enter(tab, "{person.name}’s city", city)
+      plan.people[index].city = city
+    }
+    :hours => {
+      until = (minute + 1440 - dice.below(480)) % 1440
+      enter(tab, "{person.name} from", written("%H:%M", minute))
+      enter(tab, "{person.name} until", written("%H:%M", until))
+      plan.people[index].hours = Hours { from: minute, until, days: person.hours.days }
+    }
+    :day => {
+      weekday = Weekday.all[(plan.call.first / 1440 + 3) % 7]
+      tab.click("{person.name} on {weekday.label}")
+      edit days = plan.people[index].hours.days
+      if days.has(weekday) { days.retain(other => other != weekday) } else { days.push(weekday) }
+    }
+    :add => {
+      hours = Hours { from: 540, until: 1020, days: Weekday.all[..5] }
+      plan.people.push(Person { name: "Zoë", city: plan.call.anchor, hours })
+      tab.click("Add a person")
+      enter(tab, "Name of person {plan.people.size}", "Zoë")
+    }
+    :remove => if plan.people.size > 1 {
+      tab.click("Remove {person.name}")
+      _ = plan.people.remove(index)
+    }
+    :offset => if person.city != "UTC" {
+      offset = minute - 720
+      tab.click("Edit {person.city}")
+      enter(
+        tab,
+        "Offset from UTC",
+        written(if offset < 0 { "-%H:%M" } else { "%H:%M" }, offset.abs()),
+      )
+      plan.cities[person.city].standard = offset
+    }
+    :rename => if person.city != "UTC" {
+      tab.click("Edit {person.city}")
+      enter(tab, "City name", "Elsewhere")
+      plan.cities["Elsewhere"] = plan.cities.swap_remove(person.city) else panic("it has no row")
+      if plan.call.anchor == person.city { plan.call.anchor = "Elsewhere" }
+      for edit other in plan.people {
+        if other.city == person.city { other.city = "Elsewhere" }
+      }
+    }
+  }
+}
