@@ -42,8 +42,12 @@ pub fn Plan.zone_of(self, city: Str) -> Zone {
   @cities.get(city) else panic("the city isn't in the table")
 }
 
-// Finds a city however its name is capitalized or spaced.
+// Finds a city however its name is capitalized or spaced. An exact match comes first, since a link
+// or the sample cities can bring in a name that differs from another only in that way.
 pub fn Plan.city_named(self, typed: Str) -> Text? {
+  claim if @cities.has(typed) { result == typed }
+
+  if @cities.has(typed) { return typed }
   @cities.keys().first_where(name => unicode.name_key(name) == unicode.name_key(typed))
 }
 

@@ -74,3 +74,21 @@ test "a city whose name is part of another's can be picked by typing it" {
   enter(tab, "Imogen’s city", "york")
   expect tab.value("Imogen’s city") == "York"
 }
+
+test "cities whose names differ only in capitals can each be edited and typed" {
+  tab = open_tab("/")
+  tab.click("Edit London")
+  enter(tab, "City name", "LONDON")
+  tab.click("Restore sample cities")
+  tab.click("Edit London")
+  enter(tab, "Offset from UTC", "+3")
+  expect tab.is_visible("Saved London.")
+  tab.type("Imogen’s city", "London")
+  tab.focus("At")
+  expect times(tab) == "15:00–16:00, 17:00–18:00, 23:00–00:00, 09:00–10:00"
+
+  // Neither may be renamed over the other.
+  tab.click("Edit LONDON")
+  tab.type("City name", "London")
+  expect is_refused(tab, :name_taken)
+}
