@@ -124,12 +124,6 @@ fn gap_changes(cities: [City], earlier: Instant, later: Instant) -> List<GapChan
 
   var changes = List<GapChange>()
   for index, other in cities {
-    invariant every change: GapChange {
-      changes.has(change) == any i in 0..index {
-        any j in 0..i { change.is_between(cities[j], cities[i], earlier, later) }
-      }
-    }
-
     spec before = changes
     for at, one in cities[..index] {
       invariant every change: GapChange {

@@ -53,10 +53,6 @@ pub proof fn own_call_is_ignored(one: Plan, other: Plan, call: Call, week: Int) 
   claim may_miss(one, call, week) == may_miss(other, call, week)
 
   prove every start: Instant {
-    is_start(one, call, week, start) == is_start(other, call, week, start)
-  }
-
-  prove every start: Instant {
     suits_everyone(one, call, start) == suits_everyone(other, call, start)
   }
 }

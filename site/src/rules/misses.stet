@@ -91,8 +91,6 @@ fn reach_of(hours: Hours, clock: WallClock, start: Start, length: Length) -> Loc
       reached == first + instant - start - 1
     }
 
-    invariant every earlier in start..instant { hours.accepts(clock.local_at(earlier)) }
-
     local = clock.local_at(instant)
     if not hours.accepts(local) { break }
     reached = max(reached, local)

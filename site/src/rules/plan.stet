@@ -159,12 +159,10 @@ pub fn Plan.adopt(edit self, other: Plan) {
         == if in_use[..done].has(city) { other.cities.get(city) } else { @cities.get(city) }
     }
 
-    prove other.cities.has(name)
     cities[name] = other.zone_of(name)
   }
 
   prove cities.has(other.call.anchor) and every person in other.people { cities.has(person.city) }
-  prove cities.get(utc) == Zone { standard: 0 }
   self = Plan.of(cities, other.people, other.call) else panic("a city in use was left out")
 }
 

@@ -25,15 +25,6 @@ pub fn runs_of<T: Equal + Copy>(values: [T]) -> List<Run<T>> {
 
   var runs = List<Run<T>>()
   for index, value in values {
-    invariant tiles(runs, index)
-    invariant every at, value in values[..index] {
-      any run in runs { run.from <= at < run.until and value == run.value }
-    }
-
-    invariant every run in runs {
-      every at in run.from..run.until { values.get(at) == run.value }
-    }
-
     if edit runs.last() is some(run) and run.value == value {
       run.until = index + 1
     } else {

@@ -35,7 +35,6 @@ pub proof fn trials_are_true(plan: Plan, time: MinuteOfDay) {
       == fitting_weeks(plan, plan.call.at(other))
   } by {
     dragged_year_is_true(plan, other)
-    prove series_of(plan).at(time).at(other) == series_of(plan).at(other)
   }
 }
 

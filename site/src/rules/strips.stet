@@ -66,11 +66,6 @@ pub fn Span.acceptable(self, clock: WallClock, hours: Hours) -> List<Run<Bool>> 
   }
 
   minutes = List.filled_by(@minutes, minute => hours.accepts(clock.local_at(@from + minute)))
-  prove every instant: Instant {
-    if @from <= instant < @from + @minutes {
-      minutes[instant - @from] == hours.accepts(clock.local_at(instant))
-    }
-  }
 
   runs_of(minutes).filter(run => run.value)
 }

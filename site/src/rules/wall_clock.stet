@@ -133,10 +133,6 @@ proof fn five_summers_are_enough(clock: WallClock, zone: Zone, year: CallYear) {
 
   claim clock.follows(zone, new_year(year) - 31 * day, new_year(year + 2) + 31 * day)
 
-  prove every instant: Instant {
-    if clock.is_summer(instant) { zone.is_summer(instant) }
-  }
-
   prove every began: RuleYear {
     if zone.summer_of(began) is some(summer) {
       clock.summers.has(summer)

@@ -111,7 +111,6 @@ pub proof fn summers_stay_near(zone: Zone, began: RuleYear, year: time.Year) {
 
   if zone.daylight is some(rules) {
     rule_stays_in_its_year(rules.starts, began, year)
-    rule_stays_in_its_year(rules.ends, began, year)
     rule_stays_in_its_year(rules.ends, began + 1, year)
   }
 }

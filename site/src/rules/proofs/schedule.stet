@@ -16,24 +16,6 @@ pub proof fn year_is_true(
   prove every week, verdict in verdicts { is_true_verdict(verdict, plan, call, week) } by {
     verdict_is_true(plan, call, series, attendees, week)
   }
-
-  count_is_true(plan, call, verdicts)
-}
-
-proof fn count_is_true(plan: Plan, call: Call, verdicts: [Verdict]) {
-  require every week, verdict in verdicts { (verdict == :fits) == counts(plan, call, week) }
-  claim weeks_that_fit(verdicts)
-    == range_list(0, verdicts.size).count(week => counts(plan, call, week))
-
-  if verdicts.size > 0 {
-    last = verdicts.size - 1
-    count_is_true(plan, call, verdicts[..last])
-    count_join(range_list(0, last), [last], week => counts(plan, call, week))
-    prove range_list(0, verdicts.size) == range_list(0, last) + [last]
-    prove verdicts == verdicts[..last] + [verdicts[last]]
-    prove weeks_that_fit(verdicts)
-      == weeks_that_fit(verdicts[..last]) + Int(verdicts[last] == :fits)
-  }
 }
 
 proof fn verdict_is_true(
@@ -65,8 +47,4 @@ proof fn fit_is_true(plan: Plan, call: Call, person: Person, clock: WallClock, s
   require keeps_time(clock, plan, person.city)
   require plan.call.first - 28 * day <= start <= plan.call.first + 391 * day
   claim person.hours.fits(clock, start, call.length) == suits(plan, call, person, start)
-
-  prove every instant in start..start + call.length {
-    clock.local_at(instant) == time_in(plan, person.city, instant)
-  }
 }
