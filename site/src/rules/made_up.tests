@@ -29,7 +29,7 @@ pub fn make_up(seed: u64) -> MadeUp {
 
   year = [2000, 2027, 2999, 2000 + dice.below(1000)][dice.below(4)]
   month = time.Date { year, month: 1 + dice.below(12), day: 1 }.start_of_day()
-  zones = names.map(name => library_zone(cities[name]))
+  zones = names.map(name => library_zone(cities[name], month))
   change = zones[dice.below(3) / 2].next_change(month) else month
   start = minutes_of(change) + [-1, 0, dice.below(120) - 60, dice.below(400) - 200][dice.below(4)]
   length = [1, hour, 1 + dice.below(3 * hour), 1 + dice.below(day), day][dice.below(5)]

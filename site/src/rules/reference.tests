@@ -4,11 +4,36 @@ import time
 import zone as library
 import ./hours { Hours }
 import ./plan { Call, Person }
-import ./zones { Rule, Zone }
+import ./zones { Daylight, Rule, Zone }
 
 pub data Reference { cities: Map<Text, Zone>, people: List<Person>, call: Call }
 
-pub fn library_zone(zone: Zone) -> library.Zone {
+// The zone is right for three years on each side of `around`.
+//
+// Changes in neighboring months can leave a summer no time at all. The library would make that one
+// last a year, so for those rules it's asked for each change by itself, and they're paired here.
+pub fn library_zone(zone: Zone, around: Moment) -> library.Zone {
+  rules = zone.daylight else return posix_zone(zone)
+  if rules.ends.month != rules.starts.month % 12 + 1 { return posix_zone(zone) }
+
+  far_off = Rule { ..rules.starts, month: (rules.starts.month + 5) % 12 + 1 }
+  forwards = posix_zone(Zone { ..zone, daylight: Daylight { ..rules, ends: far_off } })
+  backs = posix_zone(Zone { ..zone, daylight: Daylight { ..rules, starts: far_off } })
+  var changes = List<(Moment, library.Offset)>(), from = around - 24h * 365 * 4
+  for _ in 0..16 {
+    from = forwards.next_change(from) else panic("the clocks stopped changing")
+    if not forwards.offset_at(from).dst { continue }
+    until = backs.next_change(from - 24h) else panic("the clocks stopped changing")
+    if from < until {
+      changes.push((from, forwards.offset_at(from)))
+      changes.push((until, backs.offset_at(until)))
+    }
+  }
+
+  library.Zone.from_changes(library.Offset { seconds: zone.standard * 60, name: "STD" }, changes)
+}
+
+fn posix_zone(zone: Zone) -> library.Zone {
   var posix = "STD{posix_time(-zone.standard)}"
   if zone.daylight is some(daylight) {
     posix += "DST{posix_time(-zone.standard - daylight.shift)}"
@@ -29,7 +54,7 @@ pub fn local_on(zone: library.Zone, instant: Int) -> Int {
 pub fn written(pattern: Str, local: Int) -> Text { library.format(pattern, moment_of(local)) }
 
 pub fn Reference.zone_in(self, city: Str) -> library.Zone {
-  library_zone(@cities.get(city) else panic("there's no such city"))
+  library_zone(@cities.get(city) else panic("there's no such city"), moment_of(@call.first))
 }
 
 pub fn Reference.local_in(self, city: Str, instant: Int) -> Int {
