@@ -46,6 +46,7 @@ pub fn Plan.zone_of(self, city: Str) -> Zone {
 // or the sample cities can bring in a name that differs from another only in that way.
 pub fn Plan.city_named(self, typed: Str) -> Text? {
   claim if @cities.has(typed) { result == typed }
+  claim if result is some(name) { @cities.has(name) }
 
   if @cities.has(typed) { return typed }
   @cities.keys().first_where(name => unicode.name_key(name) == unicode.name_key(typed))

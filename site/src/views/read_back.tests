@@ -26,15 +26,19 @@ fn expect_summary(tab: BrowserTab, plan: Reference) {
   for week in 0..52 {
     planned = plan.planned(week)
     if plan.starts(week).size == 0 { flags.push(written("%H:%M is skipped on %-d %b", planned)) }
-    if plan.starts(week).size == 2 { flags.push(written("%H:%M happens twice on %-d %b", planned)) }
+    if plan.starts(week).size == 2 {
+      flags.push(written("%H:%M happens twice on %-d %b", planned))
+    }
   }
 
   misses = plan.people.filter_map(person => {
     count = Reference { ..plan, people: [person] }.verdicts().count(verdict => verdict == "misses")
     if count == 0 { none } else { some("hours in {count.with_noun("week", "weeks")}") }
   })
+
   troubles = tab.texts(css(".trouble"))
-  expect troubles.map(text => text.split_text("’s ").list().last() else "").join("; ") == (misses + flags).join("; ")
+  expect troubles.map(text => text.split_text("’s ").list().last() else "").join("; ")
+    == (misses + flags).join("; ")
 }
 
 fn expect_readings(tab: BrowserTab, plan: Reference, week: Int) {
@@ -45,7 +49,8 @@ fn expect_readings(tab: BrowserTab, plan: Reference, week: Int) {
   var times = List<Text>(), dates = List<Text>()
   for city in strip_cities(plan) {
     for start in starts {
-      (first, last) = (plan.local_in(city, start), plan.local_in(city, start + plan.call.length - 1))
+      (first, last) =
+        (plan.local_in(city, start), plan.local_in(city, start + plan.call.length - 1))
       times.push("{written("%H:%M", first)}–{written("%H:%M", last + 1)}")
       (from, to) = (written("%a %-d %b", first), written("%a %-d %b", last))
       dates.push(if from == to { from } else { "{from} to {to}" })
@@ -58,8 +63,8 @@ fn expect_readings(tab: BrowserTab, plan: Reference, week: Int) {
     == plan.people.flat_map(person => starts.map(start => plan.suits(person, start)))
 }
 
-// The strips' scale is taken from the call that's drawn. Every box on every strip is then turned back
-// into instants, and has to be where that city's clock puts it.
+// The strips' scale is taken from the call that's drawn. Every box on every strip is then turned
+// back into instants, and has to be where that city's clock puts it.
 fn expect_strips(tab: BrowserTab, plan: Reference, week: Int) {
   (starts, cities) = (plan.starts(week), strip_cities(plan))
   calls = boxes(tab, ".strip .call")
@@ -80,10 +85,16 @@ fn expect_strips(tab: BrowserTab, plan: Reference, week: Int) {
   var cells = List<(Int, Int)>(), labels = List<Text>()
   for city in cities {
     zone = plan.zone_in(city)
-    for cell in pieces(from, until, at => local_on(zone, at) % 60 == 0 or local_on(zone, at) != local_on(zone, at - 1) + 1) {
+    for cell in pieces(
+      from,
+      until,
+      at => local_on(zone, at) % 60 == 0 or local_on(zone, at) != local_on(zone, at - 1) + 1,
+    ) {
       cells.push(cell)
       local = local_on(zone, cell.0)
-      if cell.1 - cell.0 >= 45 { labels.push(written(if local % 1440 < 60 { "%a" } else { "%-H" }, local)) }
+      if cell.1 - cell.0 >= 45 {
+        labels.push(written(if local % 1440 < 60 { "%a" } else { "%-H" }, local))
+      }
     }
   }
 
@@ -92,11 +103,15 @@ fn expect_strips(tab: BrowserTab, plan: Reference, week: Int) {
 
   marked = plan.people.flat_map(person => {
     zone = plan.zone_in(person.city)
-    free = List.filled_by(until - from, minute => is_free(person.hours, local_on(zone, from + minute)))
-    pieces(from, until, at => free[at - from] != free[at - from - 1]).filter(piece => free[piece.0 - from])
+    free =
+      List.filled_by(until - from, minute => is_free(person.hours, local_on(zone, from + minute)))
+    pieces(from, until, at => free[at - from] != free[at - from - 1])
+      .filter(piece => free[piece.0 - from])
   })
+
   expect ruler.measure(tab, ".acceptable") == marked
-  expect tab.count(css(".strip .miss")) == plan.people.sum(person => starts.count(start => not plan.suits(person, start)))
+  expect tab.count(css(".strip .miss"))
+    == plan.people.sum(person => starts.count(start => not plan.suits(person, start)))
 }
 
 fn expect_arithmetic(tab: BrowserTab, plan: Reference, week: Int) {
@@ -106,7 +121,9 @@ fn expect_arithmetic(tab: BrowserTab, plan: Reference, week: Int) {
     sums.push("{in_full(planned)} {term(start - planned)} = {in_full(start)} UTC")
     for city in plan.cities_in_use() {
       (local, standard) = (plan.local_in(city, start), plan.cities[city].standard)
-      rows.push("{city} {in_full(start)} {term(standard)} {term(local - start - standard)} = {in_full(local)}")
+      rows.push(
+        "{city} {in_full(start)} {term(standard)} {term(local - start - standard)} = {in_full(local)}"
+      )
     }
   }
 
@@ -116,12 +133,22 @@ fn expect_arithmetic(tab: BrowserTab, plan: Reference, week: Int) {
 }
 
 fn expect_people_bands(tab: BrowserTab, plan: Reference) {
-  var labels = List<Text>(), spans = List<(Int, Int)>(), fitting = List<(Int, Int)>(), scores = List<Text>()
+  var labels = List<Text>()
+  var spans = List<(Int, Int)>()
+  var fitting = List<(Int, Int)>()
+  var scores = List<Text>()
   for person in plan.people {
     alone = Reference { ..plan, people: [person] }
     verdicts = alone.verdicts()
-    times = List.filled_by(52, week => plan.starts(week).map(start => written("%H:%M", plan.local_in(person.city, start))))
-    for span in pieces(0, 52, week => times[week] != times[week - 1] or verdicts[week] != verdicts[week - 1]) {
+    times = List.filled_by(
+      52,
+      week => plan.starts(week).map(start => written("%H:%M", plan.local_in(person.city, start))),
+    )
+    for span in pieces(
+      0,
+      52,
+      week => times[week] != times[week - 1] or verdicts[week] != verdicts[week - 1],
+    ) {
       spans.push(span)
       if verdicts[span.0] == "fits" { fitting.push(span) }
       if times[span.0] is [time] { labels.push(time) }
@@ -153,14 +180,18 @@ fn expect_gaps(tab: BrowserTab, plan: Reference) {
   expect tab.texts(css(".upsets button, .upsets .gap")) == lines
   ruler = week_ruler(tab)
   half_a_week = 0.5 / ruler.units_per_pixel
-  expect boxes(tab, ".mark").map(box => ruler.value_at(box.x + box.width / 2.0 - half_a_week)) == weeks
+  expect boxes(tab, ".mark").map(box => ruler.value_at(box.x + box.width / 2.0 - half_a_week))
+    == weeks
 }
 
 fn expect_anchors(tab: BrowserTab, plan: Reference) {
   rows = plan.alternatives()
-  expect tab.texts(css("#anchors .title")) == rows.map(row => "{row.call.anchor} {written("%a %H:%M", row.call.first)}")
+  expect tab.texts(css("#anchors .title"))
+    == rows.map(row => "{row.call.anchor} {written("%a %H:%M", row.call.first)}")
   expect tab.texts(css("#anchors .score")) == rows.map(row => "{row.score()} of 52")
-  for index, row in rows { expect_cells(tab, "#anchors .band:nth-child({index + 2})", row) }
+  for index, row in rows {
+    expect_cells(tab, "#anchors .band:nth-child({index + 2})", row)
+  }
 }
 
 // The plain version is too slow for all 96 bars, so this reads the one that's marked.
@@ -223,7 +254,9 @@ fn rounded(number: F64) -> Int { number.round().to_int() else panic("that isn't 
 
 fn in_full(local: Int) -> Text { written("%a %-d %b %H:%M", local) }
 
-fn term(minutes: Int) -> Text { written(if minutes < 0 { "− %H:%M" } else { "+ %H:%M" }, minutes.abs()) }
+fn term(minutes: Int) -> Text {
+  written(if minutes < 0 { "− %H:%M" } else { "+ %H:%M" }, minutes.abs())
+}
 
 fn gap_size(gap: Int) -> Text {
   "{gap.abs() / 60} h{if gap % 60 == 0 { "" } else { written(" %M", gap.abs()) }}"
