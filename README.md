@@ -37,43 +37,95 @@ Where the brief was silent, these were chosen:
 - A call may end just as someone's hours do. Hours that run past midnight belong to the day on which
   they begin, and hours that end when they begin last 24 hours. Days go by each person's own calendar.
 - Picking a city in **Anchored to** keeps the time as it's typed. **Anchor here** keeps the first
-  call's instant instead, or the next one's if the first is skipped or repeated.
+  call's instant instead, or the next one's if the first is skipped or repeated. An anchor whose first
+  call would fall outside 2000 to 2999 isn't offered.
+- Gaps are measured as each call starts, or after the change if its time is skipped or repeated. So a
+  gap that changes and changes back between two calls isn't marked.
+- The minutes by which a call is early or late are counted on that person's own clock.
 - A link or an example replaces the call, the people and the rules of their cities, and leaves the
   table's other cities alone. UTC can't be edited, and a city that's in use can't be deleted.
 - A city has the same rules in every year, of the form "the last Sunday of March at 02:00", with its
   two changes in different months. So the table knows no history, and can't give Morocco's or
-  Israel's rules exactly.
+  Israel's rules exactly. A summer that would end no later than it began never happens.
 
 ## What's proved
 
-These claims are in site/src/rules, and cover every call of their functions that returns. They take a
-city's clock as given, that is, its offset and the instants when its daylight saving begins and ends.
+These claims are in site/src/rules, and cover every call of their functions that returns. They run from
+the plan that was entered to the values that the views are given. meaning.stet says what a plan means,
+and is the place to start reading.
 
+**From the table to a clock**
+
+- A rule gives the date that it names, such as the last Sunday of March, at its time
+  (`Rule.local_time_in`). A summer runs from the change forward to the next change back
+  (`Zone.summer_of`).
+- A city's clock follows its row of the table, from four weeks before the first call until four weeks
+  after the last (`clock_in`). The changes listed for it are just those that it makes
+  (`WallClock.changes`).
+- A local time's date and weekday are those of Stet's own calendar (`date_of`, `weekdays_match_dates`).
+
+**The same instant**
+
+- The calls are seven days apart on the anchor's clock, at the same time of day (`Series.planned`).
+- A week's call has exactly the instants at which the anchor's rules give that time: none if it's
+  skipped, and both, in order, if it's repeated (`readings_are_true`, `WallClock.readings_of`).
 - The start and end worked out for a city are what its clock reads, and lead back to the call's own
-  instants (`local_call`).
-- A local time gives exactly the instants at which the clock reads it: none if it's skipped, and both,
-  in order, if it's repeated (`WallClock.readings_of`).
+  instants (`local_call`). A person's year band has those same starts, in every week (`stretches_of`).
+- The span of the day strips holds the whole call, in each of its readings (`span_of`). Each of its
+  minutes is in the hour that the strip's clock reads then, and is marked just when it's acceptable
+  (`Span.hours_on`, `Span.acceptable`).
+
+**What fits**
+
 - A call fits someone just when each of its minutes is inside their hours, on one of their days
-  (`Hours.fits` and `Hours.accepts`).
-- A week fits just when it has a call and every reading of it fits everyone. Nobody is then kept a
-  minute outside their hours (`Series.verdict`).
-- The span of the day strips holds the whole call, in each of its readings (`span_of`).
-- Moving a call to another clock keeps its length, and keeps the shared call's instant as one of that
-  week's readings (`anchored_to`).
-- Between two instants, no gap is reported just when every pair of clocks is as far apart as it was
-  (`gap_changes`). Choosing the instants, and the sizes that are listed, are only tested.
-- A better time is found just when one of those tried fits more weeks, and none of them beats it
-  (`better_than`). The trials themselves are only tested.
+  (`Hours.fits`, `Hours.accepts`).
+- A week fits just when it has a call and every reading of it fits each of the plan's people, by their
+  own city's rules. The headline counts just those weeks (`headline_is_true`), and so it does during a
+  drag (`dragged_year_is_true`).
+- A reason is given just when a call doesn't fit (`miss_of`). "Day off" means that it starts outside
+  the hours, on a day that isn't picked. "Too early" counts up to when the hours next open, and "too
+  late" from a time when they close. If the clocks don't change during a late call, and it's longer
+  than that, cutting just those minutes makes it fit. Clocks are blamed only if they change during it.
+
+**The year, and the other choices**
+
+- A week is marked just when a gap between two cities in use isn't what it was at the call before. It
+  lists each such pair with its old and new gap, and each clock change in between (`upsets`,
+  `gaps_are_true`).
+- Each city in use, and UTC, has a row as an anchor if its first call is in range. The row keeps the
+  call's length and the shared call's instant, and shows the year that choosing it gives
+  (`alternatives`, `choosing_gives_the_row`, `Plan.set_call`).
+- Each bar of the chart has the count that moving the call to its time gives (`trials_are_true`). A
+  better time is found just when one fits more weeks, and no other beats it (`better_than`).
+
+**Plans and links**
+
 - A plan always has a person, a true UTC, and a row of the table for each city that it uses (`Plan`).
+- A link gives back the call, the people and their cities' rules (`fragment_of`), assuming that the
+  browser reads JSON as Stet does. Opening it takes those on, and leaves other cities alone
+  (`Plan.adopt`).
 
 ## What's only tested
 
-- **Turning a rule into dates.** The sample cities are compared with IANA's database (2026f) from 2026
-  to 2040, and generated rules with Stet's own time zone library.
-- **The helpers in which the claims are worded,** such as a day's weekday and a clock's offset.
-- **Everything that's drawn or written.** Page tests read back the times, dates, sums, counts and
-  bands, and measure the strips and the chart, against answers worked out by hand.
-- **Everything that's done:** typing, dragging, editing cities, undo, saving, two tabs and links.
+- **Everything that's drawn or written,** and that year.stet and the views pass the proved functions
+  the right values. Page tests compare it with answers worked out by hand. They also read the views
+  back on 24 made-up plans, and after random edits, and compare them with a plain version that uses
+  Stet's time zone library (reference.tests). The wording of a miss, a cause, a mid-call note or a
+  piece of advice is tried only on fixed examples.
+- **Everything that's done:** typing, dragging, editing people and cities, undo, saving, two tabs, and
+  copying and opening a link.
+- **That the sample cities' rules are the real ones,** against IANA's database (2026f) from 2026 to
+  2040.
+- **That a call between two days' hours is measured against the nearer,** and that of several equally
+  good times the nearest is offered.
+- **The order** of the anchors' rows, and of a week's gaps and causes.
+
+## What's checked at run time
+
+An edit that would delete a city in use, change UTC, name an unknown city or remove the last person
+panics, and changes nothing. The page offers no such edit. `shared_call` would panic if all 52 calls
+were skipped or repeated, which no test has found a way to do. A link or a saved plan is checked
+against `Plan`'s rules as it's read.
 
 ## The code
 
