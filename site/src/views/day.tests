@@ -71,6 +71,20 @@ test "someone whose own clock repeats the time is told which one is meant" {
   expect tab.texts(css(".repeated")) == ["{both} The call is at the first."]
 }
 
+// New York goes forward at 07:00 UTC on 14 March, and back at 06:00 UTC on 7 November.
+test "a call that ends just as a clock changes is given the time that the clock then reads" {
+  (date, expected) = each(
+    ("2027-11-07", "00:30–01:00, 01:30–03:00, 04:30–06:00, 17:30–19:00"),
+    ("2027-03-14", "00:30–03:00, 02:30–04:00, 05:30–07:00, 18:30–20:00"),
+  )
+  tab = open_tab("/")
+  enter(tab, "First call", date)
+  enter(tab, "At", "00:30")
+  enter(tab, "Minutes", "90")
+  expect times(tab) == expected
+  expect tab.texts(css(".midway")) == ["Clocks change as it ends"]
+}
+
 // Measures boxes on the screen, in minutes from the left edge of strips that are 28 hours wide.
 fn minutes_covered(tab: BrowserTab, target: Str) -> List<(Int, Int)> {
   strips = tab.bounding_box(css(".strips"))
