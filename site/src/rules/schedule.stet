@@ -90,14 +90,14 @@ pub fn attendees_of(plan: Plan) -> List<Attendee> {
   })
 }
 
-pub fn local_call(clock: WallClock, instant: Instant, length: Length) -> LocalCall {
+pub fn local_call(clock: WallClock, instant: Start, length: Length) -> LocalCall {
   // Whichever clock shows it, the call begins at the same instant and ends at the same instant.
   claim result.start - result.start_offset == instant
   claim result.end - result.end_offset == instant + length
 
-  // The times are what that clock really reads as the first minute begins and the last one ends.
+  // Someone who watches that clock sees these times on it, just as the call begins and ends.
   claim result.start == clock.local_at(instant)
-  claim result.end == clock.local_at(instant + length - 1) + 1
+  claim result.end == clock.local_at(instant + length)
 
   start_offset = clock.offset_at(instant)
   end_offset = clock.offset_at(instant + length - 1)

@@ -49,11 +49,11 @@ fn expect_readings(tab: BrowserTab, plan: Reference, week: Int) {
   var times = List<Text>(), dates = List<Text>()
   for city in strip_cities(plan) {
     for start in starts {
-      (first, last) =
-        (plan.local_in(city, start), plan.local_in(city, start + plan.call.length - 1))
-      times.push("{written("%H:%M", first)}–{written("%H:%M", last + 1)}")
-      (from, to) = (written("%a %-d %b", first), written("%a %-d %b", last))
-      dates.push(if from == to { from } else { "{from} to {to}" })
+      (begins, ends) = (plan.local_in(city, start), plan.local_in(city, start + plan.call.length))
+      times.push("{written("%H:%M", begins)}–{written("%H:%M", ends)}")
+      (from, to) = (written("%a %-d %b", begins), written("%a %-d %b", ends))
+      ends_with_its_day = ends == (begins / 1440 + 1) * 1440
+      dates.push(if from == to or ends_with_its_day { from } else { "{from} to {to}" })
     }
   }
 
