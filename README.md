@@ -34,6 +34,7 @@ the plan. **Copy link** makes a link that holds the plan, for a colleague to ope
 Where the brief was silent, these were chosen:
 
 - The year is 52 calls from the first, whose date is in 2000 to 2999. A call lasts up to 24 hours.
+- A call that ends just as a clock changes is shown ending at the clock's new time, with a note.
 - A call may end just as someone's hours do. Hours that run past midnight belong to the day on which
   they begin, and hours that end when they begin last 24 hours. Days go by each person's own calendar.
 - Picking a city in **Anchored to** keeps the time as it's typed. **Anchor here** keeps the first

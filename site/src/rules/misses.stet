@@ -27,8 +27,8 @@ pub fn miss_of(attendee: Attendee, start: Start, length: Length) -> Miss? {
   // Or they run from a time when the hours really close to the end, and pass over no earlier hours.
   claim if result is some(:ends_late(minutes)) {
     minutes > 0
-      and closes_at(hours, call.end - minutes)
-      and is_closed(hours, call.end - minutes, call.start)
+      and closes_at(hours, call.runs_to - minutes)
+      and is_closed(hours, call.runs_to - minutes, call.start)
   }
 
   // Someone who shortens the call by that much gets one that fits, and hasn't cut a minute too
@@ -44,7 +44,7 @@ pub fn miss_of(attendee: Attendee, start: Start, length: Length) -> Miss? {
   reached = reach_of(attendee.hours, attendee.clock, start, length)
   miss = explain(attendee.hours, local_call(attendee.clock, start, length), reached)
   prove if keeps_offset(clock, start, length) and hours.accepts(call.start) {
-    miss == :ends_late(call.end - reached - 1)
+    miss == :ends_late(call.runs_to - reached - 1)
   }
 
   miss
@@ -104,7 +104,7 @@ fn reach_of(hours: Hours, clock: WallClock, start: Start, length: Length) -> Loc
 fn explain(hours: Hours, call: LocalCall, reached: LocalTime) -> Miss {
   last_opening = reached - minute_of(reached - hours.from)
   closing = last_opening + hours.length()
-  late = call.end - closing
+  late = call.runs_to - closing
   early = last_opening + day - call.start
 
   if not hours.accepts(call.start) {

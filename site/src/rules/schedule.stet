@@ -24,7 +24,14 @@ pub data Series { clock: WallClock, first: FirstCall, length: Length }
 pub type Verdict = fits | misses | depends | skipped
 
 // One call as someone's own clock shows it. The offsets differ if that changes during the call.
-pub data LocalCall { start: LocalTime, end: LocalTime, start_offset: Int, end_offset: Int }
+// The last minute `runs_to` the end, unless the clock jumps at the very instant that the call ends.
+pub data LocalCall {
+  start: LocalTime,
+  runs_to: LocalTime,
+  end: LocalTime,
+  start_offset: Int,
+  end_offset: Int,
+}
 
 // The clock agrees with the city's row of the table, from four weeks before the first call until
 // more than four after the last.
@@ -98,11 +105,13 @@ pub fn local_call(clock: WallClock, instant: Start, length: Length) -> LocalCall
   // Someone who watches that clock sees these times on it, just as the call begins and ends.
   claim result.start == clock.local_at(instant)
   claim result.end == clock.local_at(instant + length)
+  claim result.runs_to == clock.local_at(instant + length - 1) + 1
 
   start_offset = clock.offset_at(instant)
-  end_offset = clock.offset_at(instant + length - 1)
+  end_offset = clock.offset_at(instant + length)
   LocalCall {
     start: instant + start_offset,
+    runs_to: instant + length + clock.offset_at(instant + length - 1),
     end: instant + length + end_offset,
     start_offset,
     end_offset,

@@ -25,10 +25,11 @@ test "01:30 on Sunday in London is skipped once, and once suits Chicago in only 
   expect weeks_with(:night_handover, :depends) == [42]
 }
 
-test "a call's end follows a clock that changes during it, but not one that changes as it ends" {
+test "a call's end follows a clock that changes during it, or just as it ends" {
   clock = clock_of("New York")
   expect local_call(clock, at("2027-03-14 06:30"), 60).end == at("2027-03-14 03:30")
-  expect local_call(clock, at("2027-03-14 06:30"), 30).end == at("2027-03-14 02:00")
+  expect local_call(clock, at("2027-03-14 06:30"), 30).end == at("2027-03-14 03:00")
+  expect local_call(clock, at("2027-03-14 06:30"), 30).runs_to == at("2027-03-14 02:00")
 }
 
 test "any plan has the starts and the verdicts that the plain version gives it" (seed: u64) {

@@ -1,7 +1,7 @@
 // One week's call, as each person's clock shows it.
 import icons { Icon }
 import ../planner
-import ../rules/calendar { Instant, day_of }
+import ../rules/calendar { Instant, day, day_of }
 import ../rules/misses { Miss, miss_of }
 import ../rules/schedule { Attendee, local_call, week_count }
 import ../rules/wall_clock { WallClock }
@@ -100,7 +100,11 @@ view Place(attendee: Attendee) {
 view Times(clock: WallClock, start: Instant, index: Int) {
   live call = local_call(clock, start, year.series.length)
 
-  if @call.start_offset != @call.end_offset { <span class="midway">"Clocks change mid-call"</span> }
+  if @call.runs_to != @call.end {
+    <span class="midway">"Clocks change as it ends"</span>
+  } else if @call.start_offset != @call.end_offset {
+    <span class="midway">"Clocks change mid-call"</span>
+  }
   if year.starts.size == 1 and clock.readings_of(@call.start) is :twice(first, second) {
     // The anchor's time is plain, but this clock shows the call's start twice.
     <span class="repeated">
@@ -111,7 +115,8 @@ view Times(clock: WallClock, start: Instant, index: Int) {
   if year.starts.size > 1 { <span class="which">{reading_name(index)}</span> }
   <span class="date" class.other-day={day_of(@call.start) != day_of(year.planned)}>
     {date_text(@call.start)}
-    if day_of(@call.end - 1) != day_of(@call.start) { " to {date_text(@call.end - 1)}" }
+    midnight = day_of(@call.start) * day
+    if not (midnight <= @call.end <= midnight + day) { " to {date_text(@call.end)}" }
   </span>
   <b class="time">"{time_text(@call.start)}–{time_text(@call.end)}"</b>
 }
