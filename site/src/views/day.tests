@@ -71,6 +71,19 @@ test "someone whose own clock repeats the time is told which one is meant" {
   expect tab.texts(css(".repeated")) == ["{both} The call is at the first."]
 }
 
+// Chicago goes back an hour after New York, so New York's second 01:30 is Chicago's first.
+test "a start or an end that happens twice is explained even when the anchor's time does too" {
+  tab = open_tab("/")
+  enter(tab, "Rafael’s city", "Chicago")
+  enter(tab, "First call", "2027-11-07")
+  enter(tab, "At", "01:30")
+  enter(tab, "Minutes", "90")
+  expect tab.texts(css(".repeated")) == [
+    "01:00 happens twice here, at 06:00 and 07:00 UTC. The call ends at the second.",
+    "01:30 happens twice here, at 06:30 and 07:30 UTC. The call is at the first.",
+  ]
+}
+
 // New York goes forward at 07:00 UTC on 14 March, and back at 06:00 UTC on 7 November.
 test "a call that ends just as a clock changes is given the time that the clock then reads" {
   (date, expected) = each(
