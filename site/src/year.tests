@@ -1,6 +1,8 @@
 import test_tabs { open_tab }
+import ./rules/helpers { at, plan_of }
 import ./rules/links { fragment_of }
 import ./rules/made_up { make_up, page_seeds, reference_for }
+import ./rules/plan { Call, Person }
 import ./views/read_back { expect_page }
 
 with test_tabs
@@ -11,4 +13,16 @@ test "every view of a made-up plan, opened from its link, agrees with the plain 
   tab = open_tab("/#{fragment_of(made.plan)}")
   tab.type("Week", "{made.week + 1}")
   expect_page(tab, reference_for(made.plan))
+}
+
+// Made-up cities seldom change within hours of each other, as real neighbors do.
+test "every view agrees with the plain version all through a night when neighbors go back in turn" {
+  set_time_limit(5m)
+  var plan = plan_of(:four_continents)
+  for index, city in ["St. John's", "Toronto", "Chicago", "Denver"] {
+    plan.set_person(index, Person { ..plan.people[index], city })
+  }
+
+  plan.set_call(Call { ..plan.call, first: at("2027-11-07 00:00") + 40 * each(0..5), length: 20 })
+  expect_page(open_tab("/#{fragment_of(plan)}"), reference_for(plan))
 }

@@ -68,14 +68,16 @@ pub fn Reference.cities_in_use(self) -> List<Text> {
 
 pub fn Reference.planned(self, week: Int) -> Int { @call.first + week * 10_080 }
 
-fn Reference.lookup(self, week: Int) -> library.LocalResult {
-  moment = moment_of(@planned(week))
+fn Reference.lookup(self, city: Str, local: Int) -> library.LocalResult {
+  moment = moment_of(local)
   wall = library.LocalTime { date: time.date(moment), time: time.time_of_day(moment) }
-  @zone_in(@call.anchor).to_moment(wall)
+  @zone_in(city).to_moment(wall)
 }
 
-pub fn Reference.starts(self, week: Int) -> List<Int> {
-  match @lookup(week) {
+pub fn Reference.starts(self, week: Int) -> List<Int> { @instants_of(@call.anchor, @planned(week)) }
+
+pub fn Reference.instants_of(self, city: Str, local: Int) -> List<Int> {
+  match @lookup(city, local) {
     :skipped(_, _) => []
     :unique(only) => [minutes_of(only)]
     :ambiguous(first, second) => [minutes_of(first), minutes_of(second)]
@@ -131,7 +133,7 @@ pub fn Reference.alternatives(self) -> List<Reference> {
 }
 
 fn Reference.gap(self, one: Str, other: Str, week: Int) -> Int {
-  instant = match @lookup(week) {
+  instant = match @lookup(@call.anchor, @planned(week)) {
     :unique(moment) | :ambiguous(_, moment) | :skipped(_, moment) => minutes_of(moment)
   }
 

@@ -7,6 +7,7 @@ pub fn expect_page(tab: BrowserTab, plan: Reference) {
   week = (tab.value(css(".picker input")).to_int() else panic("the week isn't a number")) - 1
   expect_summary(tab, plan)
   expect_readings(tab, plan, week)
+  expect_repeats(tab, plan, week)
   expect_strips(tab, plan, week)
   expect_arithmetic(tab, plan, week)
   expect_people_bands(tab, plan)
@@ -61,6 +62,27 @@ fn expect_readings(tab: BrowserTab, plan: Reference, week: Int) {
   expect tab.texts(css(".reading .date")) == dates
   expect tab.texts(css(".fit")).filter(text => text != "No call").map(text => text == "Fits")
     == plan.people.flat_map(person => starts.map(start => plan.suits(person, start)))
+}
+
+// Every time that's shown and could mean two instants says which. It needs no note only if those are
+// the call's own two readings, which are labeled.
+fn expect_repeats(tab: BrowserTab, plan: Reference, week: Int) {
+  starts = plan.starts(week)
+  var notes = List<Text>()
+  for city in strip_cities(plan) {
+    for start in starts {
+      for (verb, minutes) in [("is", 0), ("ends", Int(plan.call.length))] {
+        local = plan.local_in(city, start + minutes)
+        [first, second] = plan.instants_of(city, local) else continue
+        if starts == [first - minutes, second - minutes] { continue }
+        both = "{written("%H:%M", first)} and {written("%H:%M", second)} UTC"
+        which = if start + minutes == first { "first" } else { "second" }
+        notes.push(written("%H:%M happens twice here, at {both}. The call {verb} at the {which}.", local))
+      }
+    }
+  }
+
+  expect tab.texts(css(".repeated")) == notes
 }
 
 // The strips' scale is taken from the call that's drawn. Every box on every strip is then turned
