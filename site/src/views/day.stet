@@ -105,13 +105,8 @@ view Times(clock: WallClock, start: Instant, index: Int) {
   } else if @call.start_offset != @call.end_offset {
     <span class="midway">"Clocks change mid-call"</span>
   }
-  if year.starts.size == 1 and clock.readings_of(@call.start) is :twice(first, second) {
-    // The anchor's time is plain, but this clock shows the call's start twice.
-    <span class="repeated">
-      "{time_text(@call.start)} happens twice here, at {time_text(first)} and {time_text(second)} UTC. "
-      "The call is at the {if start == first { "first" } else { "second" }}."
-    </span>
-  }
+  <Repeat clock={clock} start={start} minutes_in={0} verb="is"/>
+  <Repeat clock={clock} start={start} minutes_in={year.series.length} verb="ends"/>
   if year.starts.size > 1 { <span class="which">{reading_name(index)}</span> }
   <span class="date" class.other-day={day_of(@call.start) != day_of(year.planned)}>
     {date_text(@call.start)}
@@ -119,6 +114,21 @@ view Times(clock: WallClock, start: Instant, index: Int) {
     if not (midnight <= @call.end <= midnight + day) { " to {date_text(@call.end)}" }
   </span>
   <b class="time">"{time_text(@call.start)}–{time_text(@call.end)}"</b>
+}
+
+// If this clock shows a moment of the call twice, this says which is meant. The call's own two
+// readings are labeled already.
+view Repeat(clock: WallClock, start: Instant, minutes_in: Int, verb: Str) {
+  instant = start + minutes_in
+  local = clock.local_at(instant)
+  :twice(first, second) = clock.readings_of(local) else return
+
+  if year.starts == [first - minutes_in, second - minutes_in] { return }
+
+  <span class="repeated">
+    "{time_text(local)} happens twice here, at {time_text(first)} and {time_text(second)} UTC. "
+    "The call {verb} at the {if instant == first { "first" } else { "second" }}."
+  </span>
 }
 
 view AnchorMark() {

@@ -68,7 +68,8 @@ test "someone whose own clock repeats the time is told which one is meant" {
   both = "01:30 happens twice here, at 00:30 and 01:30 UTC."
   expect tab.texts(css(".repeated")) == ["{both} The call is at the second."]
   enter(tab, "At", "00:30")
-  expect tab.texts(css(".repeated")) == ["{both} The call is at the first."]
+  expect tab.texts(css(".repeated"))
+    == ["{both} The call is at the first.", "{both} The call ends at the second."]
 }
 
 // Chicago goes back an hour after New York, so New York's second 01:30 is Chicago's first.
