@@ -28,6 +28,18 @@ test "each person's band gives their local time through the year" {
   ]
 }
 
+test "a band gives a person's time with their own date, as the strips do" {
+  tab = open_tab("/")
+  expect tab.texts(css(".reading .date"))[3] == "Wed 3 Mar"
+  expect stretches(tab, 4)[0] == "3 Mar to 10 Mar: 09:00, fits"
+
+  // The two readings of 01:30 in New York fall on either side of Denver's midnight.
+  enter(tab, "Tama’s city", "Denver")
+  enter(tab, "First call", "2027-11-07")
+  enter(tab, "At", "01:30")
+  expect stretches(tab, 4)[0] == "6 Nov: 23:30 or 7 Nov: 00:30, doesn’t fit"
+}
+
 test "a skipped week and a repeated one stand apart in a band" {
   tab = open_tab("/")
   open_example(tab, "A time that’s skipped, then repeated")
