@@ -159,14 +159,14 @@ fn expect_people_bands(tab: BrowserTab, plan: Reference) {
   var spans = List<(Int, Int)>()
   var fitting = List<(Int, Int)>()
   var scores = List<Text>()
-  for person in plan.people {
+  for index, person in plan.people {
     alone = Reference { ..plan, people: [person] }
     verdicts = alone.verdicts()
     times = List.filled_by(
       52,
       week => plan.starts(week).map(start => written("%H:%M", plan.local_in(person.city, start))),
     )
-    for span in pieces(
+    for place, span in pieces(
       0,
       52,
       week => times[week] != times[week - 1] or verdicts[week] != verdicts[week - 1],
@@ -175,6 +175,8 @@ fn expect_people_bands(tab: BrowserTab, plan: Reference) {
       if verdicts[span.0] == "fits" { fitting.push(span) }
       if times[span.0] is [time] { labels.push(time) }
       if times[span.0].size == 2 { labels.push("×2") }
+      stretch = css("#year .band:nth-child({index + 3}) .stretch:nth-child({place + 1})")
+      expect tab.attribute(stretch, "data-tip")?.cut(',').0 == stretch_tip(plan, person.city, span)
     }
 
     scores.push("{alone.score()} of 52")
@@ -184,6 +186,21 @@ fn expect_people_bands(tab: BrowserTab, plan: Reference) {
   expect week_ruler(tab).measure(tab, ".stretch") == spans
   expect week_ruler(tab).measure(tab, ".stretch[data-verdict=fits]") == fitting
   expect tab.texts(css("#year .score"))[1..] == scores
+}
+
+fn stretch_tip(plan: Reference, city: Str, weeks: (Int, Int)) -> Text {
+  match plan.starts(weeks.0).map(start => plan.local_in(city, start)) {
+    [only] if weeks.1 - weeks.0 > 1 => {
+      last = plan.local_in(city, plan.starts(weeks.1 - 1)[0])
+      written("%-d %b to ", only) + written("%-d %b: %H:%M", last)
+    }
+    [only] => written("%-d %b: %H:%M", only)
+    [first, second] => {
+      pattern = if first / 1440 == second / 1440 { "%H:%M" } else { "%-d %b: %H:%M" }
+      written("%-d %b: %H:%M or ", first) + written(pattern, second)
+    }
+    else => written("%-d %b: skipped", plan.planned(weeks.0))
+  }
 }
 
 fn expect_gaps(tab: BrowserTab, plan: Reference) {
