@@ -1,7 +1,8 @@
 // Lays out one person's band of the year.
-import ./calendar { MinuteOfDay, minute_of }
+import ./calendar { LocalTime, MinuteOfDay, minute_of }
 import ./runs { Run, runs_of, tiles }
 import ./schedule { Attendee, Series, Verdict, Week, local_call, week_count }
+import ./wall_clock { WallClock }
 
 // What a week is like for one person. Weeks that are alike are drawn as one stretch.
 pub data Slot { times: List<MinuteOfDay>, verdict: Verdict }
@@ -31,7 +32,11 @@ fn slot_of(series: Series, attendee: Attendee, week: Week) -> Slot {
   claim result.is_true(series, attendee, week)
 
   Slot {
-    times: series.readings(week).instants().map(start => minute_of(attendee.clock.local_at(start))),
+    times: local_starts(series, attendee.clock, week).map(minute_of),
     verdict: series.verdict(week, [attendee]),
   }
+}
+
+pub fn local_starts(series: Series, clock: WallClock, week: Week) -> List<LocalTime> {
+  series.readings(week).instants().map(start => clock.local_at(start))
 }

@@ -1,10 +1,10 @@
 // The whole year: when the gaps between the cities change, and what that does to each local time.
-import ../rules/calendar { hour }
+import ../rules/calendar { day_of, hour }
 import ../rules/gaps { GapChange, Upset }
 import ../rules/runs { Run }
 import ../rules/schedule { Attendee, Verdict, week_count, weeks_that_fit }
-import ../rules/stretches { Slot, stretches_of }
-import ../rules/wall_clock { Change }
+import ../rules/stretches { Slot, local_starts, stretches_of }
+import ../rules/wall_clock { Change, WallClock }
 import ../wording { date_text, day_and_month, length_text, time_text }
 import ../year
 import ./bands { Band, Legend, ScaleBand }
@@ -58,7 +58,7 @@ view PersonBand(attendee: Attendee) {
           class="stretch"
           style.grid-column="span {stretch.until - stretch.from}"
           data-verdict={stretch.value.verdict}
-          data-tip={stretch_text(stretch)}
+          data-tip={stretch_text(stretch, attendee.clock) + verdict_text(stretch.value.verdict)}
         >
           if stretch.value.times.size == 2 { <span>"×2"</span> }
           if stretch.value.times is [time] {
@@ -92,13 +92,24 @@ view UpsetCard(upset: Upset) {
   </li>
 }
 
-fn stretch_text(stretch: Run<Slot>) -> Text {
-  var dates = day_and_month(year.series.planned(stretch.from))
+// The dates are the person's own, as the times are. A skipped week has only the anchor's.
+fn stretch_text(stretch: Run<Slot>, clock: WallClock) -> Text {
+  starts = local_starts(year.series, clock, stretch.from)
+  first = starts.first() else return "{day_and_month(year.series.planned(stretch.from))}: "
+
+  var text = day_and_month(first)
   if stretch.until - stretch.from > 1 {
-    dates += " to {day_and_month(year.series.planned(stretch.until - 1))}"
+    text += " to {day_and_month(local_starts(year.series, clock, stretch.until - 1)[0])}"
   }
 
-  "{dates}: {stretch.value.times.map(time_text).join(" or ")}{verdict_text(stretch.value.verdict)}"
+  text += ": {time_text(first)}"
+  if starts is [_, second] {
+    text += " or "
+    if day_of(second) != day_of(first) { text += "{day_and_month(second)}: " }
+    text += time_text(second)
+  }
+
+  text
 }
 
 table verdict_text(verdict: Verdict) -> Str {

@@ -20,11 +20,11 @@ test "each person's band gives their local time through the year" {
   expect tab.texts(css("#year .band:last-child .stretch")).join(",").replace(" ", "")
     == "09:00,08:00,07:00,08:00,09:00"
   expect stretches(tab, 4) == [
-    "2 Mar to 9 Mar: 09:00, fits",
-    "16 Mar to 30 Mar: 08:00, fits",
-    "6 Apr to 21 Sep: 07:00, doesn’t fit",
-    "28 Sep to 2 Nov: 08:00, fits",
-    "9 Nov to 22 Feb: 09:00, fits",
+    "3 Mar to 10 Mar: 09:00, fits",
+    "17 Mar to 31 Mar: 08:00, fits",
+    "7 Apr to 22 Sep: 07:00, doesn’t fit",
+    "29 Sep to 3 Nov: 08:00, fits",
+    "10 Nov to 23 Feb: 09:00, fits",
   ]
 }
 
@@ -45,8 +45,8 @@ test "a skipped week and a repeated one stand apart in a band" {
   open_example(tab, "A time that’s skipped, then repeated")
   expect stretches(tab, 1)[2..5] == [
     "28 Mar: skipped",
-    "4 Apr to 24 Oct: 19:30, fits",
-    "31 Oct: 19:30 or 20:30, and only one fits",
+    "3 Apr to 23 Oct: 19:30, fits",
+    "30 Oct: 19:30 or 20:30, and only one fits",
   ]
   expect tab.texts(css(".upsets button")).join(", ").replace("From Sun ", "")
     == "21 Mar, 28 Mar, 4 Apr, 3 Oct, 31 Oct, 14 Nov"
