@@ -45,6 +45,13 @@ test "the first date sets the weekday, and one that's out of range is put back" 
   expect tab.value("First call") == "2028-07-06" and tab.is_visible(out_of_range)
 }
 
+test "a date that's refused leaves the call alone, whatever dates the typing passed through" {
+  tab = open_tab("/")
+  tab.type("First call", "1999-07-09")
+  tab.focus("At")
+  expect tab.value("First call") == "2027-03-02" and tab.is_disabled("Undo")
+}
+
 test "an anchor where nobody lives gets a strip of its own" {
   tab = open_tab("/")
   enter(tab, "Anchored to", "kath")
