@@ -42,7 +42,10 @@ test "after each of a run of random edits, every view agrees with the plain vers
     make_edit(kind, tab, edit plan, edit dice)
     expect_page(tab, plan)
     if plan != before and dice.below(4) == 0 {
-      undo_edit(kind, tab, before)
+      tab.click("Undo")
+
+      // Naming a newcomer is a step of its own.
+      if kind == :add { tab.click("Undo") }
       plan = before
       expect_page(tab, plan)
     }
@@ -53,15 +56,6 @@ test "after each of a run of random edits, every view agrees with the plain vers
   tab.reload()
   expect_page(tab, plan)
   expect_page(open_tab("/#{link.cut('#').1 else ""}", browser: "colleague"), plan)
-}
-
-// Naming a newcomer is a step of its own, and so is each date that typing passes through.
-fn undo_edit(kind: Edit, tab: BrowserTab, before: Reference) {
-  tab.click("Undo")
-  if kind == :add { tab.click("Undo") }
-  while kind == :date and tab.value("First call") != written("%Y-%m-%d", before.call.first) {
-    tab.click("Undo")
-  }
 }
 
 fn make_edit(kind: Edit, tab: BrowserTab, edit plan: Reference, edit dice: Rng) {

@@ -3,6 +3,26 @@ import ./views/helpers { enter, open_example, times }
 
 with test_tabs
 
+// Each has a field, what's typed, and what it should then hold. They all pass through other valid
+// values on the way.
+const typed_entries: List<(Text, Text, Text?)> = [
+  ("At", "1230", "12:30"),
+  ("At", "1299", none),
+  ("Minutes", "120", "120"),
+  ("Minutes", "1441", none),
+  ("Anchored to", "Paris", "Paris"),
+  ("Anchored to", "Paris, Texas", none),
+  ("Name of person 1", "Mia", "Mia"),
+  ("Tama’s city", "Sydney", "Sydney"),
+  ("Tama’s city", "Londonderry", none),
+  ("Tama from", "1015", "10:15"),
+  ("Tama from", "13pm", none),
+  ("Tama until", "11pm", "23:00"),
+  ("Tama until", "2401", none),
+  ("First call", "2028-11-23", "2028-11-23"),
+  ("First call", "3028-11-23", none),
+]
+
 test "the plan is still there after a reload" {
   tab = open_tab("/")
   enter(tab, "At", "16:30")
@@ -25,6 +45,19 @@ test "changes are undone and redone one at a time, and a change to nothing isn't
   tab.click("Redo")
   tab.press("ctrl+shift+z")
   expect tab.value("Name of person 1") == "Dana"
+}
+
+test "whatever is typed in a field is taken as one step, or else changes nothing" {
+  set_time_limit(5m)
+  tab = open_tab("/")
+  for (field, typed, taken) in typed_entries {
+    before = tab.value(field)
+    tab.type(field, typed)
+    tab.focus("Search cities")
+    expect (field, tab.value(field)) == (field, taken else before)
+    if taken is not none { tab.click("Undo") }
+    expect (field, tab.value(field), tab.is_disabled("Undo")) == (field, before, true)
+  }
 }
 
 test "two tabs build on each other's changes, and neither can undo the other's" {
