@@ -11,8 +11,9 @@ type Grip { pointer: Int, pressed_at: Instant, minutes_in: Int }
 var grip: Grip? = none
 pub var time: MinuteOfDay? = none
 
-task end_when_plan_changes {
-  restart on planner.plan
+// These can take away the strip that's being held, which would then never hear the drop.
+task end_when_strips_change {
+  restart on planner.plan.people, planner.plan.call.anchor
 
   cancel()
 }

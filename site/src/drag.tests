@@ -51,12 +51,14 @@ test "a click on the call itself doesn't round its time" {
 
 test "a drag can begin while a field is still being typed in" {
   tab = open_tab("/")
-  tab.type("Tama from", "7")
+  (field, typed, taken) =
+    each(("Tama from", "7", "07:00"), ("First call", "2027-03-09", "2027-03-09"))
+  tab.type(field, typed)
   point_to(tab, 15.5)
   tab.pointer_down()
   point_to(tab, 12.5)
   tab.pointer_up()
-  expect tab.value("At") == "12:00" and tab.value("Tama from") == "07:00"
+  expect tab.value("At") == "12:00" and tab.value(field) == taken
 }
 
 test "a touch that turns into a scroll leaves the call alone" {

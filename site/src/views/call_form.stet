@@ -52,9 +52,12 @@ pub view CallForm() {
   </section>
 }
 
-// The field has a var of its own, since a year passes through 0002 and 0020 as it's typed.
+// A date passes through other dates as it's typed, and the browser reports each as a change. So a
+// typed date waits for Enter or for the focus to leave, while one from the calendar is taken at
+// once.
 view FirstDate() {
   var typed: time.Date? = date_of(@call.first)
+  var is_key_down = false
 
   task follow_call {
     restart on @call
@@ -62,8 +65,8 @@ view FirstDate() {
     @typed = date_of(@call.first)
   }
 
-  fn put_back_if_unused() {
-    if @typed == date_of(@call.first) { return }
+  fn enter() {
+    if @typed is some(date) and move_to_day(date.day_number()) { return }
     @typed = date_of(@call.first)
     toasts.show(out_of_range, kind: :error)
   }
@@ -75,8 +78,15 @@ view FirstDate() {
       min="2000-01-01"
       max="2999-12-31"
       value={edit @typed}
-      on.change={if @typed is some(date) { _ = move_to_day(date.day_number()) }}
-      on.blur={put_back_if_unused()}
+      on.keydown={
+        // Space and Enter can open the calendar, which then keeps the key's release to itself.
+        @is_key_down = event.key is not " " | "Enter"
+        if event.key == "Enter" { enter() }
+      }
+      on.keyup={@is_key_down = false}
+      on.pointerdown={@is_key_down = false}
+      on.change={if not @is_key_down { enter() }}
+      on.blur={enter()}
     />
   </label>
 }

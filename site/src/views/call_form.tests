@@ -52,6 +52,15 @@ test "a date that's refused leaves the call alone, whatever dates the typing pas
   expect tab.value("First call") == "2027-03-02" and tab.is_disabled("Undo")
 }
 
+// A test can't open the browser's calendar, which sends a change with no key.
+test "a typed date waits, and one from the calendar doesn't" {
+  tab = open_tab("/")
+  tab.type("First call", "2028-07-06")
+  expect tab.value("Every") == "tuesday"
+  tab.fire_event("First call", "change")
+  expect tab.is_visible("Thursday 6 July 2028") and tab.is_focused("First call")
+}
+
 test "an anchor where nobody lives gets a strip of its own" {
   tab = open_tab("/")
   enter(tab, "Anchored to", "kath")
