@@ -29,6 +29,13 @@ test "a time or a length that makes no sense leaves the call alone" {
   }
 }
 
+test "the end of Tuesday isn't taken for its beginning" {
+  tab = open_tab("/")
+  enter(tab, "At", "24:00")
+  expect tab.texts(css(".summary .call")) == ["Tuesdays at 15:00 in New York, for 1 h"]
+  expect tab.is_visible("24:00 is the end of a day. To start then, use 00:00 and the next day.")
+}
+
 test "Friday in New York is a day off in Auckland" {
   tab = open_tab("/")
   tab.type("Every", "Friday")
