@@ -3,9 +3,9 @@ import icons { Icon }
 import time
 import widgets/toasts
 import ../planner
-import ../rules/calendar { Weekday, date_of, day, day_of, minute_of }
+import ../rules/calendar { Weekday, date_of, day, day_of }
 import ../rules/plan { Call, FirstCall }
-import ./fields { CityField, TimeField }
+import ./fields { CityField, StartField }
 
 const out_of_range = "The first call needs a date in the years 2000 to 2999."
 
@@ -28,7 +28,7 @@ pub view CallForm() {
       </label>
       <label>
         "At"
-        <TimeField minutes={@call.time()} on.set={planner.set_time(minute_of(value))}/>
+        <StartField minutes={@call.time()} on.set={planner.set_time(value)}/>
       </label>
       <label class="whole">
         "Anchored to"

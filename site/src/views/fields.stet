@@ -4,7 +4,7 @@ import text_search
 import widgets/combobox
 import widgets/toasts
 import ../planner
-import ../rules/calendar { MinuteOrMidnight }
+import ../rules/calendar { MinuteOfDay, MinuteOrMidnight }
 import ../rules/typed { read_time }
 import ../wording { hours_and_minutes, offset_text }
 
@@ -18,6 +18,21 @@ pub view TimeField(minutes: MinuteOrMidnight, on.set: MinuteOrMidnight, ...input
   }
 
   <input autocomplete="off" value={hours_and_minutes(minutes)} on.change={enter(value)} .../>
+}
+
+pub view StartField(minutes: MinuteOfDay, on.set: MinuteOfDay, ...TimeField) {
+  fn enter(time: MinuteOrMidnight) {
+    if MinuteOfDay.of(time) is some(start) {
+      on.set(start)
+    } else {
+      toasts.show(
+        "24:00 is the end of a day. To start then, use 00:00 and the next day.",
+        kind: :error,
+      )
+    }
+  }
+
+  <TimeField minutes={minutes} on.set={enter(value)} .../>
 }
 
 pub view CityField(city: Str, label: Str, on.pick: Text) {

@@ -1,11 +1,11 @@
 // Where each person's city and acceptable hours are entered.
 import icons { Icon }
 import ../planner
-import ../rules/calendar { Weekday, day, minute_of }
+import ../rules/calendar { Weekday, day }
 import ../rules/hours { Hours }
 import ../rules/plan { Person }
 import ../year
-import ./fields { CityField, TimeField }
+import ./fields { CityField, StartField, TimeField }
 
 pub view People() {
   <section id="people" class="panel" aria-labelledby="people-title">
@@ -68,10 +68,10 @@ view PersonForm(index: Int, person: Person, name: Str) {
 
 view HoursFields(name: Str, hours: Hours, on.set: Hours) {
   <div class="hours">
-    <TimeField
+    <StartField
       aria-label="{name} from"
       minutes={hours.from}
-      on.set={on.set(Hours { ..hours, from: minute_of(value) })}
+      on.set={on.set(Hours { ..hours, from: value })}
     />
     "–"
     <TimeField
