@@ -92,3 +92,14 @@ test "cities whose names differ only in capitals can each be edited and typed" {
   tab.type("City name", "London")
   expect is_refused(tab, :name_taken)
 }
+
+test "typing San Jose and Enter doesn't pick San José" {
+  tab = open_tab("/")
+  for name in ["San José", "San Jose"] {
+    tab.click("Add a city")
+    enter(tab, "City name", name)
+  }
+
+  enter(tab, "Imogen’s city", "San Jose")
+  expect tab.value("Imogen’s city") == "San Jose"
+}
