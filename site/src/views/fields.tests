@@ -1,4 +1,7 @@
+import json
 import test_tabs { open_tab }
+import ../rules/helpers as rule_helpers { plan_of }
+import ../rules/zones { Zone }
 import ./helpers { enter }
 
 with test_tabs
@@ -11,5 +14,21 @@ test "a time field holds just the time that was typed, or keeps the one that it 
     (before, typed) = (tab.value(field), hours_and_minutes(minutes))
     enter(tab, field, typed)
     expect tab.value(field) == if minutes <= latest { typed } else { before }
+  }
+}
+
+test "a city's whole name picks that city, however the entry ends and whatever names are like it" {
+  set_time_limit(2m)
+  names = ["León Viejo", "Nuevo León", "LEÓN", "León", "Leon", "leon"]
+  var plan = plan_of(:four_continents)
+  for name in names { plan.set_city(name, Zone { standard: 0 }) }
+  tab = open_tab("/")
+  tab.store(:local, "plan", json.encode(plan))
+
+  (key, padding) = (each("enter", "tab"), each("", " "))
+  for name in names {
+    tab.type("Tama’s city", "{name}{padding}")
+    tab.press(key)
+    expect tab.value("Tama’s city") == name
   }
 }
