@@ -55,7 +55,7 @@ pub view CityField(city: Str, label: Str, on.pick: Text) {
     }
     on.blur={
       typed = @search.take() else return
-      if planner.plan.city_named(typed) is some(name) { on.pick(name) }
+      if planner.plan.city_named(typed.trim()) is some(name) { on.pick(name) }
     }
   >
     view row(name) {
@@ -67,12 +67,13 @@ pub view CityField(city: Str, label: Str, on.pick: Text) {
   </combobox.Combobox>
 }
 
-// Names that begin with what's typed come first, so that Enter picks York and not New York.
+// Enter picks the first. That's the city with this very name, or else one whose name begins so.
 fn cities_matching(typed: Str) -> List<Text> {
   names = planner.plan.cities.keys().filter(name => text_search.contains(name, typed))
+  named = planner.plan.city_named(typed)
   names.sorted_by(name => {
     folded = text_search.fold(name)
-    (not folded.starts_with(text_search.fold(typed)), folded)
+    (named != name, not folded.starts_with(text_search.fold(typed)), folded)
   })
 }
 
