@@ -1,4 +1,4 @@
-import test_tabs { open_tab, role, wait }
+import test_tabs { BrowserTab, open_tab, role, wait }
 import ./views/helpers { enter, open_example, times }
 
 with test_tabs
@@ -74,6 +74,23 @@ test "two tabs build on each other's changes, and neither can undo the other's" 
     expect ["At", "Tama from", "Tama until"].map(field => tab.value(field))
       == ["16:00", "07:00", "15:00"]
   }
+}
+
+// A browser may freeze a tab that's out of sight, which then doesn't hear another's saves.
+fn rename_maya_while_frozen(tab: BrowserTab) {
+  text = tab.stored(:local, "plan") else panic("nothing was saved")
+  tab.hide()
+  tab.store(:local, "plan", text.replace("Maya", "Mia"), is_heard: false)
+  tab.show()
+}
+
+test "a tab that was frozen doesn't erase what another saved meanwhile" {
+  tab = open_tab("/")
+  enter(tab, "At", "16:00")
+  rename_maya_while_frozen(tab)
+  enter(tab, "At", "17:00")
+  tab.reload()
+  expect tab.value("At") == "17:00" and tab.value("Name of person 1") == "Mia"
 }
 
 test "a saved plan that's damaged is reported, and the example stands in for it" {
