@@ -1,5 +1,8 @@
+import json
 import test_tabs { BrowserTab, open_tab, role, wait }
+import ./rules/made_up { make_up, reference_for }
 import ./views/helpers { enter, open_example, times }
+import ./views/read_back { expect_page }
 
 with test_tabs
 
@@ -77,20 +80,31 @@ test "two tabs build on each other's changes, and neither can undo the other's" 
 }
 
 // A browser may freeze a tab that's out of sight, which then doesn't hear another's saves.
-fn rename_maya_while_frozen(tab: BrowserTab) {
-  text = tab.stored(:local, "plan") else panic("nothing was saved")
+fn save_while_frozen(tab: BrowserTab, text: Str) {
   tab.hide()
-  tab.store(:local, "plan", text.replace("Maya", "Mia"), is_heard: false)
+  tab.store(:local, "plan", text, is_heard: false)
   tab.show()
 }
 
 test "a tab that was frozen doesn't erase what another saved meanwhile" {
   tab = open_tab("/")
   enter(tab, "At", "16:00")
-  rename_maya_while_frozen(tab)
+  text = tab.stored(:local, "plan") else panic("nothing was saved")
+  save_while_frozen(tab, text.replace("Maya", "Mia"))
   enter(tab, "At", "17:00")
   tab.reload()
   expect tab.value("At") == "17:00" and tab.value("Name of person 1") == "Mia"
+}
+
+test "a tab that wakes shows the saved plan in every view, and has no older one to go back to" {
+  set_time_limit(2m)
+  tab = open_tab("/")
+  for time in ["16:00", "17:00"] { enter(tab, "At", time) }
+  tab.click("Undo")
+  newer = make_up(u64(each(0..2))).plan
+  save_while_frozen(tab, json.encode(newer))
+  expect tab.is_disabled("Undo") and tab.is_disabled("Redo")
+  expect_page(tab, reference_for(newer))
 }
 
 test "a saved plan that's damaged is reported, and the example stands in for it" {
