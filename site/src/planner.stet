@@ -20,6 +20,14 @@ pub live is_unreadable = @saved.is_unreadable
 pub live can_undo = @history.can_undo()
 pub live can_redo = @history.can_redo()
 
+// A tab that's frozen, or left for another page, doesn't hear what other tabs save meanwhile.
+task catch_up {
+  loop {
+    await Window.wait_for(["visibilitychange", "pageshow"])
+    @saved.read_again()
+  }
+}
+
 pub fn set_call(call: Call) { change(it => it.set_call(call)) }
 
 pub fn set_time(time: MinuteOfDay) { set_call(@plan.call.at(time)) }
