@@ -107,6 +107,16 @@ test "a tab that wakes shows the saved plan in every view, and has no older one 
   expect_page(tab, reference_for(newer))
 }
 
+test "a look at another tab loses neither Undo nor a change that couldn't be saved" {
+  tab = open_tab("/")
+  if each(false, true) { enter(tab, "At", "16:00") }
+  tab.set_storage_full(each(false, true))
+  enter(tab, "At", "17:00")
+  tab.hide()
+  tab.show()
+  expect tab.value("At") == "17:00" and tab.is_enabled("Undo")
+}
+
 test "a saved plan that's damaged is reported, and the example stands in for it" {
   tab = open_tab("/")
   enter(tab, "At", "16:00")
