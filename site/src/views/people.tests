@@ -54,3 +54,9 @@ test "everyone but the last person can be removed" {
   expect tab.texts(css(".who b")) == ["New York", "Imogen"] and tab.is_disabled("Remove Imogen")
   expect tab.value("Imogen’s city") == "London" and tab.value("Imogen until") == "22:00"
 }
+
+test "a double click removes one person, and not the next as well" {
+  tab = open_tab("/")
+  tab.double_click("Remove Maya")
+  expect tab.texts(css(".who b")) == ["New York", "Rafael", "Imogen", "Tama"]
+}
