@@ -1,5 +1,5 @@
 import json
-import test_tabs { BrowserTab, open_tab, role, wait }
+import test_tabs { BrowserTab, css, open_tab, role, wait }
 import ./rules/made_up { make_up, reference_for }
 import ./views/helpers { enter, open_example, times }
 import ./views/read_back { expect_page }
@@ -60,6 +60,21 @@ test "whatever is typed in a field is taken as one step, or else changes nothing
     expect (field, tab.value(field)) == (field, taken else before)
     if taken is not none { tab.click("Undo") }
     expect (field, tab.value(field), tab.is_disabled("Undo")) == (field, before, true)
+  }
+}
+
+test "a double click on any button that removes something removes just one thing" {
+  set_time_limit(2m)
+  tab = open_tab("/")
+  rows = css("#people li, #cities tbody tr:has(td + td)")
+  before = tab.count(rows)
+  for button in [
+    "Delete Honolulu", "Delete Denver", "Delete Tokyo", "Remove Rafael", "Remove Tama",
+  ] {
+    tab.point_at(button, 8.0, 8.0)
+    tab.double_click(button)
+    expect (button, tab.count(rows)) == (button, before - 1)
+    tab.click("Undo")
   }
 }
 
