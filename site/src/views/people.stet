@@ -53,7 +53,10 @@ view PersonForm(index: Int, person: Person, name: Str) {
         class="ghost icon small"
         aria-label="Remove {name}"
         disabled={planner.plan.people.size == 1}
-        on.click={planner.remove_person(index)}
+        on.click={
+          // The second half of a double click lands on the row that has moved up.
+          if event.click_count <= 1 { planner.remove_person(index) }
+        }
       >
         <Icon name={icons.x}/>
       </button>
