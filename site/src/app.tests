@@ -1,3 +1,4 @@
+import clock { FakeClock }
 import json
 import test_tabs { css, open_tab }
 import ./rules/made_up { reference_for }
@@ -26,6 +27,12 @@ test "the earliest and latest dates work, with a call that lasts all day" {
   tab.type("Every", "Monday")
   expect tab.is_visible("Saturdays at 15:00 in New York, for 24 h")
     and tab.value("Every") == "saturday"
+}
+
+test "the page opens on a device whose clock has been reset to 1970"
+    with Clock = FakeClock { ms: 0 } {
+  tab = open_tab("/")
+  expect tab.is_visible("Tuesday 4 January 2000")
 }
 
 test "random clicks and typing never break the page" {
