@@ -1,7 +1,7 @@
 // Ready-made plans, each of which shows something that clock changes do.
 import ./calendar { Weekday, day, hour, monday_to_friday, on_or_after }
 import ./hours { Hours }
-import ./plan { Call, Person, Plan }
+import ./plan { Call, Person, Plan, earliest_day, latest_day }
 import ./sample_cities { sample_cities }
 
 pub table Example | title: Str                             | anchor: Str | weekday: Weekday | time: Int {
@@ -12,7 +12,9 @@ pub table Example | title: Str                             | anchor: Str | weekd
 
 // The first call is the next one that's due, counting from the day with this number.
 pub fn Example.plan(self, today: Int) -> Plan {
-  call = Call { anchor: @anchor, first: on_or_after(today, @weekday) * day + @time, length: hour }
+  // A device's clock can say anything.
+  from = today.clamp(earliest_day, latest_day - 6)
+  call = Call { anchor: @anchor, first: on_or_after(from, @weekday) * day + @time, length: hour }
   Plan.of(sample_cities(), @people(), call) else panic("the example names an unknown city")
 }
 

@@ -9,8 +9,11 @@ import ./zones { Zone }
 
 pub const utc = "UTC"
 
-// A local time in the years 2000 to 2999.
-pub type FirstCall = Int where 10_957 * day <= it < 376_200 * day
+// A first call is a local time in the years 2000 to 2999, which begin and end with these days.
+pub const earliest_day = 10_957
+pub const latest_day = 376_199
+
+pub type FirstCall = Int where earliest_day * day <= it < (latest_day + 1) * day
 
 // The call comes round each week at the same time on its anchor city's clock.
 pub data Call { anchor: Text, first: FirstCall, length: Length }
