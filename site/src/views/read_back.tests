@@ -64,8 +64,8 @@ fn expect_readings(tab: BrowserTab, plan: Reference, week: Int) {
     == plan.people.flat_map(person => starts.map(start => plan.suits(person, start)))
 }
 
-// Every time that's shown and could mean two instants says which. It needs no note only if those are
-// the call's own two readings, which are labeled.
+// Every time that's shown and could mean two instants says which. It needs no note only if those
+// are the call's own two readings, which are labeled.
 fn expect_repeats(tab: BrowserTab, plan: Reference, week: Int) {
   starts = plan.starts(week)
   var notes = List<Text>()
@@ -77,7 +77,9 @@ fn expect_repeats(tab: BrowserTab, plan: Reference, week: Int) {
         if starts == [first - minutes, second - minutes] { continue }
         both = "{written("%H:%M", first)} and {written("%H:%M", second)} UTC"
         which = if start + minutes == first { "first" } else { "second" }
-        notes.push(written("%H:%M happens twice here, at {both}. The call {verb} at the {which}.", local))
+        notes.push(
+          written("%H:%M happens twice here, at {both}. The call {verb} at the {which}.", local)
+        )
       }
     }
   }
