@@ -17,6 +17,17 @@ test "the page fits a small phone, even with two readings and a long name" {
   expect not tab.overflows_horizontally(css("html")) and not tab.overflows_horizontally(css("#day"))
 }
 
+test "no panel spills off a small phone when cities have long names" {
+  tab = open_tab("/")
+  tab.resize(340, 700)
+  for index, city in ["New York", "São Paulo"] {
+    tab.click("Edit {city}")
+    enter(tab, "City name", "Llanfairpwllgwyngyllgogerychwyrndrobwllllantysiliogogogoch {index}")
+  }
+
+  expect not tab.overflows_horizontally(css("html, .panel"))
+}
+
 test "the earliest and latest dates work, with a call that lasts all day" {
   tab = open_tab("/")
   enter(tab, "Minutes", "1440")
