@@ -51,6 +51,9 @@ h2 { margin: 0; font-size: 1.35rem }
 .panel > header > hgroup { flex: 1 1 16rem }
 .panel:focus { outline: 0 }
 
+/* These quote cities' names, which may be of any length. */
+.panel :is(hgroup, .advice, .troubles, .flag, .to-utc, .upsets) { overflow-wrap: anywhere }
+
 .advice {
   display: flex;
   gap: 0.6rem;

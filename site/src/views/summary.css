@@ -44,6 +44,7 @@ input::-moz-range-thumb { width: calc(100cqw / 52); height: 2rem; border: 0 }
   overflow-wrap: anywhere;
 }
 
+.troubles > :global(.link) { height: auto; max-width: 100%; white-space: normal }
 .trouble:hover { box-shadow: inset 0 0 0 1px var(--tone) }
 
 /* If this row wrapped and unwrapped during a drag, the strips would jump about under the pointer. */
