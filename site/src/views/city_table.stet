@@ -24,7 +24,7 @@ pub view CityTable() {
   live columns = [
     data_table.column("city", "City"),
     data_table.column("offset", "Offset", width: 112, searchable: false),
-    data_table.column("shift", "Daylight saving", sortable: false, width: 120),
+    data_table.column("shift", "Daylight saving", sortable: false, width: 148),
     data_table.column("starts", "Goes forward", sortable: false, width: 176),
     data_table.column("ends", "Goes back", sortable: false, width: 176),
     data_table.actions_column("Actions", width: 72),

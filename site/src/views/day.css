@@ -22,7 +22,7 @@ p { margin: 0 }
 .date { min-width: 5.2rem; color: var(--muted-foreground); text-align: end }
 .other-day { color: var(--primary-text); font-weight: 600 }
 .midway { color: var(--muted-foreground); font-size: 0.8rem }
-.repeated { color: var(--odd); font-size: 0.8rem; text-align: end }
+.repeated { order: 1; flex-basis: 100%; color: var(--odd); font-size: 0.8rem; text-align: end }
 .which { min-width: 6rem; color: var(--odd); font-size: 0.8rem; text-align: end }
 
 .fit {
