@@ -15,6 +15,12 @@ pub data Alternative { call: Call, verdicts: List<Verdict> }
 pub fn shared_call(series: Series) -> (Week, Instant) {
   claim series.readings(result.0) == :once(result.1)
   claim every week in 0..result.0 { series.readings(week) is not :once(_) }
+  claim never panics
+
+  // In three weeks, a clock can go forward only once, and back only once.
+  prove series.readings(0) is :once(_)
+    or series.readings(1) is :once(_)
+    or series.readings(2) is :once(_)
 
   for week in 0..week_count {
     if series.readings(week) is :once(start) { return (week, start) }

@@ -1,11 +1,22 @@
 // Converts between instants and one city's local times.
 import ./calendar { Instant, LocalTime, day, hour, new_year }
-import ./zones { Offset, RuleYear, Summer, Zone, summers_stay_near }
+import ./zones { Offset, RuleYear, Summer, Zone, summers_stay_apart, summers_stay_near }
 
 pub type CallYear = Int where 2000 <= it <= 2999
 
 // A zone whose rules have been worked out for a few years.
-pub data WallClock { standard: Offset, shift: Int where 0 <= it <= 3 * hour, summers: List<Summer> }
+pub type WallClock {
+  pub readonly standard: Offset,
+  pub readonly shift: Int where 0 <= it <= 3 * hour,
+  summers: List<Summer>,
+}
+  claim are_apart(@summers)
+
+spec fn are_apart(summers: [Summer]) -> Bool {
+  every one in summers {
+    every other in summers { one.is_same_or_apart(other) }
+  }
+}
 
 // The instants at which a clock reads some local time.
 pub type Readings = skipped | once(Instant) | twice(Instant, Instant)
@@ -20,6 +31,16 @@ pub fn WallClock.new(zone: Zone, year: CallYear) -> WallClock {
 
   years: List<RuleYear> = [year - 2, year - 1, year, year + 1, year + 2]
   summers = years.filter_map(each => zone.summer_of(each))
+  prove every one in years {
+    every other in years {
+      if zone.summer_of(one) is some(summer) and zone.summer_of(other) is some(another) {
+        summer.is_same_or_apart(another)
+      }
+    }
+  } by {
+    summers_stay_apart(zone, one, other)
+  }
+
   clock = WallClock { standard: zone.standard, shift: zone.daylight?.shift else 0, summers }
   prove every each in years {
     if zone.summer_of(each) is some(summer) { clock.summers.has(summer) }

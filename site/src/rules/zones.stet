@@ -119,3 +119,25 @@ proof fn rule_stays_in_its_year(rule: Rule, year: time.Year, other: time.Year) {
   claim if year > other { rule.local_time_in(year) >= new_year(other) + 40 * day }
   claim if year + 1 < other { rule.local_time_in(year) <= new_year(other) - 40 * day }
 }
+
+// Two different summers neither begin nor end within a month of each other.
+pub spec fn Summer.is_same_or_apart(self, other: Summer) -> Bool {
+  self == other
+    or ((@from - other.from).abs() > 30 * day and (@until - other.until).abs() > 30 * day)
+}
+
+pub proof fn summers_stay_apart(zone: Zone, year: RuleYear, other_year: RuleYear) {
+  claim if zone.summer_of(year) is some(one) and zone.summer_of(other_year) is some(other) {
+    one.is_same_or_apart(other)
+  }
+
+  if zone.daylight is some(rules) {
+    rule_comes_yearly(rules.starts, year, other_year)
+    rule_comes_yearly(rules.ends, year, other_year)
+    rule_comes_yearly(rules.ends, year + 1, other_year + 1)
+  }
+}
+
+proof fn rule_comes_yearly(rule: Rule, year: time.Year, other: time.Year) {
+  claim year == other or (rule.local_time_in(year) - rule.local_time_in(other)).abs() > 30 * day
+}
