@@ -47,7 +47,7 @@ fn expect_readings(tab: BrowserTab, plan: Reference, week: Int) {
   expect tab.texts(css("#day-title")) == [written("%A %-d %B %Y", plan.planned(week))]
   expect tab.count(css(".flag")) == Int(starts.size != 1)
 
-  var times = List<Text>(), dates = List<Text>()
+  var times = List<Text>(), dates = List<Text>(), changes = List<Text>()
   for city in strip_cities(plan) {
     for start in starts {
       (begins, ends) = (plan.local_in(city, start), plan.local_in(city, start + plan.call.length))
@@ -55,11 +55,17 @@ fn expect_readings(tab: BrowserTab, plan: Reference, week: Int) {
       (from, to) = (written("%a %-d %b", begins), written("%a %-d %b", ends))
       ends_with_its_day = ends == (begins / 1440 + 1) * 1440
       dates.push(if from == to or ends_with_its_day { from } else { "{from} to {to}" })
+      if ends != plan.local_in(city, start + plan.call.length - 1) + 1 {
+        changes.push("Clocks change as it ends")
+      } else if ends != begins + plan.call.length {
+        changes.push("Clocks change mid-call")
+      }
     }
   }
 
   expect tab.texts(css(".reading .time")) == times
   expect tab.texts(css(".reading .date")) == dates
+  expect tab.texts(css(".midway")) == changes
   expect tab.texts(css(".fit")).filter(text => text != "No call").map(text => text == "Fits")
     == plan.people.flat_map(person => starts.map(start => plan.suits(person, start)))
 }
@@ -106,7 +112,7 @@ fn expect_strips(tab: BrowserTab, plan: Reference, week: Int) {
   drawn_length = max(plan.call.length, rounded(2.0 * ruler.units_per_pixel))
   expect calls.all(box => rounded(box.width * ruler.units_per_pixel) == drawn_length)
 
-  var cells = List<(Int, Int)>(), labels = List<Text>()
+  var cells = List<(Int, Int)>(), labels = List<Text>(), jumps = List<Text>()
   for city in cities {
     zone = plan.zone_in(city)
     for cell in pieces(
@@ -115,7 +121,11 @@ fn expect_strips(tab: BrowserTab, plan: Reference, week: Int) {
       at => local_on(zone, at) % 60 == 0 or local_on(zone, at) != local_on(zone, at - 1) + 1,
     ) {
       cells.push(cell)
-      local = local_on(zone, cell.0)
+      (local, due) = (local_on(zone, cell.0), local_on(zone, cell.0 - 1) + 1)
+      if local != due and cell.0 > from {
+        jumps.push(written("%H:%M → ", due) + written("%H:%M", local))
+      }
+
       if cell.1 - cell.0 >= 45 {
         labels.push(written(if local % 1440 < 60 { "%a" } else { "%-H" }, local))
       }
@@ -124,6 +134,7 @@ fn expect_strips(tab: BrowserTab, plan: Reference, week: Int) {
 
   expect ruler.measure(tab, ".hour") == cells
   expect tab.texts(css(".hour span")) == labels
+  expect tab.texts(css(".jump span")) == jumps
 
   marked = plan.people.flat_map(person => {
     zone = plan.zone_in(person.city)
