@@ -21,14 +21,31 @@ days. Or start from one of the **Examples**. From the top, the page then shows:
 - **The same call under other anchors, and at other times.** A click takes one of them.
 - **The city table,** where offsets and daylight saving rules can be edited and cities added.
 
-Changes are saved in the browser, and can be undone until the page is reloaded or another tab changes
-the plan. **Copy link** makes a link that holds the plan, for a colleague to open.
+What's typed is taken at Enter, or on leaving the field. Changes are saved in the browser, and the last
+200 can be undone until the page is reloaded or another tab changes the plan. **Copy link** makes a
+link that holds the plan, for a colleague to open.
+
+## Questions for the owner
+
+1. **Should a gap that changes and changes back between two calls be marked?** Today it isn't. London
+   and Cairo are one hour apart, and not two, from 29 to 31 October 2027, and a Tuesday call's band
+   says nothing. Marking those would also mark the hours in which New York has changed and Chicago
+   hasn't.
+2. **Should the summary and the year band flag a time that's repeated outside the anchor's city?**
+   Today only that week's strips explain it, so someone has to pick that week to find out.
+3. **Should an example, or Restore sample cities, ask before it replaces what was entered?** Today
+   only a link asks. Undo brings the rest back, but not after a reload.
+4. **Should the city editor warn that another tab changed its city?** Today Save writes all that the
+   editor shows, over that change. Undo brings it back.
+5. **Should a half-made entry outlast a reload?** Today a field that's still being typed in is lost,
+   and so is an open city editor.
 
 ## The rules that it keeps
 
 1. Every local time shown for a call is the same instant, to the minute.
 2. A time that a clock change skips is flagged. That week has no call, and doesn't count as fitting.
-3. A time that happens twice shows both readings. That week counts as fitting only if both do.
+3. A time that happens twice shows both readings. If it's the anchor's, that week counts as fitting
+   only if both do. Any other start or end that happens twice says which one is meant.
 4. A call fits only if its whole length fits, even if the clocks change while it goes on.
 
 Where the brief was silent, these were chosen:
@@ -37,11 +54,12 @@ Where the brief was silent, these were chosen:
 - A call that ends just as a clock changes is shown ending at the clock's new time, with a note.
 - A call may end just as someone's hours do. Hours that run past midnight belong to the day on which
   they begin, and hours that end when they begin last 24 hours. Days go by each person's own calendar.
+- 24:00 can end someone's hours, but can't start them or the call.
+- Picking another weekday keeps the first call in its week, from Monday to Sunday.
 - Picking a city in **Anchored to** keeps the time as it's typed. **Anchor here** keeps the first
   call's instant instead, or the next one's if the first is skipped or repeated. An anchor whose first
   call would fall outside 2000 to 2999 isn't offered.
-- Gaps are measured as each call starts, or after the change if its time is skipped or repeated. So a
-  gap that changes and changes back between two calls isn't marked.
+- Gaps are measured as each call starts, or after the change if its time is skipped or repeated.
 - The minutes by which a call is early or late are counted on that person's own clock.
 - A link or an example replaces the call, the people and the rules of their cities, and leaves the
   table's other cities alone. UTC can't be edited, and a city that's in use can't be deleted.
@@ -70,8 +88,9 @@ and is the place to start reading.
 - The calls are seven days apart on the anchor's clock, at the same time of day (`Series.planned`).
 - A week's call has exactly the instants at which the anchor's rules give that time: none if it's
   skipped, and both, in order, if it's repeated (`readings_are_true`, `WallClock.readings_of`).
-- The start and end worked out for a city are what its clock reads, and lead back to the call's own
-  instants (`local_call`). A person's year band has those same starts, in every week (`stretches_of`).
+- The start and end worked out for a city are what its clock reads at the instants when the call
+  starts and ends (`local_call`). A person's year band has those starts' times of day, in every week
+  (`stretches_of`). Its dates are only tested.
 - The span of the day strips holds the whole call, in each of its readings (`span_of`). Each of its
   minutes is in the hour that the strip's clock reads then, and is marked just when it's acceptable
   (`Span.hours_on`, `Span.acceptable`).
@@ -95,7 +114,8 @@ and is the place to start reading.
   `gaps_are_true`).
 - Each city in use, and UTC, has a row as an anchor if its first call is in range. The row keeps the
   call's length and the shared call's instant, and shows the year that choosing it gives
-  (`alternatives`, `choosing_gives_the_row`, `Plan.set_call`).
+  (`alternatives`, `choosing_gives_the_row`, `Plan.set_call`). There's always a call to share
+  (`shared_call`).
 - Each bar of the chart has the count that moving the call to its time gives (`trials_are_true`). A
   better time is found just when one fits more weeks, and no other beats it (`better_than`).
 
@@ -111,21 +131,22 @@ and is the place to start reading.
 - **Everything that's drawn or written,** and that year.stet and the views pass the proved functions
   the right values. Page tests compare it with answers worked out by hand. They also read the views
   back on 24 made-up plans, and after random edits, and compare them with a plain version that uses
-  Stet's time zone library (reference.tests). The wording of a miss, a cause, a mid-call note or a
-  piece of advice is tried only on fixed examples.
+  Stet's time zone library (reference.tests). That covers the flags and notes on skipped and repeated
+  times. The wording of a miss, a cause or a piece of advice is tried only on fixed examples.
 - **Everything that's done:** typing, dragging, editing people and cities, undo, saving, two tabs, and
-  copying and opening a link.
+  copying and opening a link. The browser's own calendar is only imitated.
 - **That the sample cities' rules are the real ones,** against IANA's database (2026f) from 2026 to
   2040.
 - **That a call between two days' hours is measured against the nearer,** and that of several equally
   good times the nearest is offered.
+- **That a miss during a clock change is given in minutes where it can be.** The claim would let any
+  such miss be put down to the clocks.
 - **The order** of the anchors' rows, and of a week's gaps and causes.
 
 ## What's checked at run time
 
 An edit that would delete a city in use, change UTC, name an unknown city or remove the last person
-panics, and changes nothing. The page offers no such edit. `shared_call` would panic if all 52 calls
-were skipped or repeated, which no test has found a way to do. A link or a saved plan is checked
+panics, and changes nothing. The page offers no such edit. A link or a saved plan is checked
 against `Plan`'s rules as it's read.
 
 ## The code
