@@ -25,21 +25,6 @@ What's typed is taken at Enter, or on leaving the field. Changes are saved in th
 200 can be undone until the page is reloaded or another tab changes the plan. **Copy link** makes a
 link that holds the plan, for a colleague to open.
 
-## Questions for the owner
-
-1. **Should a gap that changes and changes back between two calls be marked?** Today it isn't. London
-   and Cairo are one hour apart, and not two, from 29 to 31 October 2027, and a Tuesday call's band
-   says nothing. Marking those would also mark the hours in which New York has changed and Chicago
-   hasn't.
-2. **Should the summary and the year band flag a time that's repeated outside the anchor's city?**
-   Today only that week's strips explain it, so someone has to pick that week to find out.
-3. **Should an example, or Restore sample cities, ask before it replaces what was entered?** Today
-   only a link asks. Undo brings the rest back, but not after a reload.
-4. **Should the city editor warn that another tab changed its city?** Today Save writes all that the
-   editor shows, over that change. Undo brings it back.
-5. **Should a half-made entry outlast a reload?** Today a field that's still being typed in is lost,
-   and so is an open city editor.
-
 ## The rules that it keeps
 
 1. Every local time shown for a call is the same instant, to the minute.
@@ -47,6 +32,23 @@ link that holds the plan, for a colleague to open.
 3. A time that happens twice shows both readings. If it's the anchor's, that week counts as fitting
    only if both do. Any other start or end that happens twice says which one is meant.
 4. A call fits only if its whole length fits, even if the clocks change while it goes on.
+5. A miss is given in minutes where it can be, even if the clocks change during the call.
+6. What's typed for one person never changes another.
+7. An example, or **Restore sample cities**, never replaces someone's work without asking.
+
+The owner has also decided these:
+
+- A gap that changes and changes back between two calls stays unmarked. A gap's card says which city
+  is ahead or behind, or that they're level, both before and after.
+- The summary names each start that happens twice on a person's clock, once for each city, with the
+  time, the city and that city's date. A click picks that week. Weeks that are flagged for the anchor
+  are left out. The year band doesn't flag these, and they don't change which weeks fit.
+- An example asks first, as a link does, unless nothing would be lost: the call and the people are
+  still an example's, whichever week it starts in, and no edited city would be replaced. **Restore
+  sample cities** asks only if it would overwrite edited cities, and names them. Declining changes
+  nothing, not even the chosen week.
+- The city editor's Save writes what the editor shows, even over another tab's change.
+- A half-made entry is lost at a reload.
 
 Where the brief was silent, these were chosen:
 
@@ -137,8 +139,8 @@ and is the place to start reading.
   copying and opening a link. The browser's own calendar is only imitated.
 - **That the sample cities' rules are the real ones,** against IANA's database (2026f) from 2026 to
   2040.
-- **That a call between two days' hours is measured against the nearer,** and that of several equally
-  good times the nearest is offered.
+- **That a call between two days' hours is measured against the nearer,** and never across a day off.
+- **That of several equally good times the nearest is offered.**
 - **That a miss during a clock change is given in minutes where it can be.** The claim would let any
   such miss be put down to the clocks.
 - **The order** of the anchors' rows, and of a week's gaps and causes.
