@@ -1,8 +1,8 @@
 import json
-import test_tabs { open_tab }
+import test_tabs { css, open_tab }
 import ../rules/helpers as rule_helpers { plan_of }
 import ../rules/zones { Zone }
-import ./helpers { enter }
+import ./helpers { enter, times }
 
 with test_tabs
 
@@ -31,4 +31,25 @@ test "a city's whole name picks that city, however the entry ends and whatever n
     tab.press(key)
     expect tab.value("Tama’s city") == name
   }
+}
+
+test "Sao Paulo without its accent is taken at Tab, as one step" {
+  tab = open_tab("/")
+  tab.type("Tama’s city", "Sao Paulo")
+  tab.press("tab")
+  expect tab.value("Tama’s city") == "São Paulo" and tab.count(css(".toast")) == 0
+  expect times(tab).ends_with("17:00–18:00") and tab.texts(css(".reading .date"))[3] == "Tue 2 Mar"
+  tab.click("Undo")
+  expect tab.value("Tama’s city") == "Auckland" and tab.is_disabled("Undo")
+}
+
+test "text that isn't a city's whole name puts the old city back, and says so" {
+  typed = each("Los Angeles", "Syd")
+  tab = open_tab("/")
+  tab.type("Tama’s city", typed)
+  tab.press("tab")
+  expect tab.value("Tama’s city") == "Auckland" and tab.is_disabled("Undo")
+  expect tab.is_visible(
+    "“{typed}” isn’t in the city table, so Auckland was kept. You can add a city there."
+  )
 }
