@@ -1,10 +1,34 @@
 import json
-import test_tabs { css, open_tab }
+import random
+import test_tabs { BrowserTab, css, open_tab, wait }
+import unicode
 import ../rules/helpers as rule_helpers { plan_of }
 import ../rules/zones { Zone }
 import ./helpers { enter, times }
 
 with test_tabs
+
+fn open_with_cities(names: [Str]) -> BrowserTab {
+  var plan = plan_of(:four_continents)
+  for name in names { plan.set_city(name, Zone { standard: 0 }) }
+  tab = open_tab("/")
+  tab.store(:local, "plan", json.encode(plan))
+  tab
+}
+
+// Gives each letter either case, and keeps or drops each accent.
+fn respell(name: Str, edit dice: random.Rng) -> Text {
+  var spelled = ""
+  for letter in unicode.nfd(name).chars {
+    if dice.below(2) == 0 {
+      spelled.push_char(unicode.upper_char(letter))
+    } else if unicode.mark_category(letter) is none {
+      spelled.push_char(unicode.lower_char(letter))
+    }
+  }
+
+  if dice.below(2) == 0 { unicode.nfc(spelled) } else { spelled }
+}
 
 test "a time field holds just the time that was typed, or keeps the one that it had" {
   set_time_limit(2m)
@@ -20,10 +44,7 @@ test "a time field holds just the time that was typed, or keeps the one that it 
 test "a city's whole name picks that city, however the entry ends and whatever names are like it" {
   set_time_limit(2m)
   names = ["León Viejo", "Nuevo León", "LEÓN", "León", "Leon", "leon"]
-  var plan = plan_of(:four_continents)
-  for name in names { plan.set_city(name, Zone { standard: 0 }) }
-  tab = open_tab("/")
-  tab.store(:local, "plan", json.encode(plan))
+  tab = open_with_cities(names)
 
   (key, padding) = (each("enter", "tab"), each("", " "))
   for name in names {
@@ -52,4 +73,48 @@ test "text that isn't a city's whole name puts the old city back, and says so" {
   expect tab.is_visible(
     "“{typed}” isn’t in the city table, so Auckland was kept. You can add a city there."
   )
+}
+
+test "leaving a city field takes what Enter does, however a whole name is spelled" {
+  set_time_limit(5m)
+  field = each("Anchored to", "Tama’s city")
+  names = [
+    "Bogotá", "São Paulo", "St. John's", "León", "LEÓN", "Leon", "León Viejo", "Αθήνα", "서울",
+  ]
+  tab = open_with_cities(names)
+  var dice = random.new(u64(each(0..2)))
+  for name in names {
+    typed = respell(name, edit dice)
+    taken = ["enter", "tab"].map(key => {
+      enter(tab, field, "UTC")
+      tab.type(field, typed)
+      tab.press(key)
+      tab.value(field)
+    })
+
+    expect (typed, taken[1]) == (typed, taken[0])
+    expect text_search.fold(taken[1]) == text_search.fold(name) and tab.count(css(".toast")) == 0
+  }
+}
+
+test "no city field drops text without a word, unless it's emptied or Escape is pressed" {
+  set_time_limit(5m)
+  (field, kept) = each(("Anchored to", "New York"), ("Rafael’s city", "São Paulo"))
+  tab = open_tab("/")
+  for typed in ["Lon", "York", "Sao", "Paris, Texas", "Atlantis", "?"] {
+    tab.type(field, typed)
+    tab.focus("At")
+    expect tab.value(field) == kept and tab.count(css(".toast")) == 1
+    expect ["“{typed}”", kept, "city table"].all(part => tab.has_text(css(".toast"), part))
+    wait(10s)
+  }
+
+  for typed in ["", "  ", "Lon", "London", "Atlantis"] {
+    tab.type(field, typed)
+    if not typed.is_blank() { tab.press("escape") }
+    tab.focus("At")
+    expect (typed, tab.value(field), tab.count(css(".toast"))) == (typed, kept, 0)
+  }
+
+  expect tab.is_disabled("Undo")
 }
