@@ -47,6 +47,9 @@ The owner has also decided these:
   still an example's, whichever week it starts in, and no edited city would be replaced. **Restore
   sample cities** asks only if it would overwrite edited cities, and names them. Declining changes
   nothing, not even the chosen week.
+- Leaving a city field takes a city whose whole name was typed, whatever its capitals and accents. Of
+  several, it takes the one that's offered first, as Enter does. Other text puts the old city back,
+  with a message. An emptied field, or Escape, puts it back with none.
 - The city editor's Save writes what the editor shows, even over another tab's change.
 - A half-made entry is lost at a reload.
 

@@ -40,6 +40,21 @@ pub view CityField(city: Str, label: Str, on.pick: Text) {
   var search: Text? = none
   live matches = cities_matching(@search?.trim() else "")
 
+  fn leave() {
+    text = @search.take() else return
+    typed = text.trim()
+    if typed.is_empty() { return }
+
+    if cities_matching(typed).first_where(name => is_whole_name(name, typed)) is some(name) {
+      on.pick(name)
+    } else {
+      toasts.show(
+        "“{typed}” isn’t in the city table, so {city} was kept. You can add a city there.",
+        kind: :error,
+      )
+    }
+  }
+
   <combobox.Combobox
     aria-label={label}
     placeholder="Search the city table"
@@ -53,10 +68,8 @@ pub view CityField(city: Str, label: Str, on.pick: Text) {
       on.pick(value)
       @search = none
     }
-    on.blur={
-      typed = @search.take() else return
-      if planner.plan.city_named(typed.trim()) is some(name) { on.pick(name) }
-    }
+    on.keydown.escape={@search = none}
+    on.blur={leave()}
   >
     view row(name) {
       {name}
@@ -69,12 +82,17 @@ pub view CityField(city: Str, label: Str, on.pick: Text) {
 
 // Enter picks the first. That's the city with this very name, or else one whose name begins so.
 fn cities_matching(typed: Str) -> List<Text> {
-  names = planner.plan.cities.keys().filter(name => text_search.contains(name, typed))
   named = planner.plan.city_named(typed)
+  names =
+    planner.plan.cities.keys().filter(name => named == name or text_search.contains(name, typed))
   names.sorted_by(name => {
     folded = text_search.fold(name)
     (named != name, not folded.starts_with(text_search.fold(typed)), folded)
   })
+}
+
+fn is_whole_name(name: Str, typed: Str) -> Bool {
+  text_search.fold(name) == text_search.fold(typed) or planner.plan.city_named(typed) == name
 }
 
 // With the old name selected, typing starts a new search.
