@@ -1,4 +1,4 @@
-import test_tabs { css, open_tab }
+import test_tabs { css, open_tab, wait }
 import ./helpers { band, enter, times }
 
 with test_tabs
@@ -59,4 +59,17 @@ test "a double click removes one person, and not the next as well" {
   tab = open_tab("/")
   tab.double_click("Remove Maya")
   expect tab.texts(css(".who b")) == ["New York", "Rafael", "Imogen", "Tama"]
+}
+
+test "hours typed for someone whom another tab removes don't go to the next person" {
+  (one, other) = (open_tab("/"), open_tab("/"))
+  one.type("Rafael from", "7")
+  other.click("Remove Rafael")
+  wait(1s)
+  one.press("enter")
+  wait(1s)
+  for tab in [one, other] {
+    expect ["Maya", "Imogen", "Tama"].map(name => tab.value("{name} from"))
+      == ["09:00", "13:00", "08:00"]
+  }
 }
