@@ -1,4 +1,7 @@
+import json
 import test_tabs { css, open_tab, wait }
+import ../rules/helpers as rule_helpers { plan_of }
+import ../rules/plan { Plan }
 import ./helpers { band, enter, times }
 
 with test_tabs
@@ -72,4 +75,58 @@ test "hours typed for someone whom another tab removes don't go to the next pers
     expect ["Maya", "Imogen", "Tama"].map(name => tab.value("{name} from"))
       == ["09:00", "13:00", "08:00"]
   }
+}
+
+// These people's fields all show the same, so none is redrawn just because its value has changed.
+// Their days tell them apart, even if their names don't.
+fn plan_with(numbers: [Int], name: Str) -> Plan {
+  example = plan_of(:four_continents).without_spare_cities()
+  people = numbers.map(number => Person {
+    name: name.replace("#", "{number}"),
+    city: "New York",
+    hours: Hours { from: 540, until: 1020, days: [Weekday.all[number]] },
+  })
+
+  Plan.of(example.cities, people, example.call) else panic("the plan was refused")
+}
+
+test "what's typed for one person never changes another, however the list changes meanwhile" {
+  set_time_limit(5m)
+  name = each("Guest #", "Sam", "")
+  (field, typed) = each(
+    (".name", "Mia"),
+    ("[role=combobox]", "London"),
+    ("[aria-label$=from]", "7"),
+    ("[aria-label$=until]", "23"),
+  )
+  lists: List<List<Int>> = [[0, 2], [1, 2], [3, 0, 1, 2], [0, 2, 3], [0, 3, 2], [0, 2, 1]]
+  tab = open_tab("/")
+  for numbers in lists {
+    tab.store(:local, "plan", json.encode(plan_with([0, 1, 2], name)))
+    tab.type(css("#people li:nth-child(2) input{field}"), typed)
+    changed = plan_with(numbers, name)
+    tab.store(:local, "plan", json.encode(changed))
+    tab.press("enter")
+    tab.focus("At")
+
+    saved = json.decode<Plan>(tab.stored(:local, "plan") else panic("nothing was saved"))
+    expect saved.people.size == numbers.size
+    for index, number in numbers {
+      if number != 1 {
+        expect (numbers, saved.people[index]) == (numbers, changed.people[index])
+      }
+    }
+  }
+}
+
+// On some phones, a tap on a button leaves the focus in the field.
+test "nor does it when this tab changes the list without taking the focus" {
+  tab = open_tab("/")
+  tab.click("Remove Maya")
+  tab.type("Imogen’s city", "Paris")
+  tab.fire_event(each("Remove Rafael", "Remove Imogen", "Undo"), "click")
+  tab.press("enter")
+  tab.focus("At")
+  expect tab.count(css("#people li")) != 3
+  expect tab.texts(css(".who")).all(who => who.starts_with("Imogen") or not who.contains("Paris"))
 }
