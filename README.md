@@ -60,6 +60,8 @@ Where the brief was silent, these were chosen:
 - A call may end just as someone's hours do. Hours that run past midnight belong to the day on which
   they begin, and hours that end when they begin last 24 hours. Days go by each person's own calendar.
 - 24:00 can end someone's hours, but can't start them or the call.
+- What's half typed for a person is dropped if anyone is removed meanwhile, or if another tab adds,
+  renames or replaces anyone. So it is if that tab edits someone who has no name, or a shared one.
 - Picking another weekday keeps the first call in its week, from Monday to Sunday.
 - Picking a city in **Anchored to** keeps the time as it's typed. **Anchor here** keeps the first
   call's instant instead, or the next one's if the first is skipped or repeated. An anchor whose first

@@ -170,6 +170,19 @@ pub fn Plan.adopt(edit self, other: Plan) {
   self = Plan.of(cities, other.people, other.call) else panic("a city in use was left out")
 }
 
+// Tells whether each place in a list surely holds the person that it did. Someone whose details
+// have changed can be recognized only by a name that nobody else has.
+pub fn are_same_people(before: [Person], after: [Person]) -> Bool {
+  if before.size != after.size { return false }
+  for index, person in after {
+    has_own_name = not person.name.is_blank() and after.count(other => other.name == person.name) == 1
+    is_same = if has_own_name { person.name == before[index].name } else { person == before[index] }
+    if not is_same { return false }
+  }
+
+  true
+}
+
 pub fn Call.at(self, time: MinuteOfDay) -> Call {
   claim day_of(result.first) == day_of(@first) and result.time() == time
   claim result.anchor == @anchor and result.length == @length

@@ -3,22 +3,39 @@ import icons { Icon }
 import ../planner
 import ../rules/calendar { Weekday, day }
 import ../rules/hours { Hours }
-import ../rules/plan { Person }
+import ../rules/plan { Person, are_same_people }
 import ../year
 import ./fields { CityField, StartField, TimeField }
+
+// A row is known only by its place in the list. `lineup` changes whenever one may have come to hold
+// someone else, and each field has it as its key, which drops what was half typed there.
+var lineup = 0
+var known_people = planner.plan.people
+
+task follow_people {
+  restart on planner.plan.people
+
+  if not are_same_people(@known_people, planner.plan.people) { @lineup += 1 }
+  @known_people = planner.plan.people
+}
+
+// These two edits are known to leave everyone in their row, so the fields stay, and keep the focus.
+fn set_person(index: Int, person: Person) {
+  planner.set_person(index, person)
+  @known_people = planner.plan.people
+}
+
+fn add_person() {
+  planner.add_person()
+  @known_people = planner.plan.people
+  Window.focus("name-{planner.plan.people.size - 1}")
+}
 
 pub view People() {
   <section id="people" class="panel" aria-labelledby="people-title">
     <header>
       <h2 id="people-title">"Acceptable hours"</h2>
-      <button
-        class="small"
-        aria-label="Add a person"
-        on.click={
-          planner.add_person()
-          Window.focus("name-{planner.plan.people.size - 1}")
-        }
-      >
+      <button class="small" aria-label="Add a person" on.click={add_person()}>
         <Icon name={icons.plus}/>"Add"
       </button>
     </header>
@@ -34,19 +51,21 @@ view PersonForm(index: Int, person: Person, name: Str) {
   <li>
     <div class="identity">
       <input
+        key={@lineup}
         id="name-{index}"
         class="name"
         aria-label="Name of person {index + 1}"
         placeholder="Name"
         autocomplete="off"
         value={person.name}
-        on.change={planner.set_person(index, Person { ..person, name: value.trim() })}
+        on.change={set_person(index, Person { ..person, name: value.trim() })}
       />
       <div>
         <CityField
+          key={@lineup}
           label="{name}’s city"
           city={person.city}
-          on.pick={planner.set_person(index, Person { ..person, city: value })}
+          on.pick={set_person(index, Person { ..person, city: value })}
         />
       </div>
       <button
@@ -64,7 +83,7 @@ view PersonForm(index: Int, person: Person, name: Str) {
     <HoursFields
       name={name}
       hours={person.hours}
-      on.set={planner.set_person(index, Person { ..person, hours: value })}
+      on.set={set_person(index, Person { ..person, hours: value })}
     />
   </li>
 }
@@ -72,12 +91,14 @@ view PersonForm(index: Int, person: Person, name: Str) {
 view HoursFields(name: Str, hours: Hours, on.set: Hours) {
   <div class="hours">
     <StartField
+      key={@lineup}
       aria-label="{name} from"
       minutes={hours.from}
       on.set={on.set(Hours { ..hours, from: value })}
     />
     "–"
     <TimeField
+      key={@lineup}
       aria-label="{name} until"
       minutes={hours.until}
       on.set={on.set(Hours { ..hours, until: value })}

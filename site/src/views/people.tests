@@ -130,3 +130,13 @@ test "nor does it when this tab changes the list without taking the focus" {
   expect tab.count(css("#people li")) != 3
   expect tab.texts(css(".who")).all(who => who.starts_with("Imogen") or not who.contains("Paris"))
 }
+
+test "a newcomer's fields can be filled in one after another, from the keyboard" {
+  tab = open_tab("/")
+  tab.click("Add a person")
+  enter(tab, "Person 5 from", "7")
+  expect tab.is_focused("Person 5 from")
+  tab.type("Name of person 5", "Priya")
+  tab.press("tab")
+  expect tab.is_focused("Priya’s city") and tab.value("Priya from") == "07:00"
+}
