@@ -1,7 +1,8 @@
 import time
 import ./calendar { day_of }
 import ./examples { Example }
-import ./plan { Plan }
+import ./links { fragment_of }
+import ./plan { Call, Person, Plan }
 import ./sample_cities { sample_cities }
 import ./wall_clock { WallClock }
 
@@ -16,3 +17,7 @@ pub fn clock_of(city: Str, year: Int = 2027) -> WallClock {
 }
 
 pub fn plan_of(example: Example) -> Plan { example.plan(day_of(at("2027-01-08 00:00"))) }
+
+pub fn link_to(people: [Person], call: Call) -> Text {
+  "/#{fragment_of(Plan.of(sample_cities(), people, call) else panic("the plan was refused"))}"
+}

@@ -1,4 +1,7 @@
 import test_tabs { BrowserTab, css, open_tab }
+import ../rules/helpers as rule_helpers { at, link_to }
+import ../rules/hours { Hours }
+import ../rules/plan { Call, Person }
 import ./helpers { band, enter, open_example, times }
 
 with test_tabs
@@ -97,6 +100,17 @@ test "a call that ends just as a clock changes is given the time that the clock 
   enter(tab, "Minutes", "90")
   expect times(tab) == expected
   expect tab.texts(css(".midway")) == ["Clocks change as it ends"]
+}
+
+test "a miss is given in minutes where it can be, though the clocks change during the call" {
+  (from, until, first, length, expected) = each(
+    (540, 1020, "2027-03-14 01:30", 60, "Starts 7 h 30 min too early"),
+    (540, 1020, "2027-11-07 00:30", 120, "Starts 8 h 30 min too early"),
+    (90, 300, "2027-11-07 01:45", 60, "Partly outside, as the clocks change"),
+  )
+  ann = Person { name: "Ann", city: "New York", hours: Hours { from, until, days: [:sunday] } }
+  tab = open_tab(link_to([ann], Call { anchor: "New York", first: at(first), length }))
+  expect tab.texts(css(".fit"))[0] == expected
 }
 
 // Measures boxes on the screen, in minutes from the left edge of strips that are 28 hours wide.
