@@ -112,7 +112,10 @@ and is the place to start reading.
 - A reason is given just when a call doesn't fit (`miss_of`). "Day off" means that it starts outside
   the hours, on a day that isn't picked. "Too early" counts up to when the hours next open, and "too
   late" from a time when they close. If the clocks don't change during a late call, and it's longer
-  than that, cutting just those minutes makes it fit. Clocks are blamed only if they change during it.
+  than that, cutting just those minutes makes it fit.
+- The clocks are blamed for a miss only if they change during the call, and it still ends no later than
+  the hours that it starts in, or the last ones before it. A break that the clocks skip doesn't end
+  those hours (`miss_of`).
 
 **The year, and the other choices**
 
@@ -139,15 +142,14 @@ and is the place to start reading.
   the right values. Page tests compare it with answers worked out by hand. They also read the views
   back on 24 made-up plans, and after random edits, and compare them with a plain version that uses
   Stet's time zone library (reference.tests). That covers the flags and notes on skipped and repeated
-  times. The wording of a miss, a cause or a piece of advice is tried only on fixed examples.
+  times, and each miss. The wording of a cause or a piece of advice is tried only on fixed examples.
 - **Everything that's done:** typing, dragging, editing people and cities, undo, saving, two tabs, and
   copying and opening a link. The browser's own calendar is only imitated.
 - **That the sample cities' rules are the real ones,** against IANA's database (2026f) from 2026 to
   2040.
 - **That a call between two days' hours is measured against the nearer,** and never across a day off.
 - **That of several equally good times the nearest is offered.**
-- **That a miss during a clock change is given in minutes where it can be.** The claim would let any
-  such miss be put down to the clocks.
+- **Which closing time a late call is measured from, if the clocks change during it.**
 - **The order** of the anchors' rows, and of a week's gaps and causes.
 
 ## What's checked at run time

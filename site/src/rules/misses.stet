@@ -1,5 +1,5 @@
 // Says why a call doesn't fit. Whether it fits is decided by `Hours.fits` alone.
-import ./calendar { LocalTime, Start, day, day_of, minute_of, weekday_of }
+import ./calendar { Instant, LocalTime, Start, day, day_of, minute_of, weekday_of }
 import ./hours { Hours, Length }
 import ./schedule { Attendee, LocalCall, local_call }
 import ./wall_clock { WallClock }
@@ -15,6 +15,9 @@ pub fn miss_of(attendee: Attendee, start: Start, length: Length) -> Miss? {
   claim (result == :day_off)
     == not (hours.accepts(call.start) or hours.days.has(weekday_of(day_of(call.start))))
   claim if result == :clock_change { not keeps_offset(clock, start, length) }
+
+  // The clocks are blamed only if there are no minutes by which the call is late.
+  claim if result == :clock_change { ends_in_time(hours, clock, start, length) }
 
   // The minutes are counted on the person's own clock, from the start to when their hours next
   // open.
@@ -54,6 +57,24 @@ spec fn keeps_offset(clock: WallClock, start: Start, length: Length) -> Bool {
   every instant in start..start + length { clock.offset_at(instant) == clock.offset_at(start) }
 }
 
+// The call ends no later than the hours that it starts in, which go on through any break that the
+// clocks skip. If it starts outside the hours, it ends no later than the last ones did.
+spec fn ends_in_time(hours: Hours, clock: WallClock, start: Start, length: Length) -> Bool {
+  (first, last) = (clock.local_at(start), clock.local_at(start + length - 1))
+  if not hours.accepts(first) { return not is_closed(hours, last, first) }
+  every local in first..=last { hours.accepts(local) or skips(clock, start, length, local) }
+}
+
+spec fn skips(clock: WallClock, start: Start, length: Length, local: LocalTime) -> Bool {
+  any instant in start + 1..start + length {
+    clock.local_at(instant - 1) < local < clock.local_at(instant)
+  }
+}
+
+spec fn is_open(hours: Hours, from: LocalTime, until: LocalTime) -> Bool {
+  every local in from..until { hours.accepts(local) }
+}
+
 spec fn is_closed(hours: Hours, from: LocalTime, until: LocalTime) -> Bool {
   every local in from..until { not hours.accepts(local) }
 }
@@ -68,7 +89,7 @@ fn reach_of(hours: Hours, clock: WallClock, start: Start, length: Length) -> Loc
   spec first = clock.local_at(start)
   spec leaves = start + result - first + 1
   claim if hours.accepts(first) {
-    first <= result and hours.accepts(result)
+    first <= result < first + 2 * day and hours.accepts(result)
   } else {
     result == first
   }
@@ -79,17 +100,33 @@ fn reach_of(hours: Hours, clock: WallClock, start: Start, length: Length) -> Loc
       and every instant in start..leaves { hours.accepts(clock.local_at(instant)) }
   }
 
+  claim if hours.accepts(first) {
+    every local in first..=result { hours.accepts(local) or skips(clock, start, length, local) }
+  }
+
+  claim if hours.accepts(first) and not hours.fits(clock, start, length) {
+    any local in first - clock.shift..=result + clock.shift + 1 { not hours.accepts(local) }
+  }
+
   var reached = clock.local_at(start)
   for instant in start..start + length {
     invariant if instant == start {
       reached == first
     } else {
-      first <= reached and hours.accepts(reached) and hours.accepts(first)
+      first <= reached < first + 2 * day and hours.accepts(reached) and hours.accepts(first)
     }
 
     invariant if keeps_offset(clock, start, length) and instant > start {
       reached == first + instant - start - 1
     }
+
+    invariant if hours.accepts(first) {
+      every passed in first..=reached {
+        hours.accepts(passed) or skips(clock, start, length, passed)
+      }
+    }
+
+    invariant instant == start or clock.local_at(instant - 1) <= reached
 
     local = clock.local_at(instant)
     if not hours.accepts(local) { break }
@@ -102,6 +139,17 @@ fn reach_of(hours: Hours, clock: WallClock, start: Start, length: Length) -> Loc
 // Measures the call against the hours that opened last or those that open next, whichever is
 // nearer.
 fn explain(hours: Hours, call: LocalCall, reached: LocalTime) -> Miss {
+  proved require Instant.of(reached) is not none and Instant.of(call.runs_to) is not none
+  claim if result == :clock_change and reached == call.start and not hours.accepts(reached) {
+    not is_closed(hours, call.runs_to - 1, call.start)
+  }
+
+  // Hours that last all day may run straight into the next day's.
+  spec opened = reached - minute_of(reached - hours.from)
+  claim if result == :clock_change and hours.accepts(reached) {
+    is_open(hours, reached, call.runs_to) or is_open(hours, opened, opened + 2 * day)
+  }
+
   last_opening = reached - minute_of(reached - hours.from)
   closing = last_opening + hours.length()
   late = call.runs_to - closing
@@ -113,6 +161,7 @@ fn explain(hours: Hours, call: LocalCall, reached: LocalTime) -> Miss {
     if is_next_nearer or not is_on(hours, last_opening) { return :starts_early(early) }
   }
 
+  prove if is_on(hours, last_opening) { hours.accepts(closing - 1) }
   if late > 0 and not hours.accepts(closing) { :ends_late(late) } else { :clock_change }
 }
 

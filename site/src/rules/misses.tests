@@ -1,5 +1,9 @@
-import ./calendar { hour, monday_to_friday }
+import random
+import ./calendar { Weekday, hour, monday_to_friday }
 import ./helpers { at, clock_of }
+import ./made_up { make_up, reference_for }
+import ./plan { Person }
+import ./schedule { clock_in }
 
 fn miss_at(start: Str, from: Int = 9, until: Int = 17) -> Miss? {
   hours = Hours { from: from * hour, until: until * hour, days: monday_to_friday }
@@ -36,4 +40,24 @@ test "a call that passes unbroken into the next day's hours is late by their end
   // Bo's only break is the hour that's skipped.
   bo = Attendee { ..ann, name: "Bo", hours: Hours { ..all_day, from: 3 * hour, until: 2 * hour } }
   expect miss_of(bo, at("2027-03-14 06:30"), day) == :ends_late(30)
+}
+
+test "any call near a clock change misses by just what the plain version says" (seed: u64) {
+  made = make_up(seed)
+  (plan, city) = (reference_for(made.plan), made.plan.call.anchor)
+  clock = clock_in(made.plan, city)
+  var dice = random.new(seed)
+  for start in plan.starts(made.week) {
+    for reach in [2, 30, hour, 3 * hour, 12 * hour] {
+      earliest = plan.local_in(city, start) - reach
+      hours = Hours {
+        from: (earliest + dice.below(2 * reach)) % day,
+        until: (earliest + dice.below(2 * reach)) % day,
+        days: Weekday.all.filter(_ => dice.below(4) > 0),
+      }
+
+      expect miss_of(Attendee { name: "Ann", city, hours, clock }, start, plan.call.length)
+        == plan.miss(Person { name: "Ann", city, hours }, start)
+    }
+  }
 }

@@ -3,6 +3,7 @@
 import time
 import zone as library
 import ./hours { Hours }
+import ./misses { Miss }
 import ./plan { Call, Person }
 import ./zones { Daylight, Rule, Zone }
 
@@ -93,6 +94,33 @@ pub fn Reference.suits(self, person: Person, start: Int) -> Bool {
   true
 }
 
+// Looks for the hours a minute at a time, on the person's own clock.
+pub fn Reference.miss(self, person: Person, start: Int) -> Miss? {
+  if @suits(person, start) { return none }
+  (hours, zone) = (person.hours, @zone_in(person.city))
+  minutes = List.filled_by(@call.length, minute => local_on(zone, start + minute))
+  (begins, ends) = (minutes[0], minutes[minutes.size - 1] + 1)
+
+  var closed = begins
+  if is_free(hours, begins) {
+    for local in minutes {
+      if not is_free(hours, local) { break }
+      closed = max(closed, local)
+    }
+
+    while closed < ends and is_free(hours, closed) { closed += 1 }
+  } else {
+    if not is_picked(hours, begins) { return :day_off }
+    var opens = begins
+    while is_picked(hours, opens) and not is_free(hours, opens) { opens += 1 }
+    while is_picked(hours, closed - 1) and not is_free(hours, closed - 1) { closed -= 1 }
+    is_next_nearer = is_free(hours, opens) and opens - begins < ends - closed
+    if is_next_nearer or not is_free(hours, closed - 1) { return :starts_early(opens - begins) }
+  }
+
+  if ends > closed { :ends_late(ends - closed) } else { :clock_change }
+}
+
 pub fn Reference.verdicts(self) -> List<Text> {
   List.filled_by(52, week => {
     match @starts(week).map(start => @people.all(person => @suits(person, start))) {
@@ -148,6 +176,10 @@ pub fn is_free(hours: Hours, local: Int) -> Bool {
     weekday = time.Date.from_day_number(number).weekday()
     opens <= local < closes and hours.days.any(picked => Int(picked) + 1 == weekday)
   })
+}
+
+fn is_picked(hours: Hours, local: Int) -> Bool {
+  hours.days.any(picked => Int(picked) + 1 == time.date(moment_of(local)).weekday())
 }
 
 fn posix_time(minutes: Int) -> Text {

@@ -1,5 +1,6 @@
 // Reads the whole page back, and expects every view to show what the plain version works out.
 import test_tabs { BoundingBox, BrowserTab, css }
+import ../rules/misses { Miss }
 import ../rules/plan { Call }
 import ../rules/reference { Reference, is_free, local_on, written }
 
@@ -66,8 +67,18 @@ fn expect_readings(tab: BrowserTab, plan: Reference, week: Int) {
   expect tab.texts(css(".reading .time")) == times
   expect tab.texts(css(".reading .date")) == dates
   expect tab.texts(css(".midway")) == changes
-  expect tab.texts(css(".fit")).filter(text => text != "No call").map(text => text == "Fits")
-    == plan.people.flat_map(person => starts.map(start => plan.suits(person, start)))
+  expect tab.texts(css(".fit")).filter(text => text != "No call")
+    == plan.people.flat_map(person => starts.map(start => fit_label(plan.miss(person, start))))
+}
+
+fn fit_label(miss: Miss?) -> Text {
+  reason = miss else return "Fits"
+  match reason {
+    :day_off => "Day off"
+    :starts_early(minutes) => "Starts {duration(minutes)} too early"
+    :ends_late(minutes) => "Ends {duration(minutes)} too late"
+    :clock_change => "Partly outside, as the clocks change"
+  }
 }
 
 // Every time that's shown and could mean two instants says which. It needs no note only if those
@@ -312,4 +323,9 @@ fn term(minutes: Int) -> Text {
 
 fn gap_size(gap: Int) -> Text {
   "{gap.abs() / 60} h{if gap % 60 == 0 { "" } else { written(" %M", gap.abs()) }}"
+}
+
+fn duration(minutes: Int) -> Text {
+  parts: List<Text> = ["{minutes / 60} h", "{minutes % 60} min"]
+  parts.filter(part => not part.starts_with("0")).join(" ")
 }
