@@ -98,6 +98,9 @@ and is the place to start reading.
 - The start and end worked out for a city are what its clock reads at the instants when the call
   starts and ends (`local_call`). A person's year band has those starts' times of day, in every week
   (`stretches_of`). Its dates are only tested.
+- In a week whose call has one reading, a city's start is listed as repeated just when its clock reads
+  that time at another instant too. In other weeks none is (`repeated_starts`). That each is listed
+  only once is only tested.
 - The span of the day strips holds the whole call, in each of its readings (`span_of`). Each of its
   minutes is in the hour that the strip's clock reads then, and is marked just when it's acceptable
   (`Span.hours_on`, `Span.acceptable`).

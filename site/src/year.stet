@@ -10,7 +10,8 @@ pub var week: Week = 0
 pub live attendees = attendees_of(planner.plan)
 pub live series = series_of(planner.plan).at(drag.time else planner.plan.call.time())
 pub live verdicts = @series.verdicts(@attendees)
-pub live upsets = gaps.upsets(@series, gaps.cities_of(planner.plan))
+pub live cities = gaps.cities_of(planner.plan)
+pub live upsets = gaps.upsets(@series, @cities)
 
 // The week that's showing has no start if its time is skipped, and two if it's repeated.
 pub live planned = @series.planned(@week)

@@ -31,6 +31,14 @@ fn expect_summary(tab: BrowserTab, plan: Reference) {
     if plan.starts(week).size == 2 {
       flags.push(written("%H:%M happens twice on %-d %b", planned))
     }
+
+    [start] = plan.starts(week) else continue
+    for city in Set.of(plan.people.map(person => person.city)) {
+      local = plan.local_in(city, start)
+      if plan.instants_of(city, local).size == 2 {
+        flags.push("{written("%H:%M", local)} happens twice in {city} on {written("%-d %b", local)}")
+      }
+    }
   }
 
   misses = plan.people.filter_map(person => {

@@ -1,6 +1,7 @@
 // The answer in a sentence, above a band of the year's weeks from which to pick one.
 import ../drag
 import ../planner
+import ../rules/repeats { repeated_starts }
 import ../rules/schedule { Verdict, week_count, weeks_that_fit }
 import ../wording { day_and_month, length_text, time_text }
 import ../year
@@ -72,6 +73,11 @@ view Troubles() {
           "{time_text(planned)} happens twice on {day_and_month(planned)}"
         </Trouble>
         :once(_) => {}
+      }
+      for repeat in repeated_starts(year.series, year.cities, week) {
+        <Trouble week={week} verdict={:depends}>
+          "{time_text(repeat.local)} happens twice in {repeat.city} on {day_and_month(repeat.local)}"
+        </Trouble>
       }
     }
     <small class="muted">"Pick any week to see it below."</small>

@@ -1,0 +1,26 @@
+// Finds the starts that happen twice on some city's clock, though only once on the anchor's.
+import ./calendar { Instant, LocalTime }
+import ./gaps { City }
+import ./schedule { Series, Week }
+import ./wall_clock { WallClock }
+
+pub data RepeatedStart { key city: Text, local: LocalTime }
+
+pub fn repeated_starts(series: Series, cities: [City], week: Week) -> List<RepeatedStart> {
+  claim every repeat: RepeatedStart {
+    result.has(repeat) == (series.readings(week) is :once(start) and any city in cities {
+      repeat.city == city.name and repeat.local == city.clock.local_at(start) and is_repeated(city.clock, start)
+    })
+  }
+
+  :once(start) = series.readings(week) else return []
+  cities.filter_map(city => {
+    local = city.clock.local_at(start)
+    if city.clock.readings_of(local) is not :twice(_, _) { return none }
+    RepeatedStart { city: city.name, local }
+  })
+}
+
+spec fn is_repeated(clock: WallClock, instant: Instant) -> Bool {
+  any other: Instant { other != instant and clock.local_at(other) == clock.local_at(instant) }
+}
