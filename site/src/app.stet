@@ -14,6 +14,10 @@ import ./views/summary { Summary }
 import ./views/toolbar { Toolbar }
 import ./views/year_band { YearBand }
 
+claim before planner.load_example(example) {
+  planner.would_lose_work(example) returned false or dialog.confirm returned true
+}
+
 type Shortcut = undo | redo | cancel_drag
 
 const commands = [

@@ -3,7 +3,7 @@ import locale
 import storage
 import extra/undo { History }
 import ./rules/calendar { MinuteOfDay }
-import ./rules/examples { Example }
+import ./rules/examples { Example, replaces_work }
 import ./rules/plan { Call, Person, Plan, utc }
 import ./rules/sample_cities { sample_cities }
 import ./rules/zones { Zone }
@@ -60,6 +60,8 @@ pub fn restore_sample_cities() {
 }
 
 pub fn adopt(other: Plan) { change(it => it.adopt(other)) }
+
+pub fn would_lose_work(example: Example) -> Bool { replaces_work(example.plan(today()), @plan) }
 
 pub fn load_example(example: Example) { adopt(example.plan(today())) }
 

@@ -40,6 +40,7 @@ test "changes are undone and redone one at a time, and a change to nothing isn't
   expect tab.is_disabled("Undo") and tab.is_disabled("Redo")
   tab.click("Remove Maya")
   open_example(tab, "A few weeks out of step")
+  tab.click("Open it")
   expect tab.value("Name of person 1") == "Dana" and tab.value("First call") == "2027-03-03"
   tab.click("Undo")
   expect tab.value("Name of person 1") == "Rafael" and tab.value("First call") == "2027-03-02"

@@ -1,5 +1,5 @@
 // Ready-made plans, each of which shows something that clock changes do.
-import ./calendar { Weekday, day, hour, monday_to_friday, on_or_after }
+import ./calendar { Weekday, day, day_of, hour, monday_to_friday, on_or_after }
 import ./hours { Hours }
 import ./plan { Call, Person, Plan, earliest_day, latest_day }
 import ./sample_cities { sample_cities }
@@ -16,6 +16,25 @@ pub fn Example.plan(self, today: Int) -> Plan {
   from = today.clamp(earliest_day, latest_day - 6)
   call = Call { anchor: @anchor, first: on_or_after(from, @weekday) * day + @time, length: hour }
   Plan.of(sample_cities(), @people(), call) else panic("the example names an unknown city")
+}
+
+// Tells whether adopting an example's plan would replace anything that someone has entered.
+pub fn replaces_work(opened: Plan, plan: Plan) -> Bool {
+  claim result
+    == not (is_an_example(plan) and every city, zone in plan.cities {
+      if opened.uses(city) { opened.cities.get(city) == zone }
+    })
+
+  in_use = opened.cities_in_use()
+  not is_an_example(plan) or plan.cities_unlike(opened.cities).any(city => in_use.has(city))
+}
+
+// The call and the people are an example's, whichever week it starts in.
+fn is_an_example(plan: Plan) -> Bool {
+  Example.all.any(example => {
+    fresh = example.plan(day_of(plan.call.first))
+    fresh.call == plan.call and fresh.people == plan.people
+  })
 }
 
 fn Example.people(self) -> List<Person> {

@@ -73,6 +73,16 @@ pub fn Plan.cities_in_use(self) -> List<Text> {
   names
 }
 
+// Lists the cities whose rules would be lost if those in another table were written over them.
+pub fn Plan.cities_unlike(self, others: Map<Text, Zone>) -> List<Text> {
+  claim every name: Text {
+    result.has(name)
+      == (@cities.has(name) and others.has(name) and @cities.get(name) != others.get(name))
+  }
+
+  others.keys().filter(name => @cities.get(name) is some(zone) and others.get(name) != zone)
+}
+
 pub fn Plan.set_call(edit self, take call: Call) {
   require @cities.has(call.anchor)
   claim @call == old call and identical(@people, old @people) and identical(@cities, old @cities)

@@ -1,5 +1,6 @@
 // The buttons that act on the whole plan.
 import icons { Icon }
+import widgets/dialog
 import widgets/menus
 import widgets/toasts
 import ../planner
@@ -40,7 +41,19 @@ pub view Toolbar() {
 }
 
 // An example opens at a week that goes wrong, since that's what it's there to show.
-fn open(example: Example) {
+action open(example: Example) {
+  skip if running
+
+  if planner.would_lose_work(example) {
+    is_wanted = await dialog.confirm(
+      "Open the example?",
+      detail: "It replaces the call and the people that you have here, and your rules for its cities.",
+      accept: "Open it",
+      decline: "Keep mine",
+    )
+    if not is_wanted { return }
+  }
+
   if planner.has_saved {
     toasts.show("Opened the example. Undo brings back what you had.")
   }
