@@ -76,7 +76,7 @@ Where the brief was silent, these were chosen:
 
 ## What's proved
 
-These claims are in site/src/rules, and cover every call of their functions that returns. They run from
+These claims are in site/src/rules, but for one in app.stet, and cover every call of their functions that returns. They run from
 the plan that was entered to the values that the views are given. meaning.stet says what a plan means,
 and is the place to start reading.
 
@@ -138,6 +138,11 @@ and is the place to start reading.
 - A link gives back the call, the people and their cities' rules (`fragment_of`), assuming that the
   browser reads JSON as Stet does. Opening it takes those on, and leaves other cities alone
   (`Plan.adopt`).
+- An example is opened only after a yes, or after it's found to replace no work (app.stet). That's
+  found just when the plan passes for an example, and none of the new one's cities has other rules in
+  the table (`replaces_work`). Which plans pass for an example is only tested.
+- The cities that count as edited are just those whose rules differ from the sample's
+  (`Plan.cities_unlike`). That Restore asks about them is only tested.
 
 ## What's only tested
 

@@ -50,6 +50,8 @@ pub fn save_city(name: Str, zone: Zone, replaces: Str? = none) {
 
 pub fn remove_city(name: Str) { change(it => it.remove_city(name)) }
 
+pub fn edited_cities() -> List<Text> { @plan.cities_unlike(sample_cities()) }
+
 // Cities that someone has added are left as they are.
 pub fn restore_sample_cities() {
   change(it => {

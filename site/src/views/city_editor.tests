@@ -15,6 +15,7 @@ test "if New York gave up daylight saving, the call would fit all year" {
   tab.click("Save")
   expect tab.texts(css(".summary em")) == ["all 52 weeks"]
   tab.click("Restore sample cities")
+  tab.click("Restore them")
   expect tab.texts(css(".summary em")) == ["27 of 52 weeks"]
 }
 

@@ -2,11 +2,12 @@
 import fields
 import icons { Icon }
 import extra/data_table
+import widgets/dialog
 import ../planner
 import ../rules/city_draft { CityDraft }
 import ../rules/plan { utc }
 import ../rules/zones { Rule, Zone }
-import ../wording { hours_and_minutes, length_text, month_text, offset_text }
+import ../wording { hours_and_minutes, length_text, list_text, month_text, offset_text }
 import ./city_editor { CityEditor }
 
 data Row { city: Text, offset: Int, shift: Text = "None", starts: Text = "", ends: Text = "" }
@@ -40,9 +41,7 @@ pub view CityTable() {
     </hgroup>
     <div class="row">
       <data_table.Search table={@table} label="Search cities"/>
-      <button class="ghost end" on.click={planner.restore_sample_cities()}>
-        "Restore sample cities"
-      </button>
+      <button class="ghost end" on.click={restore()}>"Restore sample cities"</button>
       <button on.click={@editing = CityDraft {}}><Icon name={icons.plus}/>"Add a city"</button>
     </div>
     <data_table.Table table={@table} label="Cities" style.max-height="25rem">
@@ -77,6 +76,25 @@ view Buttons(city: Str) {
   >
     <Icon name={icons.trash_2}/>
   </button>
+}
+
+action restore() {
+  skip if running
+
+  // Another tab may edit a city while the question is open, and then it's asked again.
+  var named = List<Text>()
+  while planner.edited_cities().any(city => not named.has(city)) {
+    named = planner.edited_cities()
+    is_wanted = await dialog.confirm(
+      "Restore the sample cities?",
+      detail: "It replaces your rules for {list_text(named)}.",
+      accept: "Restore them",
+      decline: "Keep mine",
+    )
+    if not is_wanted { return }
+  }
+
+  planner.restore_sample_cities()
 }
 
 fn row_of(city: Str, zone: Zone) -> Row {
