@@ -243,8 +243,8 @@ fn expect_gaps(tab: BrowserTab, plan: Reference) {
     weeks.push(week)
     lines.push(written("From %a %-d %b", plan.planned(week)))
     for (one, other, was, now) in changes {
-      sign = if was * now < 0 { "−" } else { "" }
-      lines.push("{one} – {other} {gap_size(was)} → {sign}{gap_size(now)}")
+      before = gap_words(was, "ahead of", "level with")
+      lines.push("{other} was {before} {one}, now {gap_words(now, "ahead", "level")}")
     }
   }
 
@@ -329,8 +329,10 @@ fn term(minutes: Int) -> Text {
   written(if minutes < 0 { "− %H:%M" } else { "+ %H:%M" }, minutes.abs())
 }
 
-fn gap_size(gap: Int) -> Text {
-  "{gap.abs() / 60} h{if gap % 60 == 0 { "" } else { written(" %M", gap.abs()) }}"
+fn gap_words(gap: Int, ahead: Str, level: Str) -> Text {
+  if gap > 0 { return "{duration(gap)} {ahead}" }
+  if gap < 0 { return "{duration(-gap)} behind" }
+  level
 }
 
 fn duration(minutes: Int) -> Text {

@@ -45,5 +45,6 @@ li.current { box-shadow: inset 0 0 0 1.5px var(--ring) }
 li button { font-weight: 600; text-decoration: none }
 li button::before { content: "◆ " / "" }
 .cause { margin-block: 0.15rem }
-.gap { display: flex; flex-wrap: wrap; gap: 0 0.5rem; color: var(--muted-foreground) }
-.gap :last-child { margin-left: auto }
+.gap { margin-top: 0.4rem; color: var(--muted-foreground); line-height: 1.3 }
+.gap b { color: var(--foreground); font-weight: 600 }
+.now { display: block; color: var(--foreground) }

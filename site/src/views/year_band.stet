@@ -1,6 +1,6 @@
 // The whole year: when the gaps between the cities change, and what that does to each local time.
 import ../rules/calendar { day_of, hour }
-import ../rules/gaps { GapChange, Upset }
+import ../rules/gaps { Upset }
 import ../rules/runs { Run }
 import ../rules/schedule { Attendee, Verdict, week_count, weeks_that_fit }
 import ../rules/stretches { Slot, local_starts, stretches_of }
@@ -87,7 +87,10 @@ view UpsetCard(upset: Upset) {
       <p class="cause">{cause_text(cause.0, cause.1)}</p>
     }
     for index, gap in upset.gaps key index {
-      <p class="gap"><span>"{gap.one} – {gap.other}"</span><span>{gap_text(gap)}</span></p>
+      <p class="gap">
+        <b>{gap.other}</b>" was {standing_against(gap.one, gap.was)}, "
+        <span class="now">"now {standing(gap.now)}"</span>
+      </p>
     }
   </li>
 }
@@ -124,16 +127,12 @@ fn cause_text(city: Str, change: Change) -> Text {
   "{city} goes {direction} {length_text((change.to - change.from).abs())} on {day_and_month(change.from)}."
 }
 
-// Signs are needed only when one clock overtakes the other.
-fn gap_text(gap: GapChange) -> Text {
-  (was, now) = (size_text(gap.was), size_text(gap.now))
-  if gap.was * gap.now < 0 { "{was} → −{now}" } else { "{was} → {now}" }
+fn standing(gap: Int) -> Text {
+  if gap == 0 { return "level" }
+  "{length_text(gap.abs())} {if gap > 0 { "ahead" } else { "behind" }}"
 }
 
-fn size_text(gap: Int) -> Text {
-  (hours, minutes) = (gap.abs() / hour, gap.abs() % hour)
-  if minutes == 0 { "{hours} h" } else { "{hours} h {minutes.zero_pad(2)}" }
+fn standing_against(city: Str, gap: Int) -> Text {
+  link = if gap == 0 { " with" } else if gap > 0 { " of" } else { "" }
+  "{standing(gap)}{link} {city}"
 }
-
-expect gap_text(GapChange { one: "Brisbane", other: "Adelaide", was: 30, now: -30 })
-  == "0 h 30 → −0 h 30"

@@ -63,12 +63,37 @@ test "each change of a gap is listed with its cause, and leads to its week" {
     "New York goes back 1 h on 7 Nov.",
   ]
   expect tab.texts(css(".upsets li:first-child .gap")) == [
-    "New York – São Paulo 2 h → 1 h",
-    "New York – London 5 h → 4 h",
-    "New York – Auckland 18 h → 17 h",
+    "São Paulo was 2 h ahead of New York, now 1 h ahead",
+    "London was 5 h ahead of New York, now 4 h ahead",
+    "Auckland was 18 h ahead of New York, now 17 h ahead",
   ]
   tab.click("From Tue 2 Nov")
   expect tab.is_visible("Tuesday 2 November 2027")
+}
+
+test "a card says which city is ahead or behind, or that they're level, before and after" {
+  (one, other, first, second) = each(
+    (
+      "Brisbane",
+      "Adelaide",
+      "From Tue 6 Apr: Adelaide was 30 min ahead of Brisbane, now 30 min behind",
+      "From Tue 5 Oct: Adelaide was 30 min behind Brisbane, now 30 min ahead",
+    ),
+    (
+      "Lagos",
+      "London",
+      "From Tue 30 Mar: London was 1 h behind Lagos, now level",
+      "From Tue 2 Nov: London was level with Lagos, now 1 h behind",
+    ),
+  )
+  tab = open_tab("/")
+  for name in ["Tama", "Imogen"] { tab.click("Remove {name}") }
+  enter(tab, "Maya’s city", one)
+  enter(tab, "Rafael’s city", other)
+  enter(tab, "Anchored to", one)
+  enter(tab, "At", "10:00")
+  expect tab.texts(css(".upsets button, .gap")).chunks(2).map(card => card.join(": "))
+    == [first, second]
 }
 
 test "cities that change together keep their gap" {
