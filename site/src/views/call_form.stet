@@ -1,9 +1,11 @@
 // Where the call's time, length and anchor are entered.
+import browser
 import icons { Icon }
 import time
 import widgets/toasts
 import ../planner
 import ../rules/calendar { Weekday, date_of, day, day_of }
+import ../rules/hours { Length }
 import ../rules/plan { Call, FirstCall }
 import ./fields { CityField, StartField }
 
@@ -40,14 +42,7 @@ pub view CallForm() {
         <small>"The call keeps its time on this city’s clock."</small>
       </label>
       <FirstDate/>
-      <label>
-        "Minutes"
-        <input
-          inputmode="numeric"
-          value={@call.length}
-          on.change={planner.set_call(Call { ..@call, length: value })}
-        />
-      </label>
+      <Minutes/>
     </div>
   </section>
 }
@@ -88,6 +83,34 @@ view FirstDate() {
       on.change={if not @is_key_down { enter() }}
       on.blur={enter()}
     />
+  </label>
+}
+
+// The field is tied to a number so that it takes one in anyone's digits. The text itself is needed
+// only to quote it.
+view Minutes() {
+  var typed: Length? = @call.length
+
+  task follow_call {
+    restart on @call.length
+
+    @typed = @call.length
+  }
+
+  fn enter() {
+    if @typed is some(length) { return planner.set_call(Call { ..@call, length }) }
+    field = browser.document.get_element_by_id("minutes")?.as<browser.HTMLInputElement>()
+      else panic("the field isn't drawn")
+    toasts.show(
+      "“{field.value}” isn’t a call’s length. Try a whole number of minutes from 1 to 1440.",
+      kind: :error,
+    )
+    @typed = @call.length
+  }
+
+  <label>
+    "Minutes"
+    <input id="minutes" inputmode="numeric" value={edit @typed} on.change={enter()}/>
   </label>
 }
 

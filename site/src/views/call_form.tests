@@ -29,6 +29,29 @@ test "a time or a length that makes no sense leaves the call alone" {
   }
 }
 
+test "a length that's refused is put back, and the message says what the field takes" {
+  (key, tab) = (each("enter", "tab"), open_tab("/"))
+  for typed in ["0", "1441", "1h", "1.5", ""] {
+    tab.type("Minutes", typed)
+    tab.press(key)
+    expect tab.value("Minutes") == "60" and tab.is_disabled("Undo")
+    expect tab.is_visible(
+      "“{typed}” isn’t a call’s length. Try a whole number of minutes from 1 to 1440."
+    )
+    expect not tab.screen().contains("valid")
+  }
+}
+
+test "a length can be written in any digits, and follows Undo" {
+  tab = open_tab("/")
+  for (typed, taken) in [("1", "1 min"), ("1,440", "24 h"), (" ４５ ", "45 min")] {
+    enter(tab, "Minutes", typed)
+    expect tab.is_visible("Tuesdays at 15:00 in New York, for {taken}")
+    tab.click("Undo")
+    expect tab.value("Minutes") == "60"
+  }
+}
+
 test "the end of Tuesday isn't taken for its beginning" {
   tab = open_tab("/")
   enter(tab, "At", "24:00")
