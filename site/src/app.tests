@@ -28,6 +28,25 @@ test "no panel spills off a small phone when cities have long names" {
   expect not tab.overflows_horizontally(css("html, .panel"))
 }
 
+test "a message fits a small phone, whichever field's long text it quotes" {
+  tab = open_tab("/")
+  tab.resize(340, 700)
+  tab.type(
+    each("Tama’s city", "At", "Minutes"),
+    "Llanfairpwllgwyngyllgogerychwyrndrobwllllantysiliogogogoch",
+  )
+  tab.press("tab")
+  toast = tab.bounding_box(css(".toast"))
+  expect toast.x + toast.width <= 340.0 and not tab.overflows_horizontally(css(".toast"))
+}
+
+test "a question's title doesn't run into the text beneath it" {
+  tab = open_tab("/")
+  enter(tab, "At", "9")
+  open_example(tab, "Four continents")
+  expect not tab.bounding_box(css("dialog h2")).overlaps(tab.bounding_box(css("dialog p")))
+}
+
 test "the earliest and latest dates work, with a call that lasts all day" {
   tab = open_tab("/")
   enter(tab, "Minutes", "1440")
