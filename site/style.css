@@ -23,6 +23,7 @@ body { background: var(--paper) }
 
 h1, h2 { font-family: var(--font-heading); font-weight: 600 }
 h2 { margin: 0; font-size: 1.35rem }
+dialog h2 + p { margin-top: 0.4rem }
 
 [data-verdict="fits"] { --tone: var(--fits); --soft: var(--fits-soft); --pattern: none }
 [data-verdict="misses"] { --tone: var(--misses); --soft: var(--misses-soft); --pattern: var(--stripes) }
@@ -52,7 +53,7 @@ h2 { margin: 0; font-size: 1.35rem }
 .panel:focus { outline: 0 }
 
 /* These quote cities' names, which may be of any length. */
-.panel :is(hgroup, .advice, .troubles, .flag, .to-utc, .upsets) { overflow-wrap: anywhere }
+.panel :is(hgroup, .advice, .troubles, .flag, .to-utc, .upsets), .toast { overflow-wrap: anywhere }
 
 .advice {
   display: flex;
