@@ -104,6 +104,7 @@ fn reach_of(hours: Hours, clock: WallClock, start: Start, length: Length) -> Loc
     every local in first..=result { hours.accepts(local) or skips(clock, start, length, local) }
   }
 
+  // The time at which it leaves the hours is at most one clock change away from those it passed.
   claim if hours.accepts(first) and not hours.fits(clock, start, length) {
     any local in first - clock.shift..=result + clock.shift + 1 { not hours.accepts(local) }
   }
@@ -116,10 +117,12 @@ fn reach_of(hours: Hours, clock: WallClock, start: Start, length: Length) -> Loc
       first <= reached < first + 2 * day and hours.accepts(reached) and hours.accepts(first)
     }
 
+    // On a steady clock, it has got one minute further each time round.
     invariant if keeps_offset(clock, start, length) and instant > start {
       reached == first + instant - start - 1
     }
 
+    // It gets past an unacceptable time only if the clock jumps over it.
     invariant if hours.accepts(first) {
       every passed in first..=reached {
         hours.accepts(passed) or skips(clock, start, length, passed)
