@@ -76,9 +76,9 @@ Where the brief was silent, these were chosen:
 
 ## What's proved
 
-These claims are in site/src/rules, but for one in app.stet, and cover every call of their functions that returns. They run from
-the plan that was entered to the values that the views are given. meaning.stet says what a plan means,
-and is the place to start reading.
+These claims are in site/src/rules, but for one in app.stet, and cover every call of their functions
+that returns. They run from the plan that was entered to the values that the views are given.
+meaning.stet says what a plan means, and is the place to start reading.
 
 **From the table to a clock**
 

@@ -185,7 +185,8 @@ pub fn Plan.adopt(edit self, other: Plan) {
 pub fn are_same_people(before: [Person], after: [Person]) -> Bool {
   if before.size != after.size { return false }
   for index, person in after {
-    has_own_name = not person.name.is_blank() and after.count(other => other.name == person.name) == 1
+    has_own_name =
+      not person.name.is_blank() and after.count(other => other.name == person.name) == 1
     is_same = if has_own_name { person.name == before[index].name } else { person == before[index] }
     if not is_same { return false }
   }

@@ -8,9 +8,12 @@ pub data RepeatedStart { key city: Text, local: LocalTime }
 
 pub fn repeated_starts(series: Series, cities: [City], week: Week) -> List<RepeatedStart> {
   claim every repeat: RepeatedStart {
-    result.has(repeat) == (series.readings(week) is :once(start) and any city in cities {
-      repeat.city == city.name and repeat.local == city.clock.local_at(start) and is_repeated(city.clock, start)
-    })
+    result.has(repeat)
+      == (series.readings(week) is :once(start) and any city in cities {
+        repeat.city == city.name
+          and repeat.local == city.clock.local_at(start)
+          and is_repeated(city.clock, start)
+      })
   }
 
   :once(start) = series.readings(week) else return []
@@ -22,5 +25,7 @@ pub fn repeated_starts(series: Series, cities: [City], week: Week) -> List<Repea
 }
 
 spec fn is_repeated(clock: WallClock, instant: Instant) -> Bool {
-  any other: Instant { other != instant and clock.local_at(other) == clock.local_at(instant) }
+  any other: Instant {
+    other != instant and clock.local_at(other) == clock.local_at(instant)
+  }
 }

@@ -36,7 +36,9 @@ fn expect_summary(tab: BrowserTab, plan: Reference) {
     for city in Set.of(plan.people.map(person => person.city)) {
       local = plan.local_in(city, start)
       if plan.instants_of(city, local).size == 2 {
-        flags.push("{written("%H:%M", local)} happens twice in {city} on {written("%-d %b", local)}")
+        flags.push(
+          "{written("%H:%M", local)} happens twice in {city} on {written("%-d %b", local)}"
+        )
       }
     }
   }
