@@ -29,12 +29,51 @@ link that holds the plan, for a colleague to open.
 
 1. Every local time shown for a call is the same instant, to the minute.
 2. A time that a clock change skips is flagged. That week has no call, and doesn't count as fitting.
-3. A time that happens twice shows both readings. If it's the anchor's, that week counts as fitting
-   only if both do. Any other start or end that happens twice says which one is meant.
+3. A time that happens twice shows both readings. If it's the call's own, that week counts as fitting
+   only if both do, or if the one that was picked does. Any other start or end that happens twice says
+   which one is meant.
 4. A call fits only if its whole length fits, even if the clocks change while it goes on.
 5. A miss is given in minutes where it can be, even if the clocks change during the call.
 6. What's typed for one person never changes another.
 7. An example, or **Restore sample cities**, never replaces someone's work without asking.
+8. The calendar has exactly the calls that the page shows, at the same instants, to the minute.
+9. Changing some weeks never alters another week's call, and a plan with no changes has just its usual
+   calls.
+10. Editing the usual time, weekday or anchor never shifts a moved call.
+
+### Changing weeks
+
+- A call can be moved, cancelled or put back as usual: in the chosen week, in a run through a later
+  week, or in every second week of that run. A new change replaces that week's old one, and is one Undo.
+- A move gives a weekday and a time on the anchor's clock, in each usual call's Monday-to-Sunday week.
+  It has the usual length, and is judged like any call.
+- The page offers the quarter hour of that weekday that fits everyone in all those weeks, or says that
+  there's none. It's the nearest to the usual time of day, and the earlier on a tie.
+- Picking a reading of a time that happens twice fixes that week as a move does.
+- A cancelled week neither fits nor misses, and leaves every total. Gaps are measured at the usual calls.
+- A moved call keeps its week, and its date and time on the clock that it was set by. That city counts
+  as in use. Dragging a moved call moves only that one.
+- Other anchors and times are scored with the changes kept, and taking one gives that score.
+- A new **First call** keeps each change in its Monday-to-Sunday week. An edit that leaves a change
+  outside the year, or a move over seven days from its usual call, drops it and says how many went. The
+  same Undo brings them back.
+- Changes are saved, travel in links, and count as work when an example asks. A link or an example
+  replaces them.
+
+### The calendar
+
+- **Download calendar** gives an iCalendar file (RFC 5545) with one event, in UTC, for each call that
+  isn't cancelled, whether it fits or not. The title has the people's names. The description has each
+  person's local date and times, and says whose hours the call misses.
+- There's no file while any call is skipped, or happens twice with no reading picked. The page names
+  those weeks. Nor is there one if every week is cancelled.
+- **Importing again.** One plan always gives the same event ids, in any browser, so a calendar that
+  matches events by id won't double them. Any edit to the call, the people, the changes or the rules of
+  a city in use makes another plan, and **all** its ids are new. Importing that adds a second set of
+  events, and neither updates nor removes the first. So delete the old ones first, which is easiest if
+  they were imported into a calendar of their own.
+
+### Other decisions
 
 The owner has also decided these:
 
