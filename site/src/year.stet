@@ -1,8 +1,9 @@
 // What follows from the plan, and which of its weeks is being looked at.
 import ./drag
 import ./planner
+import ./rules/calendar { Week, week_count }
 import ./rules/gaps
-import ./rules/schedule { Week, attendees_of, series_of, week_count }
+import ./rules/schedule { attendees_of, series_of }
 import ./rules/strips { span_of }
 
 pub var week: Week = 0

@@ -1,10 +1,10 @@
 // Works out how the year would go if the same call were held to another city's clock.
-import ./calendar { Instant, day, new_year }
+import ./calendar { Instant, Week, day, new_year, week_count }
 import ./meaning { is_start, own_call_is_ignored, time_in }
 import ./plan { Call, FirstCall, Plan, utc }
 import ./schedule {
-  Attendee, Series, Verdict, Week, are_attendees, attendees_of, clock_in, headline_is_true,
-  is_true_year, readings_are_true, series_of, week_count, year_is_true,
+  Attendee, Series, Verdict, are_attendees, attendees_of, clock_in, headline_is_true, is_true_year,
+  readings_are_true, series_of, year_is_true,
 }
 import ./wall_clock { WallClock }
 

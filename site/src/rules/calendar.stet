@@ -20,6 +20,11 @@ pub type MinuteOfDay = Int where 0 <= it < day
 // The same, but it may also be 24:00, which is the midnight that ends a day.
 pub type MinuteOrMidnight = Int where 0 <= it <= day
 
+pub const week_count = 52
+
+// A week of the call's year, counted from that of the first call.
+pub type Week = Int where 0 <= it < week_count
+
 pub table Weekday | label: Str  | short: Str {
   monday          | "Monday"    | "Mon"
   tuesday         | "Tuesday"   | "Tue"
@@ -52,6 +57,13 @@ pub fn same_day_at(local: LocalTime, minute: MinuteOfDay) -> LocalTime {
 
 // Day 0 was a Thursday.
 pub fn weekday_of(day_number: Int) -> Weekday { Weekday.all[(day_number + 3).floor_mod(7)] }
+
+// Returns the number of the Monday that begins this day's week.
+pub fn monday_of(day_number: Int) -> Int {
+  claim weekday_of(result) == :monday and result <= day_number < result + 7
+
+  day_number - Int(weekday_of(day_number))
+}
 
 // Returns the number of the first day with this weekday, counting from `day_number` itself.
 pub fn on_or_after(day_number: time.DayNumber, weekday: Weekday) -> Int {

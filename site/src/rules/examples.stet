@@ -29,9 +29,9 @@ pub fn replaces_work(opened: Plan, plan: Plan) -> Bool {
   not is_an_example(plan) or plan.cities_unlike(opened.cities).any(city => in_use.has(city))
 }
 
-// The call and the people are an example's, whichever week it starts in.
+// The call and the people are an example's, whichever week it starts in, and no week is changed.
 fn is_an_example(plan: Plan) -> Bool {
-  Example.all.any(example => {
+  plan.changes.is_empty() and Example.all.any(example => {
     fresh = example.plan(day_of(plan.call.first))
     fresh.call == plan.call and fresh.people == plan.people
   })

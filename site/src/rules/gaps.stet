@@ -1,9 +1,9 @@
 // Finds the weeks in which the time difference between two cities isn't what it was the week
 // before.
-import ./calendar { Instant }
+import ./calendar { Instant, Week, week_count }
 import ./meaning { time_in }
 import ./plan { Plan }
-import ./schedule { Series, Week, clock_in, keeps_time, week_count }
+import ./schedule { Series, clock_in, keeps_time }
 import ./wall_clock { Change, WallClock }
 
 pub data City { name: Text, clock: WallClock }

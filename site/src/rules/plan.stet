@@ -1,9 +1,11 @@
-// Everything that someone enters: the call, the people on it, and the city table.
+// Everything that someone enters: the call, its changed weeks, the people and the city table.
 import json { Json }
 import unicode
 import ./calendar {
-  MinuteOfDay, Weekday, day, day_of, hour, minute_of, monday_to_friday, same_day_at, weekday_of,
+  LocalTime, MinuteOfDay, Week, Weekday, day, day_of, hour, minute_of, monday_of, monday_to_friday,
+  same_day_at, week_count, weekday_of,
 }
+import ./changes { Move, WeekChange, Weeks, Wish, all_weeks }
 import ./hours { Hours, Length }
 import ./zones { Zone }
 
@@ -24,9 +26,13 @@ pub type Plan {
   pub readonly cities: Map<Text, Zone>,
   pub readonly people: List<Person>,
   pub readonly call: Call,
+  pub readonly changes: Map<Week, WeekChange> = Map(),
 }
   claim @cities.has(@call.anchor)
   claim every person in @people { @cities.has(person.city) }
+  claim every _, change in @changes {
+    if change is :moved(move) { @cities.has(move.city) }
+  }
   claim @cities.get(utc) == Zone { standard: 0 }
   claim not @people.is_empty()
 
@@ -56,17 +62,24 @@ pub fn Plan.city_named(self, typed: Str) -> Text? {
 }
 
 pub spec fn Plan.uses(self, city: Str) -> Bool {
-  city == @call.anchor or any person in @people { person.city == city }
+  city == @call.anchor
+    or (any person in @people { person.city == city })
+    or any week: Week { @move_in(week) is some(move) and move.city == city }
 }
 
-// Lists the people's cities and then the anchor, each of them once.
+pub fn Plan.move_in(self, week: Week) -> Move? {
+  if @changes.get(week) is some(:moved(move)) { move } else { none }
+}
+
+// Lists the people's cities, the anchor, and then those that moves were set by, each of them once.
 pub fn Plan.cities_in_use(self) -> List<Text> {
   claim every name: Text { result.has(name) == @uses(name) }
   claim every name in result { @cities.has(name) }
   claim every later, name in result { not result[..later].has(name) }
 
+  of_moves = all_weeks().filter_map(week => @move_in(week)?.city)
   var names = List<Text>()
-  for name in @people.map(person => person.city) + [@call.anchor] {
+  for name in @people.map(person => person.city) + [@call.anchor] + of_moves {
     if not names.has(name) { names.push(name) }
   }
 
@@ -83,11 +96,42 @@ pub fn Plan.cities_unlike(self, others: Map<Text, Zone>) -> List<Text> {
   others.keys().filter(name => @cities.get(name) is some(zone) and others.get(name) != zone)
 }
 
+// Each change keeps the number of its week, even if a new anchor takes the call past a Sunday
+// night.
 pub fn Plan.set_call(edit self, take call: Call) {
   require @cities.has(call.anchor)
   claim @call == old call and identical(@people, old @people) and identical(@cities, old @cities)
+  claim identical(@changes, old @changes)
 
   @call = call
+}
+
+pub fn Plan.set_change(edit self, week: Week, take change: WeekChange?) {
+  require if change is some(:moved(move)) { @cities.has(move.city) }
+  claim every other: Week {
+    @changes.get(other) == if other == week { old change } else { (old @changes).get(other) }
+  }
+
+  claim @differs_only_in_changes(old self)
+
+  if take change is some(given) { @changes[week] = given } else { _ = @changes.swap_remove(week) }
+}
+
+pub fn Plan.change_weeks(edit self, weeks: Weeks, wish: Wish) {
+  claim every week: Week {
+    @changes.get(week)
+      == if weeks.has(week) { @call.change_for(week, wish) } else { (old @changes).get(week) }
+  }
+
+  claim @differs_only_in_changes(old self)
+
+  for week in 0..week_count {
+    if weeks.has(week) { @set_change(week, @call.change_for(week, wish)) }
+  }
+}
+
+pub spec fn Plan.differs_only_in_changes(self, other: Plan) -> Bool {
+  @call == other.call and identical(@people, other.people) and identical(@cities, other.cities)
 }
 
 pub fn Plan.set_person(edit self, index: Int, take person: Person) {
@@ -114,12 +158,12 @@ pub fn Plan.set_city(edit self, name: Str, zone: Zone) {
 }
 
 pub fn Plan.remove_city(edit self, name: Str) {
-  require name != utc and name != @call.anchor and @people.all(person => person.city != name)
+  require name != utc and not @cities_in_use().has(name)
 
   _ = @cities.swap_remove(name)
 }
 
-// Moves the people in one city to another, and the anchor too if it's there.
+// Moves the people in one city to another, and the anchor and any moved calls too.
 pub fn Plan.relocate(edit self, from: Str, to: Str) {
   require @cities.has(to)
 
@@ -127,14 +171,21 @@ pub fn Plan.relocate(edit self, from: Str, to: Str) {
   for edit person in @people {
     if person.city == from { person.city = to }
   }
+
+  for _, edit change in @changes {
+    if edit change is :moved(move) and move.city == from { move.city = to }
+  }
 }
 
-// The two plans have the same call, the same people, and the same rules for the cities that they
+// The two plans have the same call, changes and people, and the same rules for the cities that they
 // use.
 pub spec fn Plan.matches(self, other: Plan) -> Bool {
-  @call == other.call and @people == other.people and every city: Text {
-    if other.uses(city) { @cities.get(city) == other.cities.get(city) }
-  }
+  @call == other.call
+    and @changes == other.changes
+    and @people == other.people
+    and every city: Text {
+      if other.uses(city) { @cities.get(city) == other.cities.get(city) }
+    }
 }
 
 pub fn Plan.without_spare_cities(self) -> Plan {
@@ -145,6 +196,7 @@ pub fn Plan.without_spare_cities(self) -> Plan {
   var trimmed = copy self
   for name, _ in @cities {
     invariant trimmed.call == @call and identical(trimmed.people, @people)
+    invariant identical(trimmed.changes, @changes)
     invariant every city: Text {
       trimmed.cities.get(city)
         == if city == utc or in_use.has(city) or _rest.has(city) { @cities.get(city) } else { none }
@@ -156,7 +208,8 @@ pub fn Plan.without_spare_cities(self) -> Plan {
   trimmed
 }
 
-// Takes on another plan's call and people, and its rules for their cities. Other cities are kept.
+// Takes on another plan's call, changes and people, and its rules for their cities. Other cities
+// are kept.
 pub fn Plan.adopt(edit self, other: Plan) {
   claim @matches(other)
   claim every city: Text {
@@ -177,7 +230,7 @@ pub fn Plan.adopt(edit self, other: Plan) {
   }
 
   prove cities.has(other.call.anchor) and every person in other.people { cities.has(person.city) }
-  self = Plan.of(cities, other.people, other.call) else panic("a city in use was left out")
+  self = Plan { ..other, cities }
 }
 
 // Tells whether each place in a list surely holds the person that it did. Someone whose details
@@ -204,3 +257,25 @@ pub fn Call.at(self, time: MinuteOfDay) -> Call {
 pub fn Call.time(self) -> MinuteOfDay { minute_of(@first) }
 
 pub fn Call.weekday(self) -> Weekday { weekday_of(day_of(@first)) }
+
+// Returns a weekday and a time in the Monday-to-Sunday week of one of the usual calls.
+pub fn time_in_week(
+  first: FirstCall,
+  week: Week,
+  weekday: Weekday,
+  time: MinuteOfDay,
+) -> LocalTime {
+  claim weekday_of(day_of(result)) == weekday and minute_of(result) == time
+  claim monday_of(day_of(result)) == monday_of(day_of(first + week * 7 * day))
+
+  (monday_of(day_of(first)) + 7 * week + Int(weekday)) * day + time
+}
+
+pub fn Call.change_for(self, week: Week, wish: Wish) -> WeekChange? {
+  match wish {
+    :move(weekday, time) =>
+      :moved(Move { city: @anchor, at: time_in_week(@first, week, weekday, time) })
+    :cancel => :cancelled
+    :put_back => none
+  }
+}

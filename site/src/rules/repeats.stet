@@ -1,7 +1,7 @@
 // Finds the starts that happen twice on some city's clock, though only once on the anchor's.
-import ./calendar { Instant, LocalTime }
+import ./calendar { Instant, LocalTime, Week }
 import ./gaps { City }
-import ./schedule { Series, Week }
+import ./schedule { Series }
 import ./wall_clock { WallClock }
 
 pub data RepeatedStart { key city: Text, local: LocalTime }

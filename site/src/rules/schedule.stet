@@ -1,6 +1,7 @@
 // Follows a call through its year: when each week's call happens, and whom it suits.
 import ./calendar {
-  Instant, LocalTime, MinuteOfDay, Start, date_of, day, day_of, minute_of, same_day_at,
+  Instant, LocalTime, MinuteOfDay, Start, Week, date_of, day, day_of, minute_of, same_day_at,
+  week_count,
 }
 import ./hours { Hours, Length }
 import ./meaning {
@@ -10,10 +11,6 @@ import ./plan { Call, FirstCall, Person, Plan }
 import ./wall_clock { Readings, WallClock }
 
 part proofs/schedule
-
-pub const week_count = 52
-
-pub type Week = Int where 0 <= it < week_count
 
 pub data Attendee { name: Text, city: Text, hours: Hours, clock: WallClock }
 

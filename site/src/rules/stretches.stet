@@ -1,7 +1,7 @@
 // Lays out one person's band of the year.
-import ./calendar { LocalTime, MinuteOfDay, minute_of }
+import ./calendar { LocalTime, MinuteOfDay, Week, minute_of, week_count }
 import ./runs { Run, runs_of, tiles }
-import ./schedule { Attendee, Series, Verdict, Week, local_call, week_count }
+import ./schedule { Attendee, Series, Verdict, local_call }
 import ./wall_clock { WallClock }
 
 // What a week is like for one person. Weeks that are alike are drawn as one stretch.

@@ -1,8 +1,8 @@
 // Lays out the day strips. They all cover the same span of real time, which is what aligns them.
-import ./calendar { Instant, LocalTime, MinuteOfDay, day, day_of, hour }
+import ./calendar { Instant, LocalTime, MinuteOfDay, Week, day, day_of, hour }
 import ./hours { Hours }
 import ./runs { Run, runs_of, tiles }
-import ./schedule { Series, Week }
+import ./schedule { Series }
 import ./start_times { step }
 import ./wall_clock { Change, WallClock }
 

@@ -1,7 +1,7 @@
 // The parts from which a band of the year's weeks is drawn.
-import ../rules/calendar { date_of }
+import ../rules/calendar { date_of, week_count }
 import ../rules/runs { runs_of }
-import ../rules/schedule { Verdict, week_count }
+import ../rules/schedule { Verdict }
 import ../wording { month_text }
 import ../year
 

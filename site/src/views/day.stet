@@ -1,9 +1,9 @@
 // One week's call, as each person's clock shows it.
 import icons { Icon }
 import ../planner
-import ../rules/calendar { Instant, day, day_of }
+import ../rules/calendar { Instant, day, day_of, week_count }
 import ../rules/misses { Miss, miss_of }
-import ../rules/schedule { Attendee, local_call, week_count }
+import ../rules/schedule { Attendee, local_call }
 import ../rules/wall_clock { WallClock }
 import ../wording { date_text, length_text, long_date_text, reading_name, time_text }
 import ../year

@@ -1,8 +1,9 @@
 // Compares the year under each anchor, and lets one be chosen.
 import icons { Icon }
 import ../planner
+import ../rules/calendar { week_count }
 import ../rules/anchors { Alternative, alternatives, shared_call }
-import ../rules/schedule { week_count, weeks_that_fit }
+import ../rules/schedule { weeks_that_fit }
 import ../wording { day_and_month, list_text, time_text }
 import ../year
 import ./bands { Band, ScaleBand, VerdictCells }

@@ -1,8 +1,8 @@
 // A chart of how many weeks would fit at each time of day.
 import icons { Icon }
 import ../planner
-import ../rules/calendar { hour, minute_of }
-import ../rules/schedule { week_count, weeks_that_fit }
+import ../rules/calendar { hour, minute_of, week_count }
+import ../rules/schedule { weeks_that_fit }
 import ../rules/start_times { Trial, better_than, step, trials }
 import ../wording { time_text }
 import ../year

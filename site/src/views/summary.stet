@@ -1,8 +1,9 @@
 // The answer in a sentence, above a band of the year's weeks from which to pick one.
 import ../drag
 import ../planner
+import ../rules/calendar { week_count }
 import ../rules/repeats { repeated_starts }
-import ../rules/schedule { Verdict, week_count, weeks_that_fit }
+import ../rules/schedule { Verdict, weeks_that_fit }
 import ../wording { day_and_month, length_text, time_text }
 import ../year
 import ./bands { MonthScale, VerdictCells }
