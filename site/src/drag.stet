@@ -21,8 +21,8 @@ task end_when_strips_change {
 pub fn press(pointer: PointerEvent) {
   if pointer.button != 0 or @grip is not none { return }
   instant = instant_under(pointer)
-  held = year.starts.first_where(start => start <= instant <= start + year.series.length)
-  minutes_in = if held is some(start) { instant - start } else { year.series.length / 2 }
+  held = year.starts.first_where(start => start <= instant <= start + year.usual.length)
+  minutes_in = if held is some(start) { instant - start } else { year.usual.length / 2 }
   @grip = Grip { pointer: pointer.id, pressed_at: instant, minutes_in }
 
   // A finger may only be starting to scroll, so the call doesn't jump to it.
@@ -44,7 +44,7 @@ pub fn release(pointer: PointerEvent) {
 
 pub fn cancel() { (@grip, @time) = (none, none) }
 
-fn follow(start: Instant) { @time = nearest_time(year.series, year.week, start) }
+fn follow(start: Instant) { @time = nearest_time(year.schedule, year.week, start) }
 
 fn instant_under(pointer: PointerEvent) -> Instant {
   minutes = pointer.x / pointer.width * F64(year.span.minutes)

@@ -3,20 +3,26 @@ import ./drag
 import ./planner
 import ./rules/calendar { Week, week_count }
 import ./rules/gaps
-import ./rules/schedule { attendees_of, series_of }
+import ./rules/schedule { attendees_of, schedule_of }
 import ./rules/strips { span_of }
 
 pub var week: Week = 0
 
 pub live attendees = attendees_of(planner.plan)
-pub live series = series_of(planner.plan).at(drag.time else planner.plan.call.time())
-pub live verdicts = @series.verdicts(@attendees)
+live agreed = schedule_of(planner.plan)
+pub live schedule = @agreed.at(drag.time else planner.plan.call.time())
+pub live usual = @schedule.usual
+pub live verdicts = @schedule.verdicts(@attendees)
 pub live cities = gaps.cities_of(planner.plan)
-pub live upsets = gaps.upsets(@series, @cities)
+pub live upsets = gaps.upsets(@usual, @cities)
 
-// The week that's showing has no start if its time is skipped, and two if it's repeated.
-pub live planned = @series.planned(@week)
-pub live starts = @series.readings(@week).instants()
-pub live span = span_of(@series, @week)
+// The week that's showing has no start if it's cancelled or its time is skipped, and two if its time
+// is repeated.
+pub live move = @schedule.moved(@week)?.move
+pub live city = @move?.city else planner.plan.call.anchor
+pub live clock = @schedule.clock(@week)
+pub live planned = @schedule.planned(@week)
+pub live starts = @schedule.shown_starts(@week)
+pub live span = span_of(@schedule, @week)
 
 pub fn show_week(wanted: Int) { @week = wanted.clamp(0, week_count - 1) }

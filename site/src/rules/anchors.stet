@@ -1,16 +1,16 @@
 // Works out how the year would go if the same call were held to another city's clock.
 import ./calendar { Instant, Week, day, new_year, week_count }
-import ./meaning { is_start, own_call_is_ignored, time_in }
+import ./meaning { change_in, is_usual_start, own_call_is_ignored, time_in }
 import ./plan { Call, FirstCall, Plan, utc }
 import ./schedule {
-  Attendee, Series, Verdict, are_attendees, attendees_of, clock_in, headline_is_true, is_true_year,
-  readings_are_true, series_of, year_is_true,
+  Attendee, Schedule, Series, Verdict, are_attendees, attendees_of, clock_in, headline_is_true,
+  is_true_year, readings_are_true, schedule_of, year_is_true,
 }
 import ./wall_clock { WallClock }
 
 pub data Alternative { call: Call, verdicts: List<Verdict> }
 
-// Returns the call that all of the alternatives share, which is the first whose time is
+// Returns the usual call that all of the alternatives share, which is the first whose time is
 // unambiguous.
 pub fn shared_call(series: Series) -> (Week, Instant) {
   claim series.readings(result.0) == :once(result.1)
@@ -30,16 +30,16 @@ pub fn shared_call(series: Series) -> (Week, Instant) {
 }
 
 // There's one for each city in use, and one for UTC.
-pub fn alternatives(plan: Plan, series: Series) -> List<Alternative> {
-  spec shared = shared_call(series)
+pub fn alternatives(plan: Plan, schedule: Schedule) -> List<Alternative> {
+  spec shared = shared_call(schedule.usual)
 
   // Each row has the year that its call really has, and leaves the shared call where it is.
-  claim if series.shows(plan) {
+  claim if schedule.shows(plan) {
     every row in result { is_true_row(row, plan, shared.0, shared.1) }
   }
 
   // A city is left out only if its first call would be out of range.
-  claim if series.shows(plan) {
+  claim if schedule.shows(plan) {
     every city: Text {
       result.any(row => row.call.anchor == city)
         == ((plan.uses(city) or city == utc)
@@ -48,9 +48,9 @@ pub fn alternatives(plan: Plan, series: Series) -> List<Alternative> {
   }
 
   attendees = attendees_of(plan)
-  (week, start) = shared_call(series)
+  (week, start) = shared_call(schedule.usual)
   cities = plan.cities_in_use().filter(city => city != utc) + [utc]
-  cities.filter_map(city => alternative_in(city, plan, series, attendees, week, start))
+  cities.filter_map(city => alternative_in(city, plan, schedule, attendees, week, start))
 }
 
 // Choosing a row gives just the year that it showed.
@@ -59,10 +59,11 @@ pub proof fn choosing_gives_the_row(plan: Plan, row: Alternative, chosen: Plan) 
   require chosen.call == row.call
     and identical(chosen.people, plan.people)
     and identical(chosen.cities, plan.cities)
-  claim series_of(chosen).verdicts(attendees_of(chosen)) == row.verdicts
+    and every week: Week { chosen.changes.get(week) == change_in(plan, row.call, week) }
+  claim schedule_of(chosen).verdicts(attendees_of(chosen)) == row.verdicts
 
   headline_is_true(chosen)
-  prove every week, verdict in series_of(chosen).verdicts(attendees_of(chosen)) {
+  prove every week, verdict in schedule_of(chosen).verdicts(attendees_of(chosen)) {
     verdict == row.verdicts[week]
   } by {
     own_call_is_ignored(plan, chosen, row.call, week)
@@ -71,7 +72,7 @@ pub proof fn choosing_gives_the_row(plan: Plan, row: Alternative, chosen: Plan) 
 
 spec fn is_true_row(row: Alternative, plan: Plan, week: Week, start: Instant) -> Bool {
   is_true_year(row.verdicts, plan, row.call)
-    and is_start(plan, row.call, week, start)
+    and is_usual_start(plan, row.call, week, start)
     and row.call.length == plan.call.length
 }
 
@@ -80,13 +81,14 @@ spec fn is_in_range(first: Int) -> Bool { new_year(2000) <= first < new_year(300
 fn alternative_in(
   city: Str,
   plan: Plan,
-  series: Series,
+  schedule: Schedule,
   attendees: [Attendee],
   week: Week,
   start: Instant,
 ) -> Alternative? {
-  spec is_sound =
-    series.shows(plan) and are_attendees(attendees, plan) and series.readings(week).has(start)
+  spec is_sound = schedule.shows(plan)
+    and are_attendees(attendees, plan)
+    and schedule.usual.readings(week).has(start)
   claim if is_sound {
     (result is not none) == is_in_range(time_in(plan, city, start) - week * 7 * day)
   }
@@ -95,14 +97,15 @@ fn alternative_in(
     row.call.anchor == city and is_true_row(row, plan, week, start)
   }
 
-  moved = try anchored_to(clock_in(plan, city), series, week, start)
+  moved = try anchored_to(clock_in(plan, city), schedule.usual, week, start)
   call = Call { anchor: city, first: moved.first, length: moved.length }
-  verdicts = moved.verdicts(attendees)
+  changed = Schedule { ..schedule, usual: moved }
+  verdicts = changed.verdicts(attendees)
   prove if is_sound {
-    is_true_year(verdicts, plan, call) and is_start(plan, call, week, start)
+    is_true_year(verdicts, plan, call) and is_usual_start(plan, call, week, start)
   } by {
-    year_is_true(plan, call, moved, attendees, verdicts)
-    readings_are_true(plan, call, moved, week)
+    year_is_true(plan, call, changed, attendees, verdicts)
+    readings_are_true(plan, call, changed.usual, week)
   }
 
   Alternative { call, verdicts }

@@ -33,7 +33,7 @@ pub fn cities_of(plan: Plan) -> List<City> {
 
 spec fn Upset.is_true(self, series: Series, cities: [City]) -> Bool {
   if @week == 0 { return false }
-  (earlier, later) = (measured_at(series, @week - 1), measured_at(series, @week))
+  (earlier, later) = (series.measured_at(@week - 1), series.measured_at(@week))
   lists_gaps(@gaps, cities, earlier, later) and lists_causes(@causes, cities, earlier, later)
 }
 
@@ -86,7 +86,7 @@ pub fn upsets(series: Series, cities: [City]) -> List<Upset> {
   // A week is marked just when some gap isn't what it was at the call before, and only once.
   claim every week in 1..week_count {
     result.any(upset => upset.week == week)
-      == not are_gaps_kept(cities, measured_at(series, week - 1), measured_at(series, week))
+      == not are_gaps_kept(cities, series.measured_at(week - 1), series.measured_at(week))
   }
 
   claim every index in 1..result.size { result[index - 1].week < result[index].week }
@@ -94,27 +94,13 @@ pub fn upsets(series: Series, cities: [City]) -> List<Upset> {
 
   var found = List<Upset>()
   for week in 1..week_count {
-    (earlier, later) = (measured_at(series, week - 1), measured_at(series, week))
+    (earlier, later) = (series.measured_at(week - 1), series.measured_at(week))
     gaps = gap_changes(cities, earlier, later)
     if gaps.is_empty() { continue }
     found.push(Upset { week, causes: clock_changes(cities, earlier, later), gaps })
   }
 
   found
-}
-
-// This is the call's start. If its time is skipped or repeated, it's taken from after the change.
-fn measured_at(series: Series, week: Week) -> Instant {
-  claim match series.readings(week) {
-    :once(start) | :twice(_, start) => result == start
-    :skipped => series.clock.local_at(result) == series.planned(week) + series.clock.shift
-  }
-
-  if series.readings(week) is :once(start) {
-    start
-  } else {
-    series.planned(week) - series.clock.standard
-  }
 }
 
 fn gap_changes(cities: [City], earlier: Instant, later: Instant) -> List<GapChange> {
@@ -158,7 +144,7 @@ fn gap(one: City, other: City, instant: Instant) -> Int {
 pub proof fn gaps_are_true(plan: Plan, series: Series, cities: [City], week: Week) {
   require series.shows(plan) and are_cities(cities, plan)
 
-  spec instant = measured_at(series, week)
+  spec instant = series.measured_at(week)
   claim every one in cities {
     every other in cities {
       gap(one, other, instant)

@@ -3,6 +3,7 @@
 import random
 import time
 import ./calendar { Weekday, day, hour }
+import ./changes { Move, Reading, Weeks }
 import ./hours { Hours }
 import ./plan { Call, FirstCall, Person, Plan }
 import ./reference { Reference, library_zone, local_on, minutes_of }
@@ -16,7 +17,7 @@ pub const page_seeds = 24
 pub data MadeUp { plan: Plan, week: Int }
 
 pub fn reference_for(plan: Plan) -> Reference {
-  Reference { cities: plan.cities, people: plan.people, call: plan.call }
+  Reference { cities: plan.cities, people: plan.people, call: plan.call, changes: plan.changes }
 }
 
 pub fn make_up(seed: u64) -> MadeUp {
@@ -47,6 +48,37 @@ pub fn make_up(seed: u64) -> MadeUp {
   first = FirstCall.of(planned - week * 7 * day) else return make_up(seed +% 1000)
   plan = Plan.of(cities, people, Call { anchor: names[0], first, length })
   MadeUp { plan: plan else panic("the plan was refused"), week }
+}
+
+// The same kind of plan, with changes. The call that's close to a clock change becomes a moved one,
+// since the usual call goes to another time, and often to another day and anchor.
+pub fn make_up_changed(seed: u64) -> MadeUp {
+  made = make_up(seed)
+  var dice = random.new(seed +% 1), plan = made.plan
+  call = copy plan.call
+  for _ in 0..dice.below(4) {
+    first = dice.below(52)
+    weeks = Weeks { first, last: first + dice.below(52 - first), is_alternate: dice.below(2) == 0 }
+    time = [call.time(), dice.below(day)][dice.below(2)]
+    plan.change_weeks(
+      weeks,
+      if dice.below(3) == 0 { :cancel } else { :move(Weekday.all[dice.below(7)], time) },
+    )
+  }
+
+  reading: Reading? = if dice.below(3) == 0 { none } else { Reading.all[dice.below(2)] }
+  plan.set_change(made.week, :moved(Move {
+    city: call.anchor,
+    at: call.first + made.week * 7 * day,
+    reading,
+  }))
+
+  anchor = [call.anchor, plan.people[0].city, "Tokyo"][dice.below(3)]
+  first = FirstCall.of(call.first + dice.below(4 * day) - 2 * day) else call.first
+  plan.set_call(Call { ..call, anchor, first })
+  kept = reference_for(plan).with_call(plan.call).changes
+  for week in 0..52 { plan.set_change(week, kept.get(week)) }
+  MadeUp { plan, week: made.week }
 }
 
 fn any_zone(edit dice: random.Rng) -> Zone {

@@ -2,12 +2,19 @@
 // times with Stet's own time zone library, and calls none of the page's code.
 import time
 import zone as library
+import ./calendar { Week }
+import ./changes { Move, WeekChange }
 import ./hours { Hours }
 import ./misses { Miss }
 import ./plan { Call, Person }
 import ./zones { Daylight, Rule, Zone }
 
-pub data Reference { cities: Map<Text, Zone>, people: List<Person>, call: Call }
+pub data Reference {
+  cities: Map<Text, Zone>,
+  people: List<Person>,
+  call: Call,
+  changes: Map<Week, WeekChange>,
+}
 
 // The zone is right for three years on each side of `around`.
 //
@@ -63,11 +70,34 @@ pub fn Reference.local_in(self, city: Str, instant: Int) -> Int {
 }
 
 pub fn Reference.cities_in_use(self) -> List<Text> {
-  names = @people.map(person => person.city) + [@call.anchor]
+  names =
+    @people.map(person => person.city) + [@call.anchor] + List.filled_by(52, week => @city_of(week))
   Map.of(names, name => (name, true)).keys()
 }
 
-pub fn Reference.planned(self, week: Int) -> Int { @call.first + week * 10_080 }
+pub fn Reference.usual(self, week: Int) -> Int { @call.first + week * 10_080 }
+
+pub fn Reference.move_in(self, week: Int) -> Move? {
+  if @changes.get(week) is some(:moved(move)) { move } else { none }
+}
+
+pub fn Reference.is_cancelled(self, week: Int) -> Bool { @changes.get(week) == :cancelled }
+
+pub fn Reference.city_of(self, week: Int) -> Text { @move_in(week)?.city else @call.anchor }
+
+pub fn Reference.planned(self, week: Int) -> Int { @move_in(week)?.at else @usual(week) }
+
+// The plan as it is after an edit of the call, which drops any move that's over seven days from it.
+pub fn Reference.with_call(self, call: Call) -> Reference {
+  edited = Reference { ..self, call }
+  var kept = copy edited
+  kept.changes.retain((week, change) => {
+    :moved(move) = change else return true
+    (move.at - edited.usual(week) - edited.gap(call.anchor, move.city, week)).abs() <= 10_080
+  })
+
+  kept
+}
 
 fn Reference.lookup(self, city: Str, local: Int) -> library.LocalResult {
   moment = moment_of(local)
@@ -75,7 +105,18 @@ fn Reference.lookup(self, city: Str, local: Int) -> library.LocalResult {
   @zone_in(city).to_moment(wall)
 }
 
-pub fn Reference.starts(self, week: Int) -> List<Int> { @instants_of(@call.anchor, @planned(week)) }
+pub fn Reference.starts(self, week: Int) -> List<Int> {
+  if @is_cancelled(week) { [] } else { @instants_of(@city_of(week), @planned(week)) }
+}
+
+pub fn Reference.counted(self, week: Int) -> List<Int> {
+  starts = @starts(week)
+  if starts.size == 2 and @move_in(week)?.reading is some(reading) {
+    [starts[Int(reading)]]
+  } else {
+    starts
+  }
+}
 
 pub fn Reference.instants_of(self, city: Str, local: Int) -> List<Int> {
   match @lookup(city, local) {
@@ -123,7 +164,8 @@ pub fn Reference.miss(self, person: Person, start: Int) -> Miss? {
 
 pub fn Reference.verdicts(self) -> List<Text> {
   List.filled_by(52, week => {
-    match @starts(week).map(start => @people.all(person => @suits(person, start))) {
+    if @is_cancelled(week) { return "cancelled" }
+    match @counted(week).map(start => @people.all(person => @suits(person, start))) {
       [] => "skipped"
       [true] | [true, true] => "fits"
       [false] | [false, false] => "misses"
@@ -133,6 +175,8 @@ pub fn Reference.verdicts(self) -> List<Text> {
 }
 
 pub fn Reference.score(self) -> Int { @verdicts().count(verdict => verdict == "fits") }
+
+pub fn Reference.total(self) -> Int { 52 - @changes.count((_, change) => change == :cancelled) }
 
 // Lists each pair of cities whose gap isn't what it was a week before, with its old and new size.
 pub fn Reference.gap_changes(self, week: Int) -> List<(Text, Text, Int, Int)> {
@@ -151,17 +195,17 @@ pub fn Reference.gap_changes(self, week: Int) -> List<(Text, Text, Int, Int)> {
 // The same plan under each anchor that the page should offer.
 pub fn Reference.alternatives(self) -> List<Reference> {
   var week = 0
-  while @starts(week).size != 1 { week += 1 }
+  while @instants_of(@call.anchor, @usual(week)).size != 1 { week += 1 }
   anchors = @cities_in_use().filter(city => city != "UTC") + ["UTC"]
   anchors.filter_map(anchor => {
-    first = @local_in(anchor, @starts(week)[0]) - week * 10_080
+    first = @local_in(anchor, @instants_of(@call.anchor, @usual(week))[0]) - week * 10_080
     if time.date(moment_of(first)).year is not 2000..=2999 { return none }
-    Reference { ..self, call: Call { anchor, first, length: @call.length } }
+    @with_call(Call { anchor, first, length: @call.length })
   })
 }
 
 fn Reference.gap(self, one: Str, other: Str, week: Int) -> Int {
-  instant = match @lookup(@call.anchor, @planned(week)) {
+  instant = match @lookup(@call.anchor, @usual(week)) {
     :unique(moment) | :ambiguous(_, moment) | :skipped(_, moment) => minutes_of(moment)
   }
 

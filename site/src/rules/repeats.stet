@@ -1,22 +1,22 @@
-// Finds the starts that happen twice on some city's clock, though only once on the anchor's.
+// Finds the starts that happen twice on some city's clock, though only once on the call's own.
 import ./calendar { Instant, LocalTime, Week }
 import ./gaps { City }
-import ./schedule { Series }
+import ./schedule { Schedule }
 import ./wall_clock { WallClock }
 
 pub data RepeatedStart { key city: Text, local: LocalTime }
 
-pub fn repeated_starts(series: Series, cities: [City], week: Week) -> List<RepeatedStart> {
+pub fn repeated_starts(schedule: Schedule, cities: [City], week: Week) -> List<RepeatedStart> {
   claim every repeat: RepeatedStart {
     result.has(repeat)
-      == (series.readings(week) is :once(start) and any city in cities {
+      == (schedule.readings(week) is some(:once(start)) and any city in cities {
         repeat.city == city.name
           and repeat.local == city.clock.local_at(start)
           and is_repeated(city.clock, start)
       })
   }
 
-  :once(start) = series.readings(week) else return []
+  some(:once(start)) = schedule.readings(week) else return []
   cities.filter_map(city => {
     local = city.clock.local_at(start)
     if city.clock.readings_of(local) is not :twice(_, _) { return none }

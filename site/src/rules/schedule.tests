@@ -1,10 +1,10 @@
 import ./examples { Example }
 import ./helpers { at, clock_of, plan_of }
-import ./made_up { make_up, reference_for }
+import ./made_up { make_up, make_up_changed, reference_for }
 
 fn weeks_with(example: Example, wanted: Verdict) -> List<Int> {
   plan = plan_of(example)
-  verdicts = series_of(plan).verdicts(attendees_of(plan))
+  verdicts = schedule_of(plan).verdicts(attendees_of(plan))
   List.filled_by(week_count, week => Int(week)).filter(week => verdicts[week] == wanted)
 }
 
@@ -33,11 +33,13 @@ test "a call's end follows a clock that changes during it, or just as it ends" {
 }
 
 test "any plan has the starts and the verdicts that the plain version gives it" (seed: u64) {
-  plan = make_up(seed).plan
-  (series, expected) = (series_of(plan), reference_for(plan))
+  plan = each(make_up(seed), make_up_changed(seed)).plan
+  (schedule, expected) = (schedule_of(plan), reference_for(plan))
   for week in 0..week_count {
-    expect series.readings(week).instants().map(start => Int(start)) == expected.starts(week)
+    expect schedule.shown_starts(week).map(start => Int(start)) == expected.starts(week)
+    expect schedule.starts(week).map(start => Int(start)) == expected.counted(week)
   }
 
-  expect series.verdicts(attendees_of(plan)).map(verdict => "{verdict.name}") == expected.verdicts()
+  expect schedule.verdicts(attendees_of(plan)).map(verdict => "{verdict.name}")
+    == expected.verdicts()
 }

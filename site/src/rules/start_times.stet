@@ -2,36 +2,34 @@
 import ./calendar { MinuteOfDay, day }
 import ./meaning { fitting_weeks }
 import ./plan { Plan }
-import ./schedule {
-  Attendee, Series, attendees_of, dragged_year_is_true, series_of, weeks_that_fit,
-}
+import ./schedule { Attendee, Schedule, attendees_of, dragged_year_is_true, schedule_of, weeks_that_fit }
 
 pub const step = 15
 
 // The number of weeks in which a call at this time fits everyone.
 pub data Trial { key time: MinuteOfDay, weeks: Int }
 
-pub fn trials(series: Series, attendees: [Attendee]) -> List<Trial> {
+pub fn trials(schedule: Schedule, attendees: [Attendee]) -> List<Trial> {
   claim result.size == 96
   claim every index, trial in result {
     trial.time == index * 15
-      and trial.weeks == weeks_that_fit(series.at(trial.time).verdicts(attendees))
+      and trial.weeks == weeks_that_fit(schedule.at(trial.time).verdicts(attendees))
   }
 
   List.filled_by(day / step, index => {
     time = index * step
-    Trial { time, weeks: weeks_that_fit(series.at(time).verdicts(attendees)) }
+    Trial { time, weeks: weeks_that_fit(schedule.at(time).verdicts(attendees)) }
   })
 }
 
 // Each bar of the chart has the count that moving the plan's call to its time would give.
 pub proof fn trials_are_true(plan: Plan, time: MinuteOfDay) {
-  claim if trials(series_of(plan).at(time), attendees_of(plan)) returns tried {
+  claim if trials(schedule_of(plan).at(time), attendees_of(plan)) returns tried {
     every trial in tried { trial.weeks == fitting_weeks(plan, plan.call.at(trial.time)) }
   }
 
   prove every other: MinuteOfDay {
-    weeks_that_fit(series_of(plan).at(time).at(other).verdicts(attendees_of(plan)))
+    weeks_that_fit(schedule_of(plan).at(time).at(other).verdicts(attendees_of(plan)))
       == fitting_weeks(plan, plan.call.at(other))
   } by {
     dragged_year_is_true(plan, other)

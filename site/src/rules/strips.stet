@@ -2,7 +2,7 @@
 import ./calendar { Instant, LocalTime, MinuteOfDay, Week, day, day_of, hour }
 import ./hours { Hours }
 import ./runs { Run, runs_of, tiles }
-import ./schedule { Series }
+import ./schedule { Schedule }
 import ./start_times { step }
 import ./wall_clock { Change, WallClock }
 
@@ -13,24 +13,24 @@ pub data Span { from: Instant, minutes: Size }
 // An hour of local time. The offset tells apart the two passes through an hour that's repeated.
 pub data LocalHour { start: LocalTime, offset: Int }
 
-// The span is the anchor's whole day and a margin, so it holds still while the call is dragged.
-pub fn span_of(series: Series, week: Week) -> Span {
+// The span is the call's whole day and a margin, so it holds still while the call is dragged.
+pub fn span_of(schedule: Schedule, week: Week) -> Span {
   // No part of the call is ever off the edge.
-  claim every start in series.readings(week).instants() {
-    result.from <= start and start + series.length <= result.from + result.minutes
+  claim every start in schedule.shown_starts(week) {
+    result.from <= start and start + schedule.usual.length <= result.from + result.minutes
   }
 
-  clock = series.clock
-  midnight = day_of(series.planned(week)) * day
+  clock = schedule.clock(week)
+  midnight = day_of(schedule.planned(week)) * day
   day_begins = midnight - clock.offset_at(midnight - clock.standard - clock.shift)
   before = max(margin, clock.shift)
-  after = max(margin, (series.length + clock.shift).ceil_div(hour) * hour)
+  after = max(margin, (schedule.usual.length + clock.shift).ceil_div(hour) * hour)
   Span { from: day_begins - before, minutes: before + day + after }
 }
 
-// Returns the quarter hour of this week's day, on the anchor's clock, that's nearest to an instant.
-pub fn nearest_time(series: Series, week: Week, instant: Instant) -> MinuteOfDay {
-  minutes = series.clock.local_at(instant) - day_of(series.planned(week)) * day
+// Returns the quarter hour of this week's day, on the call's clock, that's nearest to an instant.
+pub fn nearest_time(schedule: Schedule, week: Week, instant: Instant) -> MinuteOfDay {
+  minutes = schedule.clock(week).local_at(instant) - day_of(schedule.planned(week)) * day
   ((minutes + step / 2).floor_div(step) * step).clamp(0, day - step)
 }
 

@@ -15,7 +15,7 @@ pub view Arithmetic() {
     <h3 id="arithmetic-title">"The arithmetic"</h3>
     if year.starts.is_empty() { <NoAnswer/> }
     for index, start in year.starts key index {
-      offset = year.series.clock.offset_at(start)
+      offset = year.clock.offset_at(start)
       <p class="to-utc">
         if year.starts.size > 1 { "{reading_name(index)}: " }
         "{planner.plan.call.anchor} is at UTC{offset_text(offset)}, so "
@@ -43,7 +43,7 @@ view Sums(start: Instant) {
 
 // Shows that neither of the anchor's offsets leads back to a skipped time.
 view NoAnswer() {
-  clock = year.series.clock
+  clock = year.clock
 
   for offset in [Int(clock.standard), clock.standard + clock.shift] {
     instant = year.planned - offset
@@ -57,7 +57,7 @@ view NoAnswer() {
 
 fn sum_for(city: Str, start: Instant) -> Sum {
   clock = clock_in(planner.plan, city)
-  call = local_call(clock, start, year.series.length)
+  call = local_call(clock, start, year.usual.length)
   Sum {
     city,
     utc: date_and_time(start),

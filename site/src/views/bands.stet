@@ -13,7 +13,7 @@ pub view VerdictCells(verdicts: [Verdict]) {
 
 pub view MonthScale() {
   live months =
-    runs_of(List.filled_by(week_count, week => date_of(year.series.planned(week)).month))
+    runs_of(List.filled_by(week_count, week => date_of(year.usual.planned(week)).month))
 
   <div class="months" aria-hidden="true">
     for month in @months key month.from {

@@ -46,18 +46,18 @@ view Strips() {
   <div class="strips">
     for index, start in year.starts key index {
       from = start - year.span.from
-      <Piece from={from} until={from + year.series.length} class="beam"/>
+      <Piece from={from} until={from + year.usual.length} class="beam"/>
     }
     if not year.attendees.any(attendee => attendee.city == @anchor) {
       <div class="place">
         <p class="who"><b>{@anchor}</b><AnchorMark/></p>
         <div class="readings">
           for index, start in year.starts key index {
-            <p class="reading"><Times clock={year.series.clock} start={start} index={index}/></p>
+            <p class="reading"><Times clock={year.clock} start={start} index={index}/></p>
           }
         </div>
       </div>
-      <Strip clock={year.series.clock}/>
+      <Strip clock={year.clock}/>
     }
     for index, attendee in year.attendees key index {
       <Place attendee={attendee}/>
@@ -83,7 +83,7 @@ view Place(attendee: Attendee) {
       }
       for index, start in year.starts key index {
         <p class="reading">
-          if miss_of(attendee, start, year.series.length) is some(miss) {
+          if miss_of(attendee, start, year.usual.length) is some(miss) {
             <span class="fit" data-verdict="misses">
               <Icon name={icons.triangle_alert}/>{miss_text(miss)}
             </span>
@@ -98,7 +98,7 @@ view Place(attendee: Attendee) {
 }
 
 view Times(clock: WallClock, start: Instant, index: Int) {
-  live call = local_call(clock, start, year.series.length)
+  live call = local_call(clock, start, year.usual.length)
 
   if @call.runs_to != @call.end {
     <span class="midway">"Clocks change as it ends"</span>
@@ -106,7 +106,7 @@ view Times(clock: WallClock, start: Instant, index: Int) {
     <span class="midway">"Clocks change mid-call"</span>
   }
   <Repeat clock={clock} start={start} minutes_in={0} verb="is"/>
-  <Repeat clock={clock} start={start} minutes_in={year.series.length} verb="ends"/>
+  <Repeat clock={clock} start={start} minutes_in={year.usual.length} verb="ends"/>
   if year.starts.size > 1 { <span class="which">{reading_name(index)}</span> }
   <span class="date" class.other-day={day_of(@call.start) != day_of(year.planned)}>
     {date_text(@call.start)}
@@ -138,9 +138,11 @@ view AnchorMark() {
 view Flag() {
   live time = time_text(year.planned)
   live city = planner.plan.call.anchor
-  live shift = length_text(year.series.clock.shift)
+  live shift = length_text(year.clock.shift)
 
-  match year.series.readings(year.week) {
+  readings = year.schedule.readings(year.week) else return
+
+  match readings {
     :once(_) => {}
     :skipped => <p class="flag" role="status">
       <b>"{@time} never happens in {@city} on this day. "</b>

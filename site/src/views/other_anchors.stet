@@ -8,7 +8,7 @@ import ../wording { day_and_month, list_text, time_text }
 import ../year
 import ./bands { Band, ScaleBand, VerdictCells }
 
-live choices = alternatives(planner.plan, year.series)
+live choices = alternatives(planner.plan, year.schedule)
 live most_weeks = @choices.map(choice => weeks_that_fit(choice.verdicts)).max() else 0
 
 live best_cities = @choices
@@ -19,7 +19,7 @@ pub view OtherAnchors() {
   <section id="anchors" class="panel" aria-labelledby="anchors-title" tabindex="-1">
     <hgroup>
       <h2 id="anchors-title">"Anchor it elsewhere"</h2>
-      shared = year.series.planned(shared_call(year.series).0)
+      shared = year.usual.planned(shared_call(year.usual).0)
       <p>
         "Each row leaves the call of {day_and_month(shared)} where it is, and holds the rest to a different clock."
       </p>

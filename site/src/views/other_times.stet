@@ -8,9 +8,9 @@ import ../wording { time_text }
 import ../year
 
 // The trials don't depend on the call's time, so they aren't run again when only that changes.
-live at_midnight = year.series.at(0)
+live at_midnight = year.schedule.at(0)
 live tried = trials(@at_midnight, year.attendees)
-live present = Trial { time: minute_of(year.series.first), weeks: weeks_that_fit(year.verdicts) }
+live present = Trial { time: minute_of(year.usual.first), weeks: weeks_that_fit(year.verdicts) }
 
 pub view OtherTimes() {
   <section id="times" class="panel" aria-labelledby="times-title" tabindex="-1">

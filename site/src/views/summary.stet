@@ -16,7 +16,7 @@ pub view Summary() {
     <hgroup>
       call = planner.plan.call
       <p class="call">
-        "{call.weekday().label}s at {time_text(year.series.first)} in {call.anchor}, for {length_text(call.length)}"
+        "{call.weekday().label}s at {time_text(year.usual.first)} in {call.anchor}, for {length_text(call.length)}"
       </p>
       <h2>
         if @fitting == week_count {
@@ -42,7 +42,7 @@ view WeekPicker() {
       <input
         type="range"
         aria-label="Week"
-        aria-valuetext="Week {year.week + 1}, {day_and_month(year.series.planned(year.week))}"
+        aria-valuetext="Week {year.week + 1}, {day_and_month(year.schedule.planned(year.week))}"
         min="1"
         max={week_count}
         value={Int(year.week) + 1}
@@ -57,7 +57,7 @@ view WeekPicker() {
 view Troubles() {
   <div class="troubles" class.held={drag.time is not none}>
     for index, attendee in year.attendees key index {
-      verdicts = year.series.verdicts([attendee])
+      verdicts = year.schedule.verdicts([attendee])
       first = verdicts.find(:misses) else continue
       count = verdicts.count(verdict => verdict == :misses)
       <Trouble week={first} verdict={:misses}>
@@ -65,8 +65,9 @@ view Troubles() {
       </Trouble>
     }
     for week in 0..week_count {
-      planned = year.series.planned(week)
-      match year.series.readings(week) {
+      planned = year.schedule.planned(week)
+      readings = year.schedule.readings(week) else continue
+      match readings {
         :skipped => <Trouble week={week} verdict={:skipped}>
           "{time_text(planned)} is skipped on {day_and_month(planned)}"
         </Trouble>
@@ -75,7 +76,7 @@ view Troubles() {
         </Trouble>
         :once(_) => {}
       }
-      for repeat in repeated_starts(year.series, year.cities, week) {
+      for repeat in repeated_starts(year.schedule, year.cities, week) {
         <Trouble week={week} verdict={:depends}>
           "{time_text(repeat.local)} happens twice in {repeat.city} on {day_and_month(repeat.local)}"
         </Trouble>

@@ -26,7 +26,7 @@ pub view YearBand() {
             <span
               class="mark"
               style.grid-column="{upset.week + 1}"
-              data-tip={date_text(year.series.planned(upset.week))}
+              data-tip={date_text(year.usual.planned(upset.week))}
             ></span>
           }
         </div>
@@ -44,8 +44,8 @@ pub view YearBand() {
 }
 
 view PersonBand(attendee: Attendee) {
-  live verdicts = year.series.verdicts([attendee])
-  live stretches = stretches_of(year.series, attendee)
+  live verdicts = year.schedule.verdicts([attendee])
+  live stretches = stretches_of(year.schedule, attendee)
 
   <Band
     title={attendee.name}
@@ -81,7 +81,7 @@ view UpsetCard(upset: Upset) {
         Window.scroll_to("day")
       }
     >
-      "From {date_text(year.series.planned(upset.week))}"
+      "From {date_text(year.usual.planned(upset.week))}"
     </button>
     for index, cause in upset.causes key index {
       <p class="cause">{cause_text(cause.0, cause.1)}</p>
@@ -97,12 +97,12 @@ view UpsetCard(upset: Upset) {
 
 // The dates are the person's own, as the times are. A skipped week has only the anchor's.
 fn stretch_text(stretch: Run<Slot>, clock: WallClock) -> Text {
-  starts = local_starts(year.series, clock, stretch.from)
-  first = starts.first() else return "{day_and_month(year.series.planned(stretch.from))}: "
+  starts = local_starts(year.schedule, clock, stretch.from)
+  first = starts.first() else return "{day_and_month(year.schedule.planned(stretch.from))}: "
 
   var text = day_and_month(first)
   if stretch.until - stretch.from > 1 {
-    text += " to {day_and_month(local_starts(year.series, clock, stretch.until - 1)[0])}"
+    text += " to {day_and_month(local_starts(year.schedule, clock, stretch.until - 1)[0])}"
   }
 
   text += ": {time_text(first)}"
@@ -116,10 +116,11 @@ fn stretch_text(stretch: Run<Slot>, clock: WallClock) -> Text {
 }
 
 table verdict_text(verdict: Verdict) -> Str {
-  :fits    => ", fits"
-  :misses  => ", doesn’t fit"
-  :depends => ", and only one fits"
-  :skipped => "skipped"
+  :fits      => ", fits"
+  :misses    => ", doesn’t fit"
+  :depends   => ", and only one fits"
+  :skipped   => "skipped"
+  :cancelled => "cancelled"
 }
 
 fn cause_text(city: Str, change: Change) -> Text {

@@ -1,34 +1,34 @@
-// The steps from a series and its attendees back to the plan that they were made from.
+// The steps from a schedule and its attendees back to the plan that they were made from.
 part of schedule
 
 pub proof fn year_is_true(
   plan: Plan,
   call: Call,
-  series: Series,
+  schedule: Schedule,
   attendees: [Attendee],
   verdicts: [Verdict],
 ) {
-  require series.is_for(plan, call) and are_attendees(attendees, plan)
+  require schedule.is_for(plan, call) and are_attendees(attendees, plan)
   require verdicts.size == week_count
-    and every week in 0..week_count { verdicts[week] == series.verdict(week, attendees) }
+    and every week in 0..week_count { verdicts[week] == schedule.verdict(week, attendees) }
   claim is_true_year(verdicts, plan, call)
 
-  prove every week, verdict in verdicts { is_true_verdict(verdict, plan, call, week) } by {
-    verdict_is_true(plan, call, series, attendees, week)
+  prove every week: Week { is_true_verdict(verdicts[week], plan, call, week) } by {
+    verdict_is_true(plan, call, schedule, attendees, week)
   }
 }
 
 proof fn verdict_is_true(
   plan: Plan,
   call: Call,
-  series: Series,
+  schedule: Schedule,
   attendees: [Attendee],
   week: Week,
 ) {
-  require series.is_for(plan, call) and are_attendees(attendees, plan)
-  claim is_true_verdict(series.verdict(week, attendees), plan, call, week)
+  require schedule.is_for(plan, call) and are_attendees(attendees, plan)
+  claim is_true_verdict(schedule.verdict(week, attendees), plan, call, week)
 
-  readings_are_true(plan, call, series, week)
+  starts_are_true(plan, call, schedule, week)
   prove every start: Instant {
     if is_start(plan, call, week, start) {
       suits_all(attendees, start, call.length) == suits_everyone(plan, call, start)
@@ -47,4 +47,14 @@ proof fn fit_is_true(plan: Plan, call: Call, person: Person, clock: WallClock, s
   require keeps_time(clock, plan, person.city)
   require plan.call.first - 28 * day <= start <= plan.call.first + 391 * day
   claim person.hours.fits(clock, start, call.length) == suits(plan, call, person, start)
+}
+
+pub proof fn move_is_true(plan: Plan, call: Call, schedule: Schedule, week: Week) {
+  require schedule.is_for(plan, call)
+  claim if schedule.moved(week) is some(moved) {
+    change_in(plan, call, week) == :moved(moved.move)
+      and keeps_time(moved.clock, plan, moved.move.city)
+  } else {
+    change_in(plan, call, week) is not some(:moved(_))
+  }
 }
