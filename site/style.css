@@ -14,6 +14,7 @@
   --misses-soft: light-dark(#fcdfd3, #54271a);
   --odd: light-dark(#8149c9, #b48af0);
   --odd-soft: light-dark(#eadefa, #38264f);
+  --cap: inset 0 4px var(--primary-text), inset 0 6px var(--card);
 
   /* Stripes set a bad week apart for people who can't tell the colors from each other. */
   --stripes: repeating-linear-gradient(135deg, #0000 0 4px, light-dark(#fff5, #0003) 4px 7px);
@@ -29,6 +30,7 @@ dialog h2 + p { margin-top: 0.4rem }
 [data-verdict="misses"] { --tone: var(--misses); --soft: var(--misses-soft); --pattern: var(--stripes) }
 [data-verdict="skipped"],
 [data-verdict="depends"] { --tone: var(--odd); --soft: var(--odd-soft); --pattern: var(--stripes) }
+[data-verdict="cancelled"] { --tone: var(--muted-foreground); --soft: var(--muted); --pattern: none }
 
 .panel {
   display: grid;

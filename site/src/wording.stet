@@ -1,6 +1,7 @@
 // How the page writes times, dates and lists.
 import time
 import ./rules/calendar { LocalTime, date_of, day_of, hour, minute_of, weekday_of }
+import ./rules/changes { Reading }
 
 // Writes a count of minutes as 05:30. A whole day is 24:00.
 pub fn hours_and_minutes(minutes: Int) -> Text {
@@ -37,9 +38,10 @@ pub fn length_text(minutes: Int) -> Text {
   "{minutes / hour} h {minutes % hour} min"
 }
 
-pub table reading_name(index: Int) -> Str {
-  0    => "First reading"
-  else => "Second reading"
+pub fn reading_name(index: Int, picked: Reading?) -> Text {
+  name = if index == 0 { "First reading" } else { "Second reading" }
+  chosen = picked else return name
+  if Int(chosen) == index { "{name}, picked" } else { "{name}, not counted" }
 }
 
 pub fn list_text(items: [Text], last_word: Str = "and") -> Text {

@@ -3,7 +3,7 @@ import ./drag
 import ./planner
 import ./rules/calendar { Week, week_count }
 import ./rules/gaps
-import ./rules/schedule { attendees_of, schedule_of }
+import ./rules/schedule { attendees_of, schedule_of, weeks_held }
 import ./rules/strips { span_of }
 
 pub var week: Week = 0
@@ -13,11 +13,14 @@ live agreed = schedule_of(planner.plan)
 pub live schedule = @agreed.at(drag.time else planner.plan.call.time())
 pub live usual = @schedule.usual
 pub live verdicts = @schedule.verdicts(@attendees)
+pub live total = weeks_held(@verdicts)
 pub live cities = gaps.cities_of(planner.plan)
 pub live upsets = gaps.upsets(@usual, @cities)
 
-// The week that's showing has no start if it's cancelled or its time is skipped, and two if its time
-// is repeated.
+// The week that's showing has no start if it's cancelled or its time is skipped, and two if its
+// time is repeated.
+pub live is_cancelled = @schedule.is_cancelled(@week)
+pub live picked = @schedule.picked(@week)
 pub live move = @schedule.moved(@week)?.move
 pub live city = @move?.city else planner.plan.call.anchor
 pub live clock = @schedule.clock(@week)
@@ -26,3 +29,6 @@ pub live starts = @schedule.shown_starts(@week)
 pub live span = span_of(@schedule, @week)
 
 pub fn show_week(wanted: Int) { @week = wanted.clamp(0, week_count - 1) }
+
+// Tells whether the week's other reading was picked, so that this one of its starts doesn't count.
+pub fn is_passed_over(index: Int) -> Bool { @picked is some(reading) and Int(reading) != index }

@@ -1,7 +1,8 @@
 import test_tabs { open_tab }
+import ./rules/changes { Weeks }
 import ./rules/helpers { at, plan_of }
 import ./rules/links { fragment_of }
-import ./rules/made_up { make_up, page_seeds, reference_for }
+import ./rules/made_up { changed_page_seeds, make_up, make_up_changed, page_seeds, reference_for }
 import ./rules/plan { Call, Person }
 import ./views/read_back { expect_page }
 
@@ -13,6 +14,21 @@ test "every view of a made-up plan, opened from its link, agrees with the plain 
   tab = open_tab("/#{fragment_of(made.plan)}")
   tab.type("Week", "{made.week + 1}")
   expect_page(tab, reference_for(made.plan))
+}
+
+test "every view of a plan with made-up changes agrees with the plain version" {
+  set_time_limit(5m)
+  made = make_up_changed(u64(each(0..changed_page_seeds)))
+  tab = open_tab("/#{fragment_of(made.plan)}")
+  tab.type("Week", "{made.week + 1}")
+  expect_page(tab, reference_for(made.plan))
+}
+
+test "every view agrees with the plain version when one week is left, or none" {
+  set_time_limit(2m)
+  var plan = plan_of(:four_continents)
+  plan.change_weeks(Weeks { first: 0, last: each(50, 51) }, :cancel)
+  expect_page(open_tab("/#{fragment_of(plan)}"), reference_for(plan))
 }
 
 // Made-up cities seldom change within hours of each other, as real neighbors do.

@@ -10,8 +10,9 @@ import ./reference { Reference, library_zone, local_on, minutes_of }
 import ./sample_cities { sample_cities }
 import ./zones { Daylight, Ordinal, Rule, Zone }
 
-// Page tests are slow, so they try just the seeds below this.
+// Page tests are slow, so they try just the seeds below these.
 pub const page_seeds = 24
+pub const changed_page_seeds = 12
 
 // In `week`, the call is close to a clock change, if its cities have any.
 pub data MadeUp { plan: Plan, week: Int }
@@ -54,6 +55,11 @@ pub fn make_up(seed: u64) -> MadeUp {
 // since the usual call goes to another time, and often to another day and anchor.
 pub fn make_up_changed(seed: u64) -> MadeUp {
   made = make_up(seed)
+
+  // Skipped and repeated times are rare by chance, so a quarter of the seeds look for each.
+  readings = reference_for(made.plan).starts(made.week).size
+  if seed % 2 == 0 and readings != Int(seed % 4) { return make_up_changed(seed +% 4000) }
+
   var dice = random.new(seed +% 1), plan = made.plan
   call = copy plan.call
   for _ in 0..dice.below(4) {
@@ -111,4 +117,13 @@ test "the page tests' plans reach every verdict, in the week that they aim at" {
   })
 
   for verdict in ["fits", "misses", "depends", "skipped"] { expect verdicts.has(verdict) }
+}
+
+test "the page tests' changed plans reach every kind of change" {
+  made = List.filled_by(changed_page_seeds, seed => make_up_changed(u64(seed)))
+  aimed = made.map(each => (reference_for(each.plan), each.week))
+  expect aimed.any(((plan, week)) => plan.starts(week).is_empty())
+  expect aimed.any(((plan, week)) => plan.starts(week) != plan.counted(week))
+  expect aimed.any(((plan, week)) => plan.city_of(week) != plan.call.anchor)
+  expect aimed.any(((plan, _)) => plan.total() < 52)
 }

@@ -1,4 +1,4 @@
-// The sums behind the local times: from the anchor's clock to UTC, and from there to each city.
+// The sums behind the local times: from the call's own clock to UTC, and from there to each city.
 import fields
 import extra/data_table
 import ../planner
@@ -12,13 +12,19 @@ pub Sum is fields.Fields
 
 pub view Arithmetic() {
   <section class="arithmetic" aria-labelledby="arithmetic-title">
-    <h3 id="arithmetic-title">"The arithmetic"</h3>
-    if year.starts.is_empty() { <NoAnswer/> }
+    <h3 id="arithmetic-title">
+      "The arithmetic" if year.move is not none { " of the moved call" }
+    </h3>
+    if year.is_cancelled {
+      <p class="muted">"This week is cancelled, so there’s nothing to convert."</p>
+    } else if year.starts.is_empty() {
+      <NoAnswer/>
+    }
     for index, start in year.starts key index {
       offset = year.clock.offset_at(start)
       <p class="to-utc">
-        if year.starts.size > 1 { "{reading_name(index)}: " }
-        "{planner.plan.call.anchor} is at UTC{offset_text(offset)}, so "
+        if year.starts.size > 1 { "{reading_name(index, year.picked)}: " }
+        "{year.city} is at UTC{offset_text(offset)}, so "
         <span>"{date_and_time(year.planned)} {term(-offset)} = "</span>
         <b>"{date_and_time(start)} UTC"</b>
       </p>
@@ -41,7 +47,7 @@ view Sums(start: Instant) {
   <data_table.Table table={@table} label="From UTC to each city" cards={false}/>
 }
 
-// Shows that neither of the anchor's offsets leads back to a skipped time.
+// Shows that neither of its clock's offsets leads back to a skipped time.
 view NoAnswer() {
   clock = year.clock
 
@@ -49,7 +55,7 @@ view NoAnswer() {
     instant = year.planned - offset
     <p class="to-utc">
       <span>"{date_and_time(year.planned)} {term(-offset)} = {date_and_time(instant)} UTC, "</span>
-      "but then the clocks in {planner.plan.call.anchor} read "
+      "but then the clocks in {year.city} read "
       <b>{time_text(clock.local_at(instant))}</b>
     </p>
   }

@@ -7,6 +7,15 @@
   background: var(--pattern), var(--tone);
 }
 
+.cells i[data-verdict="cancelled"], .key[data-verdict="cancelled"]::before {
+  background: none;
+  box-shadow: inset 0 0 0 1px var(--tone);
+}
+
+/* A moved week has a cap, which is set off from its color by a gap. */
+.cells i.moved, .key.moved::before { box-shadow: var(--cap) }
+.key.moved { --tone: var(--border); --pattern: none }
+
 .months span {
   padding-left: min(4px, 0.4vw);
   border-left: 1px solid var(--border);
@@ -37,9 +46,10 @@ p { margin: 0 }
   pointer-events: none;
 }
 
-.legend { display: flex; flex-wrap: wrap; gap: 0.2rem 0.9rem; color: var(--muted-foreground); font-size: 0.8rem }
+.legend { display: flex; flex-wrap: wrap; gap: 0.2rem 0.9rem }
+.key { color: var(--muted-foreground); font-size: 0.8rem }
 
-.legend span::before {
+.key::before {
   content: "";
   display: inline-block;
   width: 0.75rem;

@@ -1,13 +1,17 @@
 // The parts from which a band of the year's weeks is drawn.
 import ../rules/calendar { date_of, week_count }
+import ../rules/changes { all_weeks }
 import ../rules/runs { runs_of }
 import ../rules/schedule { Verdict }
 import ../wording { month_text }
 import ../year
 
-pub view VerdictCells(verdicts: [Verdict]) {
+pub view VerdictCells(verdicts: [Verdict], marks_moves: Bool = false) {
   <div class="cells">
-    for week, verdict in verdicts key week { <i data-verdict={verdict}></i> }
+    for week, verdict in verdicts key week {
+      is_moved = marks_moves and year.schedule.moved(week) is not none
+      <i data-verdict={verdict} class.moved={is_moved}></i>
+    }
   </div>
 }
 
@@ -55,8 +59,17 @@ pub view ScaleBand() {
 
 pub view Legend() {
   <p class="legend">
-    <span data-verdict="fits">"Fits"</span>
-    <span data-verdict="misses">"Outside hours"</span>
-    <span data-verdict="skipped">"Skipped, or only one reading fits"</span>
+    <span class="key" data-verdict="fits">"Fits"</span>
+    <span class="key" data-verdict="misses">"Outside hours"</span>
+    <span class="key" data-verdict="skipped">"Skipped, or only one reading fits"</span>
+    <ChangeKeys/>
   </p>
+}
+
+// Each of these marks is explained once it's in use.
+pub view ChangeKeys() {
+  if all_weeks().any(week => year.schedule.moved(week) is not none) {
+    <span class="key moved">"Moved"</span>
+  }
+  if year.total < week_count { <span class="key" data-verdict="cancelled">"Cancelled"</span> }
 }

@@ -37,6 +37,11 @@ p { margin: 0 }
 
 .key { display: inline-block; width: 1.4rem; height: 0.4rem; margin: 0 0.4rem 0.1rem 0; border-radius: 3px; background: var(--fits) }
 .flag { padding: 0.7rem 0.9rem; border-radius: 8px; background: var(--odd-soft) }
+.origin { padding: 0.7rem 0.9rem; border-radius: 8px; background: var(--selected); overflow-wrap: anywhere }
+
+.beam.passed-over { background: none }
+.passed-over :is(.time, .date, .which) { color: var(--muted-foreground); font-weight: 400 }
+.passed-over .fit { background: var(--muted); color: var(--muted-foreground) }
 
 @container (width < 40rem) {
   .who { flex: 1 0 5rem }

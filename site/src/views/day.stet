@@ -5,7 +5,7 @@ import ../rules/calendar { Instant, day, day_of, week_count }
 import ../rules/misses { Miss, miss_of }
 import ../rules/schedule { Attendee, local_call }
 import ../rules/wall_clock { WallClock }
-import ../wording { date_text, length_text, long_date_text, reading_name, time_text }
+import ../wording { date_and_time, date_text, length_text, long_date_text, reading_name, time_text }
 import ../year
 import ./arithmetic { Arithmetic }
 import ./strip { Piece, Strip }
@@ -15,6 +15,8 @@ pub view Day() {
     <header>
       <h2 id="day-title">{long_date_text(year.planned)}</h2>
       <div class="row">
+        if year.is_cancelled { <span class="badge">"Cancelled"</span> }
+        if year.move is not none { <span class="badge primary">"Moved"</span> }
         <button
           class="icon small"
           aria-label="Previous week"
@@ -36,24 +38,23 @@ pub view Day() {
     </header>
     <Strips/>
     <Flag/>
+    <Origin/>
     <Arithmetic/>
   </section>
 }
 
 view Strips() {
-  live anchor = planner.plan.call.anchor
-
   <div class="strips">
     for index, start in year.starts key index {
       from = start - year.span.from
-      <Piece from={from} until={from + year.usual.length} class="beam"/>
+      <Piece from={from} until={from + year.usual.length} class="beam" class.passed-over={year.is_passed_over(index)}/>
     }
-    if not year.attendees.any(attendee => attendee.city == @anchor) {
+    if not year.attendees.any(attendee => attendee.city == year.city) {
       <div class="place">
-        <p class="who"><b>{@anchor}</b><AnchorMark/></p>
+        <p class="who"><b>{year.city}</b><AnchorMark/></p>
         <div class="readings">
           for index, start in year.starts key index {
-            <p class="reading"><Times clock={year.clock} start={start} index={index}/></p>
+            <p class="reading" class.passed-over={year.is_passed_over(index)}><Times clock={year.clock} start={start} index={index}/></p>
           }
         </div>
       </div>
@@ -75,14 +76,16 @@ view Place(attendee: Attendee) {
     <p class="who">
       <b>{attendee.name}</b>
       <span class="muted">{attendee.city}</span>
-      if attendee.city == planner.plan.call.anchor { <AnchorMark/> }
+      if attendee.city == year.city { <AnchorMark/> }
     </p>
     <div class="readings">
-      if year.starts.is_empty() {
+      if year.is_cancelled {
+        <p class="reading"><span class="fit" data-verdict="cancelled">"Cancelled"</span></p>
+      } else if year.starts.is_empty() {
         <p class="reading"><span class="fit" data-verdict="skipped">"No call"</span></p>
       }
       for index, start in year.starts key index {
-        <p class="reading">
+        <p class="reading" class.passed-over={year.is_passed_over(index)}>
           if miss_of(attendee, start, year.usual.length) is some(miss) {
             <span class="fit" data-verdict="misses">
               <Icon name={icons.triangle_alert}/>{miss_text(miss)}
@@ -107,7 +110,7 @@ view Times(clock: WallClock, start: Instant, index: Int) {
   }
   <Repeat clock={clock} start={start} minutes_in={0} verb="is"/>
   <Repeat clock={clock} start={start} minutes_in={year.usual.length} verb="ends"/>
-  if year.starts.size > 1 { <span class="which">{reading_name(index)}</span> }
+  if year.starts.size > 1 { <span class="which">{reading_name(index, year.picked)}</span> }
   <span class="date" class.other-day={day_of(@call.start) != day_of(year.planned)}>
     {date_text(@call.start)}
     midnight = day_of(@call.start) * day
@@ -131,13 +134,25 @@ view Repeat(clock: WallClock, start: Instant, minutes_in: Int, verb: Str) {
   </span>
 }
 
+// A moved call stays on the clock that it was set by, which may no longer be the anchor's.
 view AnchorMark() {
-  <span class="anchor"><Icon name={icons.anchor}/>"anchor"</span>
+  <span class="anchor">
+    <Icon name={icons.anchor}/>
+    if year.city == planner.plan.call.anchor { "anchor" } else { "this week’s clock" }
+  </span>
+}
+
+view Origin() {
+  if year.move is none { return }
+
+  <p class="origin">
+    "This call is fixed at {date_and_time(year.planned)} in {year.city}. "
+    "The usual one would be at {date_and_time(year.usual.planned(year.week))} in {planner.plan.call.anchor}."
+  </p>
 }
 
 view Flag() {
   live time = time_text(year.planned)
-  live city = planner.plan.call.anchor
   live shift = length_text(year.clock.shift)
 
   readings = year.schedule.readings(year.week) else return
@@ -145,12 +160,17 @@ view Flag() {
   match readings {
     :once(_) => {}
     :skipped => <p class="flag" role="status">
-      <b>"{@time} never happens in {@city} on this day. "</b>
+      <b>"{@time} never happens in {year.city} on this day. "</b>
       "The clocks jump {@shift} forward, right over it, so there’s no call to convert. Agree on another time for this week."
     </p>
     :twice(_, _) => <p class="flag" role="status">
-      <b>"{@time} happens twice in {@city} on this day. "</b>
-      "The clocks go back, so it comes round again {@shift} later. Both readings are shown, and the week counts as fitting only if both do."
+      <b>"{@time} happens twice in {year.city} on this day. "</b>
+      "The clocks go back, so it comes round again {@shift} later. "
+      if year.picked is some(reading) {
+        "Both readings are shown, but only the {reading.name} counts."
+      } else {
+        "Both readings are shown, and the week counts as fitting only if both do."
+      }
     </p>
   }
 }

@@ -1,7 +1,6 @@
 // Compares the year under each anchor, and lets one be chosen.
 import icons { Icon }
 import ../planner
-import ../rules/calendar { week_count }
 import ../rules/anchors { Alternative, alternatives, shared_call }
 import ../rules/schedule { weeks_that_fit }
 import ../wording { day_and_month, list_text, time_text }
@@ -21,7 +20,11 @@ pub view OtherAnchors() {
       <h2 id="anchors-title">"Anchor it elsewhere"</h2>
       shared = year.usual.planned(shared_call(year.usual).0)
       <p>
-        "Each row leaves the call of {day_and_month(shared)} where it is, and holds the rest to a different clock."
+        if planner.plan.changes.is_empty() {
+          "Each row leaves the call of {day_and_month(shared)} where it is, and holds the rest to a different clock."
+        } else {
+          "Each row holds the usual call to a different clock, as from {day_and_month(shared)}, and keeps your changes."
+        }
       </p>
     </hgroup>
     <div>
@@ -31,7 +34,9 @@ pub view OtherAnchors() {
     <p class="advice">
       <Icon name={icons.lightbulb}/>
       gain = @most_weeks - weeks_that_fit(year.verdicts)
-      if gain > 0 {
+      if year.total == 0 {
+        "There are no calls to anchor."
+      } else if gain > 0 {
         "Anchored to {list_text(@best_cities, last_word: "or")}, the call would fit everyone in {gain.with_noun("more week", "more weeks")}."
       } else {
         "None of these anchors does better than {planner.plan.call.anchor}."
@@ -55,7 +60,7 @@ view AnchorBand(choice: Alternative) {
   <Band
     title={call.anchor}
     detail="{call.weekday().short} {time_text(call.first)}"
-    score="{weeks_that_fit(choice.verdicts)} of {week_count}"
+    score="{weeks_that_fit(choice.verdicts)} of {year.total}"
   >
     view button() {
       if call.anchor == planner.plan.call.anchor {

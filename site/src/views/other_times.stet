@@ -1,7 +1,7 @@
 // A chart of how many weeks would fit at each time of day.
 import icons { Icon }
 import ../planner
-import ../rules/calendar { hour, minute_of, week_count }
+import ../rules/calendar { hour, minute_of }
 import ../rules/schedule { weeks_that_fit }
 import ../rules/start_times { Trial, better_than, step, trials }
 import ../wording { time_text }
@@ -19,21 +19,28 @@ pub view OtherTimes() {
       call = planner.plan.call
       <p>
         "The weeks that would fit everyone, for each quarter hour of {call.weekday().label} in {call.anchor}."
+        if not planner.plan.changes.is_empty() { " Your changes are kept." }
       </p>
     </hgroup>
-    <div class="chart">
-      <div class="levels" aria-hidden="true">
-        <span>{week_count}</span><span>{week_count / 2}</span><span>"0"</span>
-      </div>
-      <div class="bars">
-        for trial in @tried { <Bar trial={trial}/> }
-      </div>
-      <div class="hours" aria-hidden="true">
-        for number in 0..24 by 3 { <span>{time_text(number * hour)}</span> }
-      </div>
-    </div>
+    if year.total > 0 { <Chart/> }
     <Advice/>
   </section>
+}
+
+view Chart() {
+  <div class="chart">
+    <div class="levels" aria-hidden="true">
+      <span>{year.total}</span>
+      if year.total % 2 == 0 { <span>{year.total / 2}</span> }
+      <span>"0"</span>
+    </div>
+    <div class="bars">
+      for trial in @tried { <Bar trial={trial}/> }
+    </div>
+    <div class="hours" aria-hidden="true">
+      for number in 0..24 by 3 { <span>{time_text(number * hour)}</span> }
+    </div>
+  </div>
 }
 
 // The bars are left out of the tab order, since the call's own field does the same job.
@@ -49,8 +56,8 @@ view Bar(trial: Trial) {
     on.click={planner.set_time(trial.time)}
   >
     <i
-      class.full={trial.weeks == week_count}
-      style.height="{F64(trial.weeks) * 100.0 / F64(week_count)}%"
+      class.full={trial.weeks == year.total}
+      style.height="{F64(trial.weeks) * 100.0 / F64(year.total)}%"
     ></i>
   </button>
 }
@@ -60,11 +67,13 @@ view Advice() {
     <Icon name={icons.lightbulb}/>
     if better_than(@present, @tried) is some(best) {
       <span>
-        "At {time_text(best.time)}, the call would fit everyone in {best.weeks} of {week_count} weeks."
+        "At {time_text(best.time)}, the call would fit everyone in {best.weeks} of {year.total.with_noun("week", "weeks")}."
       </span>
       <button class="primary small end" on.click={planner.set_time(best.time)}>
         "Move to {time_text(best.time)}"
       </button>
+    } else if year.total == 0 {
+      "There are no calls to move."
     } else if @present.weeks == 0 {
       "None of these times ever fits everyone. Try wider hours, a shorter call or another day."
     } else {

@@ -20,16 +20,26 @@ pub fn expect_page(tab: BrowserTab, plan: Reference) {
 fn expect_summary(tab: BrowserTab, plan: Reference) {
   when = written("%As at %H:%M", plan.call.first)
   expect tab.texts(css(".summary .call"))[0].starts_with("{when} in {plan.call.anchor},")
-  score: Text = if plan.score() == 52 { "all 52 weeks" } else { "{plan.score()} of 52 weeks" }
+  score: Text = match (plan.score(), plan.total()) {
+    (_, 0) => "every week is cancelled"
+    (1, 1) => "its only week"
+    (fitting, total) if fitting == total => "all {total} weeks"
+    (fitting, total) => "{fitting} of {total.with_noun("week", "weeks")}"
+  }
+
   expect tab.texts(css(".summary em")) == [score]
+  moved = List.filled_by(52, week => ":nth-child({week + 1}){if plan.move_in(week) is none { ":not(.moved)" } else { ".moved" }}")
+  expect tab.count(css(".picker i:is({moved.join(",")})")) == 52
   expect_cells(tab, ".picker", plan)
 
   var flags = List<Text>()
   for week in 0..52 {
+    if plan.is_cancelled(week) { continue }
     planned = plan.planned(week)
     if plan.starts(week).size == 0 { flags.push(written("%H:%M is skipped on %-d %b", planned)) }
     if plan.starts(week).size == 2 {
-      flags.push(written("%H:%M happens twice on %-d %b", planned))
+      pick = plan.move_in(week)?.reading.map(reading => ", and the {reading.name} is picked")
+      flags.push(written("%H:%M happens twice on %-d %b", planned) + (pick else ""))
     }
 
     [start] = plan.starts(week) else continue
@@ -56,10 +66,15 @@ fn expect_summary(tab: BrowserTab, plan: Reference) {
 fn expect_readings(tab: BrowserTab, plan: Reference, week: Int) {
   starts = plan.starts(week)
   expect tab.texts(css("#day-title")) == [written("%A %-d %B %Y", plan.planned(week))]
-  expect tab.count(css(".flag")) == Int(starts.size != 1)
+  expect tab.count(css(".flag")) == Int(starts.size != 1 and not plan.is_cancelled(week))
+  expect tab.texts(css("#day header .badge")).join("") == match plan.changes.get(week) {
+    none => ""
+    some(:cancelled) => "Cancelled"
+    some(:moved(_)) => "Moved"
+  }
 
   var times = List<Text>(), dates = List<Text>(), changes = List<Text>()
-  for city in strip_cities(plan) {
+  for city in strip_cities(plan, week) {
     for start in starts {
       (begins, ends) = (plan.local_in(city, start), plan.local_in(city, start + plan.call.length))
       times.push("{written("%H:%M", begins)}–{written("%H:%M", ends)}")
@@ -77,7 +92,9 @@ fn expect_readings(tab: BrowserTab, plan: Reference, week: Int) {
   expect tab.texts(css(".reading .time")) == times
   expect tab.texts(css(".reading .date")) == dates
   expect tab.texts(css(".midway")) == changes
-  expect tab.texts(css(".fit")).filter(text => text != "No call")
+  expect tab.texts(css(".reading:not(.passed-over) .time")).map(text => "{text.first_bytes(5)}")
+    == strip_cities(plan, week).flat_map(city => plan.counted(week).map(start => written("%H:%M", plan.local_in(city, start))))
+  expect tab.texts(css(".fit")).filter(text => text is not "No call" | "Cancelled")
     == plan.people.flat_map(person => starts.map(start => fit_label(plan.miss(person, start))))
 }
 
@@ -96,7 +113,7 @@ fn fit_label(miss: Miss?) -> Text {
 fn expect_repeats(tab: BrowserTab, plan: Reference, week: Int) {
   starts = plan.starts(week)
   var notes = List<Text>()
-  for city in strip_cities(plan) {
+  for city in strip_cities(plan, week) {
     for start in starts {
       for (verb, minutes) in [("is", 0), ("ends", Int(plan.call.length))] {
         local = plan.local_in(city, start + minutes)
@@ -117,7 +134,7 @@ fn expect_repeats(tab: BrowserTab, plan: Reference, week: Int) {
 // The strips' scale is taken from the call that's drawn. Every box on every strip is then turned
 // back into instants, and has to be where that city's clock puts it.
 fn expect_strips(tab: BrowserTab, plan: Reference, week: Int) {
-  (starts, cities) = (plan.starts(week), strip_cities(plan))
+  (starts, cities) = (plan.starts(week), strip_cities(plan, week))
   calls = boxes(tab, ".strip .call")
   expect calls.size == starts.size * cities.size
   if starts.is_empty() { return }
@@ -192,40 +209,43 @@ fn expect_people_bands(tab: BrowserTab, plan: Reference) {
   var labels = List<Text>()
   var spans = List<(Int, Int)>()
   var fitting = List<(Int, Int)>()
+  var moved = List<(Int, Int)>()
   var scores = List<Text>()
   for index, person in plan.people {
     alone = Reference { ..plan, people: [person] }
     verdicts = alone.verdicts()
     times = List.filled_by(
       52,
-      week => plan.starts(week).map(start => written("%H:%M", plan.local_in(person.city, start))),
+      week => plan.counted(week).map(start => written("%H:%M", plan.local_in(person.city, start))),
     )
     for place, span in pieces(
       0,
       52,
-      week => times[week] != times[week - 1] or verdicts[week] != verdicts[week - 1],
+      week => times[week] != times[week - 1] or verdicts[week] != verdicts[week - 1] or (plan.move_in(week) is none) != (plan.move_in(week - 1) is none),
     ) {
       spans.push(span)
       if verdicts[span.0] == "fits" { fitting.push(span) }
+      if plan.move_in(span.0) is not none { moved.push(span) }
       if times[span.0] is [time] { labels.push(time) }
       if times[span.0].size == 2 { labels.push("×2") }
       stretch = css("#year .band:nth-child({index + 3}) .stretch:nth-child({place + 1})")
       expect tab.attribute(stretch, "data-tip")?.cut(',').0 == stretch_tip(plan, person.city, span)
     }
 
-    scores.push("{alone.score()} of 52")
+    scores.push("{alone.score()} of {plan.total()}")
   }
 
   expect tab.texts(css(".stretch > span")).map(text => text.replace(" ", "")) == labels
   expect week_ruler(tab).measure(tab, ".stretch") == spans
   expect week_ruler(tab).measure(tab, ".stretch[data-verdict=fits]") == fitting
+  expect week_ruler(tab).measure(tab, ".stretch.moved") == moved
   expect tab.texts(css("#year .score"))[1..] == scores
 }
 
 fn stretch_tip(plan: Reference, city: Str, weeks: (Int, Int)) -> Text {
-  match plan.starts(weeks.0).map(start => plan.local_in(city, start)) {
+  match plan.counted(weeks.0).map(start => plan.local_in(city, start)) {
     [only] if weeks.1 - weeks.0 > 1 => {
-      last = plan.local_in(city, plan.starts(weeks.1 - 1)[0])
+      last = plan.local_in(city, plan.counted(weeks.1 - 1)[0])
       written("%-d %b to ", only) + written("%-d %b: %H:%M", last)
     }
     [only] => written("%-d %b: %H:%M", only)
@@ -233,7 +253,11 @@ fn stretch_tip(plan: Reference, city: Str, weeks: (Int, Int)) -> Text {
       pattern = if first / 1440 == second / 1440 { "%H:%M" } else { "%-d %b: %H:%M" }
       written("%-d %b: %H:%M or ", first) + written(pattern, second)
     }
-    else => written("%-d %b: skipped", plan.planned(weeks.0))
+    else => {
+      from = if weeks.1 - weeks.0 > 1 { written("%-d %b to ", plan.planned(weeks.0)) } else { "" }
+      why = if plan.is_cancelled(weeks.0) { "cancelled" } else { "skipped" }
+      from + written("%-d %b: {why}", plan.planned(weeks.1 - 1))
+    }
   }
 }
 
@@ -243,7 +267,7 @@ fn expect_gaps(tab: BrowserTab, plan: Reference) {
     changes = plan.gap_changes(week)
     if changes.is_empty() { continue }
     weeks.push(week)
-    lines.push(written("From %a %-d %b", plan.planned(week)))
+    lines.push(written("From %a %-d %b", plan.usual(week)))
     for (one, other, was, now) in changes {
       before = gap_words(was, "ahead of", "level with")
       lines.push("{other} was {before} {one}, now {gap_words(now, "ahead", "level")}")
@@ -261,7 +285,7 @@ fn expect_anchors(tab: BrowserTab, plan: Reference) {
   rows = plan.alternatives()
   expect tab.texts(css("#anchors .title"))
     == rows.map(row => "{row.call.anchor} {written("%a %H:%M", row.call.first)}")
-  expect tab.texts(css("#anchors .score")) == rows.map(row => "{row.score()} of 52")
+  expect tab.texts(css("#anchors .score")) == rows.map(row => "{row.score()} of {plan.total()}")
   for index, row in rows {
     expect_cells(tab, "#anchors .band:nth-child({index + 2})", row)
   }
@@ -269,7 +293,8 @@ fn expect_anchors(tab: BrowserTab, plan: Reference) {
 
 // The plain version is too slow for all 96 bars, so this reads the one that's marked.
 fn expect_chart(tab: BrowserTab, plan: Reference) {
-  moved = Reference { ..plan, call: Call { ..plan.call, first: plan.call.first / 15 * 15 } }
+  if plan.total() == 0 { return }
+  moved = plan.with_call(Call { ..plan.call, first: plan.call.first / 15 * 15 })
   expect tab.attribute(css(".bars .present"), "aria-label")
     == "{written("%H:%M", moved.call.first)} fits in {moved.score().with_noun("week", "weeks")}"
 }
@@ -281,9 +306,9 @@ fn expect_cells(tab: BrowserTab, band: Str, plan: Reference) {
   expect (band, tab.count(css("{band} .cells i:is({right.join(",")})"))) == (band, 52)
 }
 
-fn strip_cities(plan: Reference) -> List<Text> {
+fn strip_cities(plan: Reference, week: Int) -> List<Text> {
   homes = plan.people.map(person => person.city)
-  if homes.has(plan.call.anchor) { homes } else { [plan.call.anchor] + homes }
+  if homes.has(plan.city_of(week)) { homes } else { [plan.city_of(week)] + homes }
 }
 
 // Turns places on the screen into minutes or weeks. It reads `value` at `x`.

@@ -37,6 +37,7 @@
 }
 
 .call.miss { background: #d9512c38; box-shadow: 0 0 0 2px var(--misses), 0 0 0 3.5px var(--card) }
+.call.passed-over { opacity: 0.35 }
 
 .jump { position: absolute; z-index: 3; inset-block: 0 -0.3rem; outline: 1px solid var(--odd) }
 

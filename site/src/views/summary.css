@@ -2,6 +2,7 @@
 .call { margin: 0; color: var(--muted-foreground) }
 h2 { font-size: clamp(1.5rem, 3vw, 2.1rem); line-height: 1.15 }
 em { color: var(--tone); font-style: normal; white-space: nowrap }
+em[data-verdict="cancelled"] { white-space: normal }
 
 .picker { position: relative; height: 1.9rem; margin-bottom: 0.45rem; container-type: inline-size }
 

@@ -6,7 +6,7 @@ import ../rules/repeats { repeated_starts }
 import ../rules/schedule { Verdict, weeks_that_fit }
 import ../wording { day_and_month, length_text, time_text }
 import ../year
-import ./bands { MonthScale, VerdictCells }
+import ./bands { ChangeKeys, MonthScale, VerdictCells }
 import ./other_anchors { AnchorHint }
 
 pub view Summary() {
@@ -19,11 +19,16 @@ pub view Summary() {
         "{call.weekday().label}s at {time_text(year.usual.first)} in {call.anchor}, for {length_text(call.length)}"
       </p>
       <h2>
-        if @fitting == week_count {
-          "The call fits everyone in " <em data-verdict="fits">"all {week_count} weeks"</em>
+        if year.total == 0 {
+          "There are no calls: " <em data-verdict="cancelled">"every week is cancelled"</em>
+        } else if @fitting == year.total {
+          "The call fits everyone in "
+          <em data-verdict="fits">
+            if year.total == 1 { "its only week" } else { "all {year.total} weeks" }
+          </em>
         } else {
           "The call fits everyone in "
-          <em data-verdict="misses">"{@fitting} of {week_count} weeks"</em>
+          <em data-verdict="misses">"{@fitting} of {year.total.with_noun("week", "weeks")}"</em>
         }
       </h2>
     </hgroup>
@@ -35,14 +40,16 @@ pub view Summary() {
 // An invisible slider lies over the weeks, which lets a pointer, a finger or the arrow keys pick
 // one.
 view WeekPicker() {
+  live mark = if year.is_cancelled { ", cancelled" } else if year.move is none { "" } else { ", moved" }
+
   <div>
     <div class="picker">
-      <VerdictCells verdicts={year.verdicts}/>
+      <VerdictCells verdicts={year.verdicts} marks_moves={true}/>
       <div class="thumb" style.left="{F64(year.week) * 100.0 / F64(week_count)}%"></div>
       <input
         type="range"
         aria-label="Week"
-        aria-valuetext="Week {year.week + 1}, {day_and_month(year.schedule.planned(year.week))}"
+        aria-valuetext="Week {year.week + 1}, {day_and_month(year.planned)}{@mark}"
         min="1"
         max={week_count}
         value={Int(year.week) + 1}
@@ -55,6 +62,8 @@ view WeekPicker() {
 
 // Each trouble is a button that goes to the first week that has it.
 view Troubles() {
+  live homes = year.cities.filter(city => year.attendees.any(attendee => attendee.city == city.name))
+
   <div class="troubles" class.held={drag.time is not none}>
     for index, attendee in year.attendees key index {
       verdicts = year.schedule.verdicts([attendee])
@@ -73,15 +82,17 @@ view Troubles() {
         </Trouble>
         :twice(_, _) => <Trouble week={week} verdict={:depends}>
           "{time_text(planned)} happens twice on {day_and_month(planned)}"
+          if year.schedule.picked(week) is some(reading) { ", and the {reading.name} is picked" }
         </Trouble>
         :once(_) => {}
       }
-      for repeat in repeated_starts(year.schedule, year.cities, week) {
+      for repeat in repeated_starts(year.schedule, @homes, week) {
         <Trouble week={week} verdict={:depends}>
           "{time_text(repeat.local)} happens twice in {repeat.city} on {day_and_month(repeat.local)}"
         </Trouble>
       }
     }
+    <ChangeKeys/>
     <small class="muted">"Pick any week to see it below."</small>
     <AnchorHint/>
   </div>

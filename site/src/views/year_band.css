@@ -22,6 +22,9 @@ p { margin: 0 }
   container-type: inline-size;
 }
 
+.stretch.moved { box-shadow: var(--cap), inset 0 -3px var(--tone) }
+.stretch[data-verdict="cancelled"] { background: none; box-shadow: inset 0 0 0 1px var(--tone) }
+
 /* In a narrow stretch, the minutes go under the hour. */
 @container (width < 2.4rem) {
   .stretch span { font-size: 0.65rem; line-height: 1.05 }

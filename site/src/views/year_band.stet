@@ -1,5 +1,5 @@
 // The whole year: when the gaps between the cities change, and what that does to each local time.
-import ../rules/calendar { day_of, hour, week_count }
+import ../rules/calendar { Week, day_of, hour }
 import ../rules/gaps { Upset }
 import ../rules/runs { Run }
 import ../rules/schedule { Attendee, Verdict, weeks_that_fit }
@@ -50,15 +50,20 @@ view PersonBand(attendee: Attendee) {
   <Band
     title={attendee.name}
     detail={attendee.city}
-    score="{weeks_that_fit(@verdicts)} of {week_count}"
+    score="{weeks_that_fit(@verdicts)} of {year.total}"
   >
     <div class="weeks">
       for stretch in @stretches key stretch.from {
         <span
           class="stretch"
           style.grid-column="span {stretch.until - stretch.from}"
+          class.moved={stretch.value.is_moved}
           data-verdict={stretch.value.verdict}
-          data-tip={stretch_text(stretch, attendee.clock) + verdict_text(stretch.value.verdict)}
+          data-tip={
+            stretch_text(stretch, attendee.clock)
+              + verdict_text(stretch.value.verdict)
+              + change_text(stretch, attendee.clock)
+          }
         >
           if stretch.value.times.size == 2 { <span>"×2"</span> }
           if stretch.value.times is [time] {
@@ -95,16 +100,13 @@ view UpsetCard(upset: Upset) {
   </li>
 }
 
-// The dates are the person's own, as the times are. A skipped week has only the anchor's.
+// The dates are the person's own, as the times are. A week with no call has only the planned one.
 fn stretch_text(stretch: Run<Slot>, clock: WallClock) -> Text {
   starts = local_starts(year.schedule, clock, stretch.from)
-  first = starts.first() else return "{day_and_month(year.schedule.planned(stretch.from))}: "
+  var text = date_in(stretch.from, clock)
+  if stretch.until - stretch.from > 1 { text += " to {date_in(stretch.until - 1, clock)}" }
 
-  var text = day_and_month(first)
-  if stretch.until - stretch.from > 1 {
-    text += " to {day_and_month(local_starts(year.schedule, clock, stretch.until - 1)[0])}"
-  }
-
+  first = starts.first() else return "{text}: "
   text += ": {time_text(first)}"
   if starts is [_, second] {
     text += " or "
@@ -113,6 +115,18 @@ fn stretch_text(stretch: Run<Slot>, clock: WallClock) -> Text {
   }
 
   text
+}
+
+fn date_in(week: Week, clock: WallClock) -> Text {
+  day_and_month(local_starts(year.schedule, clock, week).first() else year.schedule.planned(week))
+}
+
+// The band draws only the reading that counts, so this gives the other.
+fn change_text(stretch: Run<Slot>, clock: WallClock) -> Text {
+  if not stretch.value.is_moved { return "" }
+  picked = year.schedule.picked(stretch.from) else return ", moved"
+  other = year.schedule.shown_starts(stretch.from)[1 - Int(picked)]
+  ", picked over {time_text(clock.local_at(other))}"
 }
 
 table verdict_text(verdict: Verdict) -> Str {
