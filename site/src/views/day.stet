@@ -8,6 +8,7 @@ import ../rules/wall_clock { WallClock }
 import ../wording { date_and_time, date_text, length_text, long_date_text, reading_name, time_text }
 import ../year
 import ./arithmetic { Arithmetic }
+import ./change_form { ChangeForm }
 import ./strip { Piece, Strip }
 
 pub view Day() {
@@ -39,6 +40,7 @@ pub view Day() {
     <Strips/>
     <Flag/>
     <Origin/>
+    <ChangeForm key={year.week} first={year.week}/>
     <Arithmetic/>
   </section>
 }

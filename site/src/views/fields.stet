@@ -9,30 +9,32 @@ import ../rules/typed { read_time }
 import ../wording { hours_and_minutes, offset_text }
 
 pub view TimeField(minutes: MinuteOrMidnight, on.set: MinuteOrMidnight, ...input) {
-  fn enter(typed: Str) {
-    if read_time(typed) is some(time) {
-      on.set(time)
-    } else {
-      toasts.show("“{typed}” isn’t a time. Try 09:30 or 3pm.", kind: :error)
-    }
-  }
-
-  <input autocomplete="off" value={hours_and_minutes(minutes)} on.change={enter(value)} .../>
+  <input
+    autocomplete="off"
+    value={hours_and_minutes(minutes)}
+    on.change={if accept_time(value) is some(time) { on.set(time) }}
+    ...
+  />
 }
 
 pub view StartField(minutes: MinuteOfDay, on.set: MinuteOfDay, ...TimeField) {
-  fn enter(time: MinuteOrMidnight) {
-    if MinuteOfDay.of(time) is some(start) {
-      on.set(start)
-    } else {
-      toasts.show(
-        "24:00 is the end of a day. To start then, use 00:00 and the next day.",
-        kind: :error,
-      )
-    }
+  <TimeField minutes={minutes} on.set={if accept_start(value) is some(start) { on.set(start) }} .../>
+}
+
+// When either of these returns none, it has told the person why.
+pub fn accept_time(typed: Str) -> MinuteOrMidnight? {
+  time = read_time(typed)
+  if time is none { toasts.show("“{typed}” isn’t a time. Try 09:30 or 3pm.", kind: :error) }
+  time
+}
+
+pub fn accept_start(time: MinuteOrMidnight) -> MinuteOfDay? {
+  start = MinuteOfDay.of(time)
+  if start is none {
+    toasts.show("24:00 is the end of a day. To start then, use 00:00 and the next day.", kind: :error)
   }
 
-  <TimeField minutes={minutes} on.set={enter(value)} .../>
+  start
 }
 
 pub view CityField(city: Str, label: Str, on.pick: Text) {

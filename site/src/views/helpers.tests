@@ -34,3 +34,27 @@ pub fn city_rows(tab: BrowserTab, search: Str) -> List<Text> {
   wait(1s)
   tab.texts(css("#cities tbody tr:has(td + td)"))
 }
+
+pub fn score(tab: BrowserTab) -> Text { tab.texts(css(".summary em")).join("") }
+
+// These weeks are counted from 1, as the page counts them.
+pub fn choose_weeks(tab: BrowserTab, first: Int, last: Int) {
+  tab.type("Week", "{first}")
+  tab.type(css("#through"), "{last - 1}")
+}
+
+pub fn move_to(tab: BrowserTab, weekday: Str, time: Str) {
+  tab.type("New day", weekday)
+  enter(tab, css("#new-time"), time)
+}
+
+// This is the move of the ticket's first case, after which every week fits.
+pub fn move_the_summer(tab: BrowserTab) {
+  choose_weeks(tab, 6, 30)
+  move_to(tab, "Tuesday", "16:00")
+}
+
+pub fn cancel_the_holidays(tab: BrowserTab) {
+  choose_weeks(tab, 43, 44)
+  tab.click("Cancel 2 calls")
+}

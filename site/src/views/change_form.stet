@@ -1,0 +1,73 @@
+// Where the chosen week's call is moved, cancelled or put back, alone or with later ones.
+import ../planner
+import ../rules/calendar { Week, Weekday, day_of, week_count, weekday_of }
+import ../rules/changes { Weeks }
+import ../wording { day_and_month, time_text }
+import ../year
+import ./fields { accept_start, accept_time }
+
+// Its key is the week, so a run that was picked for one week is never used for another.
+pub view ChangeForm(first: Week) {
+  var last = first
+  var is_alternate = false
+  live weeks = Weeks { first, last: @last, is_alternate: @is_alternate }
+  live count = @weeks.list().size
+  live calls: Text = if @count == 1 { "the call" } else { "{@count} calls" }
+
+  // Until they're touched, the day and the time follow the call, if it's on the anchor's clock.
+  var picked_day: Weekday? = none
+  var typed: Text? = none
+  live present = if year.city == planner.plan.call.anchor { year.planned } else { year.usual.first }
+  live weekday = @picked_day else weekday_of(day_of(@present))
+  live time = @typed else time_text(@present)
+
+  fn move_as_typed() {
+    start = accept_start(accept_time(@time) else return) else return
+    planner.change_weeks(@weeks, :move(@weekday, start))
+    @typed = none
+  }
+
+  <form class="change" aria-labelledby="change-title" on.submit={move_as_typed()}>
+    <h3 id="change-title">"Move or cancel"</h3>
+    <div class="line">
+      <label>
+        "From week {first + 1} through"
+        <select id="through" value={edit @last}>
+          <option value={first}>"This week only"</option>
+          for week in first + 1..week_count {
+            <option value={week}>
+              "Week {week + 1}, {day_and_month(year.usual.planned(week))}"
+            </option>
+          }
+        </select>
+      </label>
+      <label class="turns">
+        <input type="checkbox" disabled={@last == first} checked={edit @is_alternate}/>
+        "Every second week"
+      </label>
+    </div>
+    <div class="line">
+      <label>
+        "New day"
+        <select value={@weekday} on.change={@picked_day = value}>
+          for each in Weekday.all { <option value={each.name}>{each.label}</option> }
+        </select>
+      </label>
+      <label>
+        "New time in {planner.plan.call.anchor}"
+        <input id="new-time" autocomplete="off" value={@time} on.input={@typed = value}/>
+      </label>
+      <button>"Move {@calls}"</button>
+      <button type="button" on.click={planner.change_weeks(@weeks, :cancel)}>
+        "Cancel {@calls}"
+      </button>
+      <button
+        type="button"
+        disabled={not @weeks.list().any(week => planner.plan.changes.has(week))}
+        on.click={planner.change_weeks(@weeks, :put_back)}
+      >
+        "Put back as usual"
+      </button>
+    </div>
+  </form>
+}

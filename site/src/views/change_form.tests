@@ -1,0 +1,74 @@
+import test_tabs { css, open_tab }
+import ./helpers {
+  band, cancel_the_holidays, choose_weeks, enter, move_the_summer, move_to, open_example, score,
+  times,
+}
+
+with test_tabs
+
+test "cancelled weeks leave every total, and can be put back" {
+  set_time_limit(2m)
+  tab = open_tab("/")
+  cancel_the_holidays(tab)
+  expect score(tab) == "25 of 50 weeks" and tab.texts(css("#year .score"))[1] == "50 of 50"
+  expect band(tab, ".picker") == "5 fits, 25 misses, 12 fits, 2 cancelled, 8 fits"
+  expect tab.attribute("Week", "aria-valuetext") == "Week 43, 21 Dec, cancelled"
+  expect times(tab) == "" and tab.texts(css(".fit")) == List.filled(4, "Cancelled")
+  expect tab.is_visible("This week is cancelled, so there’s nothing to convert.")
+  expect tab.is_visible("At 16:00, the call would fit everyone in 34 of 50 weeks.")
+
+  open_example(tab, "Four continents")
+  tab.click("Keep mine")
+  choose_weeks(tab, 43, 43)
+  tab.click("Put back as usual")
+  expect score(tab) == "26 of 51 weeks" and tab.is_disabled("Put back as usual")
+
+  choose_weeks(tab, 1, 52)
+  tab.click("Cancel 52 calls")
+  expect tab.texts(css(".summary h2")) == ["There are no calls: every week is cancelled"]
+  expect tab.is_visible("There are no calls to anchor.")
+    and tab.is_visible("There are no calls to move.")
+}
+
+test "every second week can be moved to another day" {
+  tab = open_tab("/")
+  choose_weeks(tab, 2, 52)
+  tab.click("Every second week")
+  expect tab.is_visible("Move 26 calls")
+  move_to(tab, "Wednesday", "09:00")
+  expect score(tab) == "14 of 52 weeks"
+  expect tab.texts(css(".trouble")) == ["Outside Tama’s hours in 38 weeks"]
+  expect tab.is_visible("Wednesday 10 March 2027")
+    and tab.is_visible("The arithmetic of the moved call")
+  expect times(tab).ends_with("03:00–04:00") and tab.texts(css(".reading .date"))[3] == "Thu 11 Mar"
+  tab.click("Next week")
+  expect tab.is_visible("Tuesday 16 March 2027") and times(tab).starts_with("15:00")
+}
+
+test "a run isn't carried over to another week, and a new change replaces the old" {
+  tab = open_tab("/")
+  move_the_summer(tab)
+  tab.click("Next week")
+  tab.click("Cancel the call")
+  expect score(tab) == "all 51 weeks"
+  tab.click("Undo")
+  expect score(tab) == "all 52 weeks" and times(tab).starts_with("16:00")
+}
+
+test "a move to something that isn't a time is refused" {
+  tab = open_tab("/")
+  for typed in ["25:00", "24:00", ""] {
+    tab.type("New time in New York", typed)
+    tab.click("Move the call")
+    expect tab.is_disabled("Undo")
+  }
+
+  expect tab.is_visible("“25:00” isn’t a time. Try 09:30 or 3pm.")
+}
+
+test "the form follows the usual call until it's touched" {
+  tab = open_tab("/")
+  enter(tab, "At", "11:00")
+  tab.type("Every", "Friday")
+  expect tab.value("New day") == "friday" and tab.value("New time in New York") == "11:00"
+}
