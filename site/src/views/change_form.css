@@ -13,3 +13,4 @@ h3 { margin: 0 }
 label { gap: 0.2rem; margin: 0; overflow-wrap: anywhere }
 .turns { gap: 0.4rem; padding-block: 0.45rem }
 #new-time { width: 100%; max-width: 9.5rem }
+.advice button { flex: none }

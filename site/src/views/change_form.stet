@@ -1,7 +1,9 @@
 // Where the chosen week's call is moved, cancelled or put back, alone or with later ones.
+import icons { Icon }
 import ../planner
-import ../rules/calendar { Week, Weekday, day_of, week_count, weekday_of }
+import ../rules/calendar { MinuteOfDay, Week, Weekday, day_of, week_count, weekday_of }
 import ../rules/changes { Weeks }
+import ../rules/offers { offer_for }
 import ../wording { day_and_month, time_text }
 import ../year
 import ./fields { accept_start, accept_time }
@@ -21,10 +23,15 @@ pub view ChangeForm(first: Week) {
   live weekday = @picked_day else weekday_of(day_of(@present))
   live time = @typed else time_text(@present)
 
-  fn move_as_typed() {
-    start = accept_start(accept_time(@time) else return) else return
+  live offer = offer_for(year.usual, year.attendees, @weeks.list(), @weekday)
+
+  fn move_to(start: MinuteOfDay) {
     planner.change_weeks(@weeks, :move(@weekday, start))
     @typed = none
+  }
+
+  fn move_as_typed() {
+    move_to(accept_start(accept_time(@time) else return) else return)
   }
 
   <form class="change" aria-labelledby="change-title" on.submit={move_as_typed()}>
@@ -69,5 +76,17 @@ pub view ChangeForm(first: Week) {
         "Put back as usual"
       </button>
     </div>
+    <p class="advice">
+      <Icon name={icons.lightbulb}/>
+      when: Text = if @count == 1 { "this week" } else { "in all {@count} weeks" }
+      if @offer is some(start) {
+        <span>"{@weekday.label} at {time_text(start)} fits everyone {when}."</span>
+        <button type="button" class="small end" on.click={move_to(start)}>
+          "Take {time_text(start)}"
+        </button>
+      } else {
+        "No quarter hour on {@weekday.label} fits everyone {when}."
+      }
+    </p>
   </form>
 }

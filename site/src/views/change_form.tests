@@ -6,6 +6,27 @@ import ./helpers {
 
 with test_tabs
 
+test "the time that's offered for a run of weeks settles them, and is one Undo" {
+  set_time_limit(2m)
+  tab = open_tab("/")
+  choose_weeks(tab, 6, 30)
+  expect tab.is_visible("Tuesday at 16:00 fits everyone in all 25 weeks.")
+  tab.click("Take 16:00")
+  expect score(tab) == "all 52 weeks" and tab.is_visible("Tuesday 6 April 2027")
+  expect times(tab) == "16:00–17:00, 17:00–18:00, 21:00–22:00, 08:00–09:00"
+  expect tab.texts(css(".reading .date"))[3] == "Wed 7 Apr"
+  for week in ["5", "31"] {
+    tab.type("Week", week)
+    expect times(tab).starts_with("15:00")
+  }
+
+  tab.click("Undo")
+  expect score(tab) == "27 of 52 weeks" and tab.is_disabled("Undo")
+  choose_weeks(tab, 1, 52)
+  expect tab.is_visible("No quarter hour on Tuesday fits everyone in all 52 weeks.")
+  expect tab.count(css(".change .advice button")) == 0
+}
+
 test "cancelled weeks leave every total, and can be put back" {
   set_time_limit(2m)
   tab = open_tab("/")
@@ -71,4 +92,15 @@ test "the form follows the usual call until it's touched" {
   enter(tab, "At", "11:00")
   tab.type("Every", "Friday")
   expect tab.value("New day") == "friday" and tab.value("New time in New York") == "11:00"
+}
+
+test "a move to a skipped time is flagged, and the offer avoids it" {
+  tab = open_tab("/")
+  open_example(tab, "A time that’s skipped, then repeated")
+  expect score(tab) == "48 of 52 weeks" and tab.is_visible("Week 4 of 52")
+  move_to(tab, "Sunday", "01:15")
+  expect tab.texts(css(".flag b")) == ["01:15 never happens in London on this day."]
+  expect tab.is_visible("01:15 is skipped on 28 Mar") and score(tab) == "48 of 52 weeks"
+  tab.click("Take 02:00")
+  expect tab.count(css(".flag")) == 0 and score(tab) == "49 of 52 weeks"
 }
