@@ -2,8 +2,8 @@
 import locale
 import storage
 import extra/undo { History }
-import ./rules/calendar { MinuteOfDay }
-import ./rules/changes { Weeks, Wish }
+import ./rules/calendar { MinuteOfDay, Week }
+import ./rules/changes { Reading, Weeks, Wish }
 import ./rules/examples { Example, replaces_work }
 import ./rules/plan { Call, Person, Plan, utc }
 import ./rules/sample_cities { sample_cities }
@@ -34,6 +34,8 @@ pub fn set_call(call: Call) { change(it => it.set_call(call)) }
 pub fn set_time(time: MinuteOfDay) { set_call(@plan.call.at(time)) }
 
 pub fn change_weeks(weeks: Weeks, wish: Wish) { change(it => it.change_weeks(weeks, wish)) }
+
+pub fn pick_reading(week: Week, reading: Reading) { change(it => it.pick_reading(week, reading)) }
 
 pub fn set_person(index: Int, person: Person) { change(it => it.set_person(index, person)) }
 

@@ -5,7 +5,7 @@ import ./calendar {
   LocalTime, MinuteOfDay, Week, Weekday, day, day_of, hour, minute_of, monday_of, monday_to_friday,
   same_day_at, week_count, weekday_of,
 }
-import ./changes { Move, WeekChange, Weeks, Wish, all_weeks }
+import ./changes { Move, Reading, WeekChange, Weeks, Wish, all_weeks }
 import ./hours { Hours, Length }
 import ./zones { Zone }
 
@@ -108,11 +108,7 @@ pub fn Plan.set_call(edit self, take call: Call) {
 
 pub fn Plan.set_change(edit self, week: Week, take change: WeekChange?) {
   require if change is some(:moved(move)) { @cities.has(move.city) }
-  claim every other: Week {
-    @changes.get(other) == if other == week { old change } else { (old @changes).get(other) }
-  }
-
-  claim @differs_only_in_changes(old self)
+  claim @changes.get(week) == old change and @differs_only_in_week(old self, week)
 
   if take change is some(given) { @changes[week] = given } else { _ = @changes.swap_remove(week) }
 }
@@ -127,6 +123,27 @@ pub fn Plan.change_weeks(edit self, weeks: Weeks, wish: Wish) {
 
   for week in 0..week_count {
     if weeks.has(week) { @set_change(week, @call.change_for(week, wish)) }
+  }
+}
+
+// A usual call is fixed where it is, as if it had been moved there.
+pub fn Plan.pick_reading(edit self, week: Week, reading: Reading) {
+  spec was = (old self).move_in(week)
+  claim @move_in(week) == Move {
+    city: was?.city else @call.anchor,
+    at: was?.at else @call.first + week * 7 * day,
+    reading,
+  }
+
+  claim @differs_only_in_week(old self, week)
+
+  move = @move_in(week) else Move { city: @call.anchor, at: @call.first + week * 7 * day }
+  @set_change(week, :moved(Move { ..move, reading }))
+}
+
+pub spec fn Plan.differs_only_in_week(self, other: Plan, week: Week) -> Bool {
+  @differs_only_in_changes(other) and every each: Week {
+    each == week or @changes.get(each) == other.changes.get(each)
   }
 }
 

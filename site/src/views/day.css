@@ -37,6 +37,8 @@ p { margin: 0 }
 
 .key { display: inline-block; width: 1.4rem; height: 0.4rem; margin: 0 0.4rem 0.1rem 0; border-radius: 3px; background: var(--fits) }
 .flag { padding: 0.7rem 0.9rem; border-radius: 8px; background: var(--odd-soft) }
+.flag .row { margin-top: 0.5rem }
+.flag [aria-pressed="true"] { border-color: var(--odd); background: var(--odd); color: var(--card) }
 .origin { padding: 0.7rem 0.9rem; border-radius: 8px; background: var(--selected); overflow-wrap: anywhere }
 
 .beam.passed-over { background: none }

@@ -2,6 +2,7 @@
 import icons { Icon }
 import ../planner
 import ../rules/calendar { Instant, day, day_of, week_count }
+import ../rules/changes { Reading }
 import ../rules/misses { Miss, miss_of }
 import ../rules/schedule { Attendee, local_call }
 import ../rules/wall_clock { WallClock }
@@ -49,14 +50,21 @@ view Strips() {
   <div class="strips">
     for index, start in year.starts key index {
       from = start - year.span.from
-      <Piece from={from} until={from + year.usual.length} class="beam" class.passed-over={year.is_passed_over(index)}/>
+      <Piece
+        from={from}
+        until={from + year.usual.length}
+        class="beam"
+        class.passed-over={year.is_passed_over(index)}
+      />
     }
     if not year.attendees.any(attendee => attendee.city == year.city) {
       <div class="place">
         <p class="who"><b>{year.city}</b><AnchorMark/></p>
         <div class="readings">
           for index, start in year.starts key index {
-            <p class="reading" class.passed-over={year.is_passed_over(index)}><Times clock={year.clock} start={start} index={index}/></p>
+            <p class="reading" class.passed-over={year.is_passed_over(index)}>
+              <Times clock={year.clock} start={start} index={index}/>
+            </p>
           }
         </div>
       </div>
@@ -112,7 +120,9 @@ view Times(clock: WallClock, start: Instant, index: Int) {
   }
   <Repeat clock={clock} start={start} minutes_in={0} verb="is"/>
   <Repeat clock={clock} start={start} minutes_in={year.usual.length} verb="ends"/>
-  if year.starts.size > 1 { <span class="which">{reading_name(index, year.picked)}</span> }
+  if year.starts.size > 1 {
+    <span class="which">{reading_name(index, year.picked)}</span>
+  }
   <span class="date" class.other-day={day_of(@call.start) != day_of(year.planned)}>
     {date_text(@call.start)}
     midnight = day_of(@call.start) * day
@@ -173,6 +183,17 @@ view Flag() {
       } else {
         "Both readings are shown, and the week counts as fitting only if both do."
       }
+      <span class="row">
+        for reading in Reading.all {
+          <button
+            class="small"
+            aria-pressed={year.picked == reading}
+            on.click={planner.pick_reading(year.week, reading)}
+          >
+            "Pick the {reading.name} reading"
+          </button>
+        }
+      </span>
     </p>
   }
 }

@@ -2,7 +2,7 @@ import test_tabs { BrowserTab, css, open_tab }
 import ../rules/helpers as rule_helpers { at, link_to }
 import ../rules/hours { Hours }
 import ../rules/plan { Call, Person }
-import ./helpers { band, enter, open_example, times }
+import ./helpers { band, enter, open_example, score, times }
 
 with test_tabs
 
@@ -61,6 +61,29 @@ test "a repeated time shows both readings, and judges each" {
   expect tab.texts(css(".fit"))[..2] == ["Fits", "Ends 30 min too late"]
   expect tab.texts(css(".midway")) == ["Clocks change mid-call"]
   expect tab.count(css(".strip .call")) == 8
+}
+
+test "only the reading that's picked counts, though both are shown" {
+  set_time_limit(2m)
+  tab = open_tab("/")
+  open_example(tab, "A time that’s skipped, then repeated")
+  tab.click("Take 02:00")
+  tab.type("Week", "35")
+  both = times(tab)
+  tab.click("Pick the first reading")
+  expect score(tab) == "50 of 52 weeks" and times(tab) == both
+  expect tab.texts(css(".which"))[..2] == ["First reading, picked", "Second reading, not counted"]
+  expect tab.is_visible("01:30 happens twice on 31 Oct, and the first is picked")
+  expect tab.attribute(css("#year .band:nth-child(3) .stretch.moved:nth-child(n + 5)"), "data-tip")
+    == "30 Oct: 19:30, fits, picked over 20:30"
+
+  tab.click("Pick the second reading")
+  expect score(tab) == "49 of 52 weeks" and times(tab) == both
+  expect tab.texts(css(".reading:not(.passed-over) .fit"))[0] == "Ends 30 min too late"
+
+  // The pick fixes the week as a move does.
+  enter(tab, "At", "04:00")
+  expect times(tab) == both and tab.attribute("Pick the second reading", "aria-pressed") == "true"
 }
 
 test "someone whose own clock repeats the time is told which one is meant" {
