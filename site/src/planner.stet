@@ -2,11 +2,13 @@
 import locale
 import storage
 import extra/undo { History }
+import widgets/toasts
 import ./rules/calendar { MinuteOfDay, Week }
 import ./rules/changes { Reading, Weeks, Wish }
 import ./rules/examples { Example, replaces_work }
-import ./rules/plan { Call, Person, Plan, utc }
+import ./rules/plan { Call, FirstCall, Person, Plan, utc }
 import ./rules/sample_cities { sample_cities }
+import ./rules/schedule { drop_far_moves }
 import ./rules/zones { Zone }
 
 var first_example = Example.four_continents.plan(today())
@@ -29,7 +31,9 @@ task catch_up {
   }
 }
 
-pub fn set_call(call: Call) { change(it => it.set_call(call)) }
+pub fn set_call(call: Call) { change_usual(it => it.set_call(call)) }
+
+pub fn start_on(first: FirstCall) { change_usual(it => it.start_on(first)) }
 
 pub fn set_time(time: MinuteOfDay) { set_call(@plan.call.at(time)) }
 
@@ -44,7 +48,7 @@ pub fn add_person() { change(it => it.add_person()) }
 pub fn remove_person(index: Int) { change(it => it.remove_person(index)) }
 
 pub fn save_city(name: Str, zone: Zone, replaces: Str? = none) {
-  change(it => {
+  change_usual(it => {
     it.set_city(name, zone)
     if replaces is some(former) and former != name {
       it.relocate(former, name)
@@ -59,7 +63,7 @@ pub fn edited_cities() -> List<Text> { @plan.cities_unlike(sample_cities()) }
 
 // Cities that someone has added are left as they are.
 pub fn restore_sample_cities() {
-  change(it => {
+  change_usual(it => {
     for name, zone in sample_cities() {
       if name != utc { it.set_city(name, zone) }
     }
@@ -82,9 +86,25 @@ pub fn step_forward() {
   if @history.redo(edit edited) { @saved.set(edited) }
 }
 
+// This is for an edit that can shift the usual calls, and so may cost some weeks their changes.
+fn change_usual(make_change: fn(edit Plan)) {
+  had = @plan.changes.size
+  change(make_change)
+  dropped = had - @plan.changes.size
+  if dropped == 0 { return }
+
+  toasts.show(
+    "{dropped.with_noun("change was", "changes were")} dropped, for being outside the year or over "
+      + "seven days from the usual call. Undo brings {if dropped == 1 { "it" } else { "them" }} back.",
+    kind: :warning,
+    duration: 15s,
+  )
+}
+
 fn change(make_change: fn(edit Plan)) {
   var edited = copy @plan
   make_change(edit edited)
+  drop_far_moves(edit edited)
   if edited == @plan { return }
   @history.record(@plan)
   @saved.set(edited)

@@ -5,14 +5,16 @@ import widgets/dialog
 import widgets/toasts
 import ./planner
 import ./rules/links
+import ./wording { replaced_text }
 
 pub action copy_link() {
   skip if running
 
   (address, _) = browser.document.url.cut('#')
   if await Clipboard.write("{address}#{links.fragment_of(planner.plan)}") {
+    changes = if planner.plan.changes.is_empty() { "" } else { " its changed weeks," }
     toasts.show(
-      "Link copied. It holds the call, the people and their cities’ rules.",
+      "Link copied. It holds the call,{changes} the people and their cities’ rules.",
       kind: :success,
     )
   } else {
@@ -42,7 +44,7 @@ fn may_replace_plan() -> Bool {
   if not planner.has_saved { return true }
   await dialog.confirm(
     "Open the shared call?",
-    detail: "It replaces the call and the people that you have here, and your rules for its cities.",
+    detail: replaced_text(not planner.plan.changes.is_empty()),
     accept: "Open it",
     decline: "Keep mine",
   )

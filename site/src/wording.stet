@@ -44,6 +44,12 @@ pub fn reading_name(index: Int, picked: Reading?) -> Text {
   if Int(chosen) == index { "{name}, picked" } else { "{name}, not counted" }
 }
 
+// What a link or an example would take the place of.
+pub fn replaced_text(has_changes: Bool) -> Text {
+  changes = if has_changes { ", its changed weeks" } else { "" }
+  "It replaces the call{changes} and the people that you have here, and your rules for its cities."
+}
+
 pub fn list_text(items: [Text], last_word: Str = "and") -> Text {
   if items.size < 2 { return items.join("") }
   "{items[..items.size - 1].join(", ")} {last_word} {items[items.size - 1]}"

@@ -106,6 +106,35 @@ pub fn Plan.set_call(edit self, take call: Call) {
   @call = call
 }
 
+// Each change stays in its Monday-to-Sunday week, or is dropped if that's no longer in the year.
+pub fn Plan.start_on(edit self, first: FirstCall) {
+  spec was = old self
+  claim @call == Call { ..was.call, first }
+    and identical(@people, was.people)
+    and identical(@cities, was.cities)
+  claim every week: Week {
+    every former: Week {
+      if @call.monday(week) == was.call.monday(former) {
+        @changes.get(week) == was.changes.get(former)
+      }
+    }
+  }
+
+  claim every week, _ in @changes {
+    any former: Week { @call.monday(week) == was.call.monday(former) }
+  }
+
+  weeks_later = (monday_of(day_of(first)) - monday_of(day_of(@call.first))) / 7
+  var kept = Map<Week, WeekChange>()
+  for week in 0..week_count {
+    former = Week.of(week + weeks_later) else continue
+    if @changes.get(former) is some(change) { kept[week] = change }
+  }
+
+  @changes = kept
+  @call.first = first
+}
+
 pub fn Plan.set_change(edit self, week: Week, take change: WeekChange?) {
   require if change is some(:moved(move)) { @cities.has(move.city) }
   claim @changes.get(week) == old change and @differs_only_in_week(old self, week)
@@ -272,6 +301,9 @@ pub fn Call.at(self, time: MinuteOfDay) -> Call {
 }
 
 pub fn Call.time(self) -> MinuteOfDay { minute_of(@first) }
+
+// The day that begins a usual call's Monday-to-Sunday week.
+spec fn Call.monday(self, week: Week) -> Int { monday_of(day_of(@first)) + 7 * week }
 
 pub fn Call.weekday(self) -> Weekday { weekday_of(day_of(@first)) }
 

@@ -29,6 +29,21 @@ test "a new change replaces the old one in its own weeks, and in no others" {
   expect plan.move_in(4) == Move { city: "New York", at: at("2027-02-12 00:00") }
 }
 
+test "a new first call keeps each change in its Monday-to-Sunday week, while that's in the year" {
+  var plan = plan_of(:four_continents)
+  for week in [0, 1, 51] { plan.change_weeks(Weeks.only(week), :cancel) }
+  (first, weeks) = each(
+    ("2027-01-11 15:00", "0 1 51"),
+    ("2027-01-17 15:00", "0 1 51"),
+    ("2027-01-18 15:00", "0 50"),
+    ("2027-01-10 15:00", "1 2"),
+    ("2028-01-09 15:00", "0"),
+    ("2028-01-10 15:00", ""),
+  )
+  plan.start_on(at(first))
+  expect plan.changes.keys().sorted().map(week => "{week}").join(" ") == weeks
+}
+
 test "the city that a move was set by is in use, and can be renamed" {
   var plan = with_a_move_by_tokyo()
   expect plan.cities_in_use() == ["New York", "São Paulo", "London", "Auckland", "Tokyo"]

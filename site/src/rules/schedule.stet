@@ -123,6 +123,21 @@ fn entry_of(plan: Plan, week: Week) -> Entry {
   }
 }
 
+// Drops each move that an edit has left over seven days from its usual call.
+pub fn drop_far_moves(edit plan: Plan) {
+  claim plan.differs_only_in_changes(old plan)
+  claim every week: Week {
+    plan.changes.get(week) == change_in(old plan, plan.call, week)
+  }
+
+  schedule = schedule_of(plan)
+  for week in 0..week_count {
+    if plan.move_in(week) is not none and schedule.moved(week) is none {
+      plan.set_change(week, none)
+    }
+  }
+}
+
 // These are the plan's people, in order, each with their own hours and their own city's clock.
 pub spec fn are_attendees(attendees: [Attendee], plan: Plan) -> Bool {
   attendees.size == plan.people.size and every index, person in plan.people {

@@ -122,6 +122,6 @@ fn move_to_weekday(weekday: Weekday) {
 
 fn move_to_day(day_number: Int) -> Bool {
   first = FirstCall.of(day_number * day + @call.time()) else return false
-  planner.set_call(Call { ..@call, first })
+  planner.start_on(first)
   true
 }

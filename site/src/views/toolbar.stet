@@ -6,6 +6,7 @@ import widgets/toasts
 import ../planner
 import ../rules/examples { Example }
 import ../sharing
+import ../wording { replaced_text }
 import ../year
 
 pub view Toolbar() {
@@ -47,7 +48,7 @@ action open(example: Example) {
   if planner.would_lose_work(example) {
     is_wanted = await dialog.confirm(
       "Open the example?",
-      detail: "It replaces the call and the people that you have here, and your rules for its cities.",
+      detail: replaced_text(not planner.plan.changes.is_empty()),
       accept: "Open it",
       decline: "Keep mine",
     )
