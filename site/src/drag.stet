@@ -2,6 +2,7 @@
 // drop.
 import ./planner
 import ./rules/calendar { Instant, MinuteOfDay }
+import ./rules/schedule { MovedCall }
 import ./rules/strips { nearest_time }
 import ./year
 
@@ -11,15 +12,18 @@ type Grip { pointer: Int, pressed_at: Instant, minutes_in: Int }
 var grip: Grip? = none
 pub var time: MinuteOfDay? = none
 
-// These can take away the strip that's being held, which would then never hear the drop.
+live shown_change = planner.plan.changes.get(year.week)
+
+// These can take away the strip that's being held, which would then never hear the drop, or put
+// another call under the pointer.
 task end_when_strips_change {
-  restart on planner.plan.people, planner.plan.call.anchor
+  restart on planner.plan.people, planner.plan.call.anchor, @shown_change
 
   cancel()
 }
 
 pub fn press(pointer: PointerEvent) {
-  if pointer.button != 0 or @grip is not none { return }
+  if pointer.button != 0 or @grip is not none or year.is_cancelled { return }
   instant = instant_under(pointer)
   held = year.starts.first_where(start => start <= instant <= start + year.usual.length)
   minutes_in = if held is some(start) { instant - start } else { year.usual.length / 2 }
@@ -38,13 +42,25 @@ pub fn move(pointer: PointerEvent) {
 
 pub fn release(pointer: PointerEvent) {
   if @grip?.pointer != pointer.id { return }
-  if @time is some(dropped_at) { planner.set_time(dropped_at) }
+  if @time is some(dropped_at) { planner.drop_call(year.week, dropped_at) }
   cancel()
 }
 
 pub fn cancel() { (@grip, @time) = (none, none) }
 
-fn follow(start: Instant) { @time = nearest_time(year.schedule, year.week, start) }
+fn follow(start: Instant) {
+  nearest = nearest_time(year.schedule, year.week, start)
+
+  // A moved call stops short of where it would be dropped, as it would vanish from under the
+  // pointer.
+  if year.schedule.moved(year.week) is some(moved) {
+    if not year.usual.is_near(year.week, MovedCall { ..moved, move: moved.move.retimed(nearest) }) {
+      return
+    }
+  }
+
+  @time = nearest
+}
 
 fn instant_under(pointer: PointerEvent) -> Instant {
   minutes = pointer.x / pointer.width * F64(year.span.minutes)

@@ -1,5 +1,5 @@
 import test_tabs { BrowserTab, css, open_blank_tab, open_tab }
-import ./views/helpers { enter, times }
+import ./views/helpers { enter, move_the_summer, move_to, score, times }
 
 with test_tabs
 
@@ -71,4 +71,50 @@ test "a touch that turns into a scroll leaves the call alone" {
   expect times(tab).starts_with("08:00")
   tab.cancel_touch()
   expect times(tab).starts_with("15:00") and tab.is_disabled("Undo")
+}
+
+test "dragging a moved call moves only that one, and dragging a usual call leaves it alone" {
+  tab = open_tab("/")
+  move_the_summer(tab)
+  point_to(tab, 16.5)
+  tab.pointer_down()
+  point_to(tab, 12.5)
+  expect times(tab).starts_with("12:00") and score(tab) == "51 of 52 weeks"
+  tab.pointer_up()
+  expect tab.value("At") == "15:00" and score(tab) == "51 of 52 weeks"
+
+  tab.click("Previous week")
+  point_to(tab, 15.5)
+  tab.pointer_down()
+  point_to(tab, 9.5)
+  tab.pointer_up()
+  expect tab.value("At") == "09:00" and score(tab) == "24 of 52 weeks"
+  tab.click("Next week")
+  expect times(tab).starts_with("12:00")
+}
+
+test "a cancelled week has no call to drag" {
+  tab = open_tab("/")
+  tab.click("Cancel the call")
+  point_to(tab, 9.5)
+  tab.pointer_down()
+  point_to(tab, 12.5)
+  tab.pointer_up()
+  expect tab.value("At") == "15:00" and score(tab) == "26 of 51 weeks"
+}
+
+// The usual call ends up on Monday 8 March at 15:00 in New York.
+test "a moved call is dragged on its own clock, and no further than seven days from the usual one" {
+  tab = open_tab("/")
+  tab.type("Every", "Sunday")
+  move_to(tab, "Monday", "17:00")
+  tab.click("Anchor here: Auckland")
+  tab.type("Every", "Tuesday")
+  tab.focus("Week")
+  point_to(tab, 17.5)
+  tab.pointer_down()
+  point_to(tab, 15.5)
+  point_to(tab, 12.5)
+  tab.pointer_up()
+  expect tab.is_visible("Monday 1 March 2027") and times(tab).starts_with("15:00")
 }

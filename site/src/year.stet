@@ -3,14 +3,17 @@ import ./drag
 import ./planner
 import ./rules/calendar { Week, week_count }
 import ./rules/gaps
+import ./rules/plan { Plan }
 import ./rules/schedule { attendees_of, schedule_of, weeks_held }
 import ./rules/strips { span_of }
 
 pub var week: Week = 0
 
+// During a drag, this is the plan that dropping the call would give.
+pub live previewed = dragged_plan()
+
 pub live attendees = attendees_of(planner.plan)
-live agreed = schedule_of(planner.plan)
-pub live schedule = @agreed.at(drag.time else planner.plan.call.time())
+pub live schedule = schedule_of(@previewed)
 pub live usual = @schedule.usual
 pub live verdicts = @schedule.verdicts(@attendees)
 pub live total = weeks_held(@verdicts)
@@ -32,3 +35,9 @@ pub fn show_week(wanted: Int) { @week = wanted.clamp(0, week_count - 1) }
 
 // Tells whether the week's other reading was picked, so that this one of its starts doesn't count.
 pub fn is_passed_over(index: Int) -> Bool { @picked is some(reading) and Int(reading) != index }
+
+fn dragged_plan() -> Plan {
+  var dragged = copy planner.plan
+  if drag.time is some(time) { dragged.drag(@week, time) }
+  dragged
+}

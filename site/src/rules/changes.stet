@@ -1,6 +1,6 @@
 // The ways in which one week can differ from the usual call.
 import json { Json }
-import ./calendar { LocalTime, MinuteOfDay, Week, Weekday, week_count }
+import ./calendar { LocalTime, MinuteOfDay, Week, Weekday, day_of, minute_of, same_day_at, week_count }
 
 pub type Reading = first | second
 
@@ -19,6 +19,13 @@ pub data Weeks { first: Week, last: Week, is_alternate: Bool = false }
 
 // What someone can ask for in some weeks. A move's time is on the anchor's clock.
 pub type Wish = move(Weekday, MinuteOfDay) | cancel | put_back
+
+// A reading that was picked is for one time, and isn't carried to another.
+pub fn Move.retimed(self, time: MinuteOfDay) -> Move {
+  claim result.city == @city and day_of(result.at) == day_of(@at) and minute_of(result.at) == time
+
+  if time == minute_of(@at) { self } else { Move { city: @city, at: same_day_at(@at, time) } }
+}
 
 pub fn Weeks.only(week: Week) -> Weeks { Weeks { first: week, last: week } }
 

@@ -155,6 +155,22 @@ pub fn Plan.change_weeks(edit self, weeks: Weeks, wish: Wish) {
   }
 }
 
+// Takes a week's call to another time of its day. A moved call goes alone, and a usual one takes the
+// other usual calls with it.
+pub fn Plan.drag(edit self, week: Week, time: MinuteOfDay) {
+  claim if (old self).move_in(week) is some(move) {
+    @move_in(week) == move.retimed(time) and @differs_only_in_week(old self, week)
+  } else {
+    @call == (old @call).at(time) and identical(@changes, old @changes)
+  }
+
+  if @move_in(week) is some(move) {
+    @set_change(week, :moved(move.retimed(time)))
+  } else {
+    @set_call(@call.at(time))
+  }
+}
+
 // A usual call is fixed where it is, as if it had been moved there.
 pub fn Plan.pick_reading(edit self, week: Week, reading: Reading) {
   spec was = (old self).move_in(week)

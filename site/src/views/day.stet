@@ -77,7 +77,12 @@ view Strips() {
   </div>
   <small class="muted">
     <i class="key"></i>
-    "Acceptable hours. A vertical line through the strips is one instant. Drag the call to move it."
+    "Acceptable hours. A vertical line through the strips is one instant."
+    if year.move is not none {
+      " Drag the call to move just this one."
+    } else if not year.is_cancelled {
+      " Drag the call to move it."
+    }
   </small>
 }
 

@@ -7,7 +7,7 @@ import ../wording { day_and_month, list_text, time_text }
 import ../year
 import ./bands { Band, ScaleBand, VerdictCells }
 
-live choices = alternatives(planner.plan, year.schedule)
+live choices = alternatives(year.previewed, year.schedule)
 live most_weeks = @choices.map(choice => weeks_that_fit(choice.verdicts)).max() else 0
 
 live best_cities = @choices
