@@ -24,5 +24,5 @@ main { display: grid; grid-template-columns: minmax(0, 1fr); gap: 1rem; align-it
 /* On a narrow screen, the answer and the strips come before the forms. */
 @media (width < 64rem) {
   .entries, .results { display: contents }
-  main :global(:is(.alert.warning, .summary, #day)) { order: -1 }
+  main :global(:is(.alert.warning, .summary, #day, #changes)) { order: -1 }
 }

@@ -5,6 +5,7 @@ import widgets/tooltips
 import ./drag
 import ./planner
 import ./views/call_form { CallForm }
+import ./views/change_list { ChangeList }
 import ./views/city_table { CityTable }
 import ./views/day { Day }
 import ./views/other_anchors { OtherAnchors }
@@ -62,6 +63,7 @@ view Page() {
         }
         <Summary/>
         <Day/>
+        <ChangeList/>
         <YearBand/>
         <OtherAnchors/>
         <OtherTimes/>

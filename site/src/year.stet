@@ -33,6 +33,12 @@ pub live span = span_of(@schedule, @week)
 
 pub fn show_week(wanted: Int) { @week = wanted.clamp(0, week_count - 1) }
 
+// This is for controls from which the strips may be out of sight.
+pub fn go_to_week(wanted: Week) {
+  show_week(wanted)
+  Window.scroll_to("day")
+}
+
 // Tells whether the week's other reading was picked, so that this one of its starts doesn't count.
 pub fn is_passed_over(index: Int) -> Bool { @picked is some(reading) and Int(reading) != index }
 

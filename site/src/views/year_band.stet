@@ -79,13 +79,7 @@ view PersonBand(attendee: Attendee) {
 
 view UpsetCard(upset: Upset) {
   <li class.current={upset.week == year.week}>
-    <button
-      class="link"
-      on.click={
-        year.show_week(upset.week)
-        Window.scroll_to("day")
-      }
-    >
+    <button class="link" on.click={year.go_to_week(upset.week)}>
       "From {date_text(year.usual.planned(upset.week))}"
     </button>
     for index, cause in upset.causes key index {
