@@ -8,6 +8,7 @@ import ./views/call_form { CallForm }
 import ./views/change_list { ChangeList }
 import ./views/city_table { CityTable }
 import ./views/day { Day }
+import ./views/download { DownloadNotice }
 import ./views/other_anchors { OtherAnchors }
 import ./views/other_times { OtherTimes }
 import ./views/people { People }
@@ -61,6 +62,7 @@ view Page() {
             "The plan saved in this browser couldn’t be read, so this is an example."
           </p>
         }
+        <DownloadNotice/>
         <Summary/>
         <Day/>
         <ChangeList/>

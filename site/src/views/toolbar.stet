@@ -8,6 +8,7 @@ import ../rules/examples { Example }
 import ../sharing
 import ../wording { replaced_text }
 import ../year
+import ./download { DownloadButton }
 
 pub view Toolbar() {
   <div class="row toolbar dark">
@@ -38,6 +39,7 @@ pub view Toolbar() {
     <button class="ghost" on.click={sharing.copy_link()}>
       <Icon name={icons.link}/>"Copy link"
     </button>
+    <DownloadButton/>
   </div>
 }
 
