@@ -1,4 +1,25 @@
 p { margin: 0 }
+
+.frame { container: frame / inline-size }
+#bands { overflow-x: auto; scrollbar-width: thin }
+.sideways { display: none }
+
+/* To give each week room for two digits, the names and scores go above it. They stay in view. */
+#bands :global(.band) { grid-template: "title ending" "track track" / minmax(0, 1fr) auto }
+#bands :global(.track) { height: 2.7rem; padding-block: 0.2rem }
+#bands :global(.track:has(.mark)) { height: 1.4rem }
+#bands :global(.months span) { font-size: 0.75rem }
+#bands :global(:is(.title, .ending)) { position: sticky; display: flex; gap: 0.5rem; align-items: baseline; padding-block: 0.4rem 0 }
+#bands :global(.title) { left: 0; width: fit-content; max-width: calc(100cqw - 5rem) }
+#bands :global(.ending) { right: 0 }
+
+@media screen {
+  @container frame (width < 50rem) {
+    #bands :global(.band) { min-width: 58rem }
+    .sideways { display: block; margin-top: 0.3rem }
+  }
+}
+
 .weeks { display: grid; grid-template-columns: repeat(52, minmax(0, 1fr)); height: 100% }
 
 .mark {
@@ -13,8 +34,8 @@ p { margin: 0 }
 
 .stretch {
   display: grid;
-  place-content: center;
-  margin-inline: 1px;
+  place-items: center;
+  margin-inline: 0.5px;
   border-radius: 4px;
   background: var(--pattern), var(--soft);
   box-shadow: inset 0 -3px var(--tone);
@@ -22,17 +43,17 @@ p { margin: 0 }
   container-type: inline-size;
 }
 
+/* A long stretch keeps its time in view as the bands scroll. */
+.stretch > span { position: sticky; inset-inline: 0.25rem }
+
 .stretch.moved { box-shadow: var(--cap), inset 0 -3px var(--tone) }
 .stretch[data-verdict="cancelled"] { background: none; box-shadow: inset 0 0 0 1px var(--tone) }
 
 /* In a narrow stretch, the minutes go under the hour. */
 @container (width < 2.4rem) {
-  .stretch span { font-size: 0.65rem; line-height: 1.05 }
+  .stretch span { font-size: 0.75rem; line-height: 1; letter-spacing: -0.04em }
   .colon { display: block; height: 0; overflow: hidden }
 }
-
-@container (width < 0.9rem) { .stretch span { font-size: 0.53rem } }
-@container (width < 0.55rem) { .stretch span { opacity: 0 } }
 
 .upsets {
   display: grid;

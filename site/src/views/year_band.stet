@@ -1,5 +1,6 @@
 // The whole year: when the gaps between the cities change, and what that does to each local time.
-import ../rules/calendar { Week, day_of, hour }
+import browser
+import ../rules/calendar { Week, day_of, hour, week_count }
 import ../rules/gaps { Upset }
 import ../rules/runs { Run }
 import ../rules/schedule { Attendee, Verdict, weeks_that_fit }
@@ -18,7 +19,32 @@ pub view YearBand() {
       </hgroup>
       <Legend/>
     </header>
-    <div>
+    <Bands/>
+    if year.upsets.is_empty() {
+      <p class="muted">"The gaps between these cities are the same at every call."</p>
+    } else {
+      <ol class="upsets" aria-label="Weeks when gaps change">
+        for upset in year.upsets { <UpsetCard upset={upset}/> }
+      </ol>
+    }
+  </section>
+}
+
+// A week is never too narrow for its time to be read, so on a small screen the bands scroll
+// sideways.
+view Bands() {
+  task follow_week {
+    restart on year.week
+
+    frame = browser.document.get_element_by_id("bands") else return
+    middle = (F64(year.week) + 0.5) * F64(frame.scroll_width) / F64(week_count)
+    if not (frame.scroll_left <= middle <= frame.scroll_left + F64(frame.client_width)) {
+      frame.scroll_left = middle - F64(frame.client_width) / 2.0
+    }
+  }
+
+  <div class="frame">
+    <div id="bands" role="group" aria-label="Each person’s year" tabindex="0">
       <ScaleBand/>
       <Band title="Gaps change" score={year.upsets.size.with_noun("time", "times")}>
         <div class="weeks">
@@ -33,14 +59,8 @@ pub view YearBand() {
       </Band>
       for index, attendee in year.attendees key index { <PersonBand attendee={attendee}/> }
     </div>
-    if year.upsets.is_empty() {
-      <p class="muted">"The gaps between these cities are the same at every call."</p>
-    } else {
-      <ol class="upsets" aria-label="Weeks when gaps change">
-        for upset in year.upsets { <UpsetCard upset={upset}/> }
-      </ol>
-    }
-  </section>
+    <small class="muted sideways">"Scroll sideways for the rest of the year."</small>
+  </div>
 }
 
 view PersonBand(attendee: Attendee) {

@@ -1,5 +1,5 @@
 import test_tabs { BrowserTab, css, open_tab }
-import ./helpers { enter, open_example }
+import ./helpers { choose_weeks, enter, move_to, open_example }
 
 with test_tabs
 
@@ -119,4 +119,37 @@ test "marks and stretches are drawn over their weeks, and a click picks the week
   expect tab.is_visible("Tuesday 28 September 2027")
   expect tab.bounding_boxes(css(".cursor")).map(box => ((box.x - track.x) * scale).round())
     == List.filled(10, 30.0)
+}
+
+test "a one-week stretch has room for its time at any width, and the chosen week is in view" {
+  set_time_limit(2m)
+  tab = open_tab("/")
+  choose_weeks(tab, 2, 52)
+  tab.click("Every second week")
+  move_to(tab, "Wednesday", "08:45")
+  for (width, week) in [(1280, 1), (1024, 52), (700, 2), (340, 40)] {
+    tab.resize(width, 800)
+    tab.type("Week", "{week}")
+    stretches = tab.bounding_boxes(css(".stretch"))
+    expect stretches.size == 4 * 52
+
+    // Two lines of 12-pixel digits.
+    for index, label in tab.bounding_boxes(css(".stretch > span")) {
+      expect label.height >= 24.0 and 11.0 <= label.width <= stretches[index].width
+    }
+
+    frame = tab.bounding_box(css("#bands"))
+    expect stretches[week - 1].overlaps(frame)
+      and not tab.overflows_horizontally(css("html, .panel"))
+    expect tab.bounding_boxes(css("#bands :is(.title b, .score)"))
+      .all(box => frame.x - 1.0 <= box.x and box.x + box.width <= frame.x + frame.width + 1.0)
+  }
+}
+
+test "on a phone, a time that holds all year is in view at either end of it" {
+  tab = open_tab("/")
+  tab.resize(340, 800)
+  tab.type("Week", each("2", "52"))
+  expect tab.bounding_box(css("#year .band:nth-child(3) .stretch > span"))
+    .overlaps(tab.bounding_box(css("#bands")))
 }
