@@ -1,6 +1,8 @@
 // The ways in which one week can differ from the usual call.
 import json { Json }
-import ./calendar { LocalTime, MinuteOfDay, Week, Weekday, day_of, minute_of, same_day_at, week_count }
+import ./calendar {
+  LocalTime, MinuteOfDay, Week, Weekday, day_of, minute_of, same_day_at, week_count,
+}
 
 pub type Reading = first | second
 

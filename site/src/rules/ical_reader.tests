@@ -25,9 +25,16 @@ pub fn events_in(file: [u8]) -> List<Map<Text, Text>> {
 pub fn unfolded(file: [u8]) -> List<Text> {
   text = file.utf8() else panic("the file isn't UTF-8")
   var lines = List<Text>()
-  for line in (text.strip_suffix("\r\n") else panic("the last line isn't ended")).split_text("\r\n") {
-    expect 1 <= line.size <= 75 and line.bytes.all(byte => byte == '\t' or (byte >= 32 and byte != 127))
-    if line.strip_prefix(" ") is some(rest) { lines[lines.size - 1].add(rest) } else { lines.push(line) }
+  for line in (text.strip_suffix("\r\n") else panic("the last line isn't ended")).split_text(
+    "\r\n"
+  ) {
+    expect 1 <= line.size <= 75
+      and line.bytes.all(byte => byte == '\t' or (byte >= 32 and byte != 127))
+    if line.strip_prefix(" ") is some(rest) {
+      lines[lines.size - 1].add(rest)
+    } else {
+      lines.push(line)
+    }
   }
 
   lines

@@ -18,7 +18,8 @@ pub spec fn is_usual_start(plan: Plan, call: Call, week: Week, instant: Instant)
   time_in(plan, call.anchor, instant) == usual_time(call, week)
 }
 
-// This is the usual call's start. If its time is skipped or repeated, it's taken from after the change.
+// This is the usual call's start. If its time is skipped or repeated, it's taken from after the
+// change.
 pub spec fn usual_instant(plan: Plan, call: Call, week: Week) -> Int {
   zone = plan.cities.get(call.anchor) else return usual_time(call, week)
   in_winter = usual_time(call, week) - zone.standard
@@ -42,8 +43,8 @@ pub spec fn change_in(plan: Plan, call: Call, week: Week) -> WeekChange? {
   }
 }
 
-// A moved call starts when its own city's clock reads its time: the first or last that it does, if a
-// reading was picked.
+// A moved call starts when its own city's clock reads its time: the first or last that it does, if
+// a reading was picked.
 pub spec fn is_moved_start(plan: Plan, move: Move, instant: Instant) -> Bool {
   time_in(plan, move.city, instant) == move.at and every other: Instant {
     if time_in(plan, move.city, other) == move.at {
@@ -93,13 +94,17 @@ pub spec fn fitting_weeks(plan: Plan, call: Call) -> Int {
 }
 
 pub spec fn held_weeks(plan: Plan) -> Int {
-  range_list(0, 52).count(week => Week.of(week) is some(each) and plan.changes.get(each) != :cancelled)
+  range_list(0, 52)
+    .count(week => Week.of(week) is some(each) and plan.changes.get(each) != :cancelled)
 }
 
 pub proof fn own_call_is_ignored(one: Plan, other: Plan, call: Call, week: Week) {
   require identical(one.people, other.people) and identical(one.cities, other.cities)
   require change_in(one, call, week) == change_in(other, call, week)
-  claim every start: Instant { is_start(one, call, week, start) == is_start(other, call, week, start) }
+  claim every start: Instant {
+    is_start(one, call, week, start) == is_start(other, call, week, start)
+  }
+
   claim may_fit(one, call, week) == may_fit(other, call, week)
   claim may_miss(one, call, week) == may_miss(other, call, week)
 

@@ -155,8 +155,8 @@ pub fn Plan.change_weeks(edit self, weeks: Weeks, wish: Wish) {
   }
 }
 
-// Takes a week's call to another time of its day. A moved call goes alone, and a usual one takes the
-// other usual calls with it.
+// Takes a week's call to another time of its day. A moved call goes alone, and a usual one takes
+// the other usual calls with it.
 pub fn Plan.drag(edit self, week: Week, time: MinuteOfDay) {
   claim if (old self).move_in(week) is some(move) {
     @move_in(week) == move.retimed(time) and @differs_only_in_week(old self, week)

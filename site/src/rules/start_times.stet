@@ -2,7 +2,9 @@
 import ./calendar { MinuteOfDay, day }
 import ./meaning { fitting_weeks }
 import ./plan { Plan }
-import ./schedule { Attendee, Schedule, attendees_of, dragged_year_is_true, schedule_of, weeks_that_fit }
+import ./schedule {
+  Attendee, Schedule, attendees_of, dragged_year_is_true, schedule_of, weeks_that_fit,
+}
 
 pub const step = 15
 

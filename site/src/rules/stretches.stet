@@ -18,7 +18,8 @@ pub fn stretches_of(schedule: Schedule, attendee: Attendee) -> List<Run<Slot>> {
   runs_of(List.filled_by(week_count, week => slot_of(schedule, attendee, week)))
 }
 
-// There's a time for each reading that counts, and it's the one that the day strips give for that week.
+// There's a time for each reading that counts, and it's the one that the day strips give for that
+// week.
 spec fn Slot.is_true(self, schedule: Schedule, attendee: Attendee, week: Week) -> Bool {
   starts = schedule.starts(week)
   @verdict == schedule.verdict(week, [attendee])

@@ -16,8 +16,7 @@ pub view VerdictCells(verdicts: [Verdict], marks_moves: Bool = false) {
 }
 
 pub view MonthScale() {
-  live months =
-    runs_of(List.filled_by(week_count, week => date_of(year.usual.planned(week)).month))
+  live months = runs_of(List.filled_by(week_count, week => date_of(year.usual.planned(week)).month))
 
   <div class="months" aria-hidden="true">
     for month in @months key month.from {
@@ -71,5 +70,7 @@ pub view ChangeKeys() {
   if all_weeks().any(week => year.schedule.moved(week) is not none) {
     <span class="key moved">"Moved"</span>
   }
-  if year.total < week_count { <span class="key" data-verdict="cancelled">"Cancelled"</span> }
+  if year.total < week_count {
+    <span class="key" data-verdict="cancelled">"Cancelled"</span>
+  }
 }

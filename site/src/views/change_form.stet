@@ -81,7 +81,7 @@ pub view ChangeForm(first: Week) {
       when: Text = if @count == 1 { "this week" } else { "in all {@count} weeks" }
       if @offer is some(start) {
         <span>"{@weekday.label} at {time_text(start)} fits everyone {when}."</span>
-        <button type="button" class="small end" on.click={move_to(start)}>
+        <button type="button" class="primary small end" on.click={move_to(start)}>
           "Take {time_text(start)}"
         </button>
       } else {

@@ -2,6 +2,9 @@
 p { margin: 0 }
 .week-number { min-width: 6.2rem; text-align: center; font-variant-numeric: tabular-nums }
 
+/* The arrows hold still as a week's badge comes and goes. */
+header .row { margin-inline-start: auto }
+
 .strips { position: relative; isolation: isolate; container-type: inline-size }
 
 .beam {
@@ -37,7 +40,7 @@ p { margin: 0 }
 
 .key { display: inline-block; width: 1.4rem; height: 0.4rem; margin: 0 0.4rem 0.1rem 0; border-radius: 3px; background: var(--fits) }
 .flag { padding: 0.7rem 0.9rem; border-radius: 8px; background: var(--odd-soft) }
-.flag .row { margin-top: 0.5rem }
+.flag .row { display: flex; flex-wrap: wrap; margin-top: 0.5rem }
 .flag [aria-pressed="true"] { border-color: var(--odd); background: var(--odd); color: var(--card) }
 .origin { padding: 0.7rem 0.9rem; border-radius: 8px; background: var(--selected); overflow-wrap: anywhere }
 

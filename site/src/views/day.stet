@@ -161,10 +161,13 @@ view AnchorMark() {
 
 view Origin() {
   if year.move is none { return }
+  (usual, anchor) = (year.usual.planned(year.week), planner.plan.call.anchor)
 
   <p class="origin">
-    "This call is fixed at {date_and_time(year.planned)} in {year.city}. "
-    "The usual one would be at {date_and_time(year.usual.planned(year.week))} in {planner.plan.call.anchor}."
+    "This call is fixed at {date_and_time(year.planned)} in {year.city}."
+    if usual != year.planned or anchor != year.city {
+      " The usual one would be at {date_and_time(usual)} in {anchor}."
+    }
   </p>
 }
 

@@ -18,20 +18,30 @@ pub view TimeField(minutes: MinuteOrMidnight, on.set: MinuteOrMidnight, ...input
 }
 
 pub view StartField(minutes: MinuteOfDay, on.set: MinuteOfDay, ...TimeField) {
-  <TimeField minutes={minutes} on.set={if accept_start(value) is some(start) { on.set(start) }} .../>
+  <TimeField
+    minutes={minutes}
+    on.set={if accept_start(value) is some(start) { on.set(start) }}
+    ...
+  />
 }
 
 // When either of these returns none, it has told the person why.
 pub fn accept_time(typed: Str) -> MinuteOrMidnight? {
   time = read_time(typed)
-  if time is none { toasts.show("“{typed}” isn’t a time. Try 09:30 or 3pm.", kind: :error) }
+  if time is none {
+    toasts.show("“{typed}” isn’t a time. Try 09:30 or 3pm.", kind: :error)
+  }
+
   time
 }
 
 pub fn accept_start(time: MinuteOrMidnight) -> MinuteOfDay? {
   start = MinuteOfDay.of(time)
   if start is none {
-    toasts.show("24:00 is the end of a day. To start then, use 00:00 and the next day.", kind: :error)
+    toasts.show(
+      "24:00 is the end of a day. To start then, use 00:00 and the next day.",
+      kind: :error,
+    )
   }
 
   start

@@ -28,7 +28,10 @@ fn expect_summary(tab: BrowserTab, plan: Reference) {
   }
 
   expect tab.texts(css(".summary em")) == [score]
-  moved = List.filled_by(52, week => ":nth-child({week + 1}){if plan.move_in(week) is none { ":not(.moved)" } else { ".moved" }}")
+  moved = List.filled_by(
+    52,
+    week => ":nth-child({week + 1}){if plan.move_in(week) is none { ":not(.moved)" } else { ".moved" }}",
+  )
   expect tab.count(css(".picker i:is({moved.join(",")})")) == 52
   expect_cells(tab, ".picker", plan)
 
@@ -93,7 +96,9 @@ fn expect_readings(tab: BrowserTab, plan: Reference, week: Int) {
   expect tab.texts(css(".reading .date")) == dates
   expect tab.texts(css(".midway")) == changes
   expect tab.texts(css(".reading:not(.passed-over) .time")).map(text => "{text.first_bytes(5)}")
-    == strip_cities(plan, week).flat_map(city => plan.counted(week).map(start => written("%H:%M", plan.local_in(city, start))))
+    == strip_cities(plan, week).flat_map(
+      city => plan.counted(week).map(start => written("%H:%M", plan.local_in(city, start)))
+    )
   expect tab.texts(css(".fit")).filter(text => text is not "No call" | "Cancelled")
     == plan.people.flat_map(person => starts.map(start => fit_label(plan.miss(person, start))))
 }
@@ -221,7 +226,9 @@ fn expect_people_bands(tab: BrowserTab, plan: Reference) {
     for place, span in pieces(
       0,
       52,
-      week => times[week] != times[week - 1] or verdicts[week] != verdicts[week - 1] or (plan.move_in(week) is none) != (plan.move_in(week - 1) is none),
+      week => times[week] != times[week - 1]
+        or verdicts[week] != verdicts[week - 1]
+        or (plan.move_in(week) is none) != (plan.move_in(week - 1) is none),
     ) {
       spans.push(span)
       if verdicts[span.0] == "fits" { fitting.push(span) }

@@ -49,7 +49,13 @@ pub view Strip(clock: WallClock, hours: Hours? = none) {
     for index, start in year.starts key index {
       from = start - year.span.from
       is_miss = hours is some(given) and not given.fits(clock, start, year.usual.length)
-      <Piece from={from} until={from + year.usual.length} class="call" class.miss={is_miss} class.passed-over={year.is_passed_over(index)}/>
+      <Piece
+        from={from}
+        until={from + year.usual.length}
+        class="call"
+        class.miss={is_miss}
+        class.passed-over={year.is_passed_over(index)}
+      />
     }
   </div>
 }

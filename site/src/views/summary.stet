@@ -40,7 +40,13 @@ pub view Summary() {
 // An invisible slider lies over the weeks, which lets a pointer, a finger or the arrow keys pick
 // one.
 view WeekPicker() {
-  live mark = if year.is_cancelled { ", cancelled" } else if year.move is none { "" } else { ", moved" }
+  live mark = if year.is_cancelled {
+    ", cancelled"
+  } else if year.move is none {
+    ""
+  } else {
+    ", moved"
+  }
 
   <div>
     <div class="picker">
@@ -62,7 +68,8 @@ view WeekPicker() {
 
 // Each trouble is a button that goes to the first week that has it.
 view Troubles() {
-  live homes = year.cities.filter(city => year.attendees.any(attendee => attendee.city == city.name))
+  live homes =
+    year.cities.filter(city => year.attendees.any(attendee => attendee.city == city.name))
 
   <div class="troubles" class.held={drag.time is not none}>
     for index, attendee in year.attendees key index {
