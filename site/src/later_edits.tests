@@ -1,5 +1,5 @@
 // What becomes of changed weeks when the rest of the plan is edited, saved or sent.
-import test_tabs { BrowserTab, css, open_tab }
+import test_tabs { BrowserTab, css, open_tab, wait }
 import ./views/helpers {
   band, cancel_the_holidays, city_rows, enter, move_the_summer, move_to, open_example, score, times,
 }
@@ -86,4 +86,20 @@ test "a move keeps its week past a Sunday night, and is dropped once it's over s
   expect dropped(tab) == ["1 change was dropped"] and tab.is_visible("Tuesday 9 March 2027")
   tab.click("Undo")
   expect tab.is_visible("Monday 1 March 2027")
+}
+
+test "two tabs build on each other's changes, and a time typed for one anchor isn't used for another" {
+  set_time_limit(2m)
+  (one, other) = (open_tab("/"), open_tab("/"))
+  one.type("New time in New York", "21:00")
+  cancel_the_holidays(other)
+  other.click("Anchor here: London")
+  wait(1s)
+  expect one.value("New time in London") == "20:00"
+  move_to(one, "Tuesday", "19:00")
+  wait(1s)
+  for tab in [one, other] {
+    expect tab.texts(css("#changes li > span"))
+      == ["Moved to Tuesday at 19:00 in London", "Cancelled"]
+  }
 }

@@ -25,6 +25,13 @@ pub view ChangeForm(first: Week) {
 
   live offer = offer_for(year.usual, year.attendees, @weeks.list(), @weekday)
 
+  // A day and a time that were meant for one anchor's clock would be another moment on the next.
+  task forget_entries {
+    restart on planner.plan.call.anchor
+
+    (@picked_day, @typed) = (none, none)
+  }
+
   fn move_to(start: MinuteOfDay) {
     planner.change_weeks(@weeks, :move(@weekday, start))
     @typed = none
