@@ -1,5 +1,6 @@
 // Reads the whole page back, and expects every view to show what the plain version works out.
 import test_tabs { BoundingBox, BrowserTab, css }
+import ../rules/ical_reader { events_in }
 import ../rules/misses { Miss }
 import ../rules/plan { Call }
 import ../rules/reference { Reference, is_free, local_on, written }
@@ -15,6 +16,17 @@ pub fn expect_page(tab: BrowserTab, plan: Reference) {
   expect_gaps(tab, plan)
   expect_anchors(tab, plan)
   expect_chart(tab, plan)
+}
+
+pub fn expect_download(tab: BrowserTab, plan: Reference) {
+  calls = List.filled_by(52, week => Int(week)).filter(week => not plan.is_cancelled(week)).map(week => plan.counted(week))
+  unsettled = calls.count(starts => starts.size != 1)
+  tab.click("Download calendar")
+  expect tab.count(css("#no-calendar .row button")) == unsettled
+  expect tab.downloads().size == Int(unsettled == 0 and not calls.is_empty())
+  file = tab.downloads().first() else return
+  expect events_in(file.body).map(event => event["DTSTART"])
+    == calls.map(starts => written("%Y%m%dT%H%M%SZ", starts[0]))
 }
 
 fn expect_summary(tab: BrowserTab, plan: Reference) {
