@@ -39,6 +39,21 @@ pub fn events_of(schedule: Schedule) -> List<Event>? {
 
   var events = List<Event>()
   for week in 0..week_count {
+    invariant every event: Event {
+      events.has(event)
+        == (event.week < week
+          and schedule.counted(event.week) == :once(event.start)
+          and event.end == event.start + schedule.usual.length)
+    }
+
+    invariant every each: Week {
+      each >= week or schedule.counted(each) is none | some(:once(_))
+    }
+
+    invariant events.is_empty() == every each: Week { each >= week or schedule.is_cancelled(each) }
+    invariant every event in events { event.week < week }
+    invariant every index in 1..events.size { events[index - 1].week < events[index].week }
+
     readings = schedule.counted(week) else continue
     :once(start) = readings else return none
     events.push(Event { week, start, end: start + schedule.usual.length })

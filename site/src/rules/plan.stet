@@ -127,6 +127,15 @@ pub fn Plan.start_on(edit self, first: FirstCall) {
   weeks_later = (monday_of(day_of(first)) - monday_of(day_of(@call.first))) / 7
   var kept = Map<Week, WeekChange>()
   for week in 0..week_count {
+    invariant every each: Week {
+      kept.get(each)
+        == if each < week and Week.of(each + weeks_later) is some(then) {
+          @changes.get(then)
+        } else {
+          none
+        }
+    }
+
     former = Week.of(week + weeks_later) else continue
     if @changes.get(former) is some(change) { kept[week] = change }
   }
@@ -151,6 +160,15 @@ pub fn Plan.change_weeks(edit self, weeks: Weeks, wish: Wish) {
   claim @differs_only_in_changes(old self)
 
   for week in 0..week_count {
+    invariant @differs_only_in_changes(old self) and every each: Week {
+      @changes.get(each)
+        == if each < week and weeks.has(each) {
+          @call.change_for(each, wish)
+        } else {
+          (old @changes).get(each)
+        }
+    }
+
     if weeks.has(week) { @set_change(week, @call.change_for(week, wish)) }
   }
 }

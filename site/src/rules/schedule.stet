@@ -6,8 +6,8 @@ import ./calendar {
 import ./changes { Move, Reading }
 import ./hours { Hours, Length }
 import ./meaning {
-  change_in, counts, fitting_weeks, held_weeks, is_start, is_usual_start, may_fit, may_miss, suits,
-  suits_everyone, time_in,
+  change_in, counts, fitting_weeks, held_weeks, is_moved_start, is_start, is_usual_start, may_fit,
+  may_miss, suits, suits_everyone, time_in,
 }
 import ./plan { Call, FirstCall, Person, Plan }
 import ./wall_clock { Readings, WallClock }
@@ -132,6 +132,16 @@ pub fn drop_far_moves(edit plan: Plan) {
 
   schedule = schedule_of(plan)
   for week in 0..week_count {
+    invariant plan.differs_only_in_changes(old plan) and every each: Week {
+      plan.changes.get(each)
+        == if each < week {
+          change_in(old plan, plan.call, each)
+        } else {
+          (old plan).changes.get(each)
+        }
+    }
+
+    proof move_is_true(old plan, plan.call, schedule, week)
     if plan.move_in(week) is not none and schedule.moved(week) is none {
       plan.set_change(week, none)
     }
@@ -386,4 +396,14 @@ pub proof fn starts_are_true(plan: Plan, call: Call, schedule: Schedule, week: W
 
   move_is_true(plan, call, schedule, week)
   readings_are_true(plan, call, schedule.usual, week)
+  if schedule.moved(week) is some(moved) {
+    prove every instant: Instant {
+      moved.clock.readings_of(moved.move.at).has(instant)
+        == (time_in(plan, moved.move.city, instant) == moved.move.at)
+    }
+
+    prove every instant: Instant {
+      schedule.starts(week).has(instant) == is_moved_start(plan, moved.move, instant)
+    }
+  }
 }

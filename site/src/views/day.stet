@@ -161,6 +161,7 @@ view AnchorMark() {
 
 view Origin() {
   if year.move is none { return }
+
   (usual, anchor) = (year.usual.planned(year.week), planner.plan.call.anchor)
 
   <p class="origin">

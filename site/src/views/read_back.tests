@@ -19,7 +19,10 @@ pub fn expect_page(tab: BrowserTab, plan: Reference) {
 }
 
 pub fn expect_download(tab: BrowserTab, plan: Reference) {
-  calls = List.filled_by(52, week => Int(week)).filter(week => not plan.is_cancelled(week)).map(week => plan.counted(week))
+  calls = List
+    .filled_by(52, week => Int(week))
+    .filter(week => not plan.is_cancelled(week))
+    .map(week => plan.counted(week))
   unsettled = calls.count(starts => starts.size != 1)
   tab.click("Download calendar")
   expect tab.count(css("#no-calendar .row button")) == unsettled

@@ -16,6 +16,13 @@ pub proof fn year_is_true(
   prove every week: Week { is_true_verdict(verdicts[week], plan, call, week) } by {
     verdict_is_true(plan, call, schedule, attendees, week)
   }
+
+  prove weeks_held(verdicts) == held_weeks(plan)
+  prove every index, verdict in verdicts {
+    (verdict == :fits) == (Week.of(index) is some(week) and counts(plan, call, week))
+  }
+
+  prove weeks_that_fit(verdicts) == fitting_weeks(plan, call)
 }
 
 proof fn verdict_is_true(
