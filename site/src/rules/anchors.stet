@@ -4,7 +4,7 @@ import ./meaning { change_in, is_usual_start, own_call_is_ignored, time_in }
 import ./plan { Call, FirstCall, Plan, utc }
 import ./schedule {
   Attendee, Schedule, Series, Verdict, are_attendees, attendees_of, clock_in, headline_is_true,
-  is_true_year, readings_are_true, schedule_of, year_is_true,
+  is_true_year, schedule_of, year_is_true,
 }
 import ./wall_clock { WallClock }
 
@@ -105,7 +105,6 @@ fn alternative_in(
     is_true_year(verdicts, plan, call) and is_usual_start(plan, call, week, start)
   } by {
     year_is_true(plan, call, changed, attendees, verdicts)
-    readings_are_true(plan, call, changed.usual, week)
   }
 
   Alternative { call, verdicts }

@@ -52,7 +52,6 @@ pub fn events_of(schedule: Schedule) -> List<Event>? {
 
     invariant events.is_empty() == every each: Week { each >= week or schedule.is_cancelled(each) }
     invariant every event in events { event.week < week }
-    invariant every index in 1..events.size { events[index - 1].week < events[index].week }
 
     readings = schedule.counted(week) else continue
     :once(start) = readings else return none

@@ -275,8 +275,6 @@ pub fn Plan.without_spare_cities(self) -> Plan {
   in_use = @cities_in_use()
   var trimmed = copy self
   for name, _ in @cities {
-    invariant trimmed.call == @call and identical(trimmed.people, @people)
-    invariant identical(trimmed.changes, @changes)
     invariant every city: Text {
       trimmed.cities.get(city)
         == if city == utc or in_use.has(city) or _rest.has(city) { @cities.get(city) } else { none }

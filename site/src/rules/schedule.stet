@@ -395,7 +395,6 @@ pub proof fn starts_are_true(plan: Plan, call: Call, schedule: Schedule, week: W
   }
 
   move_is_true(plan, call, schedule, week)
-  readings_are_true(plan, call, schedule.usual, week)
   if schedule.moved(week) is some(moved) {
     prove every instant: Instant {
       moved.clock.readings_of(moved.move.at).has(instant)
