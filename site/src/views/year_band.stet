@@ -138,6 +138,7 @@ fn date_in(week: Week, clock: WallClock) -> Text {
 // The band draws only the reading that counts, so this gives the other.
 fn change_text(stretch: Run<Slot>, clock: WallClock) -> Text {
   if not stretch.value.is_moved { return "" }
+  if stretch.until - stretch.from > 1 { return ", moved" }
   picked = year.schedule.picked(stretch.from) else return ", moved"
   other = year.schedule.shown_starts(stretch.from)[1 - Int(picked)]
   ", picked over {time_text(clock.local_at(other))}"

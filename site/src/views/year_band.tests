@@ -52,6 +52,15 @@ test "a skipped week and a repeated one stand apart in a band" {
     == "21 Mar, 28 Mar, 4 Apr, 3 Oct, 31 Oct, 14 Nov"
 }
 
+test "a picked reading isn't said of the moved weeks that share its stretch" {
+  tab = open_tab("/")
+  open_example(tab, "A time that’s skipped, then repeated")
+  choose_weeks(tab, 35, 37)
+  move_to(tab, "Sunday", "01:30")
+  tab.click("Pick the second reading")
+  expect stretches(tab, 2).has("31 Oct to 14 Nov: 01:30, fits, moved")
+}
+
 test "each change of a gap is listed with its cause, and leads to its week" {
   tab = open_tab("/")
   expect tab.texts(css(".cause")) == [
