@@ -64,8 +64,7 @@ pub spec fn Series.is_for(self, plan: Plan, call: Call) -> Bool {
     and -7 * day <= call.first - plan.call.first <= 7 * day
 }
 
-// The series is that of the plan's own call, though it may have been dragged to another time of
-// day.
+// The series is that of the plan's own call, though it may be at another time of day.
 pub spec fn Series.shows(self, plan: Plan) -> Bool {
   @is_for(plan, plan.call.at(minute_of(@first)))
 }
@@ -364,18 +363,18 @@ pub proof fn headline_is_true(plan: Plan) {
   )
 }
 
-// That's so while the call is being dragged, too, of the call that dropping it there would give.
-pub proof fn dragged_year_is_true(plan: Plan, time: MinuteOfDay) {
-  spec dragged = schedule_of(plan).at(time)
-  claim dragged.shows(plan)
-  claim is_true_year(dragged.verdicts(attendees_of(plan)), plan, plan.call.at(time))
+// That's so when the usual call is tried at another time of day, too.
+pub proof fn retimed_year_is_true(plan: Plan, time: MinuteOfDay) {
+  spec retimed = schedule_of(plan).at(time)
+  claim retimed.shows(plan)
+  claim is_true_year(retimed.verdicts(attendees_of(plan)), plan, plan.call.at(time))
 
   year_is_true(
     plan,
     plan.call.at(time),
-    dragged,
+    retimed,
     attendees_of(plan),
-    dragged.verdicts(attendees_of(plan)),
+    retimed.verdicts(attendees_of(plan)),
   )
 }
 

@@ -3,7 +3,7 @@ import ./calendar { MinuteOfDay, day }
 import ./meaning { fitting_weeks }
 import ./plan { Plan }
 import ./schedule {
-  Attendee, Schedule, attendees_of, dragged_year_is_true, schedule_of, weeks_that_fit,
+  Attendee, Schedule, attendees_of, retimed_year_is_true, schedule_of, weeks_that_fit,
 }
 
 pub const step = 15
@@ -34,7 +34,7 @@ pub proof fn trials_are_true(plan: Plan, time: MinuteOfDay) {
     weeks_that_fit(schedule_of(plan).at(time).at(other).verdicts(attendees_of(plan)))
       == fitting_weeks(plan, plan.call.at(other))
   } by {
-    dragged_year_is_true(plan, other)
+    retimed_year_is_true(plan, other)
   }
 }
 
