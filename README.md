@@ -1,8 +1,9 @@
 # Same Moment Elsewhere
 
 A time zone converter that follows one weekly call through a year, and shows the weeks when clock
-changes push it outside someone's day. It runs in the browser, with no server. It's written in Stet,
-whose pages are experimental, and has been tried only in Chromium.
+changes push it outside someone's day. Those weeks can be moved or cancelled, and the year taken to a
+calendar. It runs in the browser, with no server. It's written in Stet, whose pages are experimental,
+and has been tried only in Chromium.
 
     stet run --watch    # serves it at http://127.0.0.1:8080 (needs Node 22.15 or later)
     stet test           # runs the tests (needs Chromium)
@@ -14,16 +15,18 @@ whose pages are experimental, and has been tried only in Chromium.
 Enter the call's day, time and length, the city it's anchored to, and each person's city, hours and
 days. Or start from one of the **Examples**. From the top, the page then shows:
 
-- **How many of the 52 weeks fit everyone.** Pick a week by clicking, dragging or the arrow keys.
+- **How many of the weeks fit everyone.** Pick a week by clicking, dragging or the arrow keys.
 - **That week's call on aligned day strips,** with the arithmetic beneath. Drag the call to move it,
-  or press Escape to call the drag off.
-- **The year band,** with each person's local time, and the weeks when gaps between cities change.
+  or press Escape to call the drag off. **Move or cancel** changes that week, or a run from it.
+- **Your changes,** with one line for weeks that were changed alike.
+- **The year band,** with each person's local time, and the weeks when gaps between cities change. On a
+  narrow screen it scrolls sideways, so that even one week's time can be read.
 - **The same call under other anchors, and at other times.** A click takes one of them.
 - **The city table,** where offsets and daylight saving rules can be edited and cities added.
 
 What's typed is taken at Enter, or on leaving the field. Changes are saved in the browser, and the last
 200 can be undone until the page is reloaded or another tab changes the plan. **Copy link** makes a
-link that holds the plan, for a colleague to open.
+link that holds the plan, for a colleague to open. **Download calendar** saves the calls as a file.
 
 ## The rules that it keeps
 
@@ -80,12 +83,12 @@ The owner has also decided these:
 - A gap that changes and changes back between two calls stays unmarked. A gap's card says which city
   is ahead or behind, or that they're level, both before and after.
 - The summary names each start that happens twice on a person's clock, once for each city, with the
-  time, the city and that city's date. A click picks that week. Weeks that are flagged for the anchor
+  time, the city and that city's date. A click picks that week. Weeks whose own time is flagged
   are left out. The year band doesn't flag these, and they don't change which weeks fit.
 - An example asks first, as a link does, unless nothing would be lost: the call and the people are
-  still an example's, whichever week it starts in, and no edited city would be replaced. **Restore
-  sample cities** asks only if it would overwrite edited cities, and names them. Declining changes
-  nothing, not even the chosen week.
+  still an example's, whichever week it starts in, no week is changed, and no edited city would be
+  replaced. **Restore sample cities** asks only if it would overwrite edited cities, and names them.
+  Declining changes nothing, not even the chosen week.
 - Leaving a city field takes a city whose whole name was typed, whatever its capitals and accents. Of
   several, it takes the one that's offered first, as Enter does. Other text puts the old city back,
   with a message. An emptied field, or Escape, puts it back with none.
@@ -103,12 +106,24 @@ Where the brief was silent, these were chosen:
   renames or replaces anyone. So it is if that tab edits someone who has no name, or a shared one.
 - Picking another weekday keeps the first call in its week, from Monday to Sunday.
 - Picking a city in **Anchored to** keeps the time as it's typed. **Anchor here** keeps the first
-  call's instant instead, or the next one's if the first is skipped or repeated. An anchor whose first
-  call would fall outside 2000 to 2999 isn't offered.
-- Gaps are measured as each call starts, or after the change if its time is skipped or repeated.
+  usual call's instant instead, or the next one's if the first is skipped or repeated. An anchor whose
+  first call would fall outside 2000 to 2999 isn't offered.
+- Gaps are measured as each usual call starts, or after the change if its time is skipped or repeated.
+- A change belongs to its usual call. It keeps its week's number if a new anchor takes that call past a
+  Sunday night, and a new **First call** then goes by the usual call's Monday-to-Sunday week.
+- The seven days are counted to the minute on the moved call's own clock, so no move is dropped as it's
+  made. Editing a city's rules can drop one too. A drag of a moved call stops at the seven days.
+- A moved call is dragged within its own day. That forgets a picked reading, as a new move does. A pick
+  is ignored while the city's rules don't repeat that time. A cancelled week has nothing to drag.
+- The offer's distance is measured within the day, so 23:45 is far from 00:15. A time that happens twice
+  is offered only if both readings fit.
+- A run is forgotten when another week is chosen, and a day or time that's typed for a move is
+  forgotten when the anchor changes.
+- A city that's in use only through a move still has its gaps, its row of arithmetic and its anchor row.
+- In the calendar, a control character in a name becomes a space, unless it's a tab or a line break.
 - The minutes by which a call is early or late are counted on that person's own clock.
-- A link or an example replaces the call, the people and the rules of their cities, and leaves the
-  table's other cities alone. UTC can't be edited, and a city that's in use can't be deleted.
+- A link or an example replaces the call, its changes, the people and the rules of the cities in use,
+  and leaves the table's other cities alone. UTC can't be edited, and a city in use can't be deleted.
 - A city has the same rules in every year, of the form "the last Sunday of March at 02:00", with its
   two changes in different months. So the table knows no history, and can't give Morocco's or
   Israel's rules exactly. A summer that would end no later than it began never happens.
@@ -131,15 +146,18 @@ meaning.stet says what a plan means, and is the place to start reading.
 
 **The same instant**
 
-- The calls are seven days apart on the anchor's clock, at the same time of day (`Series.planned`).
-- A week's call has exactly the instants at which the anchor's rules give that time: none if it's
+- The usual calls are seven days apart on the anchor's clock, at the same time of day
+  (`Series.planned`).
+- A usual call has exactly the instants at which the anchor's rules give that time: none if it's
   skipped, and both, in order, if it's repeated (`readings_are_true`, `WallClock.readings_of`).
+  So has a moved call, by its own city's rules, but for a reading that was passed over. A cancelled
+  week has none (`starts_are_true`).
 - The start and end worked out for a city are what its clock reads at the instants when the call
-  starts and ends (`local_call`). A person's year band has those starts' times of day, in every week
-  (`stretches_of`). Its dates are only tested.
+  starts and ends (`local_call`). A person's year band has the times of day of the starts that count,
+  in every week, and marks just the moved ones (`stretches_of`). Its dates are only tested.
 - In a week whose call has one reading, a city's start is listed as repeated just when its clock reads
   that time at another instant too. In other weeks none is (`repeated_starts`). That each is listed
-  only once is only tested.
+  only once, and only where someone lives, is only tested.
 - The span of the day strips holds the whole call, in each of its readings (`span_of`). Each of its
   minutes is in the hour that the strip's clock reads then, and is marked just when it's acceptable
   (`Span.hours_on`, `Span.acceptable`).
@@ -148,9 +166,9 @@ meaning.stet says what a plan means, and is the place to start reading.
 
 - A call fits someone just when each of its minutes is inside their hours, on one of their days
   (`Hours.fits`, `Hours.accepts`).
-- A week fits just when it has a call and every reading of it fits each of the plan's people, by their
-  own city's rules. The headline counts just those weeks (`headline_is_true`), and so it does during a
-  drag (`dragged_year_is_true`).
+- A week fits just when it has a call and every reading that counts fits each of the plan's people, by
+  their own city's rules. The headline counts just those weeks, out of those that aren't cancelled
+  (`headline_is_true`). A drag shows the plan that `Plan.drag` gives, so that's covered too.
 - A reason is given just when a call doesn't fit (`miss_of`). "Day off" means that it starts outside
   the hours, on a day that isn't picked. "Too early" counts up to when the hours next open, and "too
   late" from a time when they close. If the clocks don't change during a late call, and it's longer
@@ -159,24 +177,49 @@ meaning.stet says what a plan means, and is the place to start reading.
   the hours that it starts in, or the last ones before it. A break that the clocks skip doesn't end
   those hours (`miss_of`).
 
+**Changed weeks**
+
+- Moving, cancelling or putting back changes just the weeks that were asked for, and picking a reading
+  or dragging a moved call changes just its own (`Plan.change_weeks`, `Plan.pick_reading`, `Plan.drag`).
+  Every other week keeps its call (`other_weeks_keep_their_calls`), and a week with no change has its
+  usual one (`unchanged_week_is_usual`).
+- A move has the weekday and time that were given, in its usual call's Monday-to-Sunday week
+  (`time_in_week`). It's never dropped as it's made, and is judged as the offer judged it
+  (`new_move_is_as_offered`).
+- The offer is a quarter hour that fits in all those weeks, the nearest and then the earliest. There's
+  none just when no quarter hour fits (`offer_for`).
+- A new time, weekday or anchor leaves a moved call at its instant, unless it drops it
+  (`moved_call_never_shifts`). Just the moves that are over seven days away are dropped
+  (`drop_far_moves`). A new first call keeps just the changes whose weeks are still in the year, each in
+  its week (`Plan.start_on`).
+
+**The calendar**
+
+- There's one event for each week's call, with its start and its length, and no other (`events_of`,
+  `events_are_true`). There are none just when a call is skipped, or repeated with no pick, or when all
+  are cancelled. The weeks that are named are just those (`unsettled_weeks`).
+- Folding cuts a line into pieces that fit in 75 bytes with their space, and loses nothing
+  (`pieces_of`). The rest of writing the events into a file is only tested.
+
 **The year, and the other choices**
 
-- A week is marked just when a gap between two cities in use isn't what it was at the call before. It
-  lists each such pair with its old and new gap, and each clock change in between (`upsets`,
+- A week is marked just when a gap between two cities in use isn't what it was at the usual call
+  before. It lists each such pair with its old and new gap, and each clock change in between (`upsets`,
   `gaps_are_true`).
 - Each city in use, and UTC, has a row as an anchor if its first call is in range. The row keeps the
-  call's length and the shared call's instant, and shows the year that choosing it gives
-  (`alternatives`, `choosing_gives_the_row`, `Plan.set_call`). There's always a call to share
+  call's length and the shared usual call's instant, and shows the year that choosing it gives, changes
+  and all (`alternatives`, `choosing_gives_the_row`, `Plan.set_call`). There's always a call to share
   (`shared_call`).
-- Each bar of the chart has the count that moving the call to its time gives (`trials_are_true`). A
-  better time is found just when one fits more weeks, and no other beats it (`better_than`).
+- Each bar of the chart has the count that moving the usual call to its time gives
+  (`trials_are_true`). A better time is found just when one fits more weeks, and no other beats it
+  (`better_than`).
 
 **Plans and links**
 
 - A plan always has a person, a true UTC, and a row of the table for each city that it uses (`Plan`).
-- A link gives back the call, the people and their cities' rules (`fragment_of`), assuming that the
-  browser reads JSON as Stet does. Opening it takes those on, and leaves other cities alone
-  (`Plan.adopt`).
+- A link gives back the call, its changes, the people and the rules of the cities in use
+  (`fragment_of`), assuming that the browser reads JSON as Stet does. Opening it takes those on, and
+  leaves other cities alone (`Plan.adopt`).
 - An example is opened only after a yes, or after it's found to replace no work (app.stet). That's
   found just when the plan passes for an example, and none of the new one's cities has other rules in
   the table (`replaces_work`). Which plans pass for an example is only tested.
@@ -187,9 +230,14 @@ meaning.stet says what a plan means, and is the place to start reading.
 
 - **Everything that's drawn or written,** and that year.stet and the views pass the proved functions
   the right values. Page tests compare it with answers worked out by hand. They also read the views
-  back on 24 made-up plans, and after random edits, and compare them with a plain version that uses
-  Stet's time zone library (reference.tests). That covers the flags and notes on skipped and repeated
-  times, and each miss. The wording of a cause or a piece of advice is tried only on fixed examples.
+  back on 36 made-up plans, 12 of them with changes, and after random edits, and compare them with a
+  plain version that uses Stet's time zone library (reference.tests). That covers the flags and notes on
+  skipped and repeated times, and each miss. The wording of a cause, a piece of advice or a line of
+  **Your changes** is tried only on fixed examples.
+- **The calendar file's text:** its times, titles, descriptions, escapes and ids. Tests read it back with
+  a strict reader of their own (ical_reader.tests). No calendar program has been tried. Two plans' ids
+  differ as surely as 128 bits of their SHA-256 do.
+- **That each edit goes on to drop the far moves,** and the count of what went.
 - **Everything that's done:** typing, dragging, editing people and cities, undo, saving, two tabs, and
   copying and opening a link. The browser's own calendar is only imitated.
 - **That the sample cities' rules are the real ones,** against IANA's database (2026f) from 2026 to
@@ -212,4 +260,5 @@ styles. Between them, planner.stet holds the plan, and year.stet derives the res
 
 The page uses Stet's look, data_table, undo, icons, dialog, toasts, menus, tooltips, shortcuts and
 combobox. It leaves out range_slider, whose range can't run past midnight; tabs, since the views are
-meant to be seen together; and sortable, since the order of the people changes no answer.
+meant to be seen together; and sortable, since the order of the people changes no answer. **Your
+changes** is a list of sentences, so it isn't a data_table.
