@@ -222,7 +222,7 @@ meaning.stet says what a plan means, and is the place to start reading.
   leaves other cities alone (`Plan.adopt`).
 - An example is opened only after a yes, or after it's found to replace no work (app.stet). That's
   found just when the plan passes for an example, and none of the new one's cities has other rules in
-  the table (`replaces_work`). Which plans pass for an example is only tested.
+  the table (`replaces_work`). One with a changed week never passes. Which others do is only tested.
 - The cities that count as edited are just those whose rules differ from the sample's
   (`Plan.cities_unlike`). That Restore asks about them is only tested.
 

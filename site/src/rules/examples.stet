@@ -25,6 +25,9 @@ pub fn replaces_work(opened: Plan, plan: Plan) -> Bool {
       if opened.uses(city) { opened.cities.get(city) == zone }
     })
 
+  // Nobody loses a moved or cancelled week to an example without being asked.
+  claim plan.changes.is_empty() or result
+
   in_use = opened.cities_in_use()
   not is_an_example(plan) or plan.cities_unlike(opened.cities).any(city => in_use.has(city))
 }
