@@ -18,6 +18,7 @@ days. Or start from one of the **Examples**. From the top, the page then shows:
 - **How many of the weeks fit everyone.** Pick a week by clicking, dragging or the arrow keys.
 - **That week's call on aligned day strips,** with the arithmetic beneath. Drag the call to move it,
   or press Escape to call the drag off. **Move or cancel** changes that week, or a run from it.
+  **Copy times,** beside the date, copies that week's call as a message for a chat.
 - **Your changes,** with one line for weeks that were changed alike.
 - **The year band,** with each person's local time, and the weeks when gaps between cities change. On a
   narrow screen it scrolls sideways, so that even one week's time can be read.
@@ -43,6 +44,8 @@ link that holds the plan, for a colleague to open. **Download calendar** saves t
 9. Changing some weeks never alters another week's call, and a plan with no changes has just its usual
    calls.
 10. Editing the usual time, weekday or anchor never shifts a moved call.
+11. A copied message is for the week that's showing, with the latest edits. Copying changes neither the
+    plan nor the chosen week, and adds nothing to Undo.
 
 ### Changing weeks
 
@@ -75,6 +78,26 @@ link that holds the plan, for a colleague to open. **Download calendar** saves t
   a city in use makes another plan, and **all** its ids are new. Importing that adds a second set of
   events, and neither updates nor removes the first. So delete the old ones first, which is easiest if
   they were imported into a calendar of their own.
+
+### The message
+
+    Weekly call, 1 h, moved
+    Maya and Person 3 (New York): Tue 2 Mar, 18:30–19:30, outside Person 3’s hours
+    Imogen (London): Tue 2 Mar, 23:30 to Wed 3 Mar, 00:30, outside Imogen’s hours
+
+- **Copy times** copies plain text, and says that it did, or that the browser wouldn't.
+- There's a line for each city where someone lives, in the order of the people. It ends by saying whose
+  hours the call misses. A call that runs past midnight has both dates, and one that ends then has one.
+- A cancelled week gives one sentence, with the usual call's date in the anchor's city.
+
+Its readers won't see the page, so the message keeps rules 2 and 3 by itself. These were chosen:
+
+- If the call's time is skipped, a sentence says so in place of the cities' lines.
+- If it happens twice, a sentence says so, and the lines are given for each reading. Once one is picked,
+  only its lines are given, and the week is called moved, as it is on the page.
+- A line says in brackets if that city's clocks change during the call or as it ends, and which is meant
+  if its start or end happens twice there.
+- A line break or another control character in a name, which a link can bring, becomes a space.
 
 ### Other decisions
 
