@@ -192,6 +192,12 @@ pub fn local_call(clock: WallClock, instant: Start, length: Length) -> LocalCall
   }
 }
 
+// The midnight that ends a day is written with that day's date.
+pub fn LocalCall.has_one_date(self) -> Bool {
+  midnight = day_of(@start) * day
+  midnight <= @end <= midnight + day
+}
+
 pub fn Series.at(self, time: MinuteOfDay) -> Series {
   claim day_of(result.first) == day_of(@first) and minute_of(result.first) == time
   claim result.clock == @clock and result.length == @length

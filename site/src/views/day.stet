@@ -1,7 +1,7 @@
 // One week's call, as each person's clock shows it.
 import icons { Icon }
 import ../planner
-import ../rules/calendar { Instant, day, day_of, week_count }
+import ../rules/calendar { Instant, day_of, week_count }
 import ../rules/changes { Reading }
 import ../rules/misses { Miss, miss_of }
 import ../rules/schedule { Attendee, local_call }
@@ -130,8 +130,7 @@ view Times(clock: WallClock, start: Instant, index: Int) {
   }
   <span class="date" class.other-day={day_of(@call.start) != day_of(year.planned)}>
     {date_text(@call.start)}
-    midnight = day_of(@call.start) * day
-    if not (midnight <= @call.end <= midnight + day) { " to {date_text(@call.end)}" }
+    if not @call.has_one_date() { " to {date_text(@call.end)}" }
   </span>
   <b class="time">"{time_text(@call.start)}–{time_text(@call.end)}"</b>
 }
