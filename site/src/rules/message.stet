@@ -78,11 +78,35 @@ fn CityLine.text(self) -> Text {
   var text = "{list_text(@names)} ({@city}): {date_text(@call.start)}, {time_text(@call.start)}"
   text += if @call.has_one_date() { "–" } else { " to {date_text(@call.end)}, " }
   text += time_text(@call.end)
+  notes = @clock_notes()
+  if not notes.is_empty() { text += " ({notes.join("; ")})" }
   if not @missed.is_empty() {
     text += ", outside {list_text(@missed.map(name => "{name}’s"))} hours"
   }
 
   text
+}
+
+// Without these, the times could mean two instants, or seem to give the call another length.
+fn CityLine.clock_notes(self) -> List<Text> {
+  var notes = List<Text>()
+  if @call.runs_to != @call.end {
+    notes.push("clocks change as it ends")
+  } else if @call.start_offset != @call.end_offset {
+    notes.push("clocks change mid-call")
+  }
+
+  for (verb, local, offset) in [
+    ("starts", @call.start, @call.start_offset),
+    ("ends", @call.end, @call.end_offset),
+  ] {
+    :twice(first, second) = @clock.readings_of(local) else continue
+    both = "{time_text(first)} and {time_text(second)} UTC"
+    which = if local - offset == first { "first" } else { "second" }
+    notes.push("{time_text(local)} happens twice, at {both}, and it {verb} at the {which}")
+  }
+
+  notes
 }
 
 // A name that came in a link can hold anything, and mustn't begin a line of its own.

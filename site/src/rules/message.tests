@@ -1,5 +1,6 @@
 import ./changes { Weeks }
 import ./helpers { at, plan_of }
+import ./made_up { make_up, make_up_changed, reference_for }
 import ./plan { Call, Person }
 
 // Its first call is on Tuesday 2 March 2027, at 15:00 in New York.
@@ -76,6 +77,32 @@ test "a time that happens twice gives both readings, until one is picked" {
   expect lines_in(plan) == ["Weekly call, 1 h, moved", first]
   plan.pick_reading(0, :second)
   expect lines_in(plan) == ["Weekly call, 1 h, moved", second]
+}
+
+// New York goes forward at 07:00 UTC on 14 March, and back at 06:00 UTC on 7 November.
+test "a line says when its city's clocks change, and which of a repeated time is meant" {
+  twice = "01:30 happens twice, at 05:30 and 06:30 UTC, and it"
+  (first, expected) = each(
+    ("2027-03-14 06:30", "Sun 14 Mar, 01:30–03:30 (clocks change mid-call)"),
+    ("2027-03-14 06:00", "Sun 14 Mar, 01:00–03:00 (clocks change as it ends)"),
+    ("2027-11-07 04:30", "Sun 7 Nov, 00:30–01:30 ({twice} ends at the first)"),
+    ("2027-11-07 06:30", "Sun 7 Nov, 01:30–02:30 ({twice} starts at the second)"),
+    (
+      "2027-11-07 05:30",
+      "Sun 7 Nov, 01:30–01:30 (clocks change mid-call; {twice} starts at the first; {twice} ends at the second)",
+    ),
+  )
+  var plan = four_continents()
+  plan.set_call(Call { ..plan.call, anchor: "UTC", first: at(first) })
+  expect lines_in(plan)[1] == "Maya (New York): {expected}, outside Maya’s hours"
+}
+
+test "any plan's message is the plain version's" (seed: u64, other_week: Week) {
+  for made in [make_up(seed), make_up_changed(seed)] {
+    for week in [made.week, other_week] {
+      expect message_of(made.plan, week) == reference_for(made.plan).message(week)
+    }
+  }
 }
 
 test "no name can break a line" {

@@ -204,6 +204,81 @@ pub fn Reference.alternatives(self) -> List<Reference> {
   })
 }
 
+pub fn Reference.message(self, week: Int) -> Text {
+  if @is_cancelled(week) {
+    return "The weekly call of {written("%a %-d %b", @usual(week))} ({@call.anchor}) is cancelled."
+  }
+
+  moved = if @move_in(week) is none { "" } else { ", moved" }
+  time = written("%H:%M", @planned(week))
+  place = "in {@city_of(week)} on {written("%a %-d %b", @planned(week))}"
+  "Weekly call, {duration(@call.length)}{moved}\n" + match @counted(week) {
+    [only] => @city_lines(only)
+    [first, second] =>
+      "{time} happens twice {place}, as the clocks go back. It isn’t settled which is meant.\n"
+        + "If it’s the first:\n{@city_lines(first)}\nIf it’s the second:\n{@city_lines(second)}"
+    else => "{time} never happens {place}, as the clocks go forward. The call needs another time."
+  }
+}
+
+fn Reference.city_lines(self, start: Int) -> Text {
+  var names = Map<Text, List<Text>>(), missed = Map<Text, List<Text>>()
+  for index, person in @people {
+    name: Text = if person.name.is_blank() { "Person {index + 1}" } else { person.name }
+    names.get_or_insert(person.city, []).push(name)
+    if not @suits(person, start) { missed.get_or_insert(person.city, []).push("{name}’s") }
+  }
+
+  names.map((city, here) => {
+    outside = missed.get(city).map(whose => ", outside {listed(whose)} hours") else ""
+    "{listed(here)} ({city}): {@times_in(city, start)}{outside}"
+  }).join("\n")
+}
+
+fn Reference.times_in(self, city: Str, start: Int) -> Text {
+  end = start + @call.length
+  (begins, ends) = (@local_in(city, start), @local_in(city, end))
+  is_one_date = ends / 1440 == begins / 1440 or ends == (begins / 1440 + 1) * 1440
+  times = written("%a %-d %b, %H:%M", begins)
+    + written(if is_one_date { "–%H:%M" } else { " to %a %-d %b, %H:%M" }, ends)
+
+  var notes = List<Text>()
+  if ends != @local_in(city, end - 1) + 1 {
+    notes.push("clocks change as it ends")
+  } else if ends != begins + @call.length {
+    notes.push("clocks change mid-call")
+  }
+
+  for instant in [start, end] {
+    local = @local_in(city, instant)
+    [first, second] = @instants_of(city, local) else continue
+    notes.push(
+      written("%H:%M happens twice, ", local)
+        + written("at %H:%M ", first)
+        + written("and %H:%M UTC, ", second)
+        + "and it {if instant == start { "starts" } else { "ends" }} "
+        + "at the {if instant == second { "second" } else { "first" }}"
+    )
+  }
+
+  if notes.is_empty() { times } else { "{times} ({notes.join("; ")})" }
+}
+
+fn listed(items: [Text]) -> Text {
+  var text = ""
+  for index, item in items {
+    if index > 0 { text += if index == items.size - 1 { " and " } else { ", " } }
+    text += item
+  }
+
+  text
+}
+
+pub fn duration(minutes: Int) -> Text {
+  parts: List<Text> = ["{minutes / 60} h", "{minutes % 60} min"]
+  parts.filter(part => not part.starts_with("0")).join(" ")
+}
+
 fn Reference.gap(self, one: Str, other: Str, week: Int) -> Int {
   instant = match @lookup(@call.anchor, @usual(week)) {
     :unique(moment) | :ambiguous(_, moment) | :skipped(_, moment) => minutes_of(moment)

@@ -3,7 +3,7 @@ import test_tabs { BoundingBox, BrowserTab, css }
 import ../rules/ical_reader { events_in }
 import ../rules/misses { Miss }
 import ../rules/plan { Call }
-import ../rules/reference { Reference, is_free, local_on, written }
+import ../rules/reference { Reference, duration, is_free, local_on, written }
 
 pub fn expect_page(tab: BrowserTab, plan: Reference) {
   week = (tab.value(css(".picker input")).to_int() else panic("the week isn't a number")) - 1
@@ -382,9 +382,4 @@ fn gap_words(gap: Int, ahead: Str, level: Str) -> Text {
   if gap > 0 { return "{duration(gap)} {ahead}" }
   if gap < 0 { return "{duration(-gap)} behind" }
   level
-}
-
-fn duration(minutes: Int) -> Text {
-  parts: List<Text> = ["{minutes / 60} h", "{minutes % 60} min"]
-  parts.filter(part => not part.starts_with("0")).join(" ")
 }
