@@ -7,6 +7,7 @@ import ./planner
 import ./views/call_form { CallForm }
 import ./views/change_list { ChangeList }
 import ./views/city_table { CityTable }
+import ./views/copy_times { BrowserCopier, Copier }
 import ./views/day { Day }
 import ./views/download { DownloadNotice }
 import ./views/other_anchors { OtherAnchors }
@@ -15,6 +16,8 @@ import ./views/people { People }
 import ./views/summary { Summary }
 import ./views/toolbar { Toolbar }
 import ./views/year_band { YearBand }
+
+with Copier = BrowserCopier {}
 
 claim before planner.load_example(example) {
   planner.would_lose_work(example) returned false or dialog.confirm returned true

@@ -5,6 +5,14 @@ p { margin: 0 }
 /* The arrows hold still as a week's badge comes and goes. */
 header .row { margin-inline-start: auto }
 
+/* Nor does a longer date move them. Where some dates need a line to themselves, or two, all get that. */
+header { container-type: inline-size }
+.heading { display: flex; gap: 0.75rem; align-items: center }
+.heading h2 { line-height: 1.5rem }
+.heading :global(button) { flex: none }
+@container (width < 48rem) { .heading { flex-basis: 100%; justify-content: space-between } }
+@container (width < 30rem) { .heading { min-height: 3rem } }
+
 .strips { position: relative; isolation: isolate; container-type: inline-size }
 
 .beam {

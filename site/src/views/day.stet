@@ -10,12 +10,16 @@ import ../wording { date_and_time, date_text, length_text, long_date_text, readi
 import ../year
 import ./arithmetic { Arithmetic }
 import ./change_form { ChangeForm }
+import ./copy_times { CopyTimesButton }
 import ./strip { Piece, Strip }
 
 pub view Day() {
   <section id="day" class="panel" aria-labelledby="day-title">
     <header>
-      <h2 id="day-title">{long_date_text(year.planned)}</h2>
+      <div class="heading">
+        <h2 id="day-title">{long_date_text(year.planned)}</h2>
+        <CopyTimesButton/>
+      </div>
       <div class="row">
         if year.is_cancelled { <span class="badge">"Cancelled"</span> }
         if year.move is not none { <span class="badge primary">"Moved"</span> }

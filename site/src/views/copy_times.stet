@@ -1,0 +1,50 @@
+// The button that copies the chosen week's call as a message.
+import browser
+import icons { Icon }
+import widgets/toasts
+import ../rules/message { message_of }
+import ../year
+
+// A test's browser always copies, so a test puts an unwilling one in this one's place.
+pub port Copier {
+  write(text: Str) within forever -> copied | refused
+}
+
+pub data BrowserCopier {}
+
+pub BrowserCopier is Copier {
+  fn write(self, text: Str) -> Copier.write {
+    if await Clipboard.write(text) { :copied } else { :refused }
+  }
+}
+
+// Leaving a field takes what was typed there, which can move the button from under the pointer. So
+// the focus stays in the field until the press is over.
+pub view CopyTimesButton() {
+  <button
+    id="copy-times"
+    class="small"
+    on.mousedown={event.prevent_default()}
+    on.click={copy_times()}
+  >
+    <Icon name={icons.clipboard_copy}/>"Copy times"
+  </button>
+}
+
+// A second press may be for another week, so it isn't dropped while the browser is still answering.
+action copy_times() {
+  restart if running
+
+  // The field is left now, and its edit is in the plan by the next draw. `Window.focus` would act
+  // only after that.
+  button = browser.document.get_element_by_id("copy-times")?.as<browser.HTMLElement>()
+    else panic("the button isn't drawn")
+  button.focus()
+  await next_draw()
+
+  if await Copier.write(message_of(year.previewed, year.week)) is :copied {
+    toasts.show("Times copied, ready to paste.", kind: :success)
+  } else {
+    toasts.show("This browser wouldn’t copy the times.", kind: :error)
+  }
+}
