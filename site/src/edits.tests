@@ -10,7 +10,7 @@ import ./rules/made_up { make_up, make_up_changed, reference_for }
 import ./rules/plan { Person }
 import ./rules/reference { Reference, written }
 import ./views/helpers { choose_weeks, enter, move_to }
-import ./views/read_back { expect_download, expect_page }
+import ./views/read_back { expect_download, expect_message, expect_page }
 
 with test_tabs
 
@@ -57,6 +57,7 @@ test "after each of a run of random edits, every view agrees with the plain vers
     }
   }
 
+  expect_message(tab, plan)
   tab.click("Copy link")
   link = tab.copied() else panic("nothing was copied")
   tab.reload()

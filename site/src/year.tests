@@ -4,7 +4,7 @@ import ./rules/helpers { at, plan_of }
 import ./rules/links { fragment_of }
 import ./rules/made_up { changed_page_seeds, make_up, make_up_changed, page_seeds, reference_for }
 import ./rules/plan { Call, Person }
-import ./views/read_back { expect_download, expect_page }
+import ./views/read_back { expect_download, expect_message, expect_page }
 
 with test_tabs
 
@@ -23,6 +23,7 @@ test "every view of a plan with made-up changes agrees with the plain version" {
   tab.type("Week", "{made.week + 1}")
   expect_page(tab, reference_for(made.plan))
   expect_download(tab, reference_for(made.plan))
+  expect_message(tab, reference_for(made.plan))
 }
 
 test "every view agrees with the plain version when one week is left, or none" {

@@ -6,7 +6,7 @@ import ../rules/plan { Call }
 import ../rules/reference { Reference, duration, is_free, local_on, written }
 
 pub fn expect_page(tab: BrowserTab, plan: Reference) {
-  week = (tab.value(css(".picker input")).to_int() else panic("the week isn't a number")) - 1
+  week = chosen_week(tab)
   expect_summary(tab, plan)
   expect_readings(tab, plan, week)
   expect_repeats(tab, plan, week)
@@ -30,6 +30,17 @@ pub fn expect_download(tab: BrowserTab, plan: Reference) {
   file = tab.downloads().first() else return
   expect events_in(file.body).map(event => event["DTSTART"])
     == calls.map(starts => written("%Y%m%dT%H%M%SZ", starts[0]))
+}
+
+pub fn expect_message(tab: BrowserTab, plan: Reference) {
+  (week, saved) = (chosen_week(tab), tab.stored(:local, "plan"))
+  tab.click("Copy times")
+  expect tab.copied() == plan.message(week)
+  expect chosen_week(tab) == week and tab.stored(:local, "plan") == saved
+}
+
+fn chosen_week(tab: BrowserTab) -> Int {
+  (tab.value(css(".picker input")).to_int() else panic("the week isn't a number")) - 1
 }
 
 fn expect_summary(tab: BrowserTab, plan: Reference) {
