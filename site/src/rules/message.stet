@@ -1,10 +1,14 @@
 // Writes one week's call as a message, for people who won't see the page.
 import unicode
 import ../wording { date_text, length_text, list_text, time_text }
-import ./calendar { Start, Week }
+import ./calendar { Start, Week, day }
 import ./hours { Length }
+import ./meaning { suits, time_in }
 import ./plan { Plan }
-import ./schedule { Attendee, LocalCall, attendees_of, local_call, schedule_of }
+import ./schedule {
+  Attendee, LocalCall, are_attendees, attendees_of, fit_is_true, keeps_time, local_call,
+  schedule_of,
+}
 import ./wall_clock { WallClock }
 
 // What the people in one city are told. `missed` names those whose hours the call is outside.
@@ -56,8 +60,36 @@ fn times_of(attendees: [Attendee], start: Start, length: Length) -> List<Text> {
 }
 
 fn city_lines(attendees: [Attendee], start: Start, length: Length) -> List<CityLine> {
+  claim every line in result { line.is_for(attendees, start, length) }
+
+  // Nobody is left without a line, and no city has two.
+  claim every attendee in attendees {
+    any line in result { line.city == attendee.city }
+  }
+
+  claim every later, line in result {
+    every earlier in 0..later { result[earlier].city != line.city }
+  }
+
+  // Ahead of anyone on a later line, there's someone on each earlier one.
+  claim every later, line in result {
+    every earlier in 0..later { comes_first(result[earlier].city, line.city, attendees) }
+  }
+
   var lines = List<CityLine>()
-  for attendee in attendees {
+  for done, attendee in attendees {
+    invariant every index in 0..done {
+      any line in lines { line.city == attendees[index].city }
+    }
+
+    invariant every line in lines {
+      any index in 0..done { attendees[index].city == line.city }
+    }
+
+    invariant every later, line in lines {
+      every earlier in 0..later { comes_first(lines[earlier].city, line.city, attendees) }
+    }
+
     if lines.any(line => line.city == attendee.city) { continue }
     locals = attendees.filter(other => other.city == attendee.city)
     lines.push(CityLine {
@@ -72,6 +104,67 @@ fn city_lines(attendees: [Attendee], start: Start, length: Length) -> List<CityL
   }
 
   lines
+}
+
+// The line has just its city's people, in order, and the call on the clock of one of them.
+spec fn CityLine.is_for(self, attendees: [Attendee], start: Start, length: Length) -> Bool {
+  locals = attendees.filter(attendee => attendee.city == @city)
+  @names == locals.map(local => local.name)
+    and @missed == locals
+      .filter(local => not local.hours.fits(local.clock, start, length))
+      .map(local => local.name)
+    and @call == local_call(@clock, start, length)
+    and any attendee in attendees { attendee.city == @city and attendee.clock == @clock }
+}
+
+spec fn comes_first(city: Str, other: Str, attendees: [Attendee]) -> Bool {
+  any first in 0..attendees.size {
+    attendees[first].city == city and every index in 0..first { attendees[index].city != other }
+  }
+}
+
+// Nobody is told a time at which their own city's clock doesn't have the call, and a line warns
+// just when the call would keep someone there outside their hours.
+spec fn CityLine.is_true(self, plan: Plan, start: Start) -> Bool {
+  @call.start == time_in(plan, @city, start)
+    and @call.end == time_in(plan, @city, start + plan.call.length)
+    and @missed.is_empty() == every person in plan.people {
+      person.city != @city or suits(plan, plan.call, person, start)
+    }
+}
+
+pub proof fn city_lines_are_true(plan: Plan, week: Week, start: Start) {
+  require schedule_of(plan).starts(week).has(start)
+
+  spec lines = city_lines(attendees_of(plan), start, plan.call.length)
+  claim every line in lines { line.is_true(plan, start) }
+
+  prove schedule_of(plan).clock(week).local_at(start) == schedule_of(plan).planned(week)
+  prove plan.call.first - 10 * day <= schedule_of(plan).planned(week) <= plan.call.first + 370 * day
+  prove plan.call.first - 28 * day <= start <= plan.call.first + 390 * day
+  prove are_attendees(attendees_of(plan), plan)
+  prove every line in lines { line.is_for(attendees_of(plan), start, plan.call.length) }
+  prove every line in lines { line.is_true(plan, start) } by {
+    line_is_true(line, plan, attendees_of(plan), start)
+  }
+}
+
+proof fn line_is_true(line: CityLine, plan: Plan, attendees: [Attendee], start: Start) {
+  require are_attendees(attendees, plan) and line.is_for(attendees, start, plan.call.length)
+  require plan.call.first - 28 * day <= start <= plan.call.first + 390 * day
+  claim line.is_true(plan, start)
+
+  prove keeps_time(line.clock, plan, line.city)
+  prove line.missed.is_empty() == every attendee in attendees {
+    attendee.city != line.city or attendee.hours.fits(attendee.clock, start, plan.call.length)
+  }
+
+  prove every index, person in plan.people {
+    attendees[index].hours.fits(attendees[index].clock, start, plan.call.length)
+      == suits(plan, plan.call, person, start)
+  } by {
+    fit_is_true(plan, plan.call, person, attendees[index].clock, start)
+  }
 }
 
 fn CityLine.text(self) -> Text {

@@ -229,10 +229,12 @@ fn Reference.city_lines(self, start: Int) -> Text {
     if not @suits(person, start) { missed.get_or_insert(person.city, []).push("{name}’s") }
   }
 
-  names.map((city, here) => {
-    outside = missed.get(city).map(whose => ", outside {listed(whose)} hours") else ""
-    "{listed(here)} ({city}): {@times_in(city, start)}{outside}"
-  }).join("\n")
+  names
+    .map((city, here) => {
+      outside = missed.get(city).map(whose => ", outside {listed(whose)} hours") else ""
+      "{listed(here)} ({city}): {@times_in(city, start)}{outside}"
+    })
+    .join("\n")
 }
 
 fn Reference.times_in(self, city: Str, start: Int) -> Text {
@@ -267,7 +269,10 @@ fn Reference.times_in(self, city: Str, start: Int) -> Text {
 fn listed(items: [Text]) -> Text {
   var text = ""
   for index, item in items {
-    if index > 0 { text += if index == items.size - 1 { " and " } else { ", " } }
+    if index > 0 {
+      text += if index == items.size - 1 { " and " } else { ", " }
+    }
+
     text += item
   }
 

@@ -35,6 +35,9 @@ pub view CopyTimesButton() {
 action copy_times() {
   restart if running
 
+  claim never uses Storage
+  claim year.show_week never called
+
   // The field is left now, and its edit is in the plan by the next draw. `Window.focus` would act
   // only after that.
   button = browser.document.get_element_by_id("copy-times")?.as<browser.HTMLElement>()

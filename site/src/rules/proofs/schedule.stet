@@ -50,7 +50,7 @@ proof fn verdict_is_true(
   }
 }
 
-proof fn fit_is_true(plan: Plan, call: Call, person: Person, clock: WallClock, start: Start) {
+pub proof fn fit_is_true(plan: Plan, call: Call, person: Person, clock: WallClock, start: Start) {
   require keeps_time(clock, plan, person.city)
   require plan.call.first - 28 * day <= start <= plan.call.first + 391 * day
   claim person.hours.fits(clock, start, call.length) == suits(plan, call, person, start)
