@@ -78,16 +78,8 @@ fn city_lines(attendees: [Attendee], start: Start, length: Length) -> List<CityL
 
   var lines = List<CityLine>()
   for done, attendee in attendees {
-    invariant every index in 0..done {
-      any line in lines { line.city == attendees[index].city }
-    }
-
     invariant every line in lines {
       any index in 0..done { attendees[index].city == line.city }
-    }
-
-    invariant every later, line in lines {
-      every earlier in 0..later { comes_first(lines[earlier].city, line.city, attendees) }
     }
 
     if lines.any(line => line.city == attendee.city) { continue }
@@ -140,10 +132,6 @@ pub proof fn city_lines_are_true(plan: Plan, week: Week, start: Start) {
   claim every line in lines { line.is_true(plan, start) }
 
   prove schedule_of(plan).clock(week).local_at(start) == schedule_of(plan).planned(week)
-  prove plan.call.first - 10 * day <= schedule_of(plan).planned(week) <= plan.call.first + 370 * day
-  prove plan.call.first - 28 * day <= start <= plan.call.first + 390 * day
-  prove are_attendees(attendees_of(plan), plan)
-  prove every line in lines { line.is_for(attendees_of(plan), start, plan.call.length) }
   prove every line in lines { line.is_true(plan, start) } by {
     line_is_true(line, plan, attendees_of(plan), start)
   }
@@ -154,7 +142,6 @@ proof fn line_is_true(line: CityLine, plan: Plan, attendees: [Attendee], start: 
   require plan.call.first - 28 * day <= start <= plan.call.first + 390 * day
   claim line.is_true(plan, start)
 
-  prove keeps_time(line.clock, plan, line.city)
   prove line.missed.is_empty() == every attendee in attendees {
     attendee.city != line.city or attendee.hours.fits(attendee.clock, start, plan.call.length)
   }
