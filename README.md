@@ -97,6 +97,8 @@ Its readers won't see the page, so the message keeps rules 2 and 3 by itself. Th
   only its lines are given, and the week is called moved, as it is on the page.
 - A line says in brackets if that city's clocks change during the call or as it ends, and which is meant
   if its start or end happens twice there.
+- Pressing the button takes what's still being typed in a field, as leaving it always does. A move that
+  was typed but not yet made isn't in the message.
 - A line break or another control character in a name, which a link can bring, becomes a space.
 
 ### Other decisions
@@ -153,9 +155,9 @@ Where the brief was silent, these were chosen:
 
 ## What's proved
 
-These claims are in site/src/rules, but for one in app.stet, and cover every call of their functions
-that returns. They run from the plan that was entered to the values that the views are given.
-meaning.stet says what a plan means, and is the place to start reading.
+These claims are in site/src/rules, but for those in app.stet and copy_times.stet, and cover every call
+of their functions that returns. They run from the plan that was entered to the values that the views
+are given. meaning.stet says what a plan means, and is the place to start reading.
 
 **From the table to a clock**
 
@@ -224,6 +226,16 @@ meaning.stet says what a plan means, and is the place to start reading.
 - Folding cuts a line into pieces that fit in 75 bytes with their space, and loses nothing
   (`pieces_of`). The rest of writing the events into a file is only tested.
 
+**The message**
+
+- Each city where someone lives has just one line, in the order of the people. The line holds just that
+  city's people, and as missed just those whom the call doesn't fit (`city_lines`).
+- For any start that counts, a line's start and end are what that city's rules give then, and it warns
+  just when the call is outside the hours of someone there (`city_lines_are_true`). Choosing the start,
+  and putting the lines into words, are only tested.
+- Copying neither saves a plan nor chooses a week (`copy_times`). A field that it leaves still takes
+  what was typed there, as an edit of its own.
+
 **The year, and the other choices**
 
 - A week is marked just when a gap between two cities in use isn't what it was at the usual call
@@ -260,6 +272,9 @@ meaning.stet says what a plan means, and is the place to start reading.
 - **The calendar file's text:** its times, titles, descriptions, escapes and ids. Tests read it back with
   a strict reader of their own (ical_reader.tests). No calendar program has been tried. Two plans' ids
   differ as surely as 128 bits of their SHA-256 do.
+- **The message's text,** against fixed examples and the plain version, and that it's for the week
+  that's showing and leaves Undo alone. A browser that won't copy is only imitated, and one that's slow
+  to answer isn't tried.
 - **That each edit goes on to drop the far moves,** and the count of what went.
 - **Everything that's done:** typing, dragging, editing people and cities, undo, saving, two tabs, and
   copying and opening a link. The browser's own calendar is only imitated.
