@@ -6,8 +6,7 @@ import ./hours { Length }
 import ./meaning { suits, time_in }
 import ./plan { Plan }
 import ./schedule {
-  Attendee, LocalCall, are_attendees, attendees_of, fit_is_true, keeps_time, local_call,
-  schedule_of,
+  Attendee, LocalCall, are_attendees, attendees_of, fit_is_true, local_call, schedule_of,
 }
 import ./wall_clock { WallClock }
 
