@@ -76,7 +76,13 @@ test "after random clicks and typing, every view shows the plan that's saved" {
   tab = open_tab("/")
   open_example(tab, "A time that’s skipped, then repeated")
   for _ in 0..4 {
-    tab.run_random_steps(15)
+    // If a reload makes the page shorter, it's held at its end until a key or the wheel is used.
+    // The steps scroll by script, which doesn't let it go, so a key that does nothing is pressed.
+    for _ in 0..15 {
+      tab.run_random_steps(1)
+      tab.press("shift")
+    }
+
     tab.press("escape")
     saved = tab.stored(:local, "plan") else panic("nothing was saved")
     expect_page(tab, reference_for(json.decode<Plan>(saved)))
