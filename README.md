@@ -155,9 +155,12 @@ Where the brief was silent, these were chosen:
 
 ## What's proved
 
-These claims are in site/src/rules, but for those in app.stet and copy_times.stet, and cover every call
-of their functions that returns. They run from the plan that was entered to the values that the views
-are given. meaning.stet says what a plan means, and is the place to start reading.
+The proofs cover the working out, from the plan that was entered to the values that the page is given
+to draw. They hold for any input on which a function returns. The claims are in site/src/rules, apart
+from those in app.stet and copy_times.stet. Start with meaning.stet, which says what a plan means.
+
+A *reading* is an instant at which a clock shows the call's time, so a repeated time has two. Both
+*count* until one is picked.
 
 **From the table to a clock**
 
@@ -175,8 +178,8 @@ are given. meaning.stet says what a plan means, and is the place to start readin
   (`Series.planned`).
 - A usual call has exactly the instants at which the anchor's rules give that time: none if it's
   skipped, and both, in order, if it's repeated (`readings_are_true`, `WallClock.readings_of`).
-  So has a moved call, by its own city's rules, but for a reading that was passed over. A cancelled
-  week has none (`starts_are_true`).
+  A moved call goes by its own city's rules in the same way, and keeps only the picked reading if
+  there is one. A cancelled week has none (`starts_are_true`).
 - The start and end worked out for a city are what its clock reads at the instants when the call
   starts and ends (`local_call`). A person's year band has the times of day of the starts that count,
   in every week, and marks just the moved ones (`stretches_of`). Its dates are only tested.
@@ -193,26 +196,30 @@ are given. meaning.stet says what a plan means, and is the place to start readin
   (`Hours.fits`, `Hours.accepts`).
 - A week fits just when it has a call and every reading that counts fits each of the plan's people, by
   their own city's rules. The headline counts just those weeks, out of those that aren't cancelled
-  (`headline_is_true`). A drag shows the plan that `Plan.drag` gives, so that's covered too.
+  (`headline_is_true`). The headline during a drag is worked out in the same way.
 - A reason is given just when a call doesn't fit (`miss_of`). "Day off" means that it starts outside
   the hours, on a day that isn't picked. "Too early" counts up to when the hours next open, and "too
   late" from a time when they close. If the clocks don't change during a late call, and it's longer
   than that, cutting just those minutes makes it fit.
-- The clocks are blamed for a miss only if they change during the call, and it still ends no later than
-  the hours that it starts in, or the last ones before it. A break that the clocks skip doesn't end
-  those hours (`miss_of`).
+- A miss is blamed on the clocks only if they change during the call, and the call doesn't end late.
+  Late means after the end of the hours that it starts in, or else of the last ones before it. If the
+  clocks jump over a break in someone's hours, those hours count as unbroken (`miss_of`).
 
 **Changed weeks**
 
-- Moving, cancelling or putting back changes just the weeks that were asked for, and picking a reading
-  or dragging a moved call changes just its own (`Plan.change_weeks`, `Plan.pick_reading`, `Plan.drag`).
-  Every other week keeps its call (`other_weeks_keep_their_calls`), and a week with no change has its
-  usual one (`unchanged_week_is_usual`).
+- Moving, cancelling or putting back changes no week outside the chosen run (`Plan.change_weeks`).
+  Which weeks are in a run, and that they do get cancelled or put back, are only tested.
+- Picking a reading, or dragging a moved call, changes just that week (`Plan.pick_reading`,
+  `Plan.drag`).
+- When some weeks are changed, every other week keeps its call (`other_weeks_keep_their_calls`). A week
+  with no change has its usual call (`unchanged_week_is_usual`).
 - A move has the weekday and time that were given, in its usual call's Monday-to-Sunday week
-  (`time_in_week`). It's never dropped as it's made, and is judged as the offer judged it
+  (`time_in_week`). It's never dropped as it's made, and is judged like any call at that time
   (`new_move_is_as_offered`).
-- The offer is a quarter hour that fits in all those weeks, the nearest and then the earliest. There's
-  none just when no quarter hour fits (`offer_for`).
+- The time that's offered for a move should be the nearest quarter hour that fits in all the chosen
+  weeks. Only the search is proved: it passes over no quarter hour, and takes the earlier on a tie
+  (`offer_for`). Its check that a time fits in all those weeks, and its measure of nearness, are only
+  tested.
 - A new time, weekday or anchor leaves a moved call at its instant, unless it drops it
   (`moved_call_never_shifts`). Just the moves that are over seven days away are dropped
   (`drop_far_moves`). A new first call keeps just the changes whose weeks are still in the year, each in
@@ -221,30 +228,31 @@ are given. meaning.stet says what a plan means, and is the place to start readin
 **The calendar**
 
 - There's one event for each week's call, with its start and its length, and no other (`events_of`,
-  `events_are_true`). There are none just when a call is skipped, or repeated with no pick, or when all
-  are cancelled. The weeks that are named are just those (`unsettled_weeks`).
-- Folding cuts a line into pieces that fit in 75 bytes with their space, and loses nothing
-  (`pieces_of`). The rest of writing the events into a file is only tested.
+  `events_are_true`).
+- The calendar is refused just when every week is cancelled, or some week is unsettled: its call is
+  skipped, or repeated with no pick. Just those weeks are named (`events_of`, `unsettled_weeks`).
+- A long line of the file is cut into pieces within the format's 75 bytes, and loses nothing
+  (`pieces_of`). The rest of writing the file is only tested.
 
 **The message**
 
 - Each city where someone lives has just one line, in the order of the people. The line holds just that
-  city's people, and as missed just those whom the call doesn't fit (`city_lines`).
-- For any start that counts, a line's start and end are what that city's rules give then, and it warns
-  just when the call is outside the hours of someone there (`city_lines_are_true`). Choosing the start,
-  and putting the lines into words, are only tested.
-- Copying neither saves a plan nor chooses a week (`copy_times`). A field that it leaves still takes
-  what was typed there, as an edit of its own.
+  city's people, and lists just those of them whose hours the call misses (`city_lines`).
+- Given a week's start, a line has the start and end that its city's rules give, and warns just when
+  the call is outside the hours of someone there (`city_lines_are_true`). That the message uses the right
+  week's start, and its wording, are only tested.
+- Copying neither saves a plan nor chooses a week (`copy_times`). But pressing the button leaves any
+  field that's being typed in, and that text is saved as an edit of its own.
 
 **The year, and the other choices**
 
 - A week is marked just when a gap between two cities in use isn't what it was at the usual call
   before. It lists each such pair with its old and new gap, and each clock change in between (`upsets`,
   `gaps_are_true`).
-- Each city in use, and UTC, has a row as an anchor if its first call is in range. The row keeps the
-  call's length and the shared usual call's instant, and shows the year that choosing it gives, changes
-  and all (`alternatives`, `choosing_gives_the_row`, `Plan.set_call`). There's always a call to share
-  (`shared_call`).
+- Each city in use, and UTC, is offered as an anchor if its first call would be in 2000 to 2999. Its row
+  shows the year that choosing it gives, changes and all (`alternatives`, `choosing_gives_the_row`,
+  `Plan.set_call`). The row keeps the call's length, and the instant of the first usual call that's
+  neither skipped nor repeated. There always is such a call (`shared_call`).
 - Each bar of the chart has the count that moving the usual call to its time gives
   (`trials_are_true`). A better time is found just when one fits more weeks, and no other beats it
   (`better_than`).
@@ -255,19 +263,19 @@ are given. meaning.stet says what a plan means, and is the place to start readin
 - A link gives back the call, its changes, the people and the rules of the cities in use
   (`fragment_of`), assuming that the browser reads JSON as Stet does. Opening it takes those on, and
   leaves other cities alone (`Plan.adopt`).
-- An example is opened only after a yes, or after it's found to replace no work (app.stet). That's
-  found just when the plan passes for an example, and none of the new one's cities has other rules in
-  the table (`replaces_work`). One with a changed week never passes. Which others do is only tested.
+- An example opens only after a yes, or after a check finds no work to lose (app.stet). A changed week
+  always counts as work, and so do edited rules for a city that the example uses (`replaces_work`). That
+  an edited call or person counts, and that the check is given the right plans, are only tested.
 - The cities that count as edited are just those whose rules differ from the sample's
   (`Plan.cities_unlike`). That Restore asks about them is only tested.
 
 ## What's only tested
 
-- **Everything that's drawn or written,** and that year.stet and the views pass the proved functions
-  the right values. Page tests compare it with answers worked out by hand. They also read the views
-  back on 36 made-up plans, 12 of them with changes, and after random edits, and compare them with a
-  plain version that uses Stet's time zone library (reference.tests). That covers the flags and notes on
-  skipped and repeated times, and each miss. The wording of a cause, a piece of advice or a line of
+- **Everything that's drawn or written,** and that planner.stet, year.stet and the views pass the proved
+  functions the right values. Page tests compare it with answers worked out by hand. They also read the
+  views back on 36 made-up plans, 12 of them with changes, and after random edits, and compare them with
+  a plain version that uses Stet's time zone library (reference.tests). That covers the flags and notes
+  on skipped and repeated times, and each miss. The wording of a cause, a piece of advice or a line of
   **Your changes** is tried only on fixed examples.
 - **The calendar file's text:** its times, titles, descriptions, escapes and ids. Tests read it back with
   a strict reader of their own (ical_reader.tests). No calendar program has been tried. Two plans' ids
