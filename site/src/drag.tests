@@ -1,5 +1,5 @@
 import test_tabs { BrowserTab, css, open_blank_tab, open_tab }
-import ./views/helpers { enter, move_the_summer, move_to, score, times }
+import ./views/helpers { enter, move_the_summer, move_to, open_phone, score, times }
 
 with test_tabs
 
@@ -117,4 +117,31 @@ test "a moved call is dragged on its own clock, and no further than seven days f
   point_to(tab, 12.5)
   tab.pointer_up()
   expect tab.is_visible("Monday 1 March 2027") and times(tab).starts_with("15:00")
+}
+
+test "a click in the middle of a strip leaves the call alone" {
+  tab = open_tab("/")
+  tab.resize(1280, 900)
+  tab.click(mayas_strip)
+  expect tab.value("At") == "15:00" and tab.is_disabled("Undo")
+}
+
+test "so does a tap that slips by 2 pixels" {
+  tab = open_phone()
+  x = x_of(tab, 4.5)
+  tab.finger_down(mayas_strip, x, 10.0)
+  tab.finger_move(mayas_strip, x + 2.0, 10.0)
+  tab.finger_up()
+  expect tab.value("At") == "15:00" and tab.is_disabled("Undo")
+}
+
+test "the call can be dragged by an hour, or by a quarter of one" {
+  (hours, at, fitting) = each((1.0, "16:00", "34 of 52 weeks"), (0.25, "15:15", "9 of 52 weeks"))
+  tab = open_tab("/")
+  tab.resize(1280, 900)
+  point_to(tab, 15.5)
+  tab.pointer_down()
+  point_to(tab, 15.5 + hours)
+  tab.pointer_up()
+  expect tab.value("At") == at and score(tab) == fitting
 }

@@ -1,5 +1,5 @@
 // A test's clock starts on Monday 1 March 2027, so each example's first call is in that week.
-import test_tabs { BrowserTab, css, wait }
+import test_tabs { BrowserTab, css, open_blank_tab, wait }
 
 // Spells out a band of weeks, as in "5 fits, 25 misses, 22 fits".
 pub fn band(tab: BrowserTab, selector: Str) -> Text {
@@ -14,6 +14,14 @@ pub fn band(tab: BrowserTab, selector: Str) -> Text {
   }
 
   stretches.map(((count, verdict)) => "{count} {verdict}").join(", ")
+}
+
+pub fn open_phone() -> BrowserTab {
+  tab = open_blank_tab()
+  tab.add_touch_screen()
+  tab.resize(390, 800)
+  tab.visit("/")
+  tab
 }
 
 pub fn enter(tab: BrowserTab, field: Str, text: Str) {
