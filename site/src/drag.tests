@@ -145,3 +145,46 @@ test "the call can be dragged by an hour, or by a quarter of one" {
   tab.pointer_up()
   expect tab.value("At") == at and score(tab) == fitting
 }
+
+// The pointer goes through each of these distances from where it was pressed, and is let go.
+fn slide(tab: BrowserTab, is_finger: Bool, strip: Str, x: F64, distances: [F64]) {
+  if is_finger {
+    tab.finger_down(strip, x, 10.0)
+    for distance in distances { tab.finger_move(strip, x + distance, 10.0) }
+    tab.finger_up()
+  } else {
+    tab.point_at(strip, x, 10.0)
+    tab.pointer_down()
+    for distance in distances { tab.point_at(strip, x + distance, 10.0) }
+    tab.pointer_up()
+  }
+}
+
+test "a press on any strip changes the plan just when it goes over 5 pixels sideways" {
+  set_time_limit(5m)
+  is_finger = each(false, true)
+  tab = if is_finger { open_phone() } else { open_tab("/") }
+  enter(tab, "At", "15:07")
+  if each(false, true) { move_to(tab, "Tuesday", "15:22") }
+  saved = tab.stored(:local, "plan")
+  for index, slip in [0.0, 1.0, -2.0, 3.0, -4.0, 5.0, -5.0, 6.0, -6.0] {
+    strip = css(":nth-child({index % 4 + 1} of .strip)")
+    for hours in [15.5, F64(index) * 3.0 - 1.0] {
+      slide(tab, is_finger, strip, x_of(tab, hours).round(), [slip])
+      is_changed = tab.stored(:local, "plan") != saved
+      expect (slip, hours, is_changed) == (slip, hours, slip.abs() > 5.0)
+      if is_changed { tab.click("Undo") }
+    }
+  }
+}
+
+test "a drag that comes back reaches the quarter hours that are only a slip away, on a phone" {
+  set_time_limit(2m)
+  tab = open_phone()
+  for (hours, at) in [(0.25, "15:15"), (-0.25, "14:45"), (0.5, "15:30")] {
+    from = x_of(tab, 15.5)
+    slide(tab, true, mayas_strip, from, [30.0, x_of(tab, 15.5 + hours) - from])
+    expect tab.value("At") == at
+    tab.click("Undo")
+  }
+}
