@@ -46,6 +46,13 @@ link that holds the plan, for a colleague to open. **Download calendar** saves t
 10. Editing the usual time, weekday or anchor never shifts a moved call.
 11. A copied message is for the week that's showing, with the latest edits. Copying changes neither the
     plan nor the chosen week, and adds nothing to Undo.
+12. The plan changes only by an edit that was aimed at.
+
+### Presses and keys
+
+- On a strip, only a drag moves the call. A press becomes a drag once it has gone **more than 5 pixels**
+  sideways, so a click or a tap that slips up to that does nothing. Where a quarter hour is narrower, as
+  on a phone, drag further and come back to it.
 
 ### Changing weeks
 

@@ -6,8 +6,11 @@ import ./rules/schedule { MovedCall }
 import ./rules/strips { nearest_time }
 import ./year
 
+// A press is only a click or a tap until it has gone more than this many pixels sideways.
+const max_slip = 5.0
+
 // `minutes_in` is how far into the call it's being held.
-type Grip { pointer: Int, pressed_at: Instant, minutes_in: Int }
+type Grip { pointer: Int, pressed_x: F64, minutes_in: Int }
 
 var grip: Grip? = none
 pub var time: MinuteOfDay? = none
@@ -27,17 +30,14 @@ pub fn press(pointer: PointerEvent) {
   instant = instant_under(pointer)
   held = year.starts.first_where(start => start <= instant <= start + year.usual.length)
   minutes_in = if held is some(start) { instant - start } else { year.usual.length / 2 }
-  @grip = Grip { pointer: pointer.id, pressed_at: instant, minutes_in }
-
-  // A finger may only be starting to scroll, so the call doesn't jump to it.
-  if held is none and not pointer.touch { follow(instant - minutes_in) }
+  @grip = Grip { pointer: pointer.id, pressed_x: pointer.client_x, minutes_in }
 }
 
 pub fn move(pointer: PointerEvent) {
   held = @grip else return
-  instant = instant_under(pointer)
-  if pointer.id != held.pointer or (@time is none and instant == held.pressed_at) { return }
-  follow(instant - held.minutes_in)
+  if pointer.id != held.pointer { return }
+  if @time is none and (pointer.client_x - held.pressed_x).abs() <= max_slip { return }
+  follow(instant_under(pointer) - held.minutes_in)
 }
 
 pub fn release(pointer: PointerEvent) {

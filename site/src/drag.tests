@@ -29,8 +29,9 @@ test "the page follows a drag, which is one step to undo" {
 
 test "a drag stays within the day, and Escape calls it off" {
   tab = open_tab("/")
-  point_to(tab, 25.5)
+  point_to(tab, 20.0)
   tab.pointer_down()
+  point_to(tab, 25.5)
   expect times(tab).starts_with("23:45")
   point_to(tab, -1.5)
   expect times(tab).starts_with("00:00")

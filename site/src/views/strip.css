@@ -1,4 +1,4 @@
-.strip { position: relative; height: 2.55rem; cursor: pointer; touch-action: pan-y; user-select: none }
+.strip { position: relative; height: 2.55rem; cursor: grab; touch-action: pan-y; user-select: none }
 
 /* The background fills any crack that rounding leaves between two hours. */
 .sky { position: relative; height: 2rem; overflow: hidden; border-radius: 6px; background: #8c8899 }
