@@ -1,5 +1,5 @@
-import test_tabs { BrowserTab, css, open_tab, wait }
-import ./views/helpers { enter, open_example, score }
+import test_tabs { BrowserTab, css, open_tab, role, wait }
+import ./views/helpers { enter, open_example, open_phone, score }
 
 with test_tabs
 
@@ -46,4 +46,68 @@ test "a double click that closes the menu doesn't pick the week beneath" {
   tab.point_at(css(".floating-backdrop"), weeks.x + 200.0, weeks.y + 10.0)
   tab.double_click(css(".floating-backdrop"))
   expect not tab.is_visible("Four continents") and tab.value("Week") == "1"
+}
+
+// All that a stray press could change: the plan, the page, the focus and the scroll.
+fn outcome(tab: BrowserTab) -> (Text?, Text, Text, F64) {
+  wait(1s)
+  focus: Text = if tab.count(css(":focus")) == 0 { "" } else { tab.name_of(css(":focus")) }
+  (tab.stored(:local, "plan"), tab.screen(), focus, tab.bounding_box(css("main")).y)
+}
+
+test "whatever a click uncovers or scrolls to, a double click does just what the one click does" {
+  set_time_limit(10m)
+  (width, height) = each((1366, 768), (390, 800))
+  clicks: List<Text> = each(
+    ["Examples", "Four continents"],
+    ["Examples", "A few weeks out of step", "Keep mine"],
+    ["Examples", "A few weeks out of step", "Open it"],
+    ["Edit London", "Cancel"],
+    ["Maya’s city", role(:option, "Auckland +12:00")],
+    ["Edit cities"],
+    ["From Tue 6 Apr"],
+    [css(".troubles .link")],
+  )
+  outcomes = ["once", "twice"].map(how => {
+    tab = open_tab("/", browser: how)
+    tab.resize(width, height)
+    enter(tab, "Minutes", "45")
+    for index, target in clicks {
+      wait(1s)
+      if how == "twice" and index == clicks.size - 1 {
+        tab.double_click(target)
+      } else {
+        tab.click(target)
+      }
+    }
+
+    outcome(tab)
+  })
+
+  expect outcomes[1] == outcomes[0]
+}
+
+test "no kind of control hears the second half of a double click that closes the menu" {
+  set_time_limit(2m)
+  tab = open_window(1920, 1400)
+  backdrop = css(".floating-backdrop")
+  tab.click("Examples")
+  tab.click(backdrop)
+  before = outcome(tab)
+  for control in ["Week", "Every", "At", "First call", "Maya’s city", "Cancel the call"] {
+    box = tab.bounding_box(control)
+    tab.click("Examples")
+    wait(1s)
+    tab.point_at(backdrop, box.x + box.width / 2.0, box.y + box.height / 2.0)
+    tab.double_click(backdrop)
+    expect (control, outcome(tab)) == (control, before)
+  }
+}
+
+test "quick presses that are each aimed at a control all count" {
+  tab = open_phone()
+  tab.double_click("Next week")
+  expect tab.is_visible("Week 3 of 52")
+  for weekday in ["Monday", "Tuesday", "Wednesday"] { tab.tap("Maya on {weekday}") }
+  expect tab.texts(css("#people li:first-child [aria-pressed=true]")) == ["Th", "Fr"]
 }
