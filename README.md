@@ -53,6 +53,8 @@ link that holds the plan, for a colleague to open. **Download calendar** saves t
 - On a strip, only a drag moves the call. A press becomes a drag once it has gone **more than 5 pixels**
   sideways, so a click or a tap that slips up to that does nothing. Where a quarter hour is narrower, as
   on a phone, drag further and come back to it.
+- If a click closes a question or a menu, or scrolls or shifts the page, the second half of a double
+  click does nothing to whatever is now under it.
 
 ### Changing weeks
 

@@ -4,6 +4,7 @@ import widgets/toasts
 import widgets/tooltips
 import ./drag
 import ./planner
+import ./presses
 import ./views/call_form { CallForm }
 import ./views/change_list { ChangeList }
 import ./views/city_table { CityTable }
@@ -43,7 +44,7 @@ view Page() {
     }
   }
 
-  <div on.keydown={press(event)}>
+  <div on.mount={presses.listen()} on.keydown={press(event)}>
     <header class="masthead">
       <div class="bar">
         <img src="/icon.svg" alt="" width="40" height="40"/>
