@@ -1,5 +1,5 @@
 import test_tabs { BrowserTab, css, open_tab, role, wait }
-import ./views/helpers { enter, open_example, open_phone, score }
+import ./views/helpers { enter, open_example, open_phone, score, times }
 
 with test_tabs
 
@@ -13,6 +13,18 @@ fn open_window(width: Int, height: Int) -> BrowserTab {
 fn click_in_place(tab: BrowserTab) {
   tab.pointer_down()
   tab.pointer_up()
+}
+
+// Unlike `click`, this doesn't follow a control that moves while it's being pressed.
+fn press_middle(tab: BrowserTab, control: Str, is_finger: Bool = false) {
+  box = tab.bounding_box(control)
+  if is_finger {
+    tab.finger_down(control, box.width / 2.0, box.height / 2.0)
+    tab.finger_up()
+  } else {
+    tab.point_at(control, box.width / 2.0, box.height / 2.0)
+    click_in_place(tab)
+  }
 }
 
 fn call_text(tab: BrowserTab) -> Text { tab.texts(css(".summary .call")).join("") }
@@ -110,4 +122,26 @@ test "quick presses that are each aimed at a control all count" {
   expect tab.is_visible("Week 3 of 52")
   for weekday in ["Monday", "Tuesday", "Wednesday"] { tab.tap("Maya on {weekday}") }
   expect tab.texts(css("#people li:first-child [aria-pressed=true]")) == ["Th", "Fr"]
+}
+
+test "Cancel the call takes the time that's being typed, and then cancels" {
+  tab = open_window(1920, 1080)
+  tab.type("At", "03:00")
+  press_middle(tab, "Cancel the call")
+  expect tab.value("At") == "03:00" and score(tab) == "0 of 51 weeks"
+  tab.click("Copy times")
+  expect tab.copied() == "The weekly call of Tue 2 Mar (New York) is cancelled."
+  tab.click("Undo")
+  expect score(tab) == "0 of 52 weeks" and times(tab).starts_with("03:00")
+}
+
+test "Next week and a person's day aren't lost to typing either" {
+  tab = open_window(1280, 900)
+  tab.type("At", "03:00")
+  press_middle(tab, "Next week")
+  expect tab.value("At") == "03:00" and tab.is_visible("Week 2 of 52")
+  tab.type("Maya from", "22:00")
+  press_middle(tab, "Rafael on Tuesday")
+  expect tab.value("Maya from") == "22:00"
+    and tab.attribute("Rafael on Tuesday", "aria-pressed") == "false"
 }
