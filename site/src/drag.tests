@@ -189,3 +189,35 @@ test "a drag that comes back reaches the quarter hours that are only a slip away
     tab.click("Undo")
   }
 }
+
+test "a drag takes what's being typed first, and then moves the call, by mouse or by touch" {
+  set_time_limit(5m)
+  is_finger = each(false, true)
+  tab = if is_finger { open_phone() } else { open_tab("/") }
+  for (field, typed) in [
+    ("At", "15:10"),
+    ("Tama from", "07:00"),
+    ("Name of person 4", "Tam"),
+    ("Tama’s city", "Sydney"),
+    ("Anchored to", "Toronto"),
+  ] {
+    tab.type(field, typed)
+    slide(tab, is_finger, mayas_strip, x_of(tab, 5.5), [x_of(tab, 12.5) - x_of(tab, 5.5)])
+    tab.focus("Week")
+    expect (field, tab.value("At")) == (field, "12:00")
+    tab.click("Undo")
+    expect tab.value(field) == typed
+    tab.click("Undo")
+    expect tab.is_disabled("Undo")
+  }
+}
+
+test "if taking the text removes the strip that was pressed, no other is dragged" {
+  tab = open_tab("/")
+  enter(tab, "Anchored to", "Toronto")
+  tab.type("Maya’s city", "Toronto")
+  slide(tab, each(false, true), mayas_strip, 100.0, [50.0, 100.0])
+  expect tab.value("At") == "15:00" and times(tab).starts_with("15:00")
+  slide(tab, false, mayas_strip, x_of(tab, 15.5), [x_of(tab, 16.5) - x_of(tab, 15.5)])
+  expect tab.value("At") == "16:00"
+}

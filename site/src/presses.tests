@@ -145,3 +145,85 @@ test "Next week and a person's day aren't lost to typing either" {
   expect tab.value("Maya from") == "22:00"
     and tab.attribute("Rafael on Tuesday", "aria-pressed") == "false"
 }
+
+fn start_over(tab: BrowserTab) {
+  tab.store(:local, "plan", none)
+  tab.reload()
+}
+
+// Each of these entries changes the height of something above some control.
+const entries = [
+  ("At", "03:00"),
+  ("Maya from", "22:00"),
+  ("Maya’s city", "Kathmandu"),
+  ("Minutes", "600"),
+  ("Anchored to", "Tokyo"),
+  ("First call", "2027-09-25"),
+]
+
+test "a press after typing does just what it would after Enter, by mouse or by touch" {
+  set_time_limit(10m)
+  is_finger = each(false, true)
+  tab = if is_finger { open_phone() } else { open_window(1280, 3400) }
+  controls: List<Text> = [
+    "Move the call",
+    "Rafael on Tuesday",
+    "Next week",
+    css("#bands .band:last-child .track"),
+    "Delete Denver",
+    "Anchor here: London",
+    css(".bars button:nth-child(40)"),
+    "Remove Tama",
+    "Edit São Paulo",
+    css("label:has(#new-time)"),
+    "Week",
+    "Add a person",
+    "Examples",
+  ]
+  for index, control in controls {
+    (field, typed) = entries[(index + if is_finger { 2 } else { 0 }) % entries.size]
+    outcomes = ["enter", "shift"].map(key => {
+      start_over(tab)
+      tab.type(field, typed)
+      tab.press(key)
+      press_middle(tab, control, is_finger: is_finger)
+      (tab.stored(:local, "plan"), tab.screen())
+    })
+
+    expect (control, outcomes[1]) == (control, outcomes[0])
+  }
+}
+
+test "if taking the text removes the control that was pressed, no other acts in its place" {
+  set_time_limit(5m)
+  (field, typed, control) = each(
+    ("Tama from", "10:00", "Take 15:00"),
+    ("Tama from", "09:00", "Move to 16:00"),
+    ("Maya’s city", "Denver", "Delete Denver"),
+    ("Anchored to", "London", "Anchor here: London"),
+    ("Tama from", "07:00", "Outside Tama’s hours in 25 weeks"),
+    ("First call", "2027-03-23", "From Tue 16 Mar"),
+  )
+  tab = open_window(1280, 3400)
+  enter(tab, field, typed)
+  taken = (tab.stored(:local, "plan"), tab.screen())
+  start_over(tab)
+  tab.type(field, typed)
+  press_middle(tab, control)
+  expect (tab.stored(:local, "plan"), tab.screen()) == taken
+}
+
+test "a button for a date goes to that date, though the text gives its week another number" {
+  set_time_limit(2m)
+  (control, date) = each(
+    ("01:30 happens twice on 31 Oct", "Sunday 31 October 2027"),
+    ("31 October: 01:30 happens twice", "Sunday 31 October 2027"),
+    ("From Sun 28 Mar", "Sunday 28 March 2027"),
+  )
+  tab = open_window(1280, 3400)
+  open_example(tab, "A time that’s skipped, then repeated")
+  tab.click("Download calendar")
+  tab.type("First call", "2027-02-28")
+  press_middle(tab, control)
+  expect tab.texts(css("#day-title")) == [date] and tab.value("First call") == "2027-02-28"
+}
