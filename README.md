@@ -47,6 +47,7 @@ link that holds the plan, for a colleague to open. **Download calendar** saves t
 11. A copied message is for the week that's showing, with the latest edits. Copying changes neither the
     plan nor the chosen week, and adds nothing to Undo.
 12. The plan changes only by an edit that was aimed at.
+13. A control that's pressed does its job once, whatever was being typed.
 
 ### Presses and keys
 
@@ -55,6 +56,9 @@ link that holds the plan, for a colleague to open. **Download calendar** saves t
   on a phone, drag further and come back to it.
 - If a click closes a question or a menu, or scrolls or shifts the page, the second half of a double
   click does nothing to whatever is now under it.
+- A click, a tap or a drag first takes what's being typed, and then acts, as an Undo step of its own. If
+  the text removes or disables the control, nothing acts. A **Take** or **Move to** button counts as
+  removed if it comes to offer another time.
 
 ### Changing weeks
 

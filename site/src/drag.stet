@@ -1,16 +1,18 @@
 // Dragging the call along the strips. The page follows the drag, but the plan changes only at the
 // drop.
+import browser
 import ./planner
 import ./rules/calendar { Instant, MinuteOfDay }
 import ./rules/schedule { MovedCall }
 import ./rules/strips { nearest_time }
+import ./typing
 import ./year
 
 // A press is only a click or a tap until it has gone more than this many pixels sideways.
 const max_slip = 5.0
 
 // `minutes_in` is how far into the call it's being held.
-type Grip { pointer: Int, pressed_x: F64, minutes_in: Int }
+type Grip { strip: browser.Element, pointer: Int, pressed_x: F64, minutes_in: Int }
 
 var grip: Grip? = none
 pub var time: MinuteOfDay? = none
@@ -18,30 +20,38 @@ pub var time: MinuteOfDay? = none
 live shown_change = planner.plan.changes.get(year.week)
 
 // These can take away the strip that's being held, which would then never hear the drop, or put
-// another call under the pointer.
+// another call under the pointer. Until the drag begins, they may just be a field's text being
+// taken.
 task end_when_strips_change {
   restart on planner.plan.people, planner.plan.call.anchor, @shown_change
 
-  cancel()
+  if @time is not none { cancel() }
 }
 
 pub fn press(pointer: PointerEvent) {
-  if pointer.button != 0 or @grip is not none or year.is_cancelled { return }
+  if pointer.button != 0 or @grip?.strip.is_connected == true { return }
+  hit = browser.event_of(pointer.handle)?.target?.as<browser.Element>()
+  strip = hit?.closest(".strip") else return
   instant = instant_under(pointer)
   held = year.starts.first_where(start => start <= instant <= start + year.usual.length)
   minutes_in = if held is some(start) { instant - start } else { year.usual.length / 2 }
-  @grip = Grip { pointer: pointer.id, pressed_x: pointer.client_x, minutes_in }
+  @grip = Grip { strip, pointer: pointer.id, pressed_x: pointer.client_x, minutes_in }
 }
 
 pub fn move(pointer: PointerEvent) {
   held = @grip else return
-  if pointer.id != held.pointer { return }
+  if pointer.id != held.pointer or not held.strip.is_connected or year.is_cancelled { return }
   if @time is none and (pointer.client_x - held.pressed_x).abs() <= max_slip { return }
+
+  // A finger hasn't left the field, as it might only have been scrolling. The call follows it once
+  // the text has been taken.
+  if typing.field() is some(field) { return field.blur() }
   follow(instant_under(pointer) - held.minutes_in)
 }
 
 pub fn release(pointer: PointerEvent) {
   if @grip?.pointer != pointer.id { return }
+  move(pointer)
   if @time is some(dropped_at) { planner.drop_call(year.week, dropped_at) }
   cancel()
 }

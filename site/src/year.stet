@@ -1,7 +1,7 @@
 // What follows from the plan, and which of its weeks is being looked at.
 import ./drag
 import ./planner
-import ./rules/calendar { Week, week_count }
+import ./rules/calendar { Week, day_of, monday_of, week_count }
 import ./rules/gaps
 import ./rules/plan { Plan }
 import ./rules/schedule { attendees_of, schedule_of, weeks_held }
@@ -38,6 +38,9 @@ pub fn go_to_week(wanted: Week) {
   show_week(wanted)
   Window.scroll_to("day")
 }
+
+// This is the key of a button that names a date, since a new first call renumbers the weeks.
+pub fn calendar_week(number: Week) -> Int { monday_of(day_of(@usual.planned(number))) }
 
 // Tells whether the week's other reading was picked, so that this one of its starts doesn't count.
 pub fn is_passed_over(index: Int) -> Bool { @picked is some(reading) and Int(reading) != index }

@@ -88,7 +88,8 @@ pub view ChangeForm(first: Week) {
       when: Text = if @count == 1 { "this week" } else { "in all {@count} weeks" }
       if @offer is some(start) {
         <span>"{@weekday.label} at {time_text(start)} fits everyone {when}."</span>
-        <button type="button" class="primary small end" on.click={move_to(start)}>
+        // With its key, a press on one offer can't take the next, if some text is taken meanwhile.
+        <button key={start} type="button" class="primary small end" on.click={move_to(start)}>
           "Take {time_text(start)}"
         </button>
       } else {

@@ -1,5 +1,4 @@
 // The button that copies the chosen week's call as a message.
-import browser
 import icons { Icon }
 import widgets/toasts
 import ../rules/message { message_of }
@@ -18,15 +17,8 @@ pub BrowserCopier is Copier {
   }
 }
 
-// Leaving a field takes what was typed there, which can move the button from under the pointer. So
-// the focus stays in the field until the press is over.
 pub view CopyTimesButton() {
-  <button
-    id="copy-times"
-    class="small"
-    on.mousedown={event.prevent_default()}
-    on.click={copy_times()}
-  >
+  <button class="small" on.click={copy_times()}>
     <Icon name={icons.clipboard_copy}/>"Copy times"
   </button>
 }
@@ -37,13 +29,6 @@ action copy_times() {
 
   claim never uses Storage
   claim year.show_week never called
-
-  // The field is left now, and its edit is in the plan by the next draw. `Window.focus` would act
-  // only after that.
-  button = browser.document.get_element_by_id("copy-times")?.as<browser.HTMLElement>()
-    else panic("the button isn't drawn")
-  button.focus()
-  await next_draw()
 
   if await Copier.write(message_of(year.previewed, year.week)) is :copied {
     toasts.show("Times copied, ready to paste.", kind: :success)

@@ -49,7 +49,7 @@ pub view DownloadNotice() {
           "There’s no calendar yet, since it would have to guess. Move or cancel each call below, or pick a reading."
         </p>
         <div class="row">
-          for week in @unsettled {
+          for week in @unsettled key year.calendar_week(week) {
             <button class="small" on.click={year.go_to_week(week)}>{obstacle_text(week)}</button>
           }
         </div>

@@ -69,7 +69,8 @@ view Advice() {
       <span>
         "At {time_text(best.time)}, the call would fit everyone in {best.weeks} of {year.total.with_noun("week", "weeks")}."
       </span>
-      <button class="primary small end" on.click={planner.set_time(best.time)}>
+      // With its key, a press on one offer can't take the next, if some text is taken meanwhile.
+      <button key={best.time} class="primary small end" on.click={planner.set_time(best.time)}>
         "Move to {time_text(best.time)}"
       </button>
     } else if year.total == 0 {

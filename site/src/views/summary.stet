@@ -1,6 +1,7 @@
 // The answer in a sentence, above a band of the year's weeks from which to pick one.
 import ../drag
 import ../planner
+import ../presses
 import ../rules/calendar { week_count }
 import ../rules/repeats { repeated_starts }
 import ../rules/schedule { Verdict, weeks_that_fit }
@@ -60,6 +61,7 @@ view WeekPicker() {
         max={week_count}
         value={Int(year.week) + 1}
         on.input={year.show_week(value - 1)}
+        on.touchstart={presses.touch_slider()}
       />
     </div>
     <MonthScale/>
@@ -80,7 +82,7 @@ view Troubles() {
         "Outside {attendee.name}’s hours in {count.with_noun("week", "weeks")}"
       </Trouble>
     }
-    for week in 0..week_count {
+    for week in 0..week_count key year.calendar_week(week) {
       planned = year.schedule.planned(week)
       readings = year.schedule.readings(week) else continue
       match readings {

@@ -24,7 +24,7 @@ pub view YearBand() {
       <p class="muted">"The gaps between these cities are the same at every call."</p>
     } else {
       <ol class="upsets" aria-label="Weeks when gaps change">
-        for upset in year.upsets { <UpsetCard upset={upset}/> }
+        for upset in year.upsets key year.calendar_week(upset.week) { <UpsetCard upset={upset}/> }
       </ol>
     }
   </section>
