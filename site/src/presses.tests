@@ -116,6 +116,21 @@ test "no kind of control hears the second half of a double click that closes the
   }
 }
 
+test "nor does the slider hear the second half of a double tap" {
+  tab = open_phone()
+  (weeks, backdrop) = (tab.bounding_box("Week"), css(".floating-backdrop"))
+  for (gap, week) in [(100ms, "1"), (1s, "52")] {
+    tab.tap("Examples")
+    wait(1s)
+    tab.finger_down(backdrop, weeks.x + weeks.width - 2.0, weeks.y + 10.0)
+    tab.finger_up()
+    wait(gap)
+    tab.finger_down("Week", weeks.width - 2.0, 10.0)
+    tab.finger_up()
+    expect (gap, tab.value("Week")) == (gap, week)
+  }
+}
+
 test "quick presses that are each aimed at a control all count" {
   tab = open_phone()
   tab.double_click("Next week")
