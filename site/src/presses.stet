@@ -3,7 +3,9 @@ import browser
 import ./drag
 import ./typing
 
-type Press { target: Element, x: F64, y: F64 }
+const double_tap = 500ms
+
+type Press { target: Element, x: F64, y: F64, at: MonotonicTime }
 
 var aimed: Press? = none
 var is_stray = false
@@ -16,8 +18,17 @@ pub fn listen() {
   document.on_click(event => ignore_if_gone(event), capture: true)
 }
 
-// A slider acts as soon as a finger touches it, with no mousedown, and doesn't take the focus.
-pub fn touch_slider() {
+// A slider acts as soon as a finger touches it, with no mousedown and no count of clicks, and it
+// doesn't take the focus.
+pub fn listen_to_slider(slider: Element) {
+  slider.on_touchstart(event => touch(slider, event), capture: true, passive: false)
+}
+
+fn touch(slider: Element, event: Event) {
+  if @aimed is some(first) and Clock.monotonic() - first.at < double_tap {
+    if first.has_uncovered(slider) and first.is_over(slider) { return ignore(event) }
+  }
+
   if typing.field() is some(field) { field.blur() }
 }
 
@@ -29,7 +40,7 @@ fn begin(event: MouseEvent) {
     return ignore(event)
   }
 
-  @aimed = Press { target, x: event.client_x, y: event.client_y }
+  @aimed = Press { target, x: event.client_x, y: event.client_y, at: Clock.monotonic() }
 
   // Taking a field's text can move the control from under the pointer, so the focus stays in the
   // field until the click.
@@ -64,8 +75,12 @@ fn field_to_leave(target: Element) -> HTMLInputElement? {
 // The page hears no click in a select's list or the date's calendar, so those are taken to have
 // closed.
 fn Press.has_uncovered(self, other: Element) -> Bool {
-  is_in_place = @target.is_same_node(document.element_from_point(@x, @y).map(target_of))
-  not @target.is_same_node(other) and (not is_in_place or @target.matches("select, [type=date]"))
+  not @target.is_same_node(other)
+    and (not @is_over(@target) or @target.matches("select, [type=date]"))
+}
+
+fn Press.is_over(self, target: Element) -> Bool {
+  target.is_same_node(document.element_from_point(@x, @y).map(target_of))
 }
 
 fn target_in(event: Event) -> Element? { event.target?.as<Element>().map(target_of) }

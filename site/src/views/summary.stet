@@ -1,4 +1,5 @@
 // The answer in a sentence, above a band of the year's weeks from which to pick one.
+import browser
 import ../drag
 import ../planner
 import ../presses
@@ -61,7 +62,7 @@ view WeekPicker() {
         max={week_count}
         value={Int(year.week) + 1}
         on.input={year.show_week(value - 1)}
-        on.touchstart={presses.touch_slider()}
+        on.mount={presses.listen_to_slider(element)}
       />
     </div>
     <MonthScale/>
