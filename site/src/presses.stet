@@ -64,10 +64,11 @@ fn ignore_if_gone(event: MouseEvent) {
   if not target.is_connected or target.matches(":disabled") { ignore(event) }
 }
 
-// This is only for controls that act at the click. The others act as soon as they're pressed.
+// This is only for controls that act at the click, as the others act as soon as they're pressed. A
+// field's own label and options don't leave it.
 fn field_to_leave(target: Element) -> HTMLInputElement? {
   field = try typing.field()
-  is_clicked = target.matches("button, [type=checkbox], label, .track")
+  is_clicked = target.matches("button:not([role=option]), [type=checkbox], label, .track")
   if is_clicked and not target.contains(field) { field } else { none }
 }
 

@@ -6,3 +6,6 @@ pub fn field() -> HTMLInputElement? {
   focused = try document.active_element?.as<HTMLInputElement>()
   if focused.type is "text" | "date" and focused.form is none { focused } else { none }
 }
+
+// What the field that has the focus is showing.
+pub fn text() -> Text { document.active_element?.as<HTMLInputElement>()?.value else "" }

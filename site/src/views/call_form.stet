@@ -1,5 +1,4 @@
 // Where the call's time, length and anchor are entered.
-import browser
 import icons { Icon }
 import time
 import widgets/toasts
@@ -7,6 +6,7 @@ import ../planner
 import ../rules/calendar { Weekday, date_of, day, day_of }
 import ../rules/hours { Length }
 import ../rules/plan { Call, FirstCall }
+import ../typing
 import ./fields { CityField, StartField }
 
 const out_of_range = "The first call needs a date in the years 2000 to 2999."
@@ -87,9 +87,10 @@ view FirstDate() {
 }
 
 // The field is tied to a number so that it takes one in anyone's digits. The text itself is needed
-// only to quote it.
+// only to quote it, and may have been cleared by the time that it's refused.
 view Minutes() {
   var typed: Length? = @call.length
+  var text = ""
 
   task follow_call {
     restart on @call.length
@@ -99,10 +100,8 @@ view Minutes() {
 
   fn enter() {
     if @typed is some(length) { return planner.set_call(Call { ..@call, length }) }
-    field = browser.document.get_element_by_id("minutes")?.as<browser.HTMLInputElement>()
-      else panic("the field isn't drawn")
     toasts.show(
-      "“{field.value}” isn’t a call’s length. Try a whole number of minutes from 1 to 1440.",
+      "“{@text}” isn’t a call’s length. Try a whole number of minutes from 1 to 1440.",
       kind: :error,
     )
     @typed = @call.length
@@ -110,7 +109,12 @@ view Minutes() {
 
   <label>
     "Minutes"
-    <input id="minutes" inputmode="numeric" value={edit @typed} on.change={enter()}/>
+    <input
+      inputmode="numeric"
+      value={edit @typed}
+      on.input={@text = typing.text()}
+      on.change={enter()}
+    />
   </label>
 }
 

@@ -42,6 +42,13 @@ test "a length that's refused is put back, and the message says what the field t
   }
 }
 
+test "a length that's refused is quoted when a click takes it" {
+  tab = open_tab("/")
+  tab.type("Minutes", "long")
+  tab.click("Next week")
+  expect tab.has_text(css(".toast"), "“long” isn’t") and tab.value("Minutes") == "60"
+}
+
 test "a length can be written in any digits, and follows Undo" {
   tab = open_tab("/")
   for (typed, taken) in [("1", "1 min"), ("1,440", "24 h"), (" ４５ ", "45 min")] {
