@@ -8,4 +8,6 @@ pub fn field() -> HTMLInputElement? {
 }
 
 // What the field that has the focus is showing.
-pub fn text() -> Text { document.active_element?.as<HTMLInputElement>()?.value else "" }
+pub fn text() -> Text {
+  document.active_element?.as<HTMLInputElement>()?.value else ""
+}
