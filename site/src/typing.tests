@@ -1,5 +1,5 @@
-import test_tabs { BrowserTab, css, open_tab }
-import ./views/helpers { enter }
+import test_tabs { BrowserTab, css, open_tab, wait }
+import ./views/helpers { enter, open_example }
 
 with test_tabs
 
@@ -21,4 +21,116 @@ test "Ctrl+Z takes back a date that was entered, or a length that wasn't, and ne
   press_each(tab, ["ctrl+z", "tab"])
   expect call_of(tab) == "Tuesdays at 16:00 in New York, for 1 h, on Tuesday 9 March 2027"
   expect tab.value("Minutes") == "60"
+}
+
+// These are all of the page's fields, but for the other people's. Some of the text isn't valid.
+const entries = [
+  ("At", "9"),
+  ("At", "noonish"),
+  ("Anchored to", "Paris"),
+  ("Anchored to", "Lon"),
+  ("First call", "2028-11-23"),
+  ("First call", ""),
+  ("Minutes", "45"),
+  ("Minutes", "060"),
+  ("Minutes", "long"),
+  ("Name of person 1", "Mia"),
+  ("Maya’s city", "Paris"),
+  ("Maya from", "8"),
+  ("Maya until", ""),
+  ("New time in New York", "11:00"),
+  ("Search cities", "tok"),
+]
+
+// The saved plan, and all that the page shows, with what's in each field.
+fn state(tab: BrowserTab) -> (Text?, Text) {
+  wait(1s)
+  (tab.stored(:local, "plan"), tab.screen())
+}
+
+// These leave the browser with typing of its own to undo.
+fn open_with_two_edits() -> BrowserTab {
+  tab = open_tab("/")
+  enter(tab, "Tama from", "7")
+  enter(tab, "At", "16:00")
+  tab
+}
+
+test "in any field, Ctrl+Z takes back what's half typed, and after that does what Undo does" {
+  set_time_limit(5m)
+  tab = open_with_two_edits()
+  edited = state(tab)
+  tab.click("Undo")
+  undone = state(tab)
+  for (field, typed) in entries {
+    tab.click("Redo")
+    tab.type(field, typed)
+    tab.press("ctrl+z")
+    expect (field, typed, state(tab)) == (field, typed, edited)
+    tab.press("ctrl+z")
+    expect (field, typed, state(tab)) == (field, typed, undone)
+    tab.press("ctrl+shift+z")
+    expect (field, typed, state(tab)) == (field, typed, edited)
+    tab.press("ctrl+z")
+    tab.focus("Week")
+    expect (field, typed, state(tab)) == (field, typed, undone)
+  }
+}
+
+test "Ctrl+Z undoes a field's own entry, and leaving the field doesn't bring it back" {
+  set_time_limit(5m)
+  tab = open_with_two_edits()
+  for (field, typed) in [
+    ("At", "9"),
+    ("Anchored to", "Paris"),
+    ("First call", "2028-11-23"),
+    ("Minutes", "45"),
+    ("Name of person 1", "Mia"),
+    ("Maya’s city", "Paris"),
+    ("Maya until", "6pm"),
+    ("New time in New York", "11:00"),
+  ] {
+    (saved, shown) = (tab.stored(:local, "plan"), tab.value(field))
+    enter(tab, field, typed)
+    expect tab.stored(:local, "plan") != saved
+    tab.press("ctrl+z")
+    expect (field, tab.value(field), tab.is_focused(field)) == (field, shown, true)
+    tab.focus("Week")
+    expect (field, tab.stored(:local, "plan")) == (field, saved)
+  }
+}
+
+test "in the city editor, Ctrl+Z takes back only what was typed in that field" {
+  set_time_limit(2m)
+  tab = open_with_two_edits()
+  before = state(tab)
+  tab.click("Edit London")
+  tab.press("ctrl+z")
+  tab.type("City name", "Leeds")
+  for (field, typed) in [("Offset from UTC", "+1"), ("Goes back: time", "")] {
+    shown = tab.value(field)
+    tab.type(field, typed)
+    press_each(tab, ["ctrl+z", "ctrl+z", "ctrl+z"])
+    expect tab.value(field) == shown and tab.value("City name") == "Leeds"
+  }
+
+  for control in ["Has daylight saving", "Goes back: month", "Save"] {
+    tab.press_in(control, "ctrl+z")
+    expect tab.value("City name") == "Leeds" and tab.value("Offset from UTC") == "+00:00"
+  }
+
+  tab.click("Cancel")
+  expect state(tab) == before
+}
+
+test "the browser's own undo and redo never reach a field from somewhere else" {
+  tab = open_with_two_edits()
+  before = state(tab)
+  open_example(tab, "Four continents")
+  press_each(tab, ["ctrl+z", "ctrl+z", "escape"])
+  expect state(tab) == before
+  tab.press_in("At", "ctrl+z")
+  undone = state(tab)
+  press_each(tab, ["tab", "ctrl+y", "tab"])
+  expect state(tab) == undone
 }
