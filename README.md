@@ -59,6 +59,9 @@ link that holds the plan, for a colleague to open. **Download calendar** saves t
 - A click, a tap or a drag first takes what's being typed, and then acts, as an Undo step of its own. If
   the text removes or disables the control, nothing acts. A **Take** or **Move to** button counts as
   removed if it comes to offer another time.
+- In a field, **Ctrl+Z** takes back all that's half typed there. If nothing is, it does what Undo does,
+  and Ctrl+Shift+Z what Redo does, except in the city editor, where they leave the plan alone. There, and
+  in **Search cities**, half typed means typed since the field got the focus.
 
 ### Changing weeks
 

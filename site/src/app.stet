@@ -5,6 +5,7 @@ import widgets/tooltips
 import ./drag
 import ./planner
 import ./presses
+import ./typing
 import ./views/call_form { CallForm }
 import ./views/change_list { ChangeList }
 import ./views/city_table { CityTable }
@@ -36,7 +37,8 @@ view Page() {
   var listener = shortcuts.Listener()
 
   fn press(key: KeyEvent) {
-    shortcut = @listener.press(key, commands) else return
+    // A field keeps Ctrl+Z to itself while something is half typed there, so any that comes is ours.
+    shortcut = @listener.press(KeyEvent { ..key, in_text_field: false }, commands) else return
     match shortcut {
       :undo => planner.step_back()
       :redo => planner.step_forward()
@@ -44,7 +46,7 @@ view Page() {
     }
   }
 
-  <div on.mount={presses.listen()} on.keydown={press(event)}>
+  <div on.mount={presses.listen(); typing.listen()} on.keydown={press(event)}>
     <header class="masthead">
       <div class="bar">
         <img src="/icon.svg" alt="" width="40" height="40"/>

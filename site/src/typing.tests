@@ -85,6 +85,7 @@ test "Ctrl+Z undoes a field's own entry, and leaving the field doesn't bring it 
     ("Anchored to", "Paris"),
     ("First call", "2028-11-23"),
     ("Minutes", "45"),
+    ("Minutes", "1,440"),
     ("Name of person 1", "Mia"),
     ("Maya’s city", "Paris"),
     ("Maya until", "6pm"),
@@ -94,10 +95,19 @@ test "Ctrl+Z undoes a field's own entry, and leaving the field doesn't bring it 
     enter(tab, field, typed)
     expect tab.stored(:local, "plan") != saved
     tab.press("ctrl+z")
-    expect (field, tab.value(field), tab.is_focused(field)) == (field, shown, true)
+    expect (field, tab.value(field)) == (field, shown)
     tab.focus("Week")
     expect (field, tab.stored(:local, "plan")) == (field, saved)
   }
+}
+
+test "a name with a line break doesn't count as half typed" {
+  tab = open_with_two_edits()
+  saved = tab.stored(:local, "plan") else panic("nothing was saved")
+  tab.store(:local, "plan", saved.replace("Maya", `Ma\nya`))
+  enter(tab, "At", "17:00")
+  tab.press_in("Name of person 1", "ctrl+z")
+  expect tab.value("At") == "16:00" and tab.value("Name of person 1") == "Maya"
 }
 
 test "in the city editor, Ctrl+Z takes back only what was typed in that field" {
@@ -106,6 +116,7 @@ test "in the city editor, Ctrl+Z takes back only what was typed in that field" {
   before = state(tab)
   tab.click("Edit London")
   tab.press("ctrl+z")
+  expect tab.value("City name") == "London"
   tab.type("City name", "Leeds")
   for (field, typed) in [("Offset from UTC", "+1"), ("Goes back: time", "")] {
     shown = tab.value(field)

@@ -77,6 +77,7 @@ view FirstDate() {
         // Space and Enter can open the calendar, which then keeps the key's release to itself.
         @is_key_down = event.key is not " " | "Enter"
         if event.key == "Enter" { enter() }
+        if typing.takes_back(event, @typed != date_of(@call.first)) { @typed = date_of(@call.first) }
       }
       on.keyup={@is_key_down = false}
       on.pointerdown={@is_key_down = false}
@@ -86,11 +87,11 @@ view FirstDate() {
   </label>
 }
 
-// The field is tied to a number so that it takes one in anyone's digits. The text itself is needed
-// only to quote it, and may have been cleared by the time that it's refused.
+// The field is tied to a number so that it takes one in anyone's digits. `text` is what's been typed
+// and not yet entered, since the field may have been cleared by the time that it's refused.
 view Minutes() {
   var typed: Length? = @call.length
-  var text = ""
+  var text: Text? = none
 
   task follow_call {
     restart on @call.length
@@ -99,9 +100,10 @@ view Minutes() {
   }
 
   fn enter() {
+    entered = @text.take() else ""
     if @typed is some(length) { return planner.set_call(Call { ..@call, length }) }
     toasts.show(
-      "“{@text}” isn’t a call’s length. Try a whole number of minutes from 1 to 1440.",
+      "“{entered}” isn’t a call’s length. Try a whole number of minutes from 1 to 1440.",
       kind: :error,
     )
     @typed = @call.length
@@ -114,6 +116,7 @@ view Minutes() {
       value={edit @typed}
       on.input={@text = typing.text()}
       on.change={enter()}
+      on.keydown={if @text is not none { typing.take_back_to("{@call.length}", event) }}
     />
   </label>
 }

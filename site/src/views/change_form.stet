@@ -4,6 +4,7 @@ import ../planner
 import ../rules/calendar { MinuteOfDay, Week, Weekday, day_of, week_count, weekday_of }
 import ../rules/changes { Weeks }
 import ../rules/offers { offer_for }
+import ../typing
 import ../wording { day_and_month, time_text }
 import ../year
 import ./fields { accept_start, accept_time }
@@ -69,7 +70,7 @@ pub view ChangeForm(first: Week) {
       </label>
       <label>
         "New time in {planner.plan.call.anchor}"
-        <input id="new-time" autocomplete="off" value={@time} on.input={@typed = value}/>
+        <input id="new-time" autocomplete="off" value={@time} on.input={@typed = value} on.keydown={if typing.takes_back(event, @typed is not none) { @typed = none }}/>
       </label>
       <button>"Move {@calls}"</button>
       <button type="button" on.click={planner.change_weeks(@weeks, :cancel)}>

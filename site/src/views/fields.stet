@@ -6,6 +6,7 @@ import widgets/toasts
 import ../planner
 import ../rules/calendar { MinuteOfDay, MinuteOrMidnight }
 import ../rules/typed { read_time }
+import ../typing
 import ../wording { hours_and_minutes, offset_text }
 
 pub view TimeField(minutes: MinuteOrMidnight, on.set: MinuteOrMidnight, ...input) {
@@ -13,6 +14,7 @@ pub view TimeField(minutes: MinuteOrMidnight, on.set: MinuteOrMidnight, ...input
     autocomplete="off"
     value={hours_and_minutes(minutes)}
     on.change={if accept_time(value) is some(time) { on.set(time) }}
+    on.keydown={typing.take_back_to(hours_and_minutes(minutes), event)}
     ...
   />
 }
@@ -67,6 +69,14 @@ pub view CityField(city: Str, label: Str, on.pick: Text) {
     }
   }
 
+  // Leaving the field for a moment closes its list.
+  fn take_back() {
+    @search = none
+    field = typing.field() else return
+    field.blur()
+    field.focus()
+  }
+
   <combobox.Combobox
     aria-label={label}
     placeholder="Search the city table"
@@ -81,6 +91,7 @@ pub view CityField(city: Str, label: Str, on.pick: Text) {
       @search = none
     }
     on.keydown.escape={@search = none}
+    on.keydown={if typing.takes_back(event, @search is not none) { take_back() }}
     on.blur={leave()}
   >
     view row(name) {

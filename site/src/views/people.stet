@@ -4,6 +4,7 @@ import ../planner
 import ../rules/calendar { Weekday, day }
 import ../rules/hours { Hours }
 import ../rules/plan { Person, are_same_people }
+import ../typing
 import ../year
 import ./fields { CityField, StartField, TimeField }
 
@@ -59,6 +60,7 @@ view PersonForm(index: Int, person: Person, name: Str) {
         autocomplete="off"
         value={person.name}
         on.change={set_person(index, Person { ..person, name: value.trim() })}
+        on.keydown={typing.take_back_to(person.name, event)}
       />
       <div>
         <CityField
