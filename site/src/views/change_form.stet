@@ -70,7 +70,13 @@ pub view ChangeForm(first: Week) {
       </label>
       <label>
         "New time in {planner.plan.call.anchor}"
-        <input id="new-time" autocomplete="off" value={@time} on.input={@typed = value} on.keydown={if typing.takes_back(event, @typed is not none) { @typed = none }}/>
+        <input
+          id="new-time"
+          autocomplete="off"
+          value={@time}
+          on.input={@typed = value}
+          on.keydown={if typing.takes_back(event, @typed is not none) { @typed = none }}
+        />
       </label>
       <button>"Move {@calls}"</button>
       <button type="button" on.click={planner.change_weeks(@weeks, :cancel)}>

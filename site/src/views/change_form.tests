@@ -1,4 +1,4 @@
-import test_tabs { css, open_tab }
+import test_tabs { BrowserTab, css, open_tab }
 import ./helpers {
   band, cancel_the_holidays, choose_weeks, enter, move_the_summer, move_to, open_example, score,
   times,
@@ -103,4 +103,23 @@ test "a move to a skipped time is flagged, and the offer avoids it" {
   expect tab.is_visible("01:15 is skipped on 28 Mar") and score(tab) == "48 of 52 weeks"
   tab.click("Take 02:00")
   expect tab.count(css(".flag")) == 0 and score(tab) == "49 of 52 weeks"
+}
+
+fn advice(tab: BrowserTab) -> Text { tab.texts(css(".change .advice")).join("") }
+
+test "a time that fits in only one of its readings is named, whether or not that's picked" {
+  set_time_limit(2m)
+  tab = open_tab("/")
+  open_example(tab, "A time that’s skipped, then repeated")
+  for _ in ["before the pick", "after it"] {
+    choose_weeks(tab, 34, 35)
+    expect advice(tab)
+      == "Sunday at 01:30 fits everyone in all 2 weeks, with its first reading picked."
+    choose_weeks(tab, 35, 35)
+    expect advice(tab) == "Sunday at 01:30 fits everyone this week, with its first reading picked."
+    tab.click("Pick the first reading")
+  }
+
+  tab.type("New day", "Wednesday")
+  expect advice(tab) == "No quarter hour on Wednesday fits everyone this week."
 }

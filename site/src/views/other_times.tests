@@ -1,5 +1,5 @@
 import test_tabs { css, open_tab }
-import ./helpers { enter }
+import ./helpers { choose_weeks, enter, open_example }
 
 with test_tabs
 
@@ -37,4 +37,17 @@ test "the page says so when no time works" {
   tab = open_tab("/")
   tab.type("Every", "Saturday")
   expect tab.has_text(css("#times .advice"), "None of these times ever fits everyone.")
+}
+
+// Only week 35 is left, in which just the first reading of 01:30 fits.
+test "it doesn't say so when one reading of a time would work" {
+  set_time_limit(2m)
+  tab = open_tab("/")
+  open_example(tab, "A time that’s skipped, then repeated")
+  for (first, last) in [(1, 34), (36, 52)] {
+    choose_weeks(tab, first, last)
+    tab.click("Cancel {last - first + 1} calls")
+  }
+
+  expect tab.texts(css("#times .advice")) == ["None of these times does better than 01:30."]
 }
