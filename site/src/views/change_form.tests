@@ -1,4 +1,9 @@
 import test_tabs { BrowserTab, css, open_tab }
+import ../rules/changes { all_weeks }
+import ../rules/links { fragment_of }
+import ../rules/made_up { make_up, reference_for }
+import ../rules/plan { Plan }
+import ../rules/reference { Reference, written }
 import ./helpers {
   band, cancel_the_holidays, choose_weeks, enter, move_the_summer, move_to, open_example, score,
   times,
@@ -122,4 +127,56 @@ test "a time that fits in only one of its readings is named, whether or not that
 
   tab.type("New day", "Wednesday")
   expect advice(tab) == "No quarter hour on Wednesday fits everyone this week."
+}
+
+// Tries each quarter hour of the usual day, nearest first. Any week's reading may be picked.
+fn plain_advice(plan: Reference, weeks: [Week]) -> Text {
+  (weekday, usual) = (plan.call.weekday().label, plan.call.time())
+  when: Text = if weeks.size == 1 { "this week" } else { "in all {weeks.size} weeks" }
+  var with_pick: Text? = none
+  for time in List.filled_by(96, quarter => Int(quarter) * 15).sorted_by(it => (it - usual).abs()) {
+    fits = weeks.map(week => {
+      plan.instants_of(plan.call.anchor, plan.usual(week) - usual + time)
+        .map(start => plan.people.all(person => plan.suits(person, start)))
+    })
+
+    if not fits.all(readings => readings.has(true)) { continue }
+
+    at = written("%H:%M", time)
+    sentence = "{weekday} at {at} fits everyone {when}"
+    mixed = fits.first_where(readings => readings.has(false)) else return "{sentence}. Take {at}"
+    reading = if mixed[0] { "first" } else { "second" }
+    if with_pick is none { with_pick = "{sentence}, with its {reading} reading picked." }
+  }
+
+  with_pick else "No quarter hour on {weekday} fits everyone {when}."
+}
+
+// Finds a plan whose last held week has a repeated time, and which should get this kind of advice.
+fn plan_advised(words: Str, count: Int) -> (Plan, List<Week>) {
+  var seed = u64(count * 100_000)
+  loop {
+    seed += 1
+    made = make_up(seed)
+    (last, plain) = (made.week, reference_for(made.plan))
+    if last < count - 1 or plain.call.length > 180 or plain.starts(last).size != 2 { continue }
+    weeks = Weeks { first: last - count + 1, last }.list()
+    if not plain_advice(plain, weeks).contains(words) { continue }
+
+    var plan = made.plan
+    for week in all_weeks().filter(it => not weeks.has(it)) { plan.set_change(week, :cancelled) }
+    return (plan, weeks)
+  }
+}
+
+test "near a repeated time, the page says that nothing fits only when nothing does" {
+  set_time_limit(5m)
+  words = each("Take", "first reading", "second reading", "No quarter hour")
+  (plan, weeks) = plan_advised(words, each(1, 2))
+  tab = open_tab("/#{fragment_of(plan)}")
+  choose_weeks(tab, weeks[0] + 1, weeks[weeks.size - 1] + 1)
+  plain = reference_for(plan)
+  expect advice(tab) == plain_advice(plain, weeks)
+  expect tab.has_text(css("#times .advice"), "ever fits")
+    == weeks.all(week => plain_advice(plain, [week]).starts_with("No quarter hour"))
 }
