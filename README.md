@@ -48,6 +48,7 @@ link that holds the plan, for a colleague to open. **Download calendar** saves t
     plan nor the chosen week, and adds nothing to Undo.
 12. The plan changes only by an edit that was aimed at.
 13. A control that's pressed does its job once, whatever was being typed.
+14. The page says that no quarter hour fits only when none does, in either reading.
 
 ### Presses and keys
 
@@ -69,8 +70,10 @@ link that holds the plan, for a colleague to open. **Download calendar** saves t
   week, or in every second week of that run. A new change replaces that week's old one, and is one Undo.
 - A move gives a weekday and a time on the anchor's clock, in each usual call's Monday-to-Sunday week.
   It has the usual length, and is judged like any call.
-- The page offers the quarter hour of that weekday that fits everyone in all those weeks, or says that
-  there's none. It's the nearest to the usual time of day, and the earlier on a tie.
+- The page offers the quarter hour of that weekday that fits everyone in all those weeks. It's the
+  nearest to the usual time of day, and the earlier on a tie. If there's none, but one would fit with a
+  reading picked, it names that time and reading, chosen in the same way. That has no **Take** button:
+  move the call there, and pick the reading. Otherwise it says that there's none.
 - Picking a reading of a time that happens twice fixes that week as a move does.
 - A cancelled week neither fits nor misses, and leaves every total. Gaps are measured at the usual calls.
 - A moved call keeps its week, and its date and time on the clock that it was set by. That city counts

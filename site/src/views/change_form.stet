@@ -3,7 +3,7 @@ import icons { Icon }
 import ../planner
 import ../rules/calendar { MinuteOfDay, Week, Weekday, day_of, week_count, weekday_of }
 import ../rules/changes { Weeks }
-import ../rules/offers { offer_for }
+import ../rules/offers { offer_for, reading_to_pick }
 import ../typing
 import ../wording { day_and_month, time_text }
 import ../year
@@ -99,6 +99,11 @@ pub view ChangeForm(first: Week) {
         <button key={start} type="button" class="primary small end" on.click={move_to(start)}>
           "Take {time_text(start)}"
         </button>
+      } else if offer_for(year.usual, year.attendees, @weeks.list(), @weekday, may_pick: true)
+          is some(start) {
+        reading = reading_to_pick(year.usual, year.attendees, @weeks.list(), @weekday, start)
+          else panic("a time that needs no pick would have been offered")
+        "{@weekday.label} at {time_text(start)} fits everyone {when}, with its {reading.name} reading picked."
       } else {
         "No quarter hour on {@weekday.label} fits everyone {when}."
       }

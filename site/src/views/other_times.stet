@@ -2,6 +2,8 @@
 import icons { Icon }
 import ../planner
 import ../rules/calendar { hour, minute_of }
+import ../rules/changes { all_weeks }
+import ../rules/offers { offer_for }
 import ../rules/schedule { weeks_that_fit }
 import ../rules/start_times { Trial, better_than, step, trials }
 import ../wording { time_text }
@@ -11,6 +13,19 @@ import ../year
 live at_midnight = year.schedule.at(0)
 live tried = trials(@at_midnight, year.attendees)
 live present = Trial { time: minute_of(year.usual.first), weeks: weeks_that_fit(year.verdicts) }
+
+// The bars can all be empty though a time would fit, if it needs a reading picked or its week is
+// moved.
+live could_fit = all_weeks().any(week => {
+  not @at_midnight.is_cancelled(week)
+    and offer_for(
+      @at_midnight.usual,
+      year.attendees,
+      [week],
+      planner.plan.call.weekday(),
+      may_pick: true,
+    ) is not none
+})
 
 pub view OtherTimes() {
   <section id="times" class="panel" aria-labelledby="times-title" tabindex="-1">
@@ -75,7 +90,7 @@ view Advice() {
       </button>
     } else if year.total == 0 {
       "There are no calls to move."
-    } else if @present.weeks == 0 {
+    } else if @present.weeks == 0 and not @could_fit {
       "None of these times ever fits everyone. Try wider hours, a shorter call or another day."
     } else {
       "None of these times does better than {time_text(@present.time)}."
