@@ -1,5 +1,5 @@
-import test_tabs { open_tab }
-import ./views/helpers { city_rows, enter, times }
+import test_tabs { BrowserTab, open_tab }
+import ./views/helpers { city_rows, enter, open_example, times }
 
 with test_tabs
 
@@ -44,4 +44,24 @@ test "a link that's cut short is reported" {
   tab = open_tab(make_link().first_bytes(200))
   expect tab.is_visible("That link is damaged or cut short, so it wasn’t opened.")
   expect tab.value("At") == "15:00"
+}
+
+// Copies a link to a call of 45 minutes, and then makes the tab's own call last 90.
+fn link_and_go_on(tab: BrowserTab) -> Text {
+  enter(tab, "Minutes", "45")
+  tab.click("Copy link")
+  link = tab.copied() else panic("nothing was copied")
+  enter(tab, "Minutes", "90")
+  "/#{link.cut('#').1 else ""}"
+}
+
+test "a link that's opened over an example's question declines it, and asks its own" {
+  (answer, length) = each(("Open it", "45 min"), ("Keep mine", "1 h 30 min"))
+  tab = open_tab("/")
+  link = link_and_go_on(tab)
+  open_example(tab, "A few weeks out of step")
+  tab.visit(link)
+  expect tab.is_visible("Open the shared call?") and not tab.is_visible("Open the example?")
+  tab.click(answer)
+  expect tab.is_visible("Tuesdays at 15:00 in New York, for {length}")
 }
