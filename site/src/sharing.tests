@@ -1,4 +1,4 @@
-import test_tabs { BrowserTab, open_tab }
+import test_tabs { BrowserTab, open_tab, wait }
 import ./views/helpers { city_rows, enter, open_example, times }
 
 with test_tabs
@@ -64,4 +64,39 @@ test "a link that's opened over an example's question declines it, and asks its 
   expect tab.is_visible("Open the shared call?") and not tab.is_visible("Open the example?")
   tab.click(answer)
   expect tab.is_visible("Tuesdays at 15:00 in New York, for {length}")
+}
+
+type Showing = nothing | menu | editor | example | restore | other_link | same_link
+
+test "a link asks its question whatever is showing, and nothing else changes the plan" {
+  set_time_limit(5m)
+  tab = open_tab("/")
+  tab.click("Edit Tokyo")
+  enter(tab, "Offset from UTC", "+8")
+  link = link_and_go_on(tab)
+  saved = tab.stored(:local, "plan")
+  match each(Showing.all) {
+    :nothing => {}
+    :menu => tab.click("Examples")
+    :editor => tab.click("Edit London")
+    :example => open_example(tab, "A few weeks out of step")
+    :restore => tab.click("Restore sample cities")
+    :other_link => tab.visit(make_link())
+    :same_link => tab.visit(link)
+  }
+
+  tab.visit(link)
+  wait(1s)
+  expect tab.is_visible("Open the shared call?") and tab.stored(:local, "plan") == saved
+  tab.click("Open it")
+  expect tab.is_visible("Tuesdays at 15:00 in New York, for 45 min")
+  expect not tab.is_visible("Keep mine") and not tab.address().contains(links.prefix)
+}
+
+test "Back declines a link's question" {
+  tab = open_tab("/")
+  tab.visit(link_and_go_on(tab))
+  tab.back()
+  wait(1s)
+  expect not tab.is_visible("Open the shared call?") and tab.value("Minutes") == "90"
 }
