@@ -166,6 +166,7 @@ Where the brief was silent, these were chosen:
 - A city that's in use only through a move still has its gaps, its row of arithmetic and its anchor row.
 - In the calendar, a control character in a name becomes a space, unless it's a tab or a line break.
 - The minutes by which a call is early or late are counted on that person's own clock.
+- A link that's opened while a question is showing declines that one, and then asks its own.
 - A link or an example replaces the call, its changes, the people and the rules of the cities in use,
   and leaves the table's other cities alone. UTC can't be edited, and a city in use can't be deleted.
 - A city has the same rules in every year, of the form "the last Sunday of March at 02:00", with its

@@ -40,8 +40,19 @@ task open_link {
   router.replace("#")
 }
 
+// Going to a link again while it's asking leaves the address as it is, but closes its question.
+task ask_again {
+  loop {
+    await Window.wait_for(["popstate"])
+    open_link.restart()
+  }
+}
+
 fn may_replace_plan() -> Bool {
   if not planner.has_saved { return true }
+
+  // Going to a link declines any question, as Back does, so this one waits until that's over.
+  await sleep(0s)
   await dialog.confirm(
     "Open the shared call?",
     detail: replaced_text(not planner.plan.changes.is_empty()),
