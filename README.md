@@ -68,6 +68,7 @@ link that holds the plan, for a colleague to open. **Download calendar** saves t
 
 - A call can be moved, cancelled or put back as usual: in the chosen week, in a run through a later
   week, or in every second week of that run. A new change replaces that week's old one, and is one Undo.
+  So moving a run also moves a cancelled week inside it, which then has a call again.
 - A move gives a weekday and a time on the anchor's clock, in each usual call's Monday-to-Sunday week.
   It has the usual length, and is judged like any call.
 - The page offers the quarter hour of that weekday that fits everyone in all those weeks. It's the
@@ -240,6 +241,9 @@ A *reading* is an instant at which a clock shows the call's time, so a repeated 
   weeks. Only the search is proved: it passes over no quarter hour, and takes the earlier on a tie
   (`offer_for`). Its check that a time fits in all those weeks, and its measure of nearness, are only
   tested.
+- If the search finds nothing even with a reading picked, then each quarter hour has a chosen week in
+  which it's skipped, or misses someone's hours in every reading (`nothing_found_means_nothing_fits`).
+  Which reading is named, and that the page says "No quarter hour" only then, are only tested.
 - A new time, weekday or anchor leaves a moved call at its instant, unless it drops it
   (`moved_call_never_shifts`). Just the moves that are over seven days away are dropped
   (`drop_far_moves`). A new first call keeps just the changes whose weeks are still in the year, each in
@@ -305,7 +309,9 @@ A *reading* is an instant at which a clock shows the call's time, so a repeated 
   to answer isn't tried.
 - **That each edit goes on to drop the far moves,** and the count of what went.
 - **Everything that's done:** typing, dragging, editing people and cities, undo, saving, two tabs, and
-  copying and opening a link. The browser's own calendar is only imitated.
+  copying and opening a link. The browser's own calendar is only imitated. A double click is compared
+  with a single one, a press after typing with one after Enter, and Ctrl+Z in each field with Undo. A
+  double click in a select's list or in that calendar isn't tried.
 - **That the sample cities' rules are the real ones,** against IANA's database (2026f) from 2026 to
   2040.
 - **That a call between two days' hours is measured against the nearer,** and never across a day off.
@@ -323,6 +329,8 @@ against `Plan`'s rules as it's read.
 
 site/src/rules has the plain functions and their claims, and site/src/views has the views and their
 styles. Between them, planner.stet holds the plan, and year.stet derives the rest from it.
+presses.stet keeps a press on what it was aimed at. A new text field needs a key handler from
+typing.stet, or Ctrl+Z there will undo an edit even while something is half typed.
 
 The page uses Stet's look, data_table, undo, icons, dialog, toasts, menus, tooltips, shortcuts and
 combobox. It leaves out range_slider, whose range can't run past midnight; tabs, since the views are

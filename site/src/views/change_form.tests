@@ -81,6 +81,14 @@ test "a run isn't carried over to another week, and a new change replaces the ol
   expect score(tab) == "all 52 weeks" and times(tab).starts_with("16:00")
 }
 
+test "moving a run also moves a cancelled week inside it" {
+  tab = open_tab("/")
+  choose_weeks(tab, 10, 10)
+  tab.click("Cancel the call")
+  move_the_summer(tab)
+  expect score(tab) == "all 52 weeks"
+}
+
 test "a move to something that isn't a time is refused" {
   tab = open_tab("/")
   for typed in ["25:00", "24:00", ""] {
