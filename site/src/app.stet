@@ -37,7 +37,7 @@ view Page() {
   var listener = shortcuts.Listener()
 
   fn press(key: KeyEvent) {
-    // A field keeps Ctrl+Z to itself while something is half typed there, so any that comes is ours.
+    // A field keeps Ctrl+Z to itself while something is half typed there, and otherwise it's Undo.
     shortcut = @listener.press(KeyEvent { ..key, in_text_field: false }, commands) else return
     match shortcut {
       :undo => planner.step_back()
@@ -46,7 +46,13 @@ view Page() {
     }
   }
 
-  <div on.mount={presses.listen(); typing.listen()} on.keydown={press(event)}>
+  <div
+    on.mount={
+      presses.listen()
+      typing.listen()
+    }
+    on.keydown={press(event)}
+  >
     <header class="masthead">
       <div class="bar">
         <img src="/icon.svg" alt="" width="40" height="40"/>

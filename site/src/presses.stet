@@ -7,8 +7,11 @@ const double_tap = 500ms
 
 type Press { target: Element, x: F64, y: F64, at: MonotonicTime }
 
+// The latest press that counted, and whether a stray one has come since.
 var aimed: Press? = none
 var is_stray = false
+
+// The control whose click is taking a field's text.
 var clicked: Element? = none
 
 // These hear a press before any control does, even in a dialog. The page is redrawn after each.
@@ -48,6 +51,7 @@ fn begin(event: MouseEvent) {
 }
 
 fn finish(event: MouseEvent) {
+  @clicked = none
   if @is_stray and event.detail > 1 { return ignore(event) }
   target = target_in(event) else return
   field = field_to_leave(target) else return
@@ -60,7 +64,7 @@ fn finish(event: MouseEvent) {
 
 // Taking the text may have removed or disabled the control.
 fn ignore_if_gone(event: MouseEvent) {
-  target = @clicked.take() else return
+  target = @clicked else return
   if not target.is_connected or target.matches(":disabled") { ignore(event) }
 }
 

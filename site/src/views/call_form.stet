@@ -77,7 +77,9 @@ view FirstDate() {
         // Space and Enter can open the calendar, which then keeps the key's release to itself.
         @is_key_down = event.key is not " " | "Enter"
         if event.key == "Enter" { enter() }
-        if typing.takes_back(event, @typed != date_of(@call.first)) { @typed = date_of(@call.first) }
+        if typing.takes_back(event, @typed != date_of(@call.first)) {
+          @typed = date_of(@call.first)
+        }
       }
       on.keyup={@is_key_down = false}
       on.pointerdown={@is_key_down = false}
@@ -87,8 +89,8 @@ view FirstDate() {
   </label>
 }
 
-// The field is tied to a number so that it takes one in anyone's digits. `text` is what's been typed
-// and not yet entered, since the field may have been cleared by the time that it's refused.
+// The field is tied to a number so that it takes one in anyone's digits. `text` is what's been
+// typed and not yet entered, since the field may have been cleared by the time that it's refused.
 view Minutes() {
   var typed: Length? = @call.length
   var text: Text? = none

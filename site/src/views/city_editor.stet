@@ -24,7 +24,11 @@ pub view CityEditor(initial: CityDraft, on.close) {
   }
 
   <dialog.AlertDialog class="editor" aria-labelledby="editor-title" on.close={on.close()}>
-    <form on.submit={save()} on.input={@mistake = none} on.keydown={typing.take_back_to(typing.text_at_focus, event)}>
+    <form
+      on.submit={save()}
+      on.input={@mistake = none}
+      on.keydown={typing.take_back_to(typing.text_at_focus, event)}
+    >
       <h2 id="editor-title">
         if initial.replaces is some(name) { "Edit {name}" } else { "New city" }
       </h2>

@@ -41,7 +41,11 @@ pub view CityTable() {
       </p>
     </hgroup>
     <div class="row">
-      <data_table.Search table={@table} label="Search cities" on.keydown={typing.take_back_to(typing.text_at_focus, event)}/>
+      <data_table.Search
+        table={@table}
+        label="Search cities"
+        on.keydown={typing.take_back_to(typing.text_at_focus, event)}
+      />
       <button class="ghost end" on.click={restore()}>"Restore sample cities"</button>
       <button on.click={@editing = CityDraft {}}><Icon name={icons.plus}/>"Add a city"</button>
     </div>
