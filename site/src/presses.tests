@@ -150,6 +150,26 @@ test "Cancel the call takes the time that's being typed, and then cancels" {
   expect score(tab) == "0 of 52 weeks" and times(tab).starts_with("03:00")
 }
 
+test "a click refuses text that isn't a time, and still does its own job" {
+  tab = open_tab("/")
+  tab.type("At", "noon")
+  press_middle(tab, "Cancel the call")
+  expect tab.is_visible("“noon” isn’t a time. Try 09:30 or 3pm.")
+  expect tab.value("At") == "15:00" and score(tab) == "26 of 51 weeks"
+  tab.click("Undo")
+  expect score(tab) == "27 of 52 weeks" and tab.is_disabled("Undo")
+}
+
+test "a click on Undo takes what's being typed, and then undoes that" {
+  tab = open_tab("/")
+  enter(tab, "At", "16:00")
+  tab.type("At", "17:00")
+  press_middle(tab, "Undo")
+  expect tab.value("At") == "16:00"
+  tab.click("Redo")
+  expect tab.value("At") == "17:00"
+}
+
 test "Next week and a person's day aren't lost to typing either" {
   tab = open_window(1280, 900)
   tab.type("At", "03:00")

@@ -137,6 +137,17 @@ test "a time that fits in only one of its readings is named, whether or not that
   expect advice(tab) == "No quarter hour on Wednesday fits everyone this week."
 }
 
+test "a time that needs a reading picked gives way to a farther one that doesn't" {
+  tab = open_tab("/")
+  open_example(tab, "A time that’s skipped, then repeated")
+  enter(tab, "Wes until", "21:30")
+  enter(tab, "Anil from", "07:15")
+  tab.type("Week", "35")
+  expect advice(tab) == "Sunday at 01:30 fits everyone this week, with its second reading picked."
+  enter(tab, "Wes until", "22:00")
+  expect advice(tab) == "Sunday at 02:00 fits everyone this week. Take 02:00"
+}
+
 // Tries each quarter hour of the usual day, nearest first. Any week's reading may be picked.
 fn plain_advice(plan: Reference, weeks: [Week]) -> Text {
   (weekday, usual) = (plan.call.weekday().label, plan.call.time())

@@ -130,3 +130,22 @@ test "the button is beside the date, and the arrows hold still, however long the
     expect (width, arrows[0]) == (width, arrows[1])
   }
 }
+
+test "the strips and the message agree on a call that ends as the clocks change at midnight" {
+  tab = open_tab("/")
+  for field in ["Maya’s city", "Anchored to"] { enter(tab, field, "Santiago") }
+  tab.type("Every", "Saturday")
+  enter(tab, "At", "23:00")
+  tab.type("Week", "27")
+  expect tab.texts(css(":nth-child(1 of .place) :is(.midway, .date, .time)"))
+    == ["Clocks change as it ends", "Sat 4 Sep to Sun 5 Sep", "23:00–01:00"]
+  expect copy_lines(tab)[1]
+    == "Maya (Santiago): Sat 4 Sep, 23:00 to Sun 5 Sep, 01:00 (clocks change as it ends), outside Maya’s hours"
+}
+
+test "a move that's typed but not made stays in its field, and out of the message" {
+  tab = open_tab("/")
+  tab.type("New time in New York", "16:00")
+  expect copy_lines(tab)[..2] == ["Weekly call, 1 h", "Maya (New York): Tue 2 Mar, 15:00–16:00"]
+  expect tab.value("New time in New York") == "16:00" and tab.is_disabled("Undo")
+}

@@ -88,3 +88,20 @@ test "there's no file if every week is cancelled" {
   tab.click("Close this notice")
   expect not tab.is_visible(notice)
 }
+
+// If these changed, someone who had imported an earlier version's file would get every call twice.
+test "a plan's event ids are the same from one version of the page to the next" {
+  ids = download_events(open_tab("/"))[..2].map(event => event["UID"])
+  expect ids == [1, 2].map(week => "e81e7c9fae4d1c5f286aa3897118481a-{week}@same-moment-elsewhere")
+}
+
+test "a call that ends at midnight has two dates in the calendar, and one in the message" {
+  tab = open_tab("/")
+  enter(tab, "At", "23:00")
+  lines = download_events(tab)[0]["DESCRIPTION"].lines()
+  expect lines[0] == "Maya in New York: Tue 2 Mar 2027, 23:00 to Wed 3 Mar 2027, 00:00 (UTC−05:00)"
+  expect lines.last() == "Outside Maya’s, Rafael’s, Imogen’s and Tama’s hours."
+  tab.click("Copy times")
+  expect tab.copied()?.lines().get(1)
+    == "Maya (New York): Tue 2 Mar, 23:00–00:00, outside Maya’s hours"
+}
