@@ -329,8 +329,8 @@ against `Plan`'s rules as it's read.
 
 site/src/rules has the plain functions and their claims, and site/src/views has the views and their
 styles. Between them, planner.stet holds the plan, and year.stet derives the rest from it.
-presses.stet keeps a press on what it was aimed at. A new text field needs a key handler from
-typing.stet, or Ctrl+Z there will undo an edit even while something is half typed.
+typing.stet takes half-typed text, or undoes it. presses.stet takes that text before a click,
+double_clicks.stet spots a stray second click, and controls.stet says what counts as a control.
 
 The page uses Stet's look, data_table, undo, icons, dialog, toasts, menus, tooltips, shortcuts and
 combobox. It leaves out range_slider, whose range can't run past midnight; tabs, since the views are

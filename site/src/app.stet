@@ -38,6 +38,7 @@ view Page() {
 
   fn press(key: KeyEvent) {
     // A field keeps Ctrl+Z to itself while something is half typed there, and otherwise it's Undo.
+    if typing.undo_by_default(key) { return }
     shortcut = @listener.press(KeyEvent { ..key, in_text_field: false }, commands) else return
     match shortcut {
       :undo => planner.step_back()

@@ -45,7 +45,7 @@ pub fn move(pointer: PointerEvent) {
 
   // A finger hasn't left the field, as it might only have been scrolling. The call follows it once
   // the text has been taken.
-  if typing.field() is some(field) { return field.blur() }
+  if typing.take_text() { return }
   follow(instant_under(pointer) - held.minutes_in)
 }
 

@@ -42,6 +42,20 @@ const entries = [
   ("Search cities", "tok"),
 ]
 
+test "the tests of Ctrl+Z leave out none of the page's fields" {
+  tab = open_tab("/")
+  for name in ["Rafael", "Imogen", "Tama"] { tab.click("Remove {name}") }
+  expect tab.count(css("textarea, input:not([type=range], [type=checkbox])"))
+    == Set.of(entries.map(entry => entry.0)).size
+}
+
+test "Ctrl+Z on a control that takes no text does what Undo does" {
+  tab = open_with_two_edits()
+  tab.press_in(each("Week", "Every", "Next week"), "right")
+  tab.press("ctrl+z")
+  expect tab.is_enabled("Redo")
+}
+
 // The saved plan, and all that the page shows, with what's in each field.
 fn state(tab: BrowserTab) -> (Text?, Text) {
   wait(1s)

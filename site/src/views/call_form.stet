@@ -77,9 +77,7 @@ view FirstDate() {
         // Space and Enter can open the calendar, which then keeps the key's release to itself.
         @is_key_down = event.key is not " " | "Enter"
         if event.key == "Enter" { enter() }
-        if typing.takes_back(event, @typed != date_of(@call.first)) {
-          @typed = date_of(@call.first)
-        }
+        typing.undo(event, @typed != date_of(@call.first), () => @typed = date_of(@call.first))
       }
       on.keyup={@is_key_down = false}
       on.pointerdown={@is_key_down = false}
@@ -101,6 +99,9 @@ view Minutes() {
     @typed = @call.length
   }
 
+  // A length that was entered may still be written another way, such as 1,440.
+  fn is_half_typed() -> Bool { @text is not none and typing.differs_from("{@call.length}") }
+
   fn enter() {
     entered = @text.take() else ""
     if @typed is some(length) { return planner.set_call(Call { ..@call, length }) }
@@ -118,7 +119,7 @@ view Minutes() {
       value={edit @typed}
       on.input={@text = typing.text()}
       on.change={enter()}
-      on.keydown={if @text is not none { typing.take_back_to("{@call.length}", event) }}
+      on.keydown={typing.undo(event, is_half_typed(), () => typing.retype("{@call.length}"))}
     />
   </label>
 }

@@ -75,7 +75,7 @@ pub view ChangeForm(first: Week) {
           autocomplete="off"
           value={@time}
           on.input={@typed = value}
-          on.keydown={if typing.takes_back(event, @typed is not none) { @typed = none }}
+          on.keydown={typing.undo(event, @typed is not none, () => @typed = none)}
         />
       </label>
       <button>"Move {@calls}"</button>

@@ -27,7 +27,10 @@ pub view CityEditor(initial: CityDraft, on.close) {
     <form
       on.submit={save()}
       on.input={@mistake = none}
-      on.keydown={typing.take_back_to(typing.text_at_focus, event)}
+      on.keydown={
+        // A key never leaves a dialog, so the page can't do this for these fields.
+        _ = typing.undo_by_default(event)
+      }
     >
       <h2 id="editor-title">
         if initial.replaces is some(name) { "Edit {name}" } else { "New city" }

@@ -7,7 +7,6 @@ import ../planner
 import ../rules/city_draft { CityDraft }
 import ../rules/plan { utc }
 import ../rules/zones { Rule, Zone }
-import ../typing
 import ../wording { hours_and_minutes, length_text, list_text, month_text, offset_text }
 import ./city_editor { CityEditor }
 
@@ -41,11 +40,7 @@ pub view CityTable() {
       </p>
     </hgroup>
     <div class="row">
-      <data_table.Search
-        table={@table}
-        label="Search cities"
-        on.keydown={typing.take_back_to(typing.text_at_focus, event)}
-      />
+      <data_table.Search table={@table} label="Search cities"/>
       <button class="ghost end" on.click={restore()}>"Restore sample cities"</button>
       <button on.click={@editing = CityDraft {}}><Icon name={icons.plus}/>"Add a city"</button>
     </div>

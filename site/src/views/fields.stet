@@ -1,5 +1,4 @@
 // Fields that several forms share. Each reports a value only once it's whole and valid.
-import browser
 import text_search
 import widgets/combobox
 import widgets/toasts
@@ -9,12 +8,21 @@ import ../rules/typed { read_time }
 import ../typing
 import ../wording { hours_and_minutes, offset_text }
 
-pub view TimeField(minutes: MinuteOrMidnight, on.set: MinuteOrMidnight, ...input) {
+// This shows a part of the plan, so whatever else it holds is half typed.
+pub view TextField(text: Str, on.enter: Text, ...input) {
   <input
     autocomplete="off"
-    value={hours_and_minutes(minutes)}
-    on.change={if accept_time(value) is some(time) { on.set(time) }}
-    on.keydown={typing.take_back_to(hours_and_minutes(minutes), event)}
+    value={text}
+    on.change={on.enter(value)}
+    on.keydown={typing.undo(event, typing.differs_from(text), () => typing.retype(text))}
+    ...
+  />
+}
+
+pub view TimeField(minutes: MinuteOrMidnight, on.set: MinuteOrMidnight, ...TextField) {
+  <TextField
+    text={hours_and_minutes(minutes)}
+    on.enter={if accept_time(value) is some(time) { on.set(time) }}
     ...
   />
 }
@@ -70,11 +78,9 @@ pub view CityField(city: Str, label: Str, on.pick: Text) {
   }
 
   // Leaving the field for a moment closes its list.
-  fn take_back() {
+  fn abandon_search() {
     @search = none
-    field = typing.field() else return
-    field.blur()
-    field.focus()
+    typing.refocus()
   }
 
   <combobox.Combobox
@@ -84,14 +90,17 @@ pub view CityField(city: Str, label: Str, on.pick: Text) {
     options={@matches}
     mode={if @search is none { :suggest } else { :auto_highlight }}
     no_options="Not in the city table. You can add it there."
-    on.focus={select_text()}
+    on.focus={
+      // With the old name selected, typing starts a new search.
+      typing.select_all()
+    }
     on.input={@search = value}
     on.pick={
       on.pick(value)
       @search = none
     }
     on.keydown.escape={@search = none}
-    on.keydown={if typing.takes_back(event, @search is not none) { take_back() }}
+    on.keydown={typing.undo(event, @search is not none, () => abandon_search())}
     on.blur={leave()}
   >
     view row(name) {
@@ -116,10 +125,4 @@ fn cities_matching(typed: Str) -> List<Text> {
 
 fn is_whole_name(name: Str, typed: Str) -> Bool {
   text_search.fold(name) == text_search.fold(typed) or planner.plan.city_named(typed) == name
-}
-
-// With the old name selected, typing starts a new search.
-fn select_text() {
-  focused = browser.document.active_element else return
-  if focused.as<browser.HTMLInputElement>() is some(field) { field.select() }
 }

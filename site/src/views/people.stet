@@ -4,9 +4,8 @@ import ../planner
 import ../rules/calendar { Weekday, day }
 import ../rules/hours { Hours }
 import ../rules/plan { Person, are_same_people }
-import ../typing
 import ../year
-import ./fields { CityField, StartField, TimeField }
+import ./fields { CityField, StartField, TextField, TimeField }
 
 // A row is known only by its place in the list. `lineup` changes whenever one may have come to hold
 // someone else, and each field has it as its key, which drops what was half typed there.
@@ -51,16 +50,14 @@ pub view People() {
 view PersonForm(index: Int, person: Person, name: Str) {
   <li>
     <div class="identity">
-      <input
+      <TextField
         key={@lineup}
         id="name-{index}"
         class="name"
         aria-label="Name of person {index + 1}"
         placeholder="Name"
-        autocomplete="off"
-        value={person.name}
-        on.change={set_person(index, Person { ..person, name: value.trim() })}
-        on.keydown={typing.take_back_to(person.name, event)}
+        text={person.name}
+        on.enter={set_person(index, Person { ..person, name: value.trim() })}
       />
       <div>
         <CityField
@@ -75,7 +72,8 @@ view PersonForm(index: Int, person: Person, name: Str) {
         aria-label="Remove {name}"
         disabled={planner.plan.people.size == 1}
         on.click={
-          // The second half of a double click lands on the row that has moved up.
+          // Rows are kept by their place, so this same button then removes the next person.
+          // double_clicks.stet lets a second press on one control through, as Next week needs.
           if event.click_count <= 1 { planner.remove_person(index) }
         }
       >
