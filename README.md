@@ -239,7 +239,7 @@ A *reading* is an instant at which a clock shows the call's time, so a repeated 
   (`new_move_is_as_offered`).
 - The time that's offered for a move should be the nearest quarter hour that fits in all the chosen
   weeks. Only the search is proved: it passes over no quarter hour, and takes the earlier on a tie
-  (`offer_for`). Its check that a time fits in all those weeks, and its measure of nearness, are only
+  (`advice_for`). Its check that a time fits in all those weeks, and its measure of nearness, are only
   tested.
 - If the search finds nothing even with a reading picked, then each quarter hour has a chosen week in
   which it's skipped, or misses someone's hours in every reading (`nothing_found_means_nothing_fits`).

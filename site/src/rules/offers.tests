@@ -11,7 +11,7 @@ test "the nearest time is offered, and never one that's skipped" {
   var plan = plan_of(:night_handover)
   (usual, offered) = each(("01:22", 45), ("01:23", 2 * hour), ("00:37", 30), ("00:38", 45))
   plan.set_call(Call { ..plan.call, first: at("2027-03-28 {usual}") })
-  expect offer_for(series_of(plan), attendees_of(plan), [0], :sunday) == offered
+  expect advice_for(series_of(plan), attendees_of(plan), [0], :sunday) == :offer(offered)
 }
 
 test "of two times that are as near, the earlier is offered" {
@@ -20,8 +20,8 @@ test "of two times that are as near, the earlier is offered" {
   plan.set_call(Call { ..plan.call, first: at("2027-01-10 12:00") })
   attendee = attendees_of(plan)[1]
   all_but_noon = Hours { from: 13 * hour, until: 12 * hour, days: Weekday.all }
-  expect offer_for(series_of(plan), [Attendee { ..attendee, hours: all_but_noon }], [0], :sunday)
-    == 11 * hour
+  expect advice_for(series_of(plan), [Attendee { ..attendee, hours: all_but_noon }], [0], :sunday)
+    == :offer(11 * hour)
 }
 
 test "any plan is offered what trying each move in the plain version finds" (seed: u64) {
@@ -40,7 +40,7 @@ test "any plan is offered what trying each move in the plain version finds" (see
     })
   })
 
-  expect offer_for(series_of(plan), attendees_of(plan), weeks.list(), weekday)
-      .map(time => Int(time))
-    == fitting.sorted_by(time => (time - plan.call.time()).abs()).first()
+  advice = advice_for(series_of(plan), attendees_of(plan), weeks.list(), weekday)
+  offered = if advice is :offer(time) { some(Int(time)) } else { none }
+  expect offered == fitting.sorted_by(time => (time - plan.call.time()).abs()).first()
 }

@@ -38,7 +38,7 @@ pub proof fn moved_call_never_shifts(before: Plan, after: Plan, week: Week, move
   starts_are_true(after, after.call, schedule_of(after), week)
 }
 
-// A move that's just been made is never dropped as too far, and is judged as `offer_for` judged it.
+// A move that's just been made is never dropped as too far, and is judged as `advice_for` judged it.
 pub proof fn new_move_is_as_offered(
   plan: Plan,
   week: Week,

@@ -3,7 +3,7 @@ import icons { Icon }
 import ../planner
 import ../rules/calendar { MinuteOfDay, Week, Weekday, day_of, week_count, weekday_of }
 import ../rules/changes { Weeks }
-import ../rules/offers { offer_for, reading_to_pick }
+import ../rules/offers { advice_for }
 import ../typing
 import ../wording { day_and_month, time_text }
 import ../year
@@ -24,7 +24,7 @@ pub view ChangeForm(first: Week) {
   live weekday = @picked_day else weekday_of(day_of(@present))
   live time = @typed else time_text(@present)
 
-  live offer = offer_for(year.usual, year.attendees, @weeks.list(), @weekday)
+  live advice = advice_for(year.usual, year.attendees, @weeks.list(), @weekday)
 
   // A day and a time that were meant for one anchor's clock would be another moment on the next.
   task forget_entries {
@@ -93,19 +93,18 @@ pub view ChangeForm(first: Week) {
     <p class="advice">
       <Icon name={icons.lightbulb}/>
       when: Text = if @count == 1 { "this week" } else { "in all {@count} weeks" }
-      if @offer is some(start) {
-        <span>"{@weekday.label} at {time_text(start)} fits everyone {when}."</span>
-        // With its key, a press on one offer can't take the next, if some text is taken meanwhile.
-        <button key={start} type="button" class="primary small end" on.click={move_to(start)}>
-          "Take {time_text(start)}"
-        </button>
-      } else if offer_for(year.usual, year.attendees, @weeks.list(), @weekday, may_pick: true)
-          is some(start) {
-        reading = reading_to_pick(year.usual, year.attendees, @weeks.list(), @weekday, start)
-          else panic("a time that needs no pick would have been offered")
-        "{@weekday.label} at {time_text(start)} fits everyone {when}, with its {reading.name} reading picked."
-      } else {
-        "No quarter hour on {@weekday.label} fits everyone {when}."
+      match @advice {
+        :offer(start) => {
+          <span>"{@weekday.label} at {time_text(start)} fits everyone {when}."</span>
+          // With its key, a press on one offer can't take the next, if text is taken meanwhile.
+          <button key={start} type="button" class="primary small end" on.click={move_to(start)}>
+            "Take {time_text(start)}"
+          </button>
+        }
+        :needs_pick(start, reading) => {
+          "{@weekday.label} at {time_text(start)} fits everyone {when}, with its {reading.name} reading picked."
+        }
+        :nothing => "No quarter hour on {@weekday.label} fits everyone {when}."
       }
     </p>
   </form>

@@ -2,8 +2,7 @@
 import icons { Icon }
 import ../planner
 import ../rules/calendar { hour, minute_of }
-import ../rules/changes { all_weeks }
-import ../rules/offers { offer_for }
+import ../rules/offers { could_any_week_fit }
 import ../rules/schedule { weeks_that_fit }
 import ../rules/start_times { Trial, better_than, step, trials }
 import ../wording { time_text }
@@ -16,16 +15,7 @@ live present = Trial { time: minute_of(year.usual.first), weeks: weeks_that_fit(
 
 // The bars can all be empty though a time would fit, if it needs a reading picked or its week is
 // moved.
-live could_fit = all_weeks().any(week => {
-  not @at_midnight.is_cancelled(week)
-    and offer_for(
-      @at_midnight.usual,
-      year.attendees,
-      [week],
-      planner.plan.call.weekday(),
-      may_pick: true,
-    ) is not none
-})
+live could_fit = could_any_week_fit(@at_midnight, year.attendees, planner.plan.call.weekday())
 
 pub view OtherTimes() {
   <section id="times" class="panel" aria-labelledby="times-title" tabindex="-1">
