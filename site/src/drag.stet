@@ -1,5 +1,5 @@
-// Dragging the call along the strips. The page follows the drag, but the plan changes only at the
-// drop.
+// Dragging the call along the strips. The page follows the drag, but the plan changes only when
+// it's released.
 import browser
 import ./planner
 import ./rules/calendar { Instant, MinuteOfDay }
@@ -19,7 +19,7 @@ pub var time: MinuteOfDay? = none
 
 live shown_change = planner.plan.changes.get(year.week)
 
-// These can take away the strip that's being held, which would then never hear the drop, or put
+// These can take away the strip that's being held, which would then never hear the release, or put
 // another call under the pointer. Until the drag begins, they may just be a field's text being
 // taken.
 task end_when_strips_change {
@@ -33,7 +33,7 @@ pub fn press(pointer: PointerEvent) {
   hit = browser.event_of(pointer.handle)?.target?.as<browser.Element>()
   strip = hit?.closest(".strip") else return
   instant = instant_under(pointer)
-  held = year.starts.first_where(start => start <= instant <= start + year.usual.length)
+  held = year.shown_starts.first_where(start => start <= instant <= start + year.usual.length)
   minutes_in = if held is some(start) { instant - start } else { year.usual.length / 2 }
   @grip = Grip { strip, pointer: pointer.id, pressed_x: pointer.client_x, minutes_in }
 }
@@ -52,7 +52,7 @@ pub fn move(pointer: PointerEvent) {
 pub fn release(pointer: PointerEvent) {
   if @grip?.pointer != pointer.id { return }
   move(pointer)
-  if @time is some(dropped_at) { planner.drop_call(year.week, dropped_at) }
+  if @time is some(released_at) { planner.drag_call(year.week, released_at) }
   cancel()
 }
 
@@ -61,8 +61,8 @@ pub fn cancel() { (@grip, @time) = (none, none) }
 fn follow(start: Instant) {
   nearest = nearest_time(year.schedule, year.week, start)
 
-  // A moved call stops short of where it would be dropped, as it would vanish from under the
-  // pointer.
+  // A moved call stops within seven days of the usual one. Any further and the move would be
+  // dropped, and the call would vanish from under the pointer.
   if year.schedule.moved(year.week) is some(moved) {
     if not year.usual.is_near(year.week, MovedCall { ..moved, move: moved.move.retimed(nearest) }) {
       return

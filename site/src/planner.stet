@@ -37,7 +37,7 @@ pub fn start_on(first: FirstCall) { change_usual(it => it.start_on(first)) }
 
 pub fn set_time(time: MinuteOfDay) { set_call(@plan.call.at(time)) }
 
-pub fn drop_call(week: Week, time: MinuteOfDay) { change_usual(it => it.drag(week, time)) }
+pub fn drag_call(week: Week, time: MinuteOfDay) { change_usual(it => it.drag(week, time)) }
 
 pub fn change_weeks(weeks: Weeks, wish: Wish) { change(it => it.change_weeks(weeks, wish)) }
 

@@ -9,7 +9,7 @@ import ./rules/strips { span_of }
 
 pub var week: Week = 0
 
-// During a drag, this is the plan that dropping the call would give.
+// During a drag, this is the plan that releasing the call would give.
 pub live previewed = dragged_plan()
 
 pub live attendees = attendees_of(planner.plan)
@@ -21,14 +21,14 @@ pub live cities = gaps.cities_of(planner.plan)
 pub live upsets = gaps.upsets(@usual, @cities)
 
 // The week that's showing has no start if it's cancelled or its time is skipped, and two if its
-// time is repeated.
+// time is repeated, even once one is picked.
 pub live is_cancelled = @schedule.is_cancelled(@week)
 pub live picked = @schedule.picked(@week)
 pub live move = @schedule.moved(@week)?.move
 pub live city = @move?.city else planner.plan.call.anchor
 pub live clock = @schedule.clock(@week)
 pub live planned = @schedule.planned(@week)
-pub live starts = @schedule.shown_starts(@week)
+pub live shown_starts = @schedule.shown_starts(@week)
 pub live span = span_of(@schedule, @week)
 
 pub fn show_week(wanted: Int) { @week = wanted.clamp(0, week_count - 1) }

@@ -16,23 +16,24 @@ pub data Event { week: Week, start: Instant, end: Instant }
 // These are the weeks whose call is skipped, or happens twice with no reading picked.
 pub fn unsettled_weeks(schedule: Schedule) -> List<Week> {
   claim every week: Week {
-    result.has(week) == (not schedule.is_cancelled(week) and schedule.starts(week).size != 1)
+    result.has(week)
+      == (not schedule.is_cancelled(week) and schedule.counted_starts(week).size != 1)
   }
 
-  all_weeks().filter(week => schedule.counted(week) is some(:skipped | :twice(_, _)))
+  all_weeks().filter(week => schedule.counted_readings(week) is some(:skipped | :twice(_, _)))
 }
 
 // Returns none if it would have to guess at a call, or if there are no calls.
 pub fn events_of(schedule: Schedule) -> List<Event>? {
   claim (result is none)
     == ((any week: Week {
-      not schedule.is_cancelled(week) and schedule.starts(week).size != 1
+      not schedule.is_cancelled(week) and schedule.counted_starts(week).size != 1
     }) or every week: Week { schedule.is_cancelled(week) })
 
   claim if result is some(events) {
     (every event: Event {
       events.has(event)
-        == (schedule.starts(event.week).has(event.start)
+        == (schedule.counted_starts(event.week).has(event.start)
           and event.end == event.start + schedule.usual.length)
     }) and every index in 1..events.size { events[index - 1].week < events[index].week }
   }
@@ -42,18 +43,18 @@ pub fn events_of(schedule: Schedule) -> List<Event>? {
     invariant every event: Event {
       events.has(event)
         == (event.week < week
-          and schedule.counted(event.week) == :once(event.start)
+          and schedule.counted_readings(event.week) == :once(event.start)
           and event.end == event.start + schedule.usual.length)
     }
 
     invariant every each: Week {
-      each >= week or schedule.counted(each) is none | some(:once(_))
+      each >= week or schedule.counted_readings(each) is none | some(:once(_))
     }
 
     invariant events.is_empty() == every each: Week { each >= week or schedule.is_cancelled(each) }
     invariant every event in events { event.week < week }
 
-    readings = schedule.counted(week) else continue
+    readings = schedule.counted_readings(week) else continue
     :once(start) = readings else return none
     events.push(Event { week, start, end: start + schedule.usual.length })
   }

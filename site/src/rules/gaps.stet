@@ -4,14 +4,14 @@ import ./calendar { Instant, Week, week_count }
 import ./meaning { time_in }
 import ./plan { Plan }
 import ./schedule { Series, clock_in, keeps_time }
-import ./wall_clock { Change, WallClock }
+import ./wall_clock { ClockChange, WallClock }
 
 pub data City { name: Text, clock: WallClock }
 
 // A gap is how many minutes the `other` city's clock is ahead of `one`'s.
 pub data GapChange { one: Text, other: Text, was: Int, now: Int }
 
-pub data Upset { key week: Week, causes: List<(Text, Change)>, gaps: List<GapChange> }
+pub data Upset { key week: Week, causes: List<(Text, ClockChange)>, gaps: List<GapChange> }
 
 // These are the cities in use, each with its own clock.
 spec fn are_cities(cities: [City], plan: Plan) -> Bool {
@@ -70,12 +70,12 @@ spec fn GapChange.is_between(
 
 // The list has each change that these cities' clocks made, and nothing else.
 spec fn lists_causes(
-  causes: [(Text, Change)],
+  causes: [(Text, ClockChange)],
   cities: [City],
   earlier: Instant,
   later: Instant,
 ) -> Bool {
-  every cause: (Text, Change) {
+  every cause: (Text, ClockChange) {
     causes.has(cause)
       == (earlier < cause.1.at <= later
         and any city in cities { city.name == cause.0 and city.clock.makes(cause.1) })
@@ -128,7 +128,7 @@ fn gap_changes(cities: [City], earlier: Instant, later: Instant) -> List<GapChan
   changes
 }
 
-fn clock_changes(cities: [City], earlier: Instant, later: Instant) -> List<(Text, Change)> {
+fn clock_changes(cities: [City], earlier: Instant, later: Instant) -> List<(Text, ClockChange)> {
   claim lists_causes(result, cities, earlier, later)
 
   cities.flat_map(city => city.clock.changes(earlier, later).map(change => (city.name, change)))

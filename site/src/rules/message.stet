@@ -28,7 +28,7 @@ fn lines_of(plan: Plan, week: Week) -> List<Text> {
   planned = schedule.planned(week)
   move = schedule.moved(week)?.move
   city = move?.city else plan.call.anchor
-  readings = schedule.counted(week)
+  readings = schedule.counted_readings(week)
     else return ["The weekly call of {date_text(planned)} ({city}) is cancelled."]
 
   var lines: List<Text> = [
@@ -125,7 +125,7 @@ spec fn CityLine.is_true(self, plan: Plan, start: Start) -> Bool {
 }
 
 pub proof fn city_lines_are_true(plan: Plan, week: Week, start: Start) {
-  require schedule_of(plan).starts(week).has(start)
+  require schedule_of(plan).counted_starts(week).has(start)
 
   spec lines = city_lines(attendees_of(plan), start, plan.call.length)
   claim every line in lines { line.is_true(plan, start) }

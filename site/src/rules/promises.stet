@@ -10,7 +10,8 @@ pub proof fn other_weeks_keep_their_calls(before: Plan, after: Plan, week: Week)
   require after.differs_only_in_changes(before)
   require after.changes.get(week) == before.changes.get(week)
   claim every instant: Instant {
-    schedule_of(after).starts(week).has(instant) == schedule_of(before).starts(week).has(instant)
+    schedule_of(after).counted_starts(week).has(instant)
+      == schedule_of(before).counted_starts(week).has(instant)
   }
 
   starts_are_true(before, before.call, schedule_of(before), week)
@@ -22,7 +23,8 @@ pub proof fn unchanged_week_is_usual(plan: Plan, week: Week, attendees: [Attende
   require plan.changes.get(week) is none
 
   spec usual = series_of(plan).readings(week)
-  claim schedule_of(plan).readings(week) == usual and schedule_of(plan).counted(week) == usual
+  claim schedule_of(plan).shown_readings(week) == usual
+    and schedule_of(plan).counted_readings(week) == usual
   claim schedule_of(plan).verdict(week, attendees) == judge(usual, plan.call.length, attendees)
 }
 
@@ -32,13 +34,14 @@ pub proof fn moved_call_never_shifts(before: Plan, after: Plan, week: Week, move
   require before.move_in(week) == move and identical(after.cities, before.cities)
   require after.changes.get(week) == change_in(before, after.call, week)
   claim after.changes.get(week) is none or every instant: Instant {
-    schedule_of(after).starts(week).has(instant) == is_moved_start(before, move, instant)
+    schedule_of(after).counted_starts(week).has(instant) == is_moved_start(before, move, instant)
   }
 
   starts_are_true(after, after.call, schedule_of(after), week)
 }
 
-// A move that's just been made is never dropped as too far, and is judged as `advice_for` judged it.
+// A move that's just been made is never dropped as too far, and is judged as `advice_for` judged
+// it.
 pub proof fn new_move_is_as_offered(
   plan: Plan,
   week: Week,

@@ -9,14 +9,14 @@ pub data RepeatedStart { key city: Text, local: LocalTime }
 pub fn repeated_starts(schedule: Schedule, cities: [City], week: Week) -> List<RepeatedStart> {
   claim every repeat: RepeatedStart {
     result.has(repeat)
-      == (schedule.readings(week) is some(:once(start)) and any city in cities {
+      == (schedule.shown_readings(week) is some(:once(start)) and any city in cities {
         repeat.city == city.name
           and repeat.local == city.clock.local_at(start)
           and is_repeated(city.clock, start)
       })
   }
 
-  some(:once(start)) = schedule.readings(week) else return []
+  some(:once(start)) = schedule.shown_readings(week) else return []
   cities.filter_map(city => {
     local = city.clock.local_at(start)
     if city.clock.readings_of(local) is not :twice(_, _) { return none }

@@ -255,20 +255,20 @@ pub fn Schedule.planned(self, week: Week) -> LocalTime {
   if @moved(week) is some(moved) { moved.move.at } else { @usual.planned(week) }
 }
 
-// A repeated time has both of its readings here, even if one was picked. A cancelled week has none.
-pub fn Schedule.readings(self, week: Week) -> Readings? {
+// Both readings of a repeated time are shown, even if one was picked. A cancelled week has none.
+pub fn Schedule.shown_readings(self, week: Week) -> Readings? {
   if @is_cancelled(week) { none } else { @clock(week).readings_of(@planned(week)) }
 }
 
 // A pick lapses if the city's rules are edited so that the time no longer happens twice.
 pub fn Schedule.picked(self, week: Week) -> Reading? {
   reading = try (try @moved(week)).move.reading
-  if @readings(week) is some(:twice(_, _)) { reading } else { none }
+  if @shown_readings(week) is some(:twice(_, _)) { reading } else { none }
 }
 
-// These are the readings that count.
-pub fn Schedule.counted(self, week: Week) -> Readings? {
-  readings = try @readings(week)
+// Only these decide whether the week fits. Once a reading is picked, the other is left out.
+pub fn Schedule.counted_readings(self, week: Week) -> Readings? {
+  readings = try @shown_readings(week)
   if readings is :twice(first, second) and @picked(week) is some(reading) {
     return :once(if reading == :first { first } else { second })
   }
@@ -276,18 +276,18 @@ pub fn Schedule.counted(self, week: Week) -> Readings? {
   readings
 }
 
-pub fn Schedule.starts(self, week: Week) -> List<Instant> {
-  if @counted(week) is some(readings) { readings.instants() } else { [] }
+pub fn Schedule.counted_starts(self, week: Week) -> List<Instant> {
+  if @counted_readings(week) is some(readings) { readings.instants() } else { [] }
 }
 
 pub fn Schedule.shown_starts(self, week: Week) -> List<Instant> {
-  claim every start in @starts(week) { result.has(start) }
+  claim every start in @counted_starts(week) { result.has(start) }
 
-  if @readings(week) is some(readings) { readings.instants() } else { [] }
+  if @shown_readings(week) is some(readings) { readings.instants() } else { [] }
 }
 
 pub fn Schedule.verdict(self, week: Week, attendees: [Attendee]) -> Verdict {
-  spec starts = @starts(week)
+  spec starts = @counted_starts(week)
   spec suits_some = starts.any(start => suits_all(attendees, start, @usual.length))
   spec fails_some = starts.any(start => not suits_all(attendees, start, @usual.length))
   claim (result == :cancelled) == @is_cancelled(week)
@@ -308,7 +308,7 @@ pub fn Schedule.verdict(self, week: Week, attendees: [Attendee]) -> Verdict {
     }
   }
 
-  judge(@counted(week) else return :cancelled, @usual.length, attendees)
+  judge(@counted_readings(week) else return :cancelled, @usual.length, attendees)
 }
 
 pub fn judge(readings: Readings, length: Length, attendees: [Attendee]) -> Verdict {
@@ -396,7 +396,7 @@ pub proof fn readings_are_true(plan: Plan, call: Call, series: Series, week: Wee
 pub proof fn starts_are_true(plan: Plan, call: Call, schedule: Schedule, week: Week) {
   require schedule.is_for(plan, call)
   claim every instant: Instant {
-    schedule.starts(week).has(instant) == is_start(plan, call, week, instant)
+    schedule.counted_starts(week).has(instant) == is_start(plan, call, week, instant)
   }
 
   move_is_true(plan, call, schedule, week)
@@ -407,7 +407,7 @@ pub proof fn starts_are_true(plan: Plan, call: Call, schedule: Schedule, week: W
     }
 
     prove every instant: Instant {
-      schedule.starts(week).has(instant) == is_moved_start(plan, moved.move, instant)
+      schedule.counted_starts(week).has(instant) == is_moved_start(plan, moved.move, instant)
     }
   }
 }

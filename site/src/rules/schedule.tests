@@ -38,7 +38,7 @@ test "any plan has the starts and the verdicts that the plain version gives it" 
   (schedule, expected) = (schedule_of(plan), reference_for(plan))
   for week in 0..week_count {
     expect schedule.shown_starts(week).map(start => Int(start)) == expected.starts(week)
-    expect schedule.starts(week).map(start => Int(start)) == expected.counted(week)
+    expect schedule.counted_starts(week).map(start => Int(start)) == expected.counted(week)
   }
 
   expect schedule.verdicts(attendees_of(plan)).map(verdict => "{verdict.name}")

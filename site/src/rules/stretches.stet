@@ -21,7 +21,7 @@ pub fn stretches_of(schedule: Schedule, attendee: Attendee) -> List<Run<Slot>> {
 // There's a time for each reading that counts, and it's the one that the day strips give for that
 // week.
 spec fn Slot.is_true(self, schedule: Schedule, attendee: Attendee, week: Week) -> Bool {
-  starts = schedule.starts(week)
+  starts = schedule.counted_starts(week)
   @verdict == schedule.verdict(week, [attendee])
     and @is_moved == (schedule.moved(week) is not none)
     and @times.size == starts.size
@@ -41,5 +41,5 @@ fn slot_of(schedule: Schedule, attendee: Attendee, week: Week) -> Slot {
 }
 
 pub fn local_starts(schedule: Schedule, clock: WallClock, week: Week) -> List<LocalTime> {
-  schedule.starts(week).map(start => clock.local_at(start))
+  schedule.counted_starts(week).map(start => clock.local_at(start))
 }

@@ -4,7 +4,7 @@ import ./hours { Hours }
 import ./runs { Run, runs_of, tiles }
 import ./schedule { Schedule }
 import ./start_times { step }
-import ./wall_clock { Change, WallClock }
+import ./wall_clock { ClockChange, WallClock }
 
 const margin = 2 * hour
 
@@ -70,7 +70,7 @@ pub fn Span.acceptable(self, clock: WallClock, hours: Hours) -> List<Run<Bool>> 
   runs_of(minutes).filter(run => run.value)
 }
 
-pub fn Span.changes_on(self, clock: WallClock) -> List<Change> {
+pub fn Span.changes_on(self, clock: WallClock) -> List<ClockChange> {
   clock.changes(@from, @from + @minutes - 1)
 }
 

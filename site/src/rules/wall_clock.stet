@@ -22,7 +22,7 @@ spec fn are_apart(summers: [Summer]) -> Bool {
 pub type Readings = skipped | once(Instant) | twice(Instant, Instant)
 
 // At the instant `at`, the clock jumps from one local time to another.
-pub data Change { at: Instant, from: LocalTime, to: LocalTime }
+pub data ClockChange { at: Instant, from: LocalTime, to: LocalTime }
 
 // The clock covers a year of calls that begins on any day of this one, with a month to spare.
 pub fn WallClock.new(zone: Zone, year: CallYear) -> WallClock {
@@ -103,7 +103,7 @@ pub fn WallClock.is_steady(self, from: Instant, until: Instant) -> Bool {
 }
 
 // The clock was about to read `from`, and reads another time instead.
-pub spec fn WallClock.makes(self, change: Change) -> Bool {
+pub spec fn WallClock.makes(self, change: ClockChange) -> Bool {
   Instant.of(change.at - 1) is some(before)
     and change.from == @local_at(before) + 1
     and change.to == @local_at(change.at)
@@ -111,15 +111,15 @@ pub spec fn WallClock.makes(self, change: Change) -> Bool {
 }
 
 // Lists the changes that come later than `after`, and no later than `through`, in order.
-pub fn WallClock.changes(self, after: Instant, through: Instant) -> List<Change> {
-  claim every change: Change {
+pub fn WallClock.changes(self, after: Instant, through: Instant) -> List<ClockChange> {
+  claim every change: ClockChange {
     result.has(change) == (after < change.at <= through and @makes(change))
   }
 
   @summers
     .flat_map(summer => [summer.from, summer.until])
     .filter(at => after < at <= through and @offset_at(at - 1) != @offset_at(at))
-    .map(at => Change { at, from: at + @offset_at(at - 1), to: @local_at(at) })
+    .map(at => ClockChange { at, from: at + @offset_at(at - 1), to: @local_at(at) })
 }
 
 pub fn Readings.has(self, instant: Instant) -> Bool {

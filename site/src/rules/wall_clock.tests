@@ -26,7 +26,11 @@ test "Lord Howe Island repeats only half an hour" {
 test "Santiago's change at midnight goes back into Saturday" {
   changes = clock_of("Santiago").changes(at("2027-01-01 00:00"), at("2027-07-01 00:00"))
   expect changes == [
-    Change { at: at("2027-04-04 03:00"), from: at("2027-04-04 00:00"), to: at("2027-04-03 23:00") },
+    ClockChange {
+      at: at("2027-04-04 03:00"),
+      from: at("2027-04-04 00:00"),
+      to: at("2027-04-03 23:00"),
+    },
   ]
 }
 

@@ -17,13 +17,13 @@ pub view Arithmetic() {
     </h3>
     if year.is_cancelled {
       <p class="muted">"This week is cancelled, so there’s nothing to convert."</p>
-    } else if year.starts.is_empty() {
+    } else if year.shown_starts.is_empty() {
       <NoAnswer/>
     }
-    for index, start in year.starts key index {
+    for index, start in year.shown_starts key index {
       offset = year.clock.offset_at(start)
       <p class="to-utc">
-        if year.starts.size > 1 { "{reading_name(index, year.picked)}: " }
+        if year.shown_starts.size > 1 { "{reading_name(index, year.picked)}: " }
         "{year.city} is at UTC{offset_text(offset)}, so "
         <span>"{date_and_time(year.planned)} {term(-offset)} = "</span>
         <b>"{date_and_time(start)} UTC"</b>

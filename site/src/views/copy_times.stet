@@ -23,7 +23,7 @@ pub view CopyTimesButton() {
   </button>
 }
 
-// A second press may be for another week, so it isn't dropped while the browser is still answering.
+// A second press may be for another week, so it isn't ignored while the browser is still answering.
 action copy_times() {
   restart if running
 

@@ -52,7 +52,7 @@ pub view Day() {
 
 view Strips() {
   <div class="strips">
-    for index, start in year.starts key index {
+    for index, start in year.shown_starts key index {
       from = start - year.span.from
       <Piece
         from={from}
@@ -65,7 +65,7 @@ view Strips() {
       <div class="place">
         <p class="who"><b>{year.city}</b><AnchorMark/></p>
         <div class="readings">
-          for index, start in year.starts key index {
+          for index, start in year.shown_starts key index {
             <p class="reading" class.passed-over={year.is_passed_over(index)}>
               <Times clock={year.clock} start={start} index={index}/>
             </p>
@@ -100,10 +100,10 @@ view Place(attendee: Attendee) {
     <div class="readings">
       if year.is_cancelled {
         <p class="reading"><span class="fit" data-verdict="cancelled">"Cancelled"</span></p>
-      } else if year.starts.is_empty() {
+      } else if year.shown_starts.is_empty() {
         <p class="reading"><span class="fit" data-verdict="skipped">"No call"</span></p>
       }
-      for index, start in year.starts key index {
+      for index, start in year.shown_starts key index {
         <p class="reading" class.passed-over={year.is_passed_over(index)}>
           if miss_of(attendee, start, year.usual.length) is some(miss) {
             <span class="fit" data-verdict="misses">
@@ -129,7 +129,7 @@ view Times(clock: WallClock, start: Instant, index: Int) {
   }
   <Repeat clock={clock} start={start} minutes_in={0} verb="is"/>
   <Repeat clock={clock} start={start} minutes_in={year.usual.length} verb="ends"/>
-  if year.starts.size > 1 {
+  if year.shown_starts.size > 1 {
     <span class="which">{reading_name(index, year.picked)}</span>
   }
   <span class="date" class.other-day={day_of(@call.start) != day_of(year.planned)}>
@@ -146,7 +146,7 @@ view Repeat(clock: WallClock, start: Instant, minutes_in: Int, verb: Str) {
   local = clock.local_at(instant)
   :twice(first, second) = clock.readings_of(local) else return
 
-  if year.starts == [first - minutes_in, second - minutes_in] { return }
+  if year.shown_starts == [first - minutes_in, second - minutes_in] { return }
 
   <span class="repeated">
     "{time_text(local)} happens twice here, at {time_text(first)} and {time_text(second)} UTC. "
@@ -179,7 +179,7 @@ view Flag() {
   live time = time_text(year.planned)
   live shift = length_text(year.clock.shift)
 
-  readings = year.schedule.readings(year.week) else return
+  readings = year.schedule.shown_readings(year.week) else return
 
   match readings {
     :once(_) => {}

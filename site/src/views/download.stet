@@ -64,6 +64,6 @@ pub view DownloadNotice() {
 fn obstacle_text(week: Week) -> Text {
   planned = @schedule.planned(week)
   date = date_of(planned)
-  what = if @schedule.starts(week).is_empty() { "is skipped" } else { "happens twice" }
+  what = if @schedule.counted_starts(week).is_empty() { "is skipped" } else { "happens twice" }
   "{date.day} {time.month_names[date.month - 1]}: {time_text(planned)} {what}"
 }

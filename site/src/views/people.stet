@@ -8,7 +8,7 @@ import ../year
 import ./fields { CityField, StartField, TextField, TimeField }
 
 // A row is known only by its place in the list. `lineup` changes whenever one may have come to hold
-// someone else, and each field has it as its key, which drops what was half typed there.
+// someone else, and each field has it as its key, which forgets what was half typed there.
 var lineup = 0
 var known_people = planner.plan.people
 

@@ -46,7 +46,7 @@ pub view Strip(clock: WallClock, hours: Hours? = none) {
         <span>"{time_text(change.from)} → {time_text(change.to)}"</span>
       </Piece>
     }
-    for index, start in year.starts key index {
+    for index, start in year.shown_starts key index {
       from = start - year.span.from
       is_miss = hours is some(given) and not given.fits(clock, start, year.usual.length)
       <Piece

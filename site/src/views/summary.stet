@@ -85,7 +85,7 @@ view Troubles() {
     }
     for week in 0..week_count key year.calendar_week(week) {
       planned = year.schedule.planned(week)
-      readings = year.schedule.readings(week) else continue
+      readings = year.schedule.shown_readings(week) else continue
       match readings {
         :skipped => <Trouble week={week} verdict={:skipped}>
           "{time_text(planned)} is skipped on {day_and_month(planned)}"

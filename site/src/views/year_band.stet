@@ -5,7 +5,7 @@ import ../rules/gaps { Upset }
 import ../rules/runs { Run }
 import ../rules/schedule { Attendee, Verdict, weeks_that_fit }
 import ../rules/stretches { Slot, local_starts, stretches_of }
-import ../rules/wall_clock { Change, WallClock }
+import ../rules/wall_clock { ClockChange, WallClock }
 import ../wording { date_text, day_and_month, length_text, time_text }
 import ../year
 import ./bands { Band, Legend, ScaleBand }
@@ -152,7 +152,7 @@ table verdict_text(verdict: Verdict) -> Str {
   :cancelled => "cancelled"
 }
 
-fn cause_text(city: Str, change: Change) -> Text {
+fn cause_text(city: Str, change: ClockChange) -> Text {
   direction = if change.to > change.from { "forward" } else { "back" }
   "{city} goes {direction} {length_text((change.to - change.from).abs())} on {day_and_month(change.from)}."
 }
