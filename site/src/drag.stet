@@ -64,9 +64,8 @@ fn follow(start: Instant) {
   // A moved call stops within seven days of the usual one. Any further and the move would be
   // dropped, and the call would vanish from under the pointer.
   if year.schedule.moved(year.week) is some(moved) {
-    if not year.usual.is_near(year.week, MovedCall { ..moved, move: moved.move.retimed(nearest) }) {
-      return
-    }
+    dragged = MovedCall { ..moved, move: moved.move.retimed(nearest) }
+    if not dragged.is_near(year.usual, year.week) { return }
   }
 
   @time = nearest

@@ -6,9 +6,9 @@ import widgets/toasts
 import ./rules/calendar { MinuteOfDay, Week }
 import ./rules/changes { Reading, Weeks, Wish }
 import ./rules/examples { Example, replaces_work }
+import ./rules/far_moves { drop_far_moves }
 import ./rules/plan { Call, FirstCall, Person, Plan, utc }
 import ./rules/sample_cities { sample_cities }
-import ./rules/schedule { drop_far_moves }
 import ./rules/zones { Zone }
 
 var first_example = Example.four_continents.plan(today())

@@ -1,10 +1,11 @@
 // What follows from the plan, and which of its weeks is being looked at.
 import ./drag
 import ./planner
+import ./rules/attendees { attendees_of }
 import ./rules/calendar { Week, day_of, monday_of, week_count }
 import ./rules/gaps
 import ./rules/plan { Plan }
-import ./rules/schedule { attendees_of, schedule_of, weeks_held }
+import ./rules/schedule { schedule_of, weeks_held }
 import ./rules/strips { span_of }
 
 pub var week: Week = 0

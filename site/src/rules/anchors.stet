@@ -1,11 +1,11 @@
 // Works out how the year would go if the same call were held to another city's clock.
+import ./attendees { Attendee, are_attendees, attendees_of }
 import ./calendar { Instant, Week, day, new_year, week_count }
+import ./city_clocks { clock_in }
 import ./meaning { change_in, is_usual_start, own_call_is_ignored, time_in }
 import ./plan { Call, FirstCall, Plan, utc }
-import ./schedule {
-  Attendee, Schedule, Series, Verdict, are_attendees, attendees_of, clock_in, headline_is_true,
-  is_true_year, schedule_of, year_is_true,
-}
+import ./schedule { Schedule, Verdict, headline_is_true, is_true_year, schedule_of, year_is_true }
+import ./series { Series }
 import ./wall_clock { WallClock }
 
 pub data Alternative { call: Call, verdicts: List<Verdict> }

@@ -1,6 +1,7 @@
 import ./helpers { at, plan_of }
 import ./made_up { make_up, make_up_changed, reference_for }
-import ./schedule { schedule_of, series_of }
+import ./schedule { schedule_of }
+import ./series { series_of }
 
 test "if the first call is skipped, the alternatives share the second" {
   var plan = plan_of(:night_handover)

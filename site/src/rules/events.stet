@@ -3,13 +3,15 @@ import codec
 import json
 import sha256
 import ../wording { date_text, list_text, offset_text, time_text }
+import ./attendees { Attendee, attendees_of }
 import ./calendar { Instant, LocalTime, Week, date_of, day_of, week_count }
 import ./changes { all_weeks }
 import ./hours { Length }
 import ./ical { escaped, folded, utc_stamp }
+import ./local_calls { local_call }
 import ./meaning { is_start }
 import ./plan { Plan }
-import ./schedule { Attendee, Schedule, attendees_of, local_call, schedule_of, starts_are_true }
+import ./schedule { Schedule, schedule_of, starts_are_true }
 
 pub data Event { week: Week, start: Instant, end: Instant }
 

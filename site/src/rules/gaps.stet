@@ -1,9 +1,10 @@
 // Finds the weeks in which the time difference between two cities isn't what it was the week
 // before.
 import ./calendar { Instant, Week, week_count }
+import ./city_clocks { clock_in, keeps_time }
 import ./meaning { time_in }
 import ./plan { Plan }
-import ./schedule { Series, clock_in, keeps_time }
+import ./series { Series }
 import ./wall_clock { ClockChange, WallClock }
 
 pub data City { name: Text, clock: WallClock }

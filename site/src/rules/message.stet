@@ -1,13 +1,13 @@
 // Writes one week's call as a message, for people who won't see the page.
 import unicode
 import ../wording { date_text, length_text, list_text, time_text }
+import ./attendees { Attendee, are_attendees, attendees_of }
 import ./calendar { Start, Week, day }
 import ./hours { Length }
+import ./local_calls { LocalCall, local_call }
 import ./meaning { suits, time_in }
 import ./plan { Plan }
-import ./schedule {
-  Attendee, LocalCall, are_attendees, attendees_of, fit_is_true, local_call, schedule_of,
-}
+import ./schedule { fit_is_true, schedule_of }
 import ./wall_clock { WallClock }
 
 // What the people in one city are told. `missed` names those whose hours the call is outside.

@@ -1,7 +1,8 @@
 // Says why a call doesn't fit. Whether it fits is decided by `Hours.fits` alone.
+import ./attendees { Attendee }
 import ./calendar { Instant, LocalTime, Start, day, day_of, minute_of, weekday_of }
 import ./hours { Hours, Length }
-import ./schedule { Attendee, LocalCall, local_call }
+import ./local_calls { LocalCall, local_call }
 import ./wall_clock { WallClock }
 
 // `clock_change` is for a call that ends in good time only because the clocks go back during it.

@@ -1,9 +1,9 @@
 import random
 import ./calendar { Weekday, hour, monday_to_friday }
+import ./city_clocks { clock_in }
 import ./helpers { at, clock_of }
 import ./made_up { make_up, reference_for }
 import ./plan { Person }
-import ./schedule { clock_in }
 
 fn miss_at(start: Str, from: Int = 9, until: Int = 17) -> Miss? {
   hours = Hours { from: from * hour, until: until * hour, days: monday_to_friday }

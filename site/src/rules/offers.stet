@@ -1,8 +1,10 @@
 // Finds a time to which some weeks' calls could be moved, so that they all fit everyone.
+import ./attendees { Attendee }
 import ./calendar { Instant, MinuteOfDay, Week, Weekday, day, minute_of }
 import ./changes { Reading, all_weeks }
 import ./plan { time_in_week }
-import ./schedule { Attendee, Schedule, Series, judge }
+import ./schedule { Schedule, judge }
+import ./series { Series }
 import ./start_times { step }
 
 // A time `needs_pick` if it happens twice in one of the weeks, and only that reading fits.

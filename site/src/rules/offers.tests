@@ -1,10 +1,11 @@
+import ./attendees { attendees_of }
 import ./calendar { hour }
 import ./changes { Weeks }
 import ./helpers { at, plan_of }
 import ./hours { Hours }
 import ./made_up { make_up, reference_for }
 import ./plan { Call }
-import ./schedule { attendees_of, series_of }
+import ./series { series_of }
 
 // 01:00 to 01:59 is skipped on 28 March, so the nearest that fit are 00:45 and 02:00.
 test "the nearest time is offered, and never one that's skipped" {

@@ -1,9 +1,11 @@
 // What changing weeks must never do to the calls that the page shows. None of this runs.
+import ./attendees { Attendee }
 import ./calendar { Instant, MinuteOfDay, Week, Weekday }
 import ./changes { Move }
 import ./meaning { change_in, is_moved_start, is_start, own_call_is_ignored }
 import ./plan { Plan, time_in_week }
-import ./schedule { Attendee, judge, schedule_of, series_of, starts_are_true }
+import ./schedule { judge, schedule_of, starts_are_true }
+import ./series { series_of }
 
 // Each edit of some weeks claims these two things of every other week.
 pub proof fn other_weeks_keep_their_calls(before: Plan, after: Plan, week: Week) {

@@ -1,23 +1,18 @@
 // Follows a call through its year: when each week's call happens, and whom it suits.
-import ./calendar {
-  Instant, LocalTime, MinuteOfDay, Start, Week, date_of, day, day_of, minute_of, same_day_at,
-  week_count,
-}
+import ./attendees { Attendee, are_attendees, attendees_of }
+import ./calendar { Instant, LocalTime, MinuteOfDay, Start, Week, day, week_count }
 import ./changes { Move, Reading }
-import ./hours { Hours, Length }
+import ./city_clocks { clock_in, keeps_time }
+import ./hours { Length }
 import ./meaning {
   change_in, counts, fitting_weeks, held_weeks, is_moved_start, is_start, is_usual_start, may_fit,
   may_miss, suits, suits_everyone, time_in,
 }
-import ./plan { Call, FirstCall, Person, Plan }
+import ./plan { Call, Person, Plan }
+import ./series { Series, series_of }
 import ./wall_clock { Readings, WallClock }
 
 part proofs/schedule
-
-pub data Attendee { name: Text, city: Text, hours: Hours, clock: WallClock }
-
-// The usual weekly call, with the clock that it's anchored to.
-pub data Series { clock: WallClock, first: FirstCall, length: Length }
 
 pub data MovedCall { move: Move, clock: WallClock }
 
@@ -28,57 +23,6 @@ pub data Schedule { usual: Series, entries: List<Entry> } where entries.size == 
 
 // `depends` is for a time that happens twice, when only one of its readings fits.
 pub type Verdict = fits | misses | depends | skipped | cancelled
-
-// One call as someone's own clock shows it. The offsets differ if that changes during the call.
-// The last minute `runs_to` the end, unless the clock jumps at the very instant that the call ends.
-pub data LocalCall {
-  start: LocalTime,
-  runs_to: LocalTime,
-  end: LocalTime,
-  start_offset: Int,
-  end_offset: Int,
-}
-
-// The clock agrees with the city's row of the table, from four weeks before the first call until
-// more than four after the last.
-pub spec fn keeps_time(clock: WallClock, plan: Plan, city: Str) -> Bool {
-  plan.cities.get(city) is some(zone)
-    and clock.standard == zone.standard
-    and clock.shift == (zone.daylight?.shift else 0)
-    and clock.follows(zone, plan.call.first - 28 * day, plan.call.first + 392 * day)
-}
-
-pub fn clock_in(plan: Plan, city: Str) -> WallClock {
-  require plan.cities.has(city)
-  claim keeps_time(result, plan, city)
-  claim never panics
-
-  WallClock(plan.zone_of(city), date_of(plan.call.first).year)
-}
-
-// The series is that of this call, which is the plan's own or one within a week of it.
-pub spec fn Series.is_for(self, plan: Plan, call: Call) -> Bool {
-  @first == call.first
-    and @length == call.length
-    and keeps_time(@clock, plan, call.anchor)
-    and -7 * day <= call.first - plan.call.first <= 7 * day
-}
-
-// The series is that of the plan's own call, though it may be at another time of day.
-pub spec fn Series.shows(self, plan: Plan) -> Bool {
-  @is_for(plan, plan.call.at(minute_of(@first)))
-}
-
-pub fn series_of(plan: Plan) -> Series {
-  claim result.is_for(plan, plan.call)
-  claim never panics
-
-  Series {
-    clock: clock_in(plan, plan.call.anchor),
-    first: plan.call.first,
-    length: plan.call.length,
-  }
-}
 
 // The entries are the plan's changes, and each move has its own city's clock.
 pub spec fn are_entries(entries: [Entry], plan: Plan) -> Bool {
@@ -122,114 +66,11 @@ fn entry_of(plan: Plan, week: Week) -> Entry {
   }
 }
 
-// Drops each move that an edit has left over seven days from its usual call.
-pub fn drop_far_moves(edit plan: Plan) {
-  claim plan.differs_only_in_changes(old plan)
-  claim every week: Week {
-    plan.changes.get(week) == change_in(old plan, plan.call, week)
-  }
-
-  schedule = schedule_of(plan)
-  for week in 0..week_count {
-    invariant plan.differs_only_in_changes(old plan) and every each: Week {
-      plan.changes.get(each)
-        == if each < week {
-          change_in(old plan, plan.call, each)
-        } else {
-          (old plan).changes.get(each)
-        }
-    }
-
-    proof move_is_true(old plan, plan.call, schedule, week)
-    if plan.move_in(week) is not none and schedule.moved(week) is none {
-      plan.set_change(week, none)
-    }
-  }
-}
-
-// These are the plan's people, in order, each with their own hours and their own city's clock.
-pub spec fn are_attendees(attendees: [Attendee], plan: Plan) -> Bool {
-  attendees.size == plan.people.size and every index, person in plan.people {
-    attendees[index].city == person.city
-      and attendees[index].hours == person.hours
-      and keeps_time(attendees[index].clock, plan, person.city)
-  }
-}
-
-// Someone who has no name yet goes by their place in the list.
-pub fn attendees_of(plan: Plan) -> List<Attendee> {
-  claim never panics
-  claim are_attendees(result, plan)
-  claim every index, person in plan.people {
-    person.name.is_blank() or result[index].name == person.name
-  }
-
-  List.filled_by(plan.people.size, index => {
-    person = plan.people[index]
-    name: Text = if person.name.is_blank() { "Person {index + 1}" } else { person.name }
-    Attendee { name, city: person.city, hours: person.hours, clock: clock_in(plan, person.city) }
-  })
-}
-
-pub fn local_call(clock: WallClock, instant: Start, length: Length) -> LocalCall {
-  // Whichever clock shows it, the call begins at the same instant and ends at the same instant.
-  claim result.start - result.start_offset == instant
-  claim result.end - result.end_offset == instant + length
-
-  // Someone who watches that clock sees these times on it, just as the call begins and ends.
-  claim result.start == clock.local_at(instant)
-  claim result.end == clock.local_at(instant + length)
-  claim result.runs_to == clock.local_at(instant + length - 1) + 1
-
-  start_offset = clock.offset_at(instant)
-  end_offset = clock.offset_at(instant + length)
-  LocalCall {
-    start: instant + start_offset,
-    runs_to: instant + length + clock.offset_at(instant + length - 1),
-    end: instant + length + end_offset,
-    start_offset,
-    end_offset,
-  }
-}
-
-// The midnight that ends a day is written with that day's date.
-pub fn LocalCall.has_one_date(self) -> Bool {
-  midnight = day_of(@start) * day
-  midnight <= @end <= midnight + day
-}
-
-pub fn Series.at(self, time: MinuteOfDay) -> Series {
-  claim day_of(result.first) == day_of(@first) and minute_of(result.first) == time
-  claim result.clock == @clock and result.length == @length
-
-  Series { ..self, first: same_day_at(@first, time) }
-}
-
-pub fn Series.planned(self, week: Week) -> LocalTime {
-  // On the anchor's clock, the calls are all at the same time of day, and seven days apart.
-  claim minute_of(result) == minute_of(@first) and day_of(result) == day_of(@first) + 7 * week
-
-  @first + week * 7 * day
-}
-
-pub fn Series.readings(self, week: Week) -> Readings { @clock.readings_of(@planned(week)) }
-
-// This is the usual call's start. If its time is skipped or repeated, it's taken from after the
-// change.
-pub fn Series.measured_at(self, week: Week) -> Instant {
-  claim match @readings(week) {
-    :once(start) | :twice(_, start) => result == start
-    :skipped => @clock.local_at(result) == @planned(week) + @clock.shift
-  }
-
-  if @readings(week) is :once(start) { start } else { @planned(week) - @clock.standard }
-}
-
 // Tells whether a move is within seven days of this week's usual call, on the move's own clock.
-pub fn Series.is_near(self, week: Week, moved: MovedCall) -> Bool {
-  instant = @measured_at(week)
-  usual = @planned(week) + moved.clock.offset_at(instant) - @clock.offset_at(instant)
-  usual - 7 * day <= moved.move.at <= usual + 7 * day
+pub fn MovedCall.is_near(self, series: Series, week: Week) -> Bool {
+  instant = series.measured_at(week)
+  usual = series.planned(week) + @clock.offset_at(instant) - series.clock.offset_at(instant)
+  usual - 7 * day <= @move.at <= usual + 7 * day
 }
 
 // Only the usual calls go to the new time.
@@ -240,7 +81,7 @@ pub fn Schedule.at(self, time: MinuteOfDay) -> Schedule {
 // A move that's too far from the usual call is passed over, so another time or anchor is scored
 // just as it will be once it's been taken, and the move dropped.
 pub fn Schedule.moved(self, week: Week) -> read MovedCall? {
-  if @entries[week] is :moved(moved) and @usual.is_near(week, moved) { moved } else { none }
+  if @entries[week] is :moved(moved) and moved.is_near(@usual, week) { moved } else { none }
 }
 
 pub fn Schedule.is_cancelled(self, week: Week) -> Bool { @entries[week] is :cancelled }

@@ -1,10 +1,9 @@
 // Tries the call at every quarter hour of the anchor's day.
+import ./attendees { Attendee, attendees_of }
 import ./calendar { MinuteOfDay, day }
 import ./meaning { fitting_weeks }
 import ./plan { Plan }
-import ./schedule {
-  Attendee, Schedule, attendees_of, retimed_year_is_true, schedule_of, weeks_that_fit,
-}
+import ./schedule { Schedule, retimed_year_is_true, schedule_of, weeks_that_fit }
 
 pub const step = 15
 

@@ -1,7 +1,9 @@
 // Lays out one person's band of the year.
+import ./attendees { Attendee }
 import ./calendar { LocalTime, MinuteOfDay, Week, minute_of, week_count }
+import ./local_calls { local_call }
 import ./runs { Run, runs_of, tiles }
-import ./schedule { Attendee, Schedule, Verdict, local_call }
+import ./schedule { Schedule, Verdict }
 import ./wall_clock { WallClock }
 
 // What a week is like for one person. Weeks that are alike are drawn as one stretch.

@@ -3,7 +3,8 @@ import fields
 import extra/data_table
 import ../planner
 import ../rules/calendar { Instant }
-import ../rules/schedule { clock_in, local_call }
+import ../rules/city_clocks { clock_in }
+import ../rules/local_calls { local_call }
 import ../wording { date_and_time, hours_and_minutes, offset_text, reading_name, time_text }
 import ../year
 

@@ -1,10 +1,11 @@
 // One week's call, as each person's clock shows it.
 import icons { Icon }
 import ../planner
+import ../rules/attendees { Attendee }
 import ../rules/calendar { Instant, day_of, week_count }
 import ../rules/changes { Reading }
+import ../rules/local_calls { local_call }
 import ../rules/misses { Miss, miss_of }
-import ../rules/schedule { Attendee, local_call }
 import ../rules/wall_clock { WallClock }
 import ../wording { date_and_time, date_text, length_text, long_date_text, reading_name, time_text }
 import ../year

@@ -1,9 +1,10 @@
 // The whole year: when the gaps between the cities change, and what that does to each local time.
 import browser
+import ../rules/attendees { Attendee }
 import ../rules/calendar { Week, day_of, hour, week_count }
 import ../rules/gaps { Upset }
 import ../rules/runs { Run }
-import ../rules/schedule { Attendee, Verdict, weeks_that_fit }
+import ../rules/schedule { Verdict, weeks_that_fit }
 import ../rules/stretches { Slot, local_starts, stretches_of }
 import ../rules/wall_clock { ClockChange, WallClock }
 import ../wording { date_text, day_and_month, length_text, time_text }
