@@ -5,8 +5,9 @@ import ./rules/attendees { attendees_of }
 import ./rules/calendar { Week, day_of, monday_of, week_count }
 import ./rules/gaps
 import ./rules/plan { Plan }
-import ./rules/schedule { schedule_of, weeks_held }
+import ./rules/schedule { schedule_of }
 import ./rules/strips { span_of }
+import ./rules/verdicts { verdicts_of, weeks_held }
 
 pub var week: Week = 0
 
@@ -16,7 +17,7 @@ pub live previewed = dragged_plan()
 pub live attendees = attendees_of(planner.plan)
 pub live schedule = schedule_of(@previewed)
 pub live usual = @schedule.usual
-pub live verdicts = @schedule.verdicts(@attendees)
+pub live verdicts = verdicts_of(@schedule, @attendees)
 pub live total = weeks_held(@verdicts)
 pub live cities = gaps.cities_of(planner.plan)
 pub live upsets = gaps.upsets(@usual, @cities)

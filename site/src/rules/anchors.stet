@@ -4,8 +4,9 @@ import ./calendar { Instant, Week, day, new_year, week_count }
 import ./city_clocks { clock_in }
 import ./meaning { change_in, is_usual_start, own_call_is_ignored, time_in }
 import ./plan { Call, FirstCall, Plan, utc }
-import ./schedule { Schedule, Verdict, headline_is_true, is_true_year, schedule_of, year_is_true }
+import ./schedule { Schedule, schedule_of }
 import ./series { Series }
+import ./verdicts { Verdict, headline_is_true, is_true_year, verdicts_of, year_is_true }
 import ./wall_clock { WallClock }
 
 pub data Alternative { call: Call, verdicts: List<Verdict> }
@@ -60,10 +61,10 @@ pub proof fn choosing_gives_the_row(plan: Plan, row: Alternative, chosen: Plan) 
     and identical(chosen.people, plan.people)
     and identical(chosen.cities, plan.cities)
     and every week: Week { chosen.changes.get(week) == change_in(plan, row.call, week) }
-  claim schedule_of(chosen).verdicts(attendees_of(chosen)) == row.verdicts
+  claim verdicts_of(schedule_of(chosen), attendees_of(chosen)) == row.verdicts
 
   headline_is_true(chosen)
-  prove every week, verdict in schedule_of(chosen).verdicts(attendees_of(chosen)) {
+  prove every week, verdict in verdicts_of(schedule_of(chosen), attendees_of(chosen)) {
     verdict == row.verdicts[week]
   } by {
     own_call_is_ignored(plan, chosen, row.call, week)
@@ -100,7 +101,7 @@ fn alternative_in(
   moved = try anchored_to(clock_in(plan, city), schedule.usual, week, start)
   call = Call { anchor: city, first: moved.first, length: moved.length }
   changed = Schedule { ..schedule, usual: moved }
-  verdicts = changed.verdicts(attendees)
+  verdicts = verdicts_of(changed, attendees)
   prove if is_sound {
     is_true_year(verdicts, plan, call) and is_usual_start(plan, call, week, start)
   } by {

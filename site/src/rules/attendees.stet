@@ -1,7 +1,7 @@
 // The plan's people, each with the clock of the city where they live.
 import ./city_clocks { clock_in, keeps_time }
 import ./hours { Hours }
-import ./plan { Person, Plan }
+import ./plan { Plan }
 import ./wall_clock { WallClock }
 
 pub data Attendee { name: Text, city: Text, hours: Hours, clock: WallClock }

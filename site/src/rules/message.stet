@@ -7,7 +7,8 @@ import ./hours { Length }
 import ./local_calls { LocalCall, local_call }
 import ./meaning { suits, time_in }
 import ./plan { Plan }
-import ./schedule { fit_is_true, schedule_of }
+import ./schedule { schedule_of }
+import ./verdicts { fit_is_true }
 import ./wall_clock { WallClock }
 
 // What the people in one city are told. `missed` names those whose hours the call is outside.

@@ -3,9 +3,10 @@ import ./attendees { Attendee }
 import ./calendar { Instant, MinuteOfDay, Week, Weekday, day, minute_of }
 import ./changes { Reading, all_weeks }
 import ./plan { time_in_week }
-import ./schedule { Schedule, judge }
+import ./schedule { Schedule }
 import ./series { Series }
 import ./start_times { step }
+import ./verdicts { judge }
 
 // A time `needs_pick` if it happens twice in one of the weeks, and only that reading fits.
 pub type Advice = offer(MinuteOfDay) | needs_pick(MinuteOfDay, Reading) | nothing

@@ -4,8 +4,9 @@ import ./calendar { Instant, MinuteOfDay, Week, Weekday }
 import ./changes { Move }
 import ./meaning { change_in, is_moved_start, is_start, own_call_is_ignored }
 import ./plan { Plan, time_in_week }
-import ./schedule { judge, schedule_of, starts_are_true }
+import ./schedule { schedule_of, starts_are_true }
 import ./series { series_of }
+import ./verdicts { judge, verdict_of }
 
 // Each edit of some weeks claims these two things of every other week.
 pub proof fn other_weeks_keep_their_calls(before: Plan, after: Plan, week: Week) {
@@ -27,7 +28,7 @@ pub proof fn unchanged_week_is_usual(plan: Plan, week: Week, attendees: [Attende
   spec usual = series_of(plan).readings(week)
   claim schedule_of(plan).shown_readings(week) == usual
     and schedule_of(plan).counted_readings(week) == usual
-  claim schedule_of(plan).verdict(week, attendees) == judge(usual, plan.call.length, attendees)
+  claim verdict_of(schedule_of(plan), week, attendees) == judge(usual, plan.call.length, attendees)
 }
 
 // `after` is what setting any call, and then dropping the far moves, leaves. A move that's still
@@ -56,5 +57,6 @@ pub proof fn new_move_is_as_offered(
   spec readings =
     series_of(plan).clock.readings_of(time_in_week(plan.call.first, week, weekday, time))
   claim change_in(plan, plan.call, week) == plan.changes.get(week)
-  claim schedule_of(plan).verdict(week, attendees) == judge(readings, plan.call.length, attendees)
+  claim verdict_of(schedule_of(plan), week, attendees)
+    == judge(readings, plan.call.length, attendees)
 }

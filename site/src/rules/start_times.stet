@@ -3,7 +3,8 @@ import ./attendees { Attendee, attendees_of }
 import ./calendar { MinuteOfDay, day }
 import ./meaning { fitting_weeks }
 import ./plan { Plan }
-import ./schedule { Schedule, retimed_year_is_true, schedule_of, weeks_that_fit }
+import ./schedule { Schedule, schedule_of }
+import ./verdicts { retimed_year_is_true, verdicts_of, weeks_that_fit }
 
 pub const step = 15
 
@@ -14,12 +15,12 @@ pub fn trials(schedule: Schedule, attendees: [Attendee]) -> List<Trial> {
   claim result.size == 96
   claim every index, trial in result {
     trial.time == index * 15
-      and trial.weeks == weeks_that_fit(schedule.at(trial.time).verdicts(attendees))
+      and trial.weeks == weeks_that_fit(verdicts_of(schedule.at(trial.time), attendees))
   }
 
   List.filled_by(day / step, index => {
     time = index * step
-    Trial { time, weeks: weeks_that_fit(schedule.at(time).verdicts(attendees)) }
+    Trial { time, weeks: weeks_that_fit(verdicts_of(schedule.at(time), attendees)) }
   })
 }
 
@@ -30,7 +31,7 @@ pub proof fn trials_are_true(plan: Plan, time: MinuteOfDay) {
   }
 
   prove every other: MinuteOfDay {
-    weeks_that_fit(schedule_of(plan).at(time).at(other).verdicts(attendees_of(plan)))
+    weeks_that_fit(verdicts_of(schedule_of(plan).at(time).at(other), attendees_of(plan)))
       == fitting_weeks(plan, plan.call.at(other))
   } by {
     retimed_year_is_true(plan, other)

@@ -3,7 +3,8 @@ import ./attendees { Attendee }
 import ./calendar { LocalTime, MinuteOfDay, Week, minute_of, week_count }
 import ./local_calls { local_call }
 import ./runs { Run, runs_of, tiles }
-import ./schedule { Schedule, Verdict }
+import ./schedule { Schedule }
+import ./verdicts { Verdict, verdict_of }
 import ./wall_clock { WallClock }
 
 // What a week is like for one person. Weeks that are alike are drawn as one stretch.
@@ -24,7 +25,7 @@ pub fn stretches_of(schedule: Schedule, attendee: Attendee) -> List<Run<Slot>> {
 // week.
 spec fn Slot.is_true(self, schedule: Schedule, attendee: Attendee, week: Week) -> Bool {
   starts = schedule.counted_starts(week)
-  @verdict == schedule.verdict(week, [attendee])
+  @verdict == verdict_of(schedule, week, [attendee])
     and @is_moved == (schedule.moved(week) is not none)
     and @times.size == starts.size
     and every index, start in starts {
@@ -37,7 +38,7 @@ fn slot_of(schedule: Schedule, attendee: Attendee, week: Week) -> Slot {
 
   Slot {
     times: local_starts(schedule, attendee.clock, week).map(minute_of),
-    verdict: schedule.verdict(week, [attendee]),
+    verdict: verdict_of(schedule, week, [attendee]),
     is_moved: schedule.moved(week) is not none,
   }
 }

@@ -2,7 +2,7 @@
 import ../rules/calendar { date_of, week_count }
 import ../rules/changes { all_weeks }
 import ../rules/runs { runs_of }
-import ../rules/schedule { Verdict }
+import ../rules/verdicts { Verdict }
 import ../wording { month_text }
 import ../year
 

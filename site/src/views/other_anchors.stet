@@ -2,7 +2,7 @@
 import icons { Icon }
 import ../planner
 import ../rules/anchors { Alternative, alternatives, shared_call }
-import ../rules/schedule { weeks_that_fit }
+import ../rules/verdicts { weeks_that_fit }
 import ../wording { day_and_month, list_text, time_text }
 import ../year
 import ./bands { Band, ScaleBand, VerdictCells }

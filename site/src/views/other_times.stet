@@ -3,8 +3,8 @@ import icons { Icon }
 import ../planner
 import ../rules/calendar { hour, minute_of }
 import ../rules/offers { could_any_week_fit }
-import ../rules/schedule { weeks_that_fit }
 import ../rules/start_times { Trial, better_than, step, trials }
+import ../rules/verdicts { weeks_that_fit }
 import ../wording { time_text }
 import ../year
 

@@ -5,7 +5,7 @@ import ../planner
 import ../presses
 import ../rules/calendar { week_count }
 import ../rules/repeats { repeated_starts }
-import ../rules/schedule { Verdict, weeks_that_fit }
+import ../rules/verdicts { Verdict, verdicts_of, weeks_that_fit }
 import ../wording { day_and_month, length_text, time_text }
 import ../year
 import ./bands { ChangeKeys, MonthScale, VerdictCells }
@@ -76,7 +76,7 @@ view Troubles() {
 
   <div class="troubles" class.held={drag.time is not none}>
     for index, attendee in year.attendees key index {
-      verdicts = year.schedule.verdicts([attendee])
+      verdicts = verdicts_of(year.schedule, [attendee])
       first = verdicts.find(:misses) else continue
       count = verdicts.count(verdict => verdict == :misses)
       <Trouble week={first} verdict={:misses}>

@@ -4,8 +4,8 @@ import ../rules/attendees { Attendee }
 import ../rules/calendar { Week, day_of, hour, week_count }
 import ../rules/gaps { Upset }
 import ../rules/runs { Run }
-import ../rules/schedule { Verdict, weeks_that_fit }
 import ../rules/stretches { Slot, local_starts, stretches_of }
+import ../rules/verdicts { Verdict, verdicts_of, weeks_that_fit }
 import ../rules/wall_clock { ClockChange, WallClock }
 import ../wording { date_text, day_and_month, length_text, time_text }
 import ../year
@@ -65,7 +65,7 @@ view Bands() {
 }
 
 view PersonBand(attendee: Attendee) {
-  live verdicts = year.schedule.verdicts([attendee])
+  live verdicts = verdicts_of(year.schedule, [attendee])
   live stretches = stretches_of(year.schedule, attendee)
 
   <Band
