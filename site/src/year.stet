@@ -27,7 +27,7 @@ pub live upsets = gaps.upsets(@usual, @cities)
 pub live is_cancelled = @schedule.is_cancelled(@week)
 pub live picked = @schedule.picked(@week)
 pub live move = @schedule.moved(@week)?.move
-pub live city = @move?.city else planner.plan.call.anchor
+pub live city = @schedule.city(@week, planner.plan.call.anchor)
 pub live clock = @schedule.clock(@week)
 pub live planned = @schedule.planned(@week)
 pub live shown_starts = @schedule.shown_starts(@week)

@@ -1,6 +1,7 @@
 // The plan's people, each with the clock of the city where they live.
+import ./calendar { Start }
 import ./city_clocks { clock_in, keeps_time }
-import ./hours { Hours }
+import ./hours { Hours, Length }
 import ./plan { Plan }
 import ./wall_clock { WallClock }
 
@@ -28,4 +29,11 @@ pub fn attendees_of(plan: Plan) -> List<Attendee> {
     name: Text = if person.name.is_blank() { "Person {index + 1}" } else { person.name }
     Attendee { name, city: person.city, hours: person.hours, clock: clock_in(plan, person.city) }
   })
+}
+
+// Names those whose hours a call is outside.
+pub fn names_missed(attendees: [Attendee], start: Start, length: Length) -> List<Text> {
+  attendees
+    .filter(attendee => not attendee.hours.fits(attendee.clock, start, length))
+    .map(attendee => attendee.name)
 }

@@ -2,9 +2,9 @@
 import codec
 import json
 import sha256
-import ../wording { date_text, list_text, offset_text, time_text }
-import ./attendees { Attendee, attendees_of }
-import ./calendar { Instant, LocalTime, Week, date_of, day_of, week_count }
+import ../wording { date_text, list_text, offset_text, time_text, whose_hours }
+import ./attendees { Attendee, attendees_of, names_missed }
+import ./calendar { Instant, LocalTime, Week, date_of, week_count }
 import ./changes { all_weeks }
 import ./hours { Length }
 import ./ical { escaped, folded, utc_stamp }
@@ -115,26 +115,21 @@ fn fingerprint(plan: Plan) -> Text {
 }
 
 fn description(attendees: [Attendee], start: Instant, length: Length) -> Text {
-  missed = attendees
-    .filter(attendee => not attendee.hours.fits(attendee.clock, start, length))
-    .map(attendee => "{attendee.name}’s")
+  missed = names_missed(attendees, start, length)
   fit: Text = if missed.is_empty() {
     "Fits everyone’s hours."
   } else {
-    "Outside {list_text(missed)} hours."
+    "Outside {whose_hours(missed)}."
   }
 
   (attendees.map(attendee => local_times(attendee, start, length)) + [fit]).join("\n")
 }
 
-// The offsets say which is meant, if a time happens twice.
+// The offsets say which is meant, if a time happens twice. Unlike the page and the message, this
+// gives an end at midnight its own date.
 fn local_times(attendee: Attendee, start: Instant, length: Length) -> Text {
   call = local_call(attendee.clock, start, length)
-  end = if day_of(call.end) == day_of(call.start) {
-    "–{time_text(call.end)}"
-  } else {
-    " to {in_full(call.end)}"
-  }
+  end = if call.ends_on_its_date() { "–{time_text(call.end)}" } else { " to {in_full(call.end)}" }
 
   var offsets = "UTC{offset_text(call.start_offset)}"
   if call.end_offset != call.start_offset { offsets += ", then UTC{offset_text(call.end_offset)}" }

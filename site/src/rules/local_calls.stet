@@ -1,5 +1,6 @@
 // What one city's clock shows of one call.
-import ./calendar { LocalTime, Start, day, day_of }
+import ./calendar { Instant, LocalTime, Start, day, day_of }
+import ./changes { Reading }
 import ./hours { Length }
 import ./wall_clock { WallClock }
 
@@ -12,6 +13,15 @@ pub data LocalCall {
   start_offset: Int,
   end_offset: Int,
 }
+
+// When, in the course of a call, a clock changes.
+pub table ChangeTiming | label: Str {
+  mid_call             | "mid-call"
+  at_end               | "as it ends"
+}
+
+// A clock reads `local` at two instants, and one of them is `meant`.
+pub data RepeatedTime { local: LocalTime, first: Instant, second: Instant, meant: Reading }
 
 pub fn local_call(clock: WallClock, instant: Start, length: Length) -> LocalCall {
   // Whichever clock shows it, the call begins at the same instant and ends at the same instant.
@@ -38,4 +48,20 @@ pub fn local_call(clock: WallClock, instant: Start, length: Length) -> LocalCall
 pub fn LocalCall.has_one_date(self) -> Bool {
   midnight = day_of(@start) * day
   midnight <= @end <= midnight + day
+}
+
+// This differs from `has_one_date` only for a call that ends at midnight, which here is the next
+// day's.
+pub fn LocalCall.ends_on_its_date(self) -> Bool { day_of(@end) == day_of(@start) }
+
+pub fn LocalCall.change_timing(self) -> ChangeTiming? {
+  if @runs_to != @end { return :at_end }
+  if @start_offset != @end_offset { :mid_call } else { none }
+}
+
+// Returns none unless the time that the clock reads at this instant happens twice.
+pub fn repeated_time(clock: WallClock, instant: Instant) -> RepeatedTime? {
+  local = clock.local_at(instant)
+  :twice(first, second) = clock.readings_of(local) else return none
+  RepeatedTime { local, first, second, meant: if instant == first { :first } else { :second } }
 }

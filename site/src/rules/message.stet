@@ -1,10 +1,10 @@
 // Writes one week's call as a message, for people who won't see the page.
 import unicode
-import ../wording { date_text, length_text, list_text, time_text }
-import ./attendees { Attendee, are_attendees, attendees_of }
+import ../wording { both_instants_text, date_text, length_text, list_text, time_text, whose_hours }
+import ./attendees { Attendee, are_attendees, attendees_of, names_missed }
 import ./calendar { Start, Week, day }
 import ./hours { Length }
-import ./local_calls { LocalCall, local_call }
+import ./local_calls { LocalCall, local_call, repeated_time }
 import ./meaning { suits, time_in }
 import ./plan { Plan }
 import ./schedule { schedule_of }
@@ -27,13 +27,12 @@ pub fn message_of(plan: Plan, week: Week) -> Text {
 fn lines_of(plan: Plan, week: Week) -> List<Text> {
   (schedule, attendees, length) = (schedule_of(plan), attendees_of(plan), plan.call.length)
   planned = schedule.planned(week)
-  move = schedule.moved(week)?.move
-  city = move?.city else plan.call.anchor
+  city = schedule.city(week, plan.call.anchor)
   readings = schedule.counted_readings(week)
     else return ["The weekly call of {date_text(planned)} ({city}) is cancelled."]
 
   var lines: List<Text> = [
-    "Weekly call, {length_text(length)}{if move is none { "" } else { ", moved" }}",
+    "Weekly call, {length_text(length)}{if schedule.moved(week) is none { "" } else { ", moved" }}",
   ]
   (time, place) = (time_text(planned), "in {city} on {date_text(planned)}")
   match readings {
@@ -89,9 +88,7 @@ fn city_lines(attendees: [Attendee], start: Start, length: Length) -> List<CityL
       clock: attendee.clock,
       call: local_call(attendee.clock, start, length),
       names: locals.map(local => local.name),
-      missed: locals
-        .filter(local => not local.hours.fits(local.clock, start, length))
-        .map(local => local.name),
+      missed: names_missed(locals, start, length),
     })
   }
 
@@ -160,30 +157,21 @@ fn CityLine.text(self) -> Text {
   text += time_text(@call.end)
   notes = @clock_notes()
   if not notes.is_empty() { text += " ({notes.join("; ")})" }
-  if not @missed.is_empty() {
-    text += ", outside {list_text(@missed.map(name => "{name}’s"))} hours"
-  }
-
+  if not @missed.is_empty() { text += ", outside {whose_hours(@missed)}" }
   text
 }
 
 // Without these, the times could mean two instants, or seem to give the call another length.
 fn CityLine.clock_notes(self) -> List<Text> {
   var notes = List<Text>()
-  if @call.runs_to != @call.end {
-    notes.push("clocks change as it ends")
-  } else if @call.start_offset != @call.end_offset {
-    notes.push("clocks change mid-call")
-  }
-
-  for (verb, local, offset) in [
-    ("starts", @call.start, @call.start_offset),
-    ("ends", @call.end, @call.end_offset),
+  if @call.change_timing() is some(timing) { notes.push("clocks change {timing.label}") }
+  for (verb, instant) in [
+    ("starts", @call.start - @call.start_offset),
+    ("ends", @call.end - @call.end_offset),
   ] {
-    :twice(first, second) = @clock.readings_of(local) else continue
-    both = "{time_text(first)} and {time_text(second)} UTC"
-    which = if local - offset == first { "first" } else { "second" }
-    notes.push("{time_text(local)} happens twice, at {both}, and it {verb} at the {which}")
+    repeated = repeated_time(@clock, instant) else continue
+    twice = "{time_text(repeated.local)} happens twice, at {both_instants_text(repeated)}"
+    notes.push("{twice}, and it {verb} at the {repeated.meant.name}")
   }
 
   notes

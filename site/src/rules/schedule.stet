@@ -78,6 +78,10 @@ pub fn Schedule.moved(self, week: Week) -> read MovedCall? {
 
 pub fn Schedule.is_cancelled(self, week: Week) -> Bool { @entries[week] is :cancelled }
 
+// The city whose clock a week's call is set by. A schedule has only the anchor's clock, and not its
+// name.
+pub fn Schedule.city(self, week: Week, anchor: Str) -> Text { @moved(week)?.move.city else anchor }
+
 // The clock that a week's call is set by.
 pub fn Schedule.clock(self, week: Week) -> read WallClock {
   if @moved(week) is some(moved) { moved.clock } else { @usual.clock }

@@ -5,7 +5,7 @@ import ../planner
 import ../rules/calendar { Instant }
 import ../rules/city_clocks { clock_in }
 import ../rules/local_calls { local_call }
-import ../wording { date_and_time, hours_and_minutes, offset_text, reading_name, time_text }
+import ../wording { date_and_time, offset_text, reading_name, term_text, time_text }
 import ../year
 
 data Sum { city: Text, utc: Text, standard: Text, daylight: Text, local: Text }
@@ -26,7 +26,7 @@ pub view Arithmetic() {
       <p class="to-utc">
         if year.shown_starts.size > 1 { "{reading_name(index, year.picked)}: " }
         "{year.city} is at UTC{offset_text(offset)}, so "
-        <span>"{date_and_time(year.planned)} {term(-offset)} = "</span>
+        <span>"{date_and_time(year.planned)} {term_text(-offset)} = "</span>
         <b>"{date_and_time(start)} UTC"</b>
       </p>
       <Sums start={start}/>
@@ -55,7 +55,9 @@ view NoAnswer() {
   for offset in [Int(clock.standard), clock.standard + clock.shift] {
     instant = year.planned - offset
     <p class="to-utc">
-      <span>"{date_and_time(year.planned)} {term(-offset)} = {date_and_time(instant)} UTC, "</span>
+      <span>
+        "{date_and_time(year.planned)} {term_text(-offset)} = {date_and_time(instant)} UTC, "
+      </span>
       "but then the clocks in {year.city} read "
       <b>{time_text(clock.local_at(instant))}</b>
     </p>
@@ -68,12 +70,8 @@ fn sum_for(city: Str, start: Instant) -> Sum {
   Sum {
     city,
     utc: date_and_time(start),
-    standard: term(clock.standard),
-    daylight: term(call.start_offset - clock.standard),
+    standard: term_text(clock.standard),
+    daylight: term_text(call.start_offset - clock.standard),
     local: "= {date_and_time(call.start)}",
   }
-}
-
-fn term(minutes: Int) -> Text {
-  "{if minutes < 0 { "−" } else { "+" }} {hours_and_minutes(minutes.abs())}"
 }

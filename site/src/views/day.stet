@@ -4,10 +4,13 @@ import ../planner
 import ../rules/attendees { Attendee }
 import ../rules/calendar { Instant, day_of, week_count }
 import ../rules/changes { Reading }
-import ../rules/local_calls { local_call }
+import ../rules/local_calls { local_call, repeated_time }
 import ../rules/misses { Miss, miss_of }
 import ../rules/wall_clock { WallClock }
-import ../wording { date_and_time, date_text, length_text, long_date_text, reading_name, time_text }
+import ../wording {
+  both_instants_text, date_and_time, date_text, length_text, long_date_text, reading_name,
+  time_text,
+}
 import ../year
 import ./arithmetic { Arithmetic }
 import ./change_form { ChangeForm }
@@ -123,10 +126,8 @@ view Place(attendee: Attendee) {
 view Times(clock: WallClock, start: Instant, index: Int) {
   live call = local_call(clock, start, year.usual.length)
 
-  if @call.runs_to != @call.end {
-    <span class="midway">"Clocks change as it ends"</span>
-  } else if @call.start_offset != @call.end_offset {
-    <span class="midway">"Clocks change mid-call"</span>
+  if @call.change_timing() is some(timing) {
+    <span class="midway">"Clocks change {timing.label}"</span>
   }
   <Repeat clock={clock} start={start} minutes_in={0} verb="is"/>
   <Repeat clock={clock} start={start} minutes_in={year.usual.length} verb="ends"/>
@@ -143,15 +144,13 @@ view Times(clock: WallClock, start: Instant, index: Int) {
 // If this clock shows a moment of the call twice, this says which is meant. The call's own two
 // readings are labeled already.
 view Repeat(clock: WallClock, start: Instant, minutes_in: Int, verb: Str) {
-  instant = start + minutes_in
-  local = clock.local_at(instant)
-  :twice(first, second) = clock.readings_of(local) else return
+  repeated = repeated_time(clock, start + minutes_in) else return
 
-  if year.shown_starts == [first - minutes_in, second - minutes_in] { return }
+  if year.shown_starts == [repeated.first - minutes_in, repeated.second - minutes_in] { return }
 
   <span class="repeated">
-    "{time_text(local)} happens twice here, at {time_text(first)} and {time_text(second)} UTC. "
-    "The call {verb} at the {if instant == first { "first" } else { "second" }}."
+    "{time_text(repeated.local)} happens twice here, at {both_instants_text(repeated)}. "
+    "The call {verb} at the {repeated.meant.name}."
   </span>
 }
 

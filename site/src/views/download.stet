@@ -1,12 +1,11 @@
 // The button that downloads the calendar, and the notice that says why there's no file.
 import browser
 import icons { Icon }
-import time
 import ../planner
-import ../rules/calendar { Week, date_of }
+import ../rules/calendar { Week }
 import ../rules/events { calendar_of, events_of, unsettled_weeks }
 import ../rules/schedule { schedule_of }
-import ../wording { time_text }
+import ../wording { day_and_long_month, time_text }
 import ../year
 
 var is_refused = false
@@ -63,7 +62,6 @@ pub view DownloadNotice() {
 
 fn obstacle_text(week: Week) -> Text {
   planned = @schedule.planned(week)
-  date = date_of(planned)
   what = if @schedule.counted_starts(week).is_empty() { "is skipped" } else { "happens twice" }
-  "{date.day} {time.month_names[date.month - 1]}: {time_text(planned)} {what}"
+  "{day_and_long_month(planned)}: {time_text(planned)} {what}"
 }

@@ -6,7 +6,7 @@ import ../presses
 import ../rules/calendar { week_count }
 import ../rules/repeats { repeated_starts }
 import ../rules/verdicts { Verdict, verdicts_of, weeks_that_fit }
-import ../wording { day_and_month, length_text, time_text }
+import ../wording { day_and_month, length_text, time_text, whose_hours }
 import ../year
 import ./bands { ChangeKeys, MonthScale, VerdictCells }
 import ./other_anchors { AnchorHint }
@@ -80,7 +80,7 @@ view Troubles() {
       first = verdicts.find(:misses) else continue
       count = verdicts.count(verdict => verdict == :misses)
       <Trouble week={first} verdict={:misses}>
-        "Outside {attendee.name}’s hours in {count.with_noun("week", "weeks")}"
+        "Outside {whose_hours([attendee.name])} in {count.with_noun("week", "weeks")}"
       </Trouble>
     }
     for week in 0..week_count key year.calendar_week(week) {
