@@ -1,9 +1,7 @@
 import clock { FakeClock }
-import json
 import test_tabs { css, open_tab }
 import ./rules/made_up { reference_for }
-import ./rules/plan { Plan }
-import ./views/helpers { enter, open_example }
+import ./views/helpers { enter, open_example, saved_plan }
 import ./views/read_back { expect_page }
 
 with test_tabs
@@ -84,7 +82,6 @@ test "after random clicks and typing, every view shows the plan that's saved" {
     }
 
     tab.press("escape")
-    saved = tab.stored(:local, "plan") else panic("nothing was saved")
-    expect_page(tab, reference_for(json.decode<Plan>(saved)))
+    expect_page(tab, reference_for(saved_plan(tab)))
   }
 }

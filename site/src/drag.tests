@@ -1,5 +1,5 @@
 import test_tabs { BrowserTab, css, open_blank_tab, open_tab }
-import ./views/helpers { enter, move_the_summer, move_to, open_phone, score, times }
+import ./views/helpers { enter, move_the_summer, move_to, open_phone, score, stored, times }
 
 with test_tabs
 
@@ -167,12 +167,12 @@ test "a press on any strip changes the plan just when it goes over 5 pixels side
   tab = if is_finger { open_phone() } else { open_tab("/") }
   enter(tab, "At", "15:07")
   if each(false, true) { move_to(tab, "Tuesday", "15:22") }
-  saved = tab.stored(:local, "plan")
+  saved = stored(tab)
   for index, slip in [0.0, 1.0, -2.0, 3.0, -4.0, 5.0, -5.0, 6.0, -6.0] {
     strip = css(":nth-child({index % 4 + 1} of .strip)")
     for hours in [15.5, F64(index) * 3.0 - 1.0] {
       slide(tab, is_finger, strip, x_of(tab, hours).round(), [slip])
-      is_changed = tab.stored(:local, "plan") != saved
+      is_changed = stored(tab) != saved
       expect (slip, hours, is_changed) == (slip, hours, slip.abs() > 5.0)
       if is_changed { tab.click("Undo") }
     }

@@ -5,11 +5,10 @@ import test_tabs { BrowserTab, css, open_tab }
 import ./rules/calendar { Week, Weekday }
 import ./rules/changes { Move, WeekChange }
 import ./rules/hours { Hours }
-import ./rules/links { fragment_of }
 import ./rules/made_up { make_up, make_up_changed, reference_for }
 import ./rules/plan { Person }
 import ./rules/reference { Reference, written }
-import ./views/helpers { choose_weeks, enter, move_to }
+import ./views/helpers { choose_weeks, copied_link, enter, move_to, open_plan }
 import ./views/read_back { expect_download, expect_message, expect_page }
 
 with test_tabs
@@ -39,7 +38,7 @@ test "after each of a run of random edits, every view agrees with the plain vers
   made = if seed < 4 { make_up(seed) } else { make_up_changed(seed) }
   var dice = random.new(seed), plan = reference_for(made.plan), edits: List<Edit> = Edit.all
   dice.shuffle(edit edits)
-  tab = open_tab("/#{fragment_of(made.plan)}")
+  tab = open_plan(made.plan)
   tab.type("Week", "{made.week + 1}")
 
   for kind in edits {
@@ -58,12 +57,11 @@ test "after each of a run of random edits, every view agrees with the plain vers
   }
 
   expect_message(tab, plan)
-  tab.click("Copy link")
-  link = tab.copied() else panic("nothing was copied")
+  link = copied_link(tab)
   tab.reload()
   expect_page(tab, plan)
   expect_download(tab, plan)
-  expect_page(open_tab("/#{link.cut('#').1 else ""}", browser: "colleague"), plan)
+  expect_page(open_tab(link, browser: "colleague"), plan)
 }
 
 fn make_edit(kind: Edit, tab: BrowserTab, edit plan: Reference, edit dice: Rng) {

@@ -1,7 +1,8 @@
 // What becomes of changed weeks when the rest of the plan is edited, saved or sent.
 import test_tabs { BrowserTab, css, open_tab, wait }
 import ./views/helpers {
-  band, cancel_the_holidays, city_rows, enter, move_the_summer, move_to, open_example, score, times,
+  band, cancel_the_holidays, city_rows, copied_link, enter, move_the_summer, move_to, open_example,
+  score, times,
 }
 
 with test_tabs
@@ -22,9 +23,7 @@ test "changes are still there after a reload, and by a link" {
   tab = open_settled_year()
   tab.reload()
   expect score(tab) == "all 50 weeks"
-  tab.click("Copy link")
-  link = tab.copied() else panic("nothing was copied")
-  expect score(open_tab("/#{link.cut('#').1 else ""}", browser: "colleague")) == "all 50 weeks"
+  expect score(open_tab(copied_link(tab), browser: "colleague")) == "all 50 weeks"
 }
 
 test "an example asks before it replaces changes, and Undo brings them back" {

@@ -1,7 +1,7 @@
 import json
 import test_tabs { BrowserTab, css, open_tab, role, wait }
 import ./rules/made_up { make_up, reference_for }
-import ./views/helpers { enter, open_example, times }
+import ./views/helpers { enter, open_example, saved_text, store, times }
 import ./views/read_back { expect_page }
 
 with test_tabs
@@ -98,14 +98,14 @@ test "two tabs build on each other's changes, and neither can undo the other's" 
 // A browser may freeze a tab that's out of sight, which then doesn't hear another's saves.
 fn save_while_frozen(tab: BrowserTab, text: Str) {
   tab.hide()
-  tab.store(:local, "plan", text, is_heard: false)
+  store(tab, text, is_heard: false)
   tab.show()
 }
 
 test "a tab that was frozen doesn't erase what another saved meanwhile" {
   tab = open_tab("/")
   enter(tab, "At", "16:00")
-  text = tab.stored(:local, "plan") else panic("nothing was saved")
+  text = saved_text(tab)
   save_while_frozen(tab, text.replace("Maya", "Mia"))
   enter(tab, "At", "17:00")
   tab.reload()
@@ -136,8 +136,8 @@ test "a look at another tab loses neither Undo nor a change that couldn't be sav
 test "a saved plan that's damaged is reported, and the example stands in for it" {
   tab = open_tab("/")
   enter(tab, "At", "16:00")
-  text = tab.stored(:local, "plan") else panic("nothing was saved")
-  tab.store(:local, "plan", text.replace(`"city":"Auckland"`, each(`"city":"Atlantis"`, "?")))
+  text = saved_text(tab)
+  store(tab, text.replace(`"city":"Auckland"`, each(`"city":"Atlantis"`, "?")))
   tab.reload()
   expect tab.has_text(role(:alert), "couldn’t be read") and tab.value("At") == "15:00"
 }

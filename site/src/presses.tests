@@ -1,5 +1,7 @@
 import test_tabs { BrowserTab, css, open_tab, role, wait }
-import ./views/helpers { enter, open_example, open_phone, score, times }
+import ./views/helpers {
+  call_text, day_title, enter, open_example, open_phone, score, settled_state, state, store, times,
+}
 
 with test_tabs
 
@@ -26,8 +28,6 @@ fn press_middle(tab: BrowserTab, control: Str, is_finger: Bool = false) {
     click_in_place(tab)
   }
 }
-
-fn call_text(tab: BrowserTab) -> Text { tab.texts(css(".summary .call")).join("") }
 
 test "a double click on a question's button only answers it" {
   set_time_limit(5m)
@@ -61,10 +61,10 @@ test "a double click that closes the menu doesn't pick the week beneath" {
 }
 
 // All that a stray press could change: the plan, the page, the focus and the scroll.
-fn outcome(tab: BrowserTab) -> (Text?, Text, Text, F64) {
-  wait(1s)
+fn outcome(tab: BrowserTab) -> ((Text?, Text), Text, F64) {
+  settled = settled_state(tab)
   focus: Text = if tab.count(css(":focus")) == 0 { "" } else { tab.name_of(css(":focus")) }
-  (tab.stored(:local, "plan"), tab.screen(), focus, tab.bounding_box(css("main")).y)
+  (settled, focus, tab.bounding_box(css("main")).y)
 }
 
 test "whatever a click uncovers or scrolls to, a double click does just what the one click does" {
@@ -182,7 +182,7 @@ test "Next week and a person's day aren't lost to typing either" {
 }
 
 fn start_over(tab: BrowserTab) {
-  tab.store(:local, "plan", none)
+  store(tab, none)
   tab.reload()
 }
 
@@ -222,7 +222,7 @@ test "a press after typing does just what it would after Enter, by mouse or by t
       tab.type(field, typed)
       tab.press(key)
       press_middle(tab, control, is_finger: is_finger)
-      (tab.stored(:local, "plan"), tab.screen())
+      state(tab)
     })
 
     expect (control, outcomes[1]) == (control, outcomes[0])
@@ -241,11 +241,11 @@ test "if taking the text removes the control that was pressed, no other acts in 
   )
   tab = open_window(1280, 3400)
   enter(tab, field, typed)
-  taken = (tab.stored(:local, "plan"), tab.screen())
+  taken = state(tab)
   start_over(tab)
   tab.type(field, typed)
   press_middle(tab, control)
-  expect (tab.stored(:local, "plan"), tab.screen()) == taken
+  expect state(tab) == taken
 }
 
 test "a button for a date goes to that date, though the text gives its week another number" {
@@ -260,5 +260,5 @@ test "a button for a date goes to that date, though the text gives its week anot
   tab.click("Download calendar")
   tab.type("First call", "2027-02-28")
   press_middle(tab, control)
-  expect tab.texts(css("#day-title")) == [date] and tab.value("First call") == "2027-02-28"
+  expect day_title(tab) == date and tab.value("First call") == "2027-02-28"
 }

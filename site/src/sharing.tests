@@ -1,5 +1,5 @@
 import test_tabs { BrowserTab, open_tab, wait }
-import ./views/helpers { city_rows, enter, open_example, times }
+import ./views/helpers { city_rows, copied_link, enter, open_example, stored, times }
 
 with test_tabs
 
@@ -11,10 +11,7 @@ fn make_link() -> Text {
   enter(tab, "At", "16:00")
   tab.click("Edit Auckland")
   enter(tab, "Offset from UTC", "+12:45")
-  tab.click("Copy link")
-  link = tab.copied() else panic("nothing was copied")
-  expect link.starts_with("http")
-  "/#{link.cut('#').1 else ""}"
+  copied_link(tab)
 }
 
 test "a colleague who opens a link sees the same times, and keeps their own later changes" {
@@ -49,10 +46,9 @@ test "a link that's cut short is reported" {
 // Copies a link to a call of 45 minutes, and then makes the tab's own call last 90.
 fn link_and_go_on(tab: BrowserTab) -> Text {
   enter(tab, "Minutes", "45")
-  tab.click("Copy link")
-  link = tab.copied() else panic("nothing was copied")
+  link = copied_link(tab)
   enter(tab, "Minutes", "90")
-  "/#{link.cut('#').1 else ""}"
+  link
 }
 
 test "a link that's opened over an example's question declines it, and asks its own" {
@@ -74,7 +70,7 @@ test "a link asks its question whatever is showing, and nothing else changes the
   tab.click("Edit Tokyo")
   enter(tab, "Offset from UTC", "+8")
   link = link_and_go_on(tab)
-  saved = tab.stored(:local, "plan")
+  saved = stored(tab)
   match each(Showing.all) {
     :nothing => {}
     :menu => tab.click("Examples")
@@ -87,7 +83,7 @@ test "a link asks its question whatever is showing, and nothing else changes the
 
   tab.visit(link)
   wait(1s)
-  expect tab.is_visible("Open the shared call?") and tab.stored(:local, "plan") == saved
+  expect tab.is_visible("Open the shared call?") and stored(tab) == saved
   tab.click("Open it")
   expect tab.is_visible("Tuesdays at 15:00 in New York, for 45 min")
   expect not tab.is_visible("Keep mine") and not tab.address().contains(links.prefix)

@@ -1,5 +1,7 @@
-import test_tabs { BrowserTab, css, open_tab, wait }
-import ./views/helpers { enter, open_example }
+import test_tabs { BrowserTab, css, open_tab }
+import ./views/helpers {
+  call_text, day_title, enter, open_example, saved_text, settled_state, store, stored,
+}
 
 with test_tabs
 
@@ -7,19 +9,19 @@ fn press_each(tab: BrowserTab, keys: [Str]) {
   for key in keys { tab.press(key) }
 }
 
-fn call_of(tab: BrowserTab) -> Text { tab.texts(css(".summary .call, #day-title")).join(", on ") }
-
 test "Ctrl+Z takes back a date that was entered, or a length that wasn't, and never the time" {
   tab = open_tab("/")
   enter(tab, "At", "16:00")
   tab.type("First call", "2027-03-09")
   press_each(tab, ["enter", "ctrl+z", "tab"])
-  expect call_of(tab) == "Tuesdays at 16:00 in New York, for 1 h, on Tuesday 2 March 2027"
+  expect call_text(tab) == "Tuesdays at 16:00 in New York, for 1 h"
+  expect day_title(tab) == "Tuesday 2 March 2027"
   expect tab.value("First call") == "2027-03-02"
   tab.click("Redo")
   tab.type("Minutes", "45")
   press_each(tab, ["ctrl+z", "tab"])
-  expect call_of(tab) == "Tuesdays at 16:00 in New York, for 1 h, on Tuesday 9 March 2027"
+  expect call_text(tab) == "Tuesdays at 16:00 in New York, for 1 h"
+  expect day_title(tab) == "Tuesday 9 March 2027"
   expect tab.value("Minutes") == "60"
 }
 
@@ -56,12 +58,6 @@ test "Ctrl+Z on a control that takes no text does what Undo does" {
   expect tab.is_enabled("Redo")
 }
 
-// The saved plan, and all that the page shows, with what's in each field.
-fn state(tab: BrowserTab) -> (Text?, Text) {
-  wait(1s)
-  (tab.stored(:local, "plan"), tab.screen())
-}
-
 // These leave the browser with typing of its own to undo.
 fn open_with_two_edits() -> BrowserTab {
   tab = open_tab("/")
@@ -73,21 +69,21 @@ fn open_with_two_edits() -> BrowserTab {
 test "in any field, Ctrl+Z takes back what's half typed, and after that does what Undo does" {
   set_time_limit(5m)
   tab = open_with_two_edits()
-  edited = state(tab)
+  edited = settled_state(tab)
   tab.click("Undo")
-  undone = state(tab)
+  undone = settled_state(tab)
   for (field, typed) in entries {
     tab.click("Redo")
     tab.type(field, typed)
     tab.press("ctrl+z")
-    expect (field, typed, state(tab)) == (field, typed, edited)
+    expect (field, typed, settled_state(tab)) == (field, typed, edited)
     tab.press("ctrl+z")
-    expect (field, typed, state(tab)) == (field, typed, undone)
+    expect (field, typed, settled_state(tab)) == (field, typed, undone)
     tab.press("ctrl+shift+z")
-    expect (field, typed, state(tab)) == (field, typed, edited)
+    expect (field, typed, settled_state(tab)) == (field, typed, edited)
     tab.press("ctrl+z")
     tab.focus("Week")
-    expect (field, typed, state(tab)) == (field, typed, undone)
+    expect (field, typed, settled_state(tab)) == (field, typed, undone)
   }
 }
 
@@ -105,20 +101,19 @@ test "Ctrl+Z undoes a field's own entry, and leaving the field doesn't bring it 
     ("Maya until", "6pm"),
     ("New time in New York", "11:00"),
   ] {
-    (saved, shown) = (tab.stored(:local, "plan"), tab.value(field))
+    (saved, shown) = (stored(tab), tab.value(field))
     enter(tab, field, typed)
-    expect tab.stored(:local, "plan") != saved
+    expect stored(tab) != saved
     tab.press("ctrl+z")
     expect (field, tab.value(field)) == (field, shown)
     tab.focus("Week")
-    expect (field, tab.stored(:local, "plan")) == (field, saved)
+    expect (field, stored(tab)) == (field, saved)
   }
 }
 
 test "a name with a line break doesn't count as half typed" {
   tab = open_with_two_edits()
-  saved = tab.stored(:local, "plan") else panic("nothing was saved")
-  tab.store(:local, "plan", saved.replace("Maya", `Ma\nya`))
+  store(tab, saved_text(tab).replace("Maya", `Ma\nya`))
   enter(tab, "At", "17:00")
   tab.press_in("Name of person 1", "ctrl+z")
   expect tab.value("At") == "16:00" and tab.value("Name of person 1") == "Maya"
@@ -127,7 +122,7 @@ test "a name with a line break doesn't count as half typed" {
 test "in the city editor, Ctrl+Z takes back only what was typed in that field" {
   set_time_limit(2m)
   tab = open_with_two_edits()
-  before = state(tab)
+  before = settled_state(tab)
   tab.click("Edit London")
   tab.press("ctrl+z")
   expect tab.value("City name") == "London"
@@ -145,17 +140,17 @@ test "in the city editor, Ctrl+Z takes back only what was typed in that field" {
   }
 
   tab.click("Cancel")
-  expect state(tab) == before
+  expect settled_state(tab) == before
 }
 
 test "the browser's own undo and redo never reach a field from somewhere else" {
   tab = open_with_two_edits()
-  before = state(tab)
+  before = settled_state(tab)
   open_example(tab, "Four continents")
   press_each(tab, ["ctrl+z", "ctrl+z", "escape"])
-  expect state(tab) == before
+  expect settled_state(tab) == before
   tab.press_in("At", "ctrl+z")
-  undone = state(tab)
+  undone = settled_state(tab)
   press_each(tab, ["tab", "ctrl+y", "tab"])
-  expect state(tab) == undone
+  expect settled_state(tab) == undone
 }

@@ -1,9 +1,9 @@
-import test_tabs { open_tab }
+import test_tabs
 import ./rules/changes { Weeks }
-import ./rules/helpers { at, plan_of }
-import ./rules/links { fragment_of }
+import ./rules/helpers as rule_helpers { at, plan_of }
 import ./rules/made_up { changed_page_seeds, make_up, make_up_changed, page_seeds, reference_for }
 import ./rules/plan { Call, Person }
+import ./views/helpers { open_plan }
 import ./views/read_back { expect_download, expect_message, expect_page }
 
 with test_tabs
@@ -11,7 +11,7 @@ with test_tabs
 test "every view of a made-up plan, opened from its link, agrees with the plain version" {
   set_time_limit(5m)
   made = make_up(u64(each(0..page_seeds)))
-  tab = open_tab("/#{fragment_of(made.plan)}")
+  tab = open_plan(made.plan)
   tab.type("Week", "{made.week + 1}")
   expect_page(tab, reference_for(made.plan))
 }
@@ -19,7 +19,7 @@ test "every view of a made-up plan, opened from its link, agrees with the plain 
 test "every view of a plan with made-up changes agrees with the plain version" {
   set_time_limit(5m)
   made = make_up_changed(u64(each(0..changed_page_seeds)))
-  tab = open_tab("/#{fragment_of(made.plan)}")
+  tab = open_plan(made.plan)
   tab.type("Week", "{made.week + 1}")
   expect_page(tab, reference_for(made.plan))
   expect_download(tab, reference_for(made.plan))
@@ -30,7 +30,7 @@ test "every view agrees with the plain version when one week is left, or none" {
   set_time_limit(2m)
   var plan = plan_of(:four_continents)
   plan.change_weeks(Weeks { first: 0, last: each(50, 51) }, :cancel)
-  expect_page(open_tab("/#{fragment_of(plan)}"), reference_for(plan))
+  expect_page(open_plan(plan), reference_for(plan))
 }
 
 // Made-up cities seldom change within hours of each other, as real neighbors do.
@@ -42,5 +42,5 @@ test "every view agrees with the plain version all through a night when neighbor
   }
 
   plan.set_call(Call { ..plan.call, first: at("2027-11-07 00:00") + 40 * each(0..5), length: 20 })
-  expect_page(open_tab("/#{fragment_of(plan)}"), reference_for(plan))
+  expect_page(open_plan(plan), reference_for(plan))
 }

@@ -1,7 +1,6 @@
 import time
 import ./calendar { day_of }
 import ./examples { Example }
-import ./links { fragment_of }
 import ./plan { Call, Person, Plan }
 import ./sample_cities { sample_cities }
 import ./wall_clock { WallClock }
@@ -18,6 +17,6 @@ pub fn clock_of(city: Str, year: Int = 2027) -> WallClock {
 
 pub fn plan_of(example: Example) -> Plan { example.plan(day_of(at("2027-01-08 00:00"))) }
 
-pub fn link_to(people: [Person], call: Call) -> Text {
-  "/#{fragment_of(Plan.of(sample_cities(), people, call) else panic("the plan was refused"))}"
+pub fn plan_for(people: [Person], call: Call) -> Plan {
+  Plan.of(sample_cities(), people, call) else panic("the plan was refused")
 }

@@ -1,5 +1,5 @@
 import test_tabs { css, open_tab }
-import ./helpers { enter, times }
+import ./helpers { call_text, enter, times }
 
 with test_tabs
 
@@ -62,7 +62,7 @@ test "a length can be written in any digits, and follows Undo" {
 test "the end of Tuesday isn't taken for its beginning" {
   tab = open_tab("/")
   enter(tab, "At", "24:00")
-  expect tab.texts(css(".summary .call")) == ["Tuesdays at 15:00 in New York, for 1 h"]
+  expect call_text(tab) == "Tuesdays at 15:00 in New York, for 1 h"
   expect tab.is_visible("24:00 is the end of a day. To start then, use 00:00 and the next day.")
 }
 

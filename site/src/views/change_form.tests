@@ -1,12 +1,11 @@
 import test_tabs { BrowserTab, css, open_tab }
 import ../rules/changes { all_weeks }
-import ../rules/links { fragment_of }
 import ../rules/made_up { make_up, reference_for }
 import ../rules/plan { Plan }
 import ../rules/reference { Reference, written }
 import ./helpers {
-  band, cancel_the_holidays, choose_weeks, enter, move_the_summer, move_to, open_example, score,
-  times,
+  band, cancel_the_holidays, choose_weeks, enter, move_the_summer, move_to, open_example, open_plan,
+  score, times,
 }
 
 with test_tabs
@@ -192,7 +191,7 @@ test "near a repeated time, the page says that nothing fits only when nothing do
   set_time_limit(5m)
   words = each("Take", "first reading", "second reading", "No quarter hour")
   (plan, weeks) = plan_advised(words, each(1, 2))
-  tab = open_tab("/#{fragment_of(plan)}")
+  tab = open_plan(plan)
   choose_weeks(tab, weeks[0] + 1, weeks[weeks.size - 1] + 1)
   plain = reference_for(plan)
   expect advice(tab) == plain_advice(plain, weeks)

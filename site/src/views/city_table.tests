@@ -1,5 +1,5 @@
 import test_tabs { BrowserTab, open_tab, wait }
-import ./helpers { city_rows, enter }
+import ./helpers { city_rows, enter, stored }
 
 with test_tabs
 
@@ -35,11 +35,11 @@ test "Restore asks before it overwrites an edited city, and declining changes no
   tab.type("Week", "20")
   set_offset(tab, "Mumbai", "+06:00")
   tab.click("Delete Tokyo")
-  saved = tab.stored(:local, "plan")
+  saved = stored(tab)
   tab.click("Restore sample cities")
   expect tab.is_visible(question) and tab.is_visible("It replaces your rules for Mumbai.")
   tab.click("Keep mine")
-  expect tab.stored(:local, "plan") == saved and tab.is_visible("Week 20 of 52")
+  expect stored(tab) == saved and tab.is_visible("Week 20 of 52")
   expect city_rows(tab, "mumbai") == ["Mumbai UTC+06:00 None"]
   tab.click("Restore sample cities")
   tab.click("Restore them")

@@ -1,5 +1,5 @@
-import test_tabs { BrowserTab, css, open_blank_tab, open_tab }
-import ./helpers { enter, move_to }
+import test_tabs { BrowserTab, css, open_tab }
+import ./helpers { enter, move_to, open_phone, stored }
 
 with test_tabs
 
@@ -22,7 +22,7 @@ test "week 1 gives five lines, and copying saves nothing and adds nothing to Und
     "Tama (Auckland): Wed 3 Mar, 09:00–10:00",
   ]
   expect tab.is_visible(copied_notice) and not tab.is_visible(refused_notice)
-  expect tab.is_disabled("Undo") and tab.stored(:local, "plan") is none
+  expect tab.is_disabled("Undo") and stored(tab) is none
 }
 
 test "the message follows the chosen week, a move and its Undo" {
@@ -99,10 +99,7 @@ test "a press takes what's still being typed, even if that moves the button" {
 }
 
 test "a tap takes what's still being typed" {
-  tab = open_blank_tab()
-  tab.add_touch_screen()
-  tab.resize(390, 800)
-  tab.visit("/")
+  tab = open_phone()
   tab.type("At", "03:00")
   tab.finger_down("Copy times", 10.0, 10.0)
   tab.finger_up()

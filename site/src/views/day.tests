@@ -1,8 +1,8 @@
 import test_tabs { BrowserTab, css, open_tab }
-import ../rules/helpers as rule_helpers { at, link_to }
+import ../rules/helpers as rule_helpers { at, plan_for }
 import ../rules/hours { Hours }
 import ../rules/plan { Call, Person }
-import ./helpers { band, enter, open_example, score, times }
+import ./helpers { band, enter, open_example, open_plan, score, times }
 
 with test_tabs
 
@@ -132,7 +132,7 @@ test "a miss is given in minutes where it can be, though the clocks change durin
     (90, 300, "2027-11-07 01:45", 60, "Partly outside, as the clocks change"),
   )
   ann = Person { name: "Ann", city: "New York", hours: Hours { from, until, days: [:sunday] } }
-  tab = open_tab(link_to([ann], Call { anchor: "New York", first: at(first), length }))
+  tab = open_plan(plan_for([ann], Call { anchor: "New York", first: at(first), length }))
   expect tab.texts(css(".fit"))[0] == expected
 }
 

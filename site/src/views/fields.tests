@@ -4,7 +4,7 @@ import test_tabs { BrowserTab, css, open_tab, wait }
 import unicode
 import ../rules/helpers as rule_helpers { plan_of }
 import ../rules/zones { Zone }
-import ./helpers { enter, times }
+import ./helpers { enter, store, times }
 
 with test_tabs
 
@@ -12,7 +12,7 @@ fn open_with_cities(names: [Str]) -> BrowserTab {
   var plan = plan_of(:four_continents)
   for name in names { plan.set_city(name, Zone { standard: 0 }) }
   tab = open_tab("/")
-  tab.store(:local, "plan", json.encode(plan))
+  store(tab, json.encode(plan))
   tab
 }
 

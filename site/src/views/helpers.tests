@@ -1,5 +1,8 @@
 // A test's clock starts on Monday 1 March 2027, so each example's first call is in that week.
-import test_tabs { BrowserTab, css, open_blank_tab, wait }
+import json
+import test_tabs { BrowserTab, css, open_blank_tab, open_tab, wait }
+import ../rules/links { fragment_of }
+import ../rules/plan { Plan }
 
 // Spells out a band of weeks, as in "5 fits, 25 misses, 22 fits".
 pub fn band(tab: BrowserTab, selector: Str) -> Text {
@@ -24,6 +27,39 @@ pub fn open_phone() -> BrowserTab {
   tab
 }
 
+// Opens a plan as a link to it would.
+pub fn open_plan(plan: Plan) -> BrowserTab { open_tab("/#{fragment_of(plan)}") }
+
+// Presses Copy link, and returns an address that a tab can open.
+pub fn copied_link(tab: BrowserTab) -> Text {
+  tab.click("Copy link")
+  link = tab.copied() else panic("nothing was copied")
+  expect link.starts_with("http")
+  "/#{link.cut('#').1 else ""}"
+}
+
+const plan_key = "plan"
+
+// This is none until something has been saved.
+pub fn stored(tab: BrowserTab) -> Text? { tab.stored(:local, plan_key) }
+
+pub fn saved_text(tab: BrowserTab) -> Text { stored(tab) else panic("nothing was saved") }
+
+pub fn saved_plan(tab: BrowserTab) -> Plan { json.decode<Plan>(saved_text(tab)) }
+
+// The page takes this for another tab's save.
+pub fn store(tab: BrowserTab, text: Text?, is_heard: Bool = true) {
+  tab.store(:local, plan_key, text, is_heard: is_heard)
+}
+
+// The saved plan, and all that the page shows, with what's in each field.
+pub fn state(tab: BrowserTab) -> (Text?, Text) { (stored(tab), tab.screen()) }
+
+pub fn settled_state(tab: BrowserTab) -> (Text?, Text) {
+  wait(1s)
+  state(tab)
+}
+
 pub fn enter(tab: BrowserTab, field: Str, text: Str) {
   tab.type(field, text)
   tab.press("enter")
@@ -43,6 +79,10 @@ pub fn city_rows(tab: BrowserTab, search: Str) -> List<Text> {
   tab.texts(css("#cities tbody tr:has(td + td)"))
 }
 
+pub fn call_text(tab: BrowserTab) -> Text { tab.texts(css(".summary .call")).join("; ") }
+
+pub fn day_title(tab: BrowserTab) -> Text { tab.texts(css("#day-title")).join("; ") }
+
 pub fn score(tab: BrowserTab) -> Text { tab.texts(css(".summary em")).join("") }
 
 // These weeks are counted from 1, as the page counts them.
@@ -56,7 +96,7 @@ pub fn move_to(tab: BrowserTab, weekday: Str, time: Str) {
   enter(tab, css("#new-time"), time)
 }
 
-// This is the move of the ticket's first case, after which every week fits.
+// In "Four continents", weeks 6 to 30 are too early for Tama. After this move, every week fits.
 pub fn move_the_summer(tab: BrowserTab) {
   choose_weeks(tab, 6, 30)
   move_to(tab, "Tuesday", "16:00")

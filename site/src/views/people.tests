@@ -2,7 +2,7 @@ import json
 import test_tabs { css, open_tab, wait }
 import ../rules/helpers as rule_helpers { plan_of }
 import ../rules/plan { Plan }
-import ./helpers { band, enter, times }
+import ./helpers { band, enter, saved_plan, store, times }
 
 with test_tabs
 
@@ -102,14 +102,14 @@ test "what's typed for one person never changes another, however the list change
   lists: List<List<Int>> = [[0, 2], [1, 2], [3, 0, 1, 2], [0, 2, 3], [0, 3, 2], [0, 2, 1]]
   tab = open_tab("/")
   for numbers in lists {
-    tab.store(:local, "plan", json.encode(plan_with([0, 1, 2], name)))
+    store(tab, json.encode(plan_with([0, 1, 2], name)))
     tab.type(css("#people li:nth-child(2) input{field}"), typed)
     changed = plan_with(numbers, name)
-    tab.store(:local, "plan", json.encode(changed))
+    store(tab, json.encode(changed))
     tab.press("enter")
     tab.focus("At")
 
-    saved = json.decode<Plan>(tab.stored(:local, "plan") else panic("nothing was saved"))
+    saved = saved_plan(tab)
     expect saved.people.size == numbers.size
     for index, number in numbers {
       if number != 1 {

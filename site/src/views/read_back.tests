@@ -4,6 +4,7 @@ import ../rules/ical_reader { events_in }
 import ../rules/misses { Miss }
 import ../rules/plan { Call }
 import ../rules/reference { Reference, duration, is_free, local_on, written }
+import ./helpers { stored }
 
 pub fn expect_page(tab: BrowserTab, plan: Reference) {
   week = chosen_week(tab)
@@ -33,10 +34,10 @@ pub fn expect_download(tab: BrowserTab, plan: Reference) {
 }
 
 pub fn expect_message(tab: BrowserTab, plan: Reference) {
-  (week, saved) = (chosen_week(tab), tab.stored(:local, "plan"))
+  (week, saved) = (chosen_week(tab), stored(tab))
   tab.click("Copy times")
   expect tab.copied() == plan.message(week)
-  expect chosen_week(tab) == week and tab.stored(:local, "plan") == saved
+  expect chosen_week(tab) == week and stored(tab) == saved
 }
 
 fn chosen_week(tab: BrowserTab) -> Int {

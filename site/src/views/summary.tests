@@ -1,9 +1,9 @@
 import test_tabs { css, open_tab }
 import ../rules/calendar { hour, monday_to_friday }
-import ../rules/helpers as rule_helpers { at, link_to }
+import ../rules/helpers as rule_helpers { at, plan_for }
 import ../rules/hours { Hours }
 import ../rules/plan { Call, Person }
-import ./helpers { band, enter }
+import ./helpers { band, enter, open_plan }
 
 with test_tabs
 
@@ -34,7 +34,7 @@ test "a start that happens twice in Cairo is named once, leads to its week, and 
     Person { name: "Nour", city: "Cairo", hours: evenings },
   ]
   call = Call { anchor: "New York", first: at("2027-03-04 16:30"), length: 15 }
-  tab = open_tab(link_to(people, call))
+  tab = open_plan(plan_for(people, call))
   expect tab.texts(css(".summary em")) == ["all 52 weeks"] and band(tab, ".picker") == "52 fits"
   expect tab.texts(css(".trouble")) == ["23:30 happens twice in Cairo on 28 Oct"]
   tab.click("23:30 happens twice in Cairo on 28 Oct")

@@ -1,5 +1,5 @@
 import test_tabs { css, open_tab }
-import ./helpers { city_rows, enter, open_example }
+import ./helpers { city_rows, enter, open_example, stored }
 
 with test_tabs
 
@@ -43,10 +43,10 @@ test "any entry makes an example ask, even one that's still being typed, and dec
   ] {
     tab.type(field, typed)
     open_example(tab, "Four continents")
-    saved = tab.stored(:local, "plan")
+    saved = stored(tab)
     expect (field, tab.is_visible(question)) == (field, true)
     tab.press("escape")
-    expect tab.stored(:local, "plan") == saved and tab.count(css(".toast")) == 0
+    expect stored(tab) == saved and tab.count(css(".toast")) == 0
     expect tab.is_visible("Week 20 of 52")
     tab.click("Undo")
     expect tab.is_disabled("Undo")
