@@ -127,7 +127,7 @@ test "a click in the middle of a strip leaves the call alone" {
   expect tab.value("At") == "15:00" and tab.is_disabled("Undo")
 }
 
-test "so does a tap that slips by 2 pixels" {
+test "a tap on a strip that slips by 2 pixels leaves the call alone" {
   tab = open_phone()
   x = x_of(tab, 4.5)
   tab.finger_down(mayas_strip, x, 10.0)

@@ -116,7 +116,7 @@ test "no kind of control hears the second half of a double click that closes the
   }
 }
 
-test "nor does the slider hear the second half of a double tap" {
+test "the slider doesn't hear the second half of a double tap that closes the menu" {
   tab = open_phone()
   (weeks, backdrop) = (tab.bounding_box("Week"), css(".floating-backdrop"))
   for (gap, week) in [(100ms, "1"), (1s, "52")] {

@@ -40,7 +40,7 @@ test "the page says so when no time works" {
 }
 
 // Only week 35 is left, in which just the first reading of 01:30 fits.
-test "it doesn't say so when one reading of a time would work" {
+test "the page doesn't say that no time works when one reading of a time would" {
   set_time_limit(2m)
   tab = open_tab("/")
   open_example(tab, "A time that’s skipped, then repeated")

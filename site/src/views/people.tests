@@ -120,7 +120,7 @@ test "what's typed for one person never changes another, however the list change
 }
 
 // On some phones, a tap on a button leaves the focus in the field.
-test "nor does it when this tab changes the list without taking the focus" {
+test "what's typed for one person never changes another, if this tab changes the list mid-entry" {
   tab = open_tab("/")
   tab.click("Remove Maya")
   tab.type("Imogen’s city", "Paris")
