@@ -1,35 +1,78 @@
 # Same Moment Elsewhere
 
-A time zone converter that follows one weekly call through a year, and shows the weeks when clock
-changes push it outside someone's day. Those weeks can be moved or cancelled, and the year taken to a
-calendar. It runs in the browser, with no server. It's written in Stet, whose pages are experimental,
-and has been tried only in Chromium.
+This page helps colleagues in different countries to plan a weekly call. Their clocks change on
+different dates, so a time that suits everyone in March can be too early for someone in April. The page
+follows the call through a year, and shows the weeks when it falls outside someone's day. You can move or
+cancel those weeks, and then take the year to a calendar, or one week's times to a chat.
 
-    stet run --watch    # serves it at http://127.0.0.1:8080 (needs Node 22.15 or later)
-    stet test           # runs the tests (needs Chromium)
-    stet prove          # proves the claims
-    stet release        # writes the site to site/dist
+## Starting it
 
-## Using it
+The page is written in Stet, and runs in the browser with no server. With Stet and Node 22.15 or later
+installed, run this in the project's folder, and open http://127.0.0.1:8080.
 
-Enter the call's day, time and length, the city it's anchored to, and each person's city, hours and
-days. Or start from one of the **Examples**. From the top, the page then shows:
+    stet run --watch
 
-- **How many of the weeks fit everyone.** Pick a week by clicking, dragging or the arrow keys.
-- **That week's call on aligned day strips,** with the arithmetic beneath. Drag the call to move it,
-  or press Escape to call the drag off. **Move or cancel** changes that week, or a run from it.
-  **Copy times,** beside the date, copies that week's call as a message for a chat.
-- **Your changes,** with one line for weeks that were changed alike.
-- **The year band,** with each person's local time, and the weeks when gaps between cities change. On a
-  narrow screen it scrolls sideways, so that even one week's time can be read.
-- **The same call under other anchors, and at other times.** A click takes one of them.
-- **The city table,** where offsets and daylight saving rules can be edited and cities added.
+To put the page on a site, run `stet release`, which writes it to site/dist.
 
-What's typed is taken at Enter, or on leaving the field. Changes are saved in the browser, and the last
-200 can be undone until the page is reloaded or another tab changes the plan. **Copy link** makes a
-link that holds the plan, for a colleague to open. **Download calendar** saves the calls as a file.
+## Planning a call
 
-## The rules that it keeps
+In this example, Maya in New York has a call with Rafael in São Paulo, Imogen in London and Tama in
+Auckland. It's on Tuesdays at 15:00, and is *anchored* to New York, so it keeps that time on New York's
+clock all year.
+
+1. **Enter the plan.** Under **Examples**, choose "Four continents", and press **Open it** if the page
+   asks. Set **First call** to 2 March 2027, and press Enter. The page says "The call fits everyone in
+   27 of 52 weeks".
+2. **Find the weeks that miss.** The band under that sentence has a cell for each week, and marks weeks 6
+   to 30. Press **Outside Tama’s hours in 25 weeks** to see the first of them, Tuesday 6 April 2027, on a
+   day strip for each person. Auckland's clocks have gone back, so Tama has 07:00–08:00, and the call
+   "Starts 1 h too early".
+3. **Move them.** Under **Move or cancel**, set **From week 6 through** to "Week 30, 21 Sep". The page
+   says "Tuesday at 16:00 fits everyone in all 25 weeks." Press **Take 16:00**, and the call fits in all
+   52 weeks.
+4. **Take the calendar or a message.** **Download calendar** saves all 52 calls as weekly-call.ics.
+   **Copy times**, beside the date, copies the week that's showing:
+
+       Weekly call, 1 h, moved
+       Maya (New York): Tue 6 Apr, 16:00–17:00
+       Rafael (São Paulo): Tue 6 Apr, 17:00–18:00
+       Imogen (London): Tue 6 Apr, 21:00–22:00
+       Tama (Auckland): Wed 7 Apr, 08:00–09:00
+
+For a call of your own, enter its day, time, length and anchor, and each person's city, hours and days.
+You can pick any week on the band by clicking, dragging or the arrow keys, and the arithmetic for that
+week is beneath its strips. **Copy link** makes a link that holds the plan, for a colleague to open.
+
+Further down, **Your changes** has one line for weeks that were changed alike. The year band gives each
+person's local time, and the weeks when the gaps between cities change. On a narrow screen it scrolls
+sideways, so that even one week's time can be read. Next come the same call under other anchors and at
+other times, and a click takes one of them. Last is the city table, where you can edit offsets and
+daylight saving rules, and add cities.
+
+## How far you can trust it
+
+The main sums are proved for every plan. Each local time follows the city table, and a week counts as
+fitting just when the whole call is inside everyone's hours. Changing some weeks leaves the others alone,
+and the calendar's list of events has just the plan's calls. How those answers are drawn and worded, the
+text of the calendar file and the message, and everything that you type, press or drag are only tested.
+So is whether the sample cities' rules are the real ones. [What's proved](#whats-proved) and
+[What's only tested](#whats-only-tested) have the detail.
+
+The page has these known limits:
+
+- **One click can be lost, in spite of rule 13 below.** In a window about 1266 to 1280 pixels wide, with
+  scrollbars that take up room, the city table's sideways scrollbar can appear only at a press. It then
+  covers a button on the table's bottom edge, and that click does nothing.
+- A city has the same rules in every year. So the table knows no history, and can't give Morocco's or
+  Israel's rules exactly.
+- Stet's pages are experimental, and this one has been tried only in Chromium.
+
+## The page's rules
+
+A *usual* call is one that hasn't been moved or cancelled. A *reading* is an instant at which a clock
+shows the call's time, so a time that happens twice has two. Both *count* until one is picked.
+
+### Rules that must always hold
 
 1. Every local time shown for a call is the same instant, to the minute.
 2. A time that a clock change skips is flagged. That week has no call, and doesn't count as fitting.
@@ -50,138 +93,148 @@ link that holds the plan, for a colleague to open. **Download calendar** saves t
 13. A control that's pressed does its job once, whatever was being typed.
 14. The page says that no quarter hour fits only when none does, in either reading.
 
-### Presses and keys
+### The call and the people
 
-- On a strip, only a drag moves the call. A press becomes a drag once it has gone **more than 5 pixels**
-  sideways, so a click or a tap that slips up to that does nothing. Where a quarter hour is narrower, as
-  on a phone, drag further and come back to it.
-- If a click closes a question or a menu, or scrolls or shifts the page, the second half of a double
-  click does nothing to whatever is now under it.
-- A click, a tap or a drag first takes what's being typed, and then acts, as an Undo step of its own. If
-  the text removes or disables the control, nothing acts. A **Take** or **Move to** button counts as
-  removed if it comes to offer another time.
-- In a field, **Ctrl+Z** takes back all that's half typed there. If nothing is, it does what Undo does,
-  and Ctrl+Shift+Z what Redo does, except in the city editor, where they leave the plan alone. There, and
-  in **Search cities**, half typed means typed since the field got the focus.
+- The year is 52 calls from the first, whose date is in 2000 to 2999. A call lasts up to 24 hours.
+- Picking another weekday keeps the first call in its week, from Monday to Sunday.
+- A call may end just as someone's hours do. Hours that run past midnight belong to the day on which
+  they begin, and hours that end when they begin last 24 hours. Days go by each person's own calendar.
+- 24:00 can end someone's hours, but can't start them or the call.
+- The minutes by which a call is early or late are counted on that person's own clock.
 
-### Changing weeks
+### Clock changes and gaps
+
+- A call that ends just as a clock changes is shown ending at the clock's new time, with a note.
+- The summary names each start that happens twice on a person's clock, once for each city, with the
+  time, the city and that city's date. A click picks that week. Weeks whose own time is flagged are left
+  out. The year band doesn't flag these starts, and they don't change which weeks fit.
+- Gaps are measured as each usual call starts, even in a changed week, or after the clock change if its
+  time is skipped or repeated. So a gap that changes and changes back between two calls stays unmarked.
+- A gap's card says which city is ahead or behind, or that they're level, both before and after.
+
+### Moving and cancelling weeks
 
 - A call can be moved, cancelled or put back as usual: in the chosen week, in a run through a later
   week, or in every second week of that run. A new change replaces that week's old one, and is one Undo.
   So moving a run also moves a cancelled week inside it, which then has a call again.
 - A move gives a weekday and a time on the anchor's clock, in each usual call's Monday-to-Sunday week.
-  It has the usual length, and is judged like any call.
-- The page offers the quarter hour of that weekday that fits everyone in all those weeks. It's the
-  nearest to the usual time of day, and the earlier on a tie. If there's none, but one would fit with a
-  reading picked, it names that time and reading, chosen in the same way. That has no **Take** button:
-  move the call there, and pick the reading. Otherwise it says that there's none.
-- Picking a reading of a time that happens twice fixes that week as a move does.
-- A cancelled week neither fits nor misses, and leaves every total. Gaps are measured at the usual calls.
+  It has the usual length, and is judged like any call. A cancelled week neither fits nor misses, and
+  leaves every total.
+- A run is forgotten when another week is chosen, and a day or time that's typed for a move is
+  forgotten when the anchor changes.
+- The page offers the quarter hour of that weekday that fits everyone in all those weeks, and in both
+  readings if it happens twice. It's the nearest to the usual time, and the earlier on a tie. Nearness is
+  measured within the day, so 23:45 is far from 00:15.
+- If there's no such time, but one would fit with a reading picked, the page names that time and
+  reading, chosen in the same way. That has no **Take** button, so move the call there, and then pick
+  the reading. Otherwise the page says that there's none.
+- Picking a reading fixes that week as a move does. A new move or a drag forgets the pick, and it's
+  ignored while the city's rules don't repeat that time.
 - A moved call keeps its week, and its date and time on the clock that it was set by. That city counts
-  as in use. Dragging a moved call moves only that one.
+  as in use, so it still has its gaps, its row of arithmetic and its row among the anchors.
+- A change belongs to its usual call, and keeps its week's number if a new anchor takes that call past a
+  Sunday night. A new **First call** keeps each change in its usual call's Monday-to-Sunday week.
+- An edit that leaves a change outside the year, or a move over seven days from its usual call, drops it
+  and says how many went. The same Undo brings them back. Editing a city's rules can drop a move too.
+  The seven days are counted to the minute on the moved call's own clock, so no move is dropped as it's
+  made.
+
+### Dragging
+
+- Dragging a usual call along the strips moves all the usual calls. Escape calls the drag off.
+- A moved call is dragged alone, within its own day, and stops at seven days from its usual call. A
+  cancelled week has nothing to drag.
+- Only a drag moves the call. A press on a strip becomes a drag once it has gone more than 5 pixels
+  sideways, so a click or a tap that slips up to that does nothing. Where a quarter hour is narrower, as
+  on a phone, drag further and come back to it.
+
+### Other anchors and times
+
 - Other anchors and times are scored with the changes kept, and taking one gives that score.
-- A new **First call** keeps each change in its Monday-to-Sunday week. An edit that leaves a change
-  outside the year, or a move over seven days from its usual call, drops it and says how many went. The
-  same Undo brings them back.
-- Changes are saved, travel in links, and count as work when an example asks. A link or an example
-  replaces them.
+- Picking a city in **Anchored to** keeps the time as it's typed. **Anchor here** keeps the first usual
+  call's instant instead, or the next one's if the first is skipped or repeated. An anchor whose first
+  call would fall outside 2000 to 2999 isn't offered.
+
+### The city table
+
+- A daylight saving rule has the form "the last Sunday of March at 02:00", and a city's two changes are
+  in different months. A summer that would end no later than it began never happens.
+- UTC can't be edited, and a city in use can't be deleted.
+- The city editor's Save writes what the editor shows, even over another tab's change.
+- **Restore sample cities** asks only if it would overwrite edited cities, and names them. Declining
+  changes nothing, not even the chosen week.
+
+### Typing and pressing
+
+- What's typed is taken at Enter, or on leaving the field. A move waits until it's made, and a city
+  until it's saved. A half-made entry is lost at a reload.
+- Leaving a city field takes a city whose whole name was typed, whatever its capitals and accents. Of
+  several, it takes the one that's offered first, as Enter does. Other text puts the old city back, with
+  a message. An emptied field, or Escape, puts it back with none.
+- What's half typed for a person is forgotten if anyone is removed meanwhile, or if another tab adds,
+  renames or replaces anyone. It's also forgotten if that tab edits someone who has no name, or a shared
+  one.
+- A click, a tap or a drag first takes what's being typed, and then acts, as an Undo step of its own. If
+  the text removes or disables the control, nothing acts. A **Take** or **Move to** button counts as
+  removed if it comes to offer another time.
+- If a click closes a question or a menu, or scrolls or shifts the page, the second half of a double
+  click does nothing to whatever is now under it.
+
+### Saving and Undo
+
+- The plan is saved in the browser, with its changed weeks. The last 200 edits can be undone, until the
+  page is reloaded or another tab changes the plan.
+- In a field, Ctrl+Z takes back all that's half typed there. If nothing is, it does what Undo does, and
+  Ctrl+Shift+Z what Redo does, except in the city editor, where they leave the plan alone. There, and in
+  **Search cities**, half typed means typed since the field got the focus.
+
+### Links and examples
+
+- A link holds the call, its changed weeks, the people and the rules of the cities in use. Opening a
+  link or an example replaces those, and leaves the table's other cities alone.
+- An example asks first, as a link does, unless nothing would be lost: the call and the people are still
+  an example's, whichever week it starts in, no week is changed, and no edited city would be replaced.
+  Declining changes nothing, not even the chosen week.
+- A link that's opened while a question is showing declines that one, and then asks its own.
 
 ### The calendar
 
 - **Download calendar** gives an iCalendar file (RFC 5545) with one event, in UTC, for each call that
   isn't cancelled, whether it fits or not. The title has the people's names. The description has each
-  person's local date and times, and says whose hours the call misses.
+  person's local date and times, and says whose hours the call misses. A control character in a name
+  becomes a space, unless it's a tab or a line break.
 - There's no file while any call is skipped, or happens twice with no reading picked. The page names
   those weeks. Nor is there one if every week is cancelled.
-- **Importing again.** One plan always gives the same event ids, in any browser, so a calendar that
-  matches events by id won't double them. Any edit to the call, the people, the changes or the rules of
-  a city in use makes another plan, and **all** its ids are new. Importing that adds a second set of
+- One plan always gives the same event ids, in any browser, so a calendar that matches events by id won't
+  double them if you import it again. Any edit to the call, the people, the changes or the rules of a
+  city in use makes another plan, and **all** its ids are new. Importing that adds a second set of
   events, and neither updates nor removes the first. So delete the old ones first, which is easiest if
   they were imported into a calendar of their own.
 
 ### The message
 
-    Weekly call, 1 h, moved
-    Maya and Person 3 (New York): Tue 2 Mar, 18:30–19:30, outside Person 3’s hours
-    Imogen (London): Tue 2 Mar, 23:30 to Wed 3 Mar, 00:30, outside Imogen’s hours
-
-- **Copy times** copies plain text, and says that it did, or that the browser wouldn't.
+- **Copy times** copies plain text, and says that it did, or that the browser wouldn't. A move that was
+  typed but not yet made isn't in the message.
 - There's a line for each city where someone lives, in the order of the people. It ends by saying whose
-  hours the call misses. A call that runs past midnight has both dates, and one that ends then has one.
+  hours the call misses. A call that runs past midnight has both dates, and one that ends then has one:
+
+      Maya and Person 3 (New York): Tue 2 Mar, 18:30–19:30, outside Person 3’s hours
+      Imogen (London): Tue 2 Mar, 23:30 to Wed 3 Mar, 00:30, outside Imogen’s hours
+
 - A cancelled week gives one sentence, with the usual call's date in the anchor's city.
-
-Its readers won't see the page, so the message keeps rules 2 and 3 by itself. These were chosen:
-
-- If the call's time is skipped, a sentence says so in place of the cities' lines.
-- If it happens twice, a sentence says so, and the lines are given for each reading. Once one is picked,
-  only its lines are given, and the week is called moved, as it is on the page.
+- Its readers won't see the page, so the message keeps rules 2 and 3 by itself. If the call's time is
+  skipped, a sentence says so in place of the cities' lines. If it happens twice, a sentence says so, and
+  the lines are given for each reading. Once one is picked, only its lines are given, and the week is
+  called moved, as it is on the page.
 - A line says in brackets if that city's clocks change during the call or as it ends, and which is meant
   if its start or end happens twice there.
-- Pressing the button takes what's still being typed in a field, as leaving it always does. A move that
-  was typed but not yet made isn't in the message.
 - A line break or another control character in a name, which a link can bring, becomes a space.
-
-### Other decisions
-
-The owner has also decided these:
-
-- A gap that changes and changes back between two calls stays unmarked. A gap's card says which city
-  is ahead or behind, or that they're level, both before and after.
-- The summary names each start that happens twice on a person's clock, once for each city, with the
-  time, the city and that city's date. A click picks that week. Weeks whose own time is flagged
-  are left out. The year band doesn't flag these, and they don't change which weeks fit.
-- An example asks first, as a link does, unless nothing would be lost: the call and the people are
-  still an example's, whichever week it starts in, no week is changed, and no edited city would be
-  replaced. **Restore sample cities** asks only if it would overwrite edited cities, and names them.
-  Declining changes nothing, not even the chosen week.
-- Leaving a city field takes a city whose whole name was typed, whatever its capitals and accents. Of
-  several, it takes the one that's offered first, as Enter does. Other text puts the old city back,
-  with a message. An emptied field, or Escape, puts it back with none.
-- The city editor's Save writes what the editor shows, even over another tab's change.
-- A half-made entry is lost at a reload.
-
-Where the brief was silent, these were chosen:
-
-- The year is 52 calls from the first, whose date is in 2000 to 2999. A call lasts up to 24 hours.
-- A call that ends just as a clock changes is shown ending at the clock's new time, with a note.
-- A call may end just as someone's hours do. Hours that run past midnight belong to the day on which
-  they begin, and hours that end when they begin last 24 hours. Days go by each person's own calendar.
-- 24:00 can end someone's hours, but can't start them or the call.
-- What's half typed for a person is dropped if anyone is removed meanwhile, or if another tab adds,
-  renames or replaces anyone. So it is if that tab edits someone who has no name, or a shared one.
-- Picking another weekday keeps the first call in its week, from Monday to Sunday.
-- Picking a city in **Anchored to** keeps the time as it's typed. **Anchor here** keeps the first
-  usual call's instant instead, or the next one's if the first is skipped or repeated. An anchor whose
-  first call would fall outside 2000 to 2999 isn't offered.
-- Gaps are measured as each usual call starts, or after the change if its time is skipped or repeated.
-- A change belongs to its usual call. It keeps its week's number if a new anchor takes that call past a
-  Sunday night, and a new **First call** then goes by the usual call's Monday-to-Sunday week.
-- The seven days are counted to the minute on the moved call's own clock, so no move is dropped as it's
-  made. Editing a city's rules can drop one too. A drag of a moved call stops at the seven days.
-- A moved call is dragged within its own day. That forgets a picked reading, as a new move does. A pick
-  is ignored while the city's rules don't repeat that time. A cancelled week has nothing to drag.
-- The offer's distance is measured within the day, so 23:45 is far from 00:15. A time that happens twice
-  is offered only if both readings fit.
-- A run is forgotten when another week is chosen, and a day or time that's typed for a move is
-  forgotten when the anchor changes.
-- A city that's in use only through a move still has its gaps, its row of arithmetic and its anchor row.
-- In the calendar, a control character in a name becomes a space, unless it's a tab or a line break.
-- The minutes by which a call is early or late are counted on that person's own clock.
-- A link that's opened while a question is showing declines that one, and then asks its own.
-- A link or an example replaces the call, its changes, the people and the rules of the cities in use,
-  and leaves the table's other cities alone. UTC can't be edited, and a city in use can't be deleted.
-- A city has the same rules in every year, of the form "the last Sunday of March at 02:00", with its
-  two changes in different months. So the table knows no history, and can't give Morocco's or
-  Israel's rules exactly. A summer that would end no later than it began never happens.
 
 ## What's proved
 
 The proofs cover the working out, from the plan that was entered to the values that the page is given
 to draw. They hold for any input on which a function returns. The claims are in site/src/rules, apart
 from those in app.stet and copy_times.stet. Start with meaning.stet, which says what a plan means.
-
-A *reading* is an instant at which a clock shows the call's time, so a repeated time has two. Both
-*count* until one is picked.
 
 **From the table to a clock**
 
@@ -237,13 +290,15 @@ A *reading* is an instant at which a clock shows the call's time, so a repeated 
 - A move has the weekday and time that were given, in its usual call's Monday-to-Sunday week
   (`time_in_week`). It's never dropped as it's made, and is judged like any call at that time
   (`new_move_is_as_offered`).
-- The time that's offered for a move should be the nearest quarter hour that fits in all the chosen
-  weeks. Only the search is proved: it passes over no quarter hour, and takes the earlier on a tie
-  (`advice_for`). Its check that a time fits in all those weeks, and its measure of nearness, are only
-  tested.
-- If the search finds nothing even with a reading picked, then each quarter hour has a chosen week in
-  which it's skipped, or misses someone's hours in every reading (`nothing_found_means_nothing_fits`).
-  Which reading is named, and that the page says "No quarter hour" only then, are only tested.
+- The time that's offered for a move is the nearest quarter hour that's judged to fit in all the chosen
+  weeks, and the earlier on a tie. Only if there's none is one named that needs a reading picked, and
+  it's chosen in the same way (`advice_for`). The measure of nearness, and which reading is named, are
+  only tested.
+- If there's neither, then each quarter hour has a chosen week in which it's skipped, or misses
+  someone's hours in every reading (`nothing_found_means_nothing_fits`). The chart's check for a time that
+  could ever fit finds one just when there's such advice for a week that isn't cancelled
+  (`could_any_week_fit`). That the page says "No quarter hour" or "None of these times ever fits" only
+  then is only tested.
 - A new time, weekday or anchor leaves a moved call at its instant, unless it drops it
   (`moved_call_never_shifts`). Just the moves that are over seven days away are dropped
   (`drop_far_moves`). A new first call keeps just the changes whose weeks are still in the year, each in
@@ -327,10 +382,18 @@ against `Plan`'s rules as it's read.
 
 ## The code
 
-site/src/rules has the plain functions and their claims, and site/src/views has the views and their
-styles. Between them, planner.stet holds the plan, and year.stet derives the rest from it.
-typing.stet takes half-typed text, or undoes it. presses.stet takes that text before a click,
-double_clicks.stet spots a stray second click, and controls.stet says what counts as a control.
+`stet test` runs the tests, which need Chromium, and `stet prove` proves the claims. The code is in
+site/src:
+
+- rules/ has the plain functions and their claims. A plan (plan.stet) gives the usual calls (series.stet),
+  then each week's call as it's been changed (schedule.stet), and then whether that fits (verdicts.stet).
+  Their proofs are in rules/proofs, and promises.stet says what changing weeks must never do.
+- planner.stet holds the plan, and year.stet derives the rest from it. views/ draws it.
+- typing.stet takes half-typed text, or undoes it. presses.stet takes that text before a click,
+  double_clicks.stet spots a stray second click, and controls.stet says what counts as a control.
+- The page tests share views/helpers.tests. meaning.stet, the other spec functions, reference.tests,
+  read_back.tests, ical_reader.tests and `plain_advice` repeat the code's work on purpose, so that one
+  slip can't change both.
 
 The page uses Stet's look, data_table, undo, icons, dialog, toasts, menus, tooltips, shortcuts and
 combobox. It leaves out range_slider, whose range can't run past midnight; tabs, since the views are
